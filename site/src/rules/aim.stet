@@ -1,0 +1,22 @@
+// What the player chooses for a throw. Both parts are whole numbers, so that the figures on the
+// screen are all there is to a throw, and the same figures always give the same flight.
+import ./vector { Vector }
+
+pub const widest_angle = 90
+pub const lowest_speed = 10
+pub const highest_speed = 140
+
+// Degrees from straight up, and positive to the right.
+pub type Angle = Int where -widest_angle <= it <= widest_angle
+
+// Tenths of a meter a second.
+pub type Speed = Int where lowest_speed <= it <= highest_speed
+
+pub data Aim { angle: Angle, speed: Speed }
+
+pub fn Aim.meters_a_second(self) -> F64 { F64(@speed) / 10.0 }
+
+// The parcel's velocity relative to the thrower, as it leaves their hands.
+pub fn Aim.velocity(self) -> Vector {
+  Vector { y: -@meters_a_second() }.turned(-F64(@angle).to_radians())
+}
