@@ -1,0 +1,50 @@
+// What a round asks of the player, and what stands in the way.
+import ./aim { Aim }
+import ./fixture { Fixture, Obstacle, Solid, hub }
+import ./resident { Resident }
+import ./station { floor_radius }
+import ./vector { Vector }
+
+pub const parcel_radius = 0.3
+
+// A parcel is warmed once its middle comes this near to a heat lamp's.
+pub const lamp_radius = 1.5
+
+pub table Dish | title: Str {
+  soup         | "Miso soup"
+  sandwich     | "Sandwich"
+  salad        | "Salad"
+  pizza        | "Pizza"
+  croissant    | "Croissant"
+  fish         | "Fish pie"
+}
+
+// One lunch, and the only person who'll take it.
+pub data Order {
+  dish: Dish,
+  recipient: Resident,
+
+  // A throw that delivers it. Hints come from this.
+  solution: Aim,
+
+  // A cold lunch has to fly through this heat lamp first. The thrower's own lunch always has one,
+  // which is what sends it round a loop.
+  lamp: Vector? = none,
+}
+
+pub data Round { title: Text, story: Text, orders: List<Order>, fixtures: List<Fixture> = [] }
+
+// Everyone throws from the same place, on the floor at the bottom of the inside view.
+pub const thrower = Resident { person: :you, bearing: 0.0, catch_limit: 9.0 }
+
+pub fn Round.solids(self) -> List<Solid> { @fixtures.flat_map(fixture => fixture.solids()) + [hub] }
+
+// What a parcel at this place in the station is touching, if anything.
+pub fn obstacle_at(solids: [Solid], place: Vector) -> Obstacle? {
+  claim (result is none)
+    == (place.length() < floor_radius - parcel_radius
+      and every solid in solids { solid.clearance(place) > parcel_radius })
+
+  if not (place.length() < floor_radius - parcel_radius) { return :floor }
+  solids.first_where(solid => not (solid.clearance(place) > parcel_radius))?.obstacle
+}
