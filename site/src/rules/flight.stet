@@ -1,0 +1,51 @@
+// A whole flight, worked out once at the throw. Both views play back this one record, and it knows
+// nothing of which view is asking, so they can't disagree about what happened.
+import ./aim { Aim }
+import ./contact { Contact, contacts_before }
+import ./course { Course, Ending, Tick, seconds_at }
+import ./resident { reach }
+import ./round { Order, Round }
+
+pub type Flight {
+  pub readonly aim: Aim,
+  pub readonly course: Course,
+  pub readonly end: Tick,
+  pub readonly ending: Ending,
+  pub readonly contacts: List<Contact>,
+}
+  // A parcel is caught only within her reach, and slowly enough relative to her.
+  claim if @ending == :caught {
+    @course.order.recipient.distance_to(@course.line, seconds_at(@end)) <= reach
+      and @course.order.recipient.relative_speed(@course.line, seconds_at(@end))
+        <= @course.order.recipient.catch_limit
+  }
+  // It never flies on through an obstacle, or past a catch that she could have made.
+  claim every tick in 0..@end {
+    @course.obstacle(tick) is none and not @course.is_catchable(tick)
+  }
+  // The contacts are in order of time, and the ending is the last of them and no other.
+  claim every i in 1..@contacts.size { @contacts[i - 1].tick <= @contacts[i].tick }
+  claim @contacts.last() is some(last)
+    and last.tick == @end
+    and last.event is :ended(ending)
+    and ending == @ending
+  claim every i in 0..@contacts.size - 1 { @contacts[i].event is not :ended(_) }
+
+pub fn Flight.new(round: Round, order: Order, aim: Aim) -> Flight {
+  claim identical(result.course.order, order)
+
+  course = Course(round, order, aim)
+  (end, ending) = course.finish()
+  var contacts = contacts_before(course, round.orders.map(each => each.recipient), end, ending)
+  contacts.push(Contact { tick: end, event: :ended(ending) })
+  Flight { aim, course, end, ending, contacts }
+}
+
+pub fn Flight.is_caught(self) -> Bool { @ending == :caught }
+
+pub fn Flight.duration(self) -> F64 { seconds_at(@end) }
+
+// The contacts that have happened this long after the throw.
+pub fn Flight.contacts_by(self, seconds: F64) -> List<Contact> {
+  @contacts.filter(contact => seconds_at(contact.tick) <= seconds)
+}
