@@ -1,0 +1,91 @@
+// One go at a round: the throws so far, and the lunches that they've delivered.
+import ./aim { Aim }
+import ./flight { Flight }
+import ./round { Round }
+
+// `lunch` is a position in the round's orders.
+pub data Attempt { lunch: Int, flight: Flight }
+
+pub type Stars = Int where 0 <= it <= 3
+
+// Deliveries aren't stored. A lunch is delivered if one of the landed attempts was a catch of it.
+pub type Shift {
+  pub readonly round: Round,
+  pub readonly landed: List<Attempt>,
+  pub readonly in_air: Attempt?,
+}
+  // No lunch is delivered twice.
+  claim every lunch: Int { @landed.count(attempt => attempt.delivers(lunch)) <= 1 }
+  claim if @in_air is some(flying) { not @landed.any(attempt => attempt.delivers(flying.lunch)) }
+
+fn Attempt.delivers(self, lunch: Int) -> Bool { @lunch == lunch and @flight.is_caught() }
+
+pub fn Shift.new(take round: Round) -> Shift { Shift { round, landed: [], in_air: none } }
+
+pub fn Shift.is_delivered(self, lunch: Int) -> Bool {
+  claim result
+    == any attempt in @landed { attempt.lunch == lunch and attempt.flight.ending == :caught }
+
+  @landed.any(attempt => attempt.delivers(lunch))
+}
+
+pub fn Shift.can_throw(self, lunch: Int) -> Bool {
+  @in_air is none and 0 <= lunch < @round.orders.size and not @is_delivered(lunch)
+}
+
+// Returns false, and changes nothing, if that lunch can't be thrown now.
+pub fn Shift.throw(edit self, lunch: Int, aim: Aim) -> Bool {
+  claim result
+    == (old @in_air is none and 0 <= lunch < @round.orders.size and not old @is_delivered(lunch))
+  claim identical(self, Shift { ..old self, in_air: @in_air })
+  claim if not result { identical(self, old self) }
+  claim if result {
+    @in_air is some(flying)
+      and flying.lunch == lunch
+      and identical(flying.flight.course.order, @round.orders[lunch])
+  }
+
+  if not @can_throw(lunch) { return false }
+  @in_air = Attempt { lunch, flight: Flight(@round, @round.orders[lunch], aim) }
+  true
+}
+
+// Counts the throw that's in the air, if there is one.
+pub fn Shift.land(edit self) {
+  claim @in_air is none
+  claim if old @in_air is some(flying) {
+    identical(@landed, old @landed + [flying])
+  } else {
+    identical(self, old self)
+  }
+
+  if @in_air.take() is some(flying) { @landed.push(flying) }
+}
+
+// The first lunch that's still to be delivered.
+pub fn Shift.next_lunch(self) -> Int? {
+  claim if result is some(lunch) { 0 <= lunch < @round.orders.size and not @is_delivered(lunch) }
+  claim (result is none) == every lunch in 0..@round.orders.size { @is_delivered(lunch) }
+
+  for lunch in 0..@round.orders.size {
+    if not @is_delivered(lunch) { return lunch }
+  }
+
+  none
+}
+
+pub fn Shift.is_complete(self) -> Bool { @next_lunch() is none }
+
+pub fn Shift.misses(self, lunch: Int) -> List<Attempt> {
+  @landed.filter(attempt => attempt.lunch == lunch and not attempt.flight.is_caught())
+}
+
+// The most throws that earn three stars. Twice as many earn two.
+pub fn Shift.par(self) -> Int { 4 * @round.orders.size }
+
+pub fn Shift.stars(self) -> Stars {
+  claim (result > 0) == @is_complete()
+
+  if not @is_complete() { return 0 }
+  if @landed.size <= @par() { 3 } else if @landed.size <= 2 * @par() { 2 } else { 1 }
+}
