@@ -4,7 +4,7 @@ import ./vector { Vector }
 
 pub const widest_angle = 90
 pub const lowest_speed = 10
-pub const highest_speed = 140
+pub const highest_speed = 160
 
 // Degrees from straight up, and positive to the right.
 pub type Angle = Int where -widest_angle <= it <= widest_angle

@@ -51,8 +51,8 @@ test "leaving the thrower's hands isn't a contact" {
 }
 
 test "a parcel that slows down enough while it's in her reach is simply caught" {
-  // This toss comes within her reach at tick 50, at 3.82 m/s, and is under 3.7 m/s from tick 60.
-  high = Resident { person: :wen, bearing: 12.0, height: 2.5, catch_limit: 3.7 }
+  // This toss comes within her reach at tick 50, at 4.16 m/s, and is under 3.95 m/s from tick 60.
+  high = Resident { person: :wen, bearing: 12.0, height: 2.5, catch_limit: 3.95 }
   order = Order { ..mina, recipient: high }
   flight = Flight(round_of([order]), order, Aim { angle: 0, speed: 60 })
   expect history(flight.contacts) == [(60, :ended(:caught))]

@@ -45,10 +45,11 @@ pub fn Resident.distance_to(self, line: Line, seconds: F64) -> F64 {
   line.position(:outside, seconds).distance_to(@hands(:outside, seconds))
 }
 
-// The parcel's speed relative to her hands, which the station and her skates both carry along.
+// The parcel's speed as she sees it. The station and her skates carry her round the axle, and turn
+// her as they do, so she'd see a parcel as still if it circled the axle at the same rate.
 pub fn Resident.relative_speed(self, line: Line, seconds: F64) -> F64 {
-  own_velocity = circling_velocity(@hands(:outside, seconds), spin + @lap_rate())
-  (line.velocity - own_velocity).length()
+  keeping_pace = circling_velocity(line.position(:outside, seconds), spin + @lap_rate())
+  (line.velocity - keeping_pace).length()
 }
 
 pub fn Resident.can_reach(self, line: Line, seconds: F64) -> Bool {

@@ -35,7 +35,7 @@ pub data Order {
 pub data Round { title: Text, story: Text, orders: List<Order>, fixtures: List<Fixture> = [] }
 
 // Everyone throws from the same place, on the floor at the bottom of the inside view.
-pub const thrower = Resident { person: :you, bearing: 0.0, catch_limit: 9.0 }
+pub const thrower = Resident { person: :you, bearing: 0.0, catch_limit: 11.0 }
 
 pub fn Round.solids(self) -> List<Solid> { @fixtures.flat_map(fixture => fixture.solids()) + [hub] }
 
