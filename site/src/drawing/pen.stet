@@ -1,0 +1,67 @@
+// The few shapes that everything is drawn from. Lengths are in the station's meters.
+import browser
+import math { tau }
+import ../rules/station { floor_radius }
+import ../rules/vector { Vector }
+
+pub data Pen { context: CanvasRenderingContext2D }
+
+pub fn point(x: F64, y: F64) -> Vector { Vector { x, y } }
+
+pub fn Pen.disc(self, center: Vector, radius: F64, color: Str) {
+  @context.fill_style = color
+  @context.begin_path()
+  @context.arc(center.x, center.y, radius, 0, tau)
+  @context.fill()
+}
+
+pub fn Pen.circle(self, center: Vector, radius: F64, width: F64, color: Str, dashes: [F64] = []) {
+  @context.begin_path()
+  @context.arc(center.x, center.y, radius, 0, tau)
+  @stroke(width, color, dashes)
+}
+
+pub fn Pen.line(self, points: [Vector], width: F64, color: Str, dashes: [F64] = []) {
+  @trace(points)
+  @stroke(width, color, dashes)
+}
+
+pub fn Pen.polygon(self, corners: [Vector], color: Str) {
+  @trace(corners)
+  @context.fill_style = color
+  @context.fill()
+}
+
+pub fn Pen.box(self, center: Vector, width: F64, height: F64, color: Str, rounding: F64 = 0.0) {
+  @context.fill_style = color
+  @context.begin_path()
+  @context.round_rect(center.x - width / 2.0, center.y - height / 2.0, width, height, rounding)
+  @context.fill()
+}
+
+// Draws with the origin moved to `origin`, and then turned counterclockwise.
+pub fn Pen.placed(self, origin: Vector, turn: F64, draw: fn()) {
+  @context.save()
+  @context.translate(origin.x, origin.y)
+  @context.rotate(-turn)
+  draw()
+  @context.restore()
+}
+
+// Draws with the origin at a place in the station, and with the hub straight overhead.
+pub fn Pen.standing(self, bearing: F64, height: F64, draw: fn()) {
+  turn = bearing.to_radians()
+  @placed(point(0.0, floor_radius - height).turned(turn), turn, () => draw())
+}
+
+fn Pen.trace(self, points: [Vector]) {
+  @context.begin_path()
+  for each in points { @context.line_to(each.x, each.y) }
+}
+
+fn Pen.stroke(self, width: F64, color: Str, dashes: [F64]) {
+  @context.line_width = width
+  @context.stroke_style = color
+  @context.set_line_dash(dashes)
+  @context.stroke()
+}
