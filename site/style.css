@@ -46,12 +46,12 @@ html, body { background: var(--night) }
 
 main {
   display: grid;
-  grid-template: "briefing inside outside" / 300px minmax(0, 1fr) minmax(0, 1fr);
+  grid-template: "counter inside outside" / 300px minmax(0, 1fr) minmax(0, 1fr);
   gap: 12px 20px;
   align-items: start;
 }
 
-.briefing { grid-area: briefing }
+.counter { grid-area: counter; display: grid; gap: 14px }
 .briefing h2 { margin: 0 0 4px; font-size: 1.5rem }
 .briefing p { margin: 0; color: var(--faint) }
 .eyebrow { font-size: 0.75rem; font-weight: 600; letter-spacing: 0.08em; text-transform: uppercase }
@@ -61,3 +61,25 @@ main {
 .picture h3 { margin: 0 0 8px; font-size: 1rem }
 .picture h3 small { margin-left: 4px; color: var(--faint); font-weight: 400 }
 .picture canvas { display: block; width: 100%; aspect-ratio: 1; border-radius: 18px }
+
+/* The orders */
+
+.orders { display: grid; gap: 6px }
+
+.ticket {
+  display: grid;
+  grid-template: auto auto / auto 1fr;
+  gap: 0 10px;
+  align-items: center;
+  padding: 6px 10px 6px 7px;
+  border: 1px solid var(--edge);
+  border-radius: 12px;
+  line-height: 1.25;
+  text-align: left;
+}
+
+.ticket:enabled:hover, .ticket[aria-pressed="true"] { background: var(--panel) }
+.ticket[aria-pressed="true"] { border-color: var(--gold) }
+.ticket:disabled { border-style: dashed; opacity: 0.7 }
+.ticket small { color: var(--faint) }
+.dish { display: grid; grid-row: span 2; place-content: center; width: 34px; height: 34px; border-radius: 9px; color: #fff; font-size: 1.2rem }

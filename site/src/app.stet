@@ -1,4 +1,5 @@
 // Catch on the Ring: throw lunches to your neighbors inside a spinning space station.
+import ./counter
 import ./game
 import ./rules/rounds { rounds }
 import ./stage
@@ -10,7 +11,7 @@ view Page() {
       <RoundPicker/>
     </header>
     <main>
-      <Briefing/>
+      <counter.Counter/>
       <stage.Picture viewpoint={:inside}/>
       <stage.Picture viewpoint={:outside}/>
     </main>
@@ -30,12 +31,4 @@ view RoundPicker() {
       </button>
     }
   </nav>
-}
-
-view Briefing() {
-  <hgroup class="briefing">
-    <p class="eyebrow">"Round {game.round_index + 1} of {rounds.size}"</p>
-    <h2>{game.shift.round.title}</h2>
-    <p>{game.shift.round.story}</p>
-  </hgroup>
 }

@@ -9,3 +9,21 @@ test "the page opens on the first round, and any other can be chosen" {
   expect tab.texts(css("h2")) == ["Boomerang"] and tab.is_visible("Round 9 of 12")
   expect tab.texts(css("[aria-current=step]")) == ["9"]
 }
+
+test "each order says whose it is and how fast it may arrive, and one is chosen at a time" {
+  tab = open_tab("/")
+  tab.click("Round 12: Rush hour")
+  expect tab.texts(css(".ticket strong"))
+    == ["Salad for Odile", "Fish pie for Zora", "Croissant for Wen", "Pizza for you"]
+  expect tab.texts(css(".ticket small")) == [
+    "Catches up to 7.0 m/s",
+    "Catches up to 9.0 m/s",
+    "Catches up to 14.0 m/s",
+    "Via the lamp, up to 11.0 m/s",
+  ]
+
+  tab.click(css(".ticket strong", text: "Pizza for you"))
+  expect tab.texts(css("[aria-pressed=true] strong")) == ["Pizza for you"]
+  tab.click("Round 1: Next door")
+  expect tab.texts(css("[aria-pressed=true] strong")) == ["Miso soup for Mina"]
+}

@@ -8,14 +8,22 @@ import ./rules/station { spin }
 pub var round_index = 0
 pub var shift = Shift(rounds[0])
 
+// The lunch that the next throw is for.
+pub var lunch = 0
+
 // How far the station has turned, in radians.
 var phase = 0.0
 
-pub live scene = Scene { round: @shift.round, phase: @phase, seconds: 0.0 }
+pub live scene = Scene { round: @shift.round, phase: @phase, seconds: 0.0, lunch: @lunch, fed: [] }
 
 pub fn start_round(index: Int) {
   @round_index = index
   @shift = Shift(rounds[index])
+  @lunch = 0
+}
+
+pub fn choose_lunch(chosen: Int) {
+  if not @shift.is_delivered(chosen) { @lunch = chosen }
 }
 
 task keep_time {

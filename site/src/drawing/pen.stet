@@ -65,3 +65,21 @@ fn Pen.stroke(self, width: F64, color: Str, dashes: [F64]) {
   @context.set_line_dash(dashes)
   @context.stroke()
 }
+
+// Browsers lay out very small type badly, so text is set at 20 pixels and then scaled down.
+const font_pixels = 20.0
+
+// Draws a word or two on a pill that fits them.
+pub fn Pen.label(self, center: Vector, text: Str, size: F64, ink: Str, paper: Str) {
+  @placed(center, 0.0, () => {
+    @context.scale(size / font_pixels, size / font_pixels)
+    @context.font = "700 {font_pixels}px system-ui, sans-serif"
+    @context.text_align = :center
+    @context.text_baseline = :middle
+    height = font_pixels * 1.5
+    width = max(@context.measure_text(text).width + font_pixels * 0.8, height)
+    @box(point(0.0, 0.0), width, height, paper, rounding: height / 2.0)
+    @context.fill_style = ink
+    @context.fill_text(text, 0, 1)
+  })
+}

@@ -1,14 +1,24 @@
 // Puts a picture together. Both views are drawn by this one function, from the same Scene.
 import browser
 import ../rules/line { Viewpoint }
-import ../rules/round { Round }
+import ../rules/round { Round, thrower }
 import ../rules/vector { Vector }
 import ./backdrop { draw_hull, draw_space, draw_village }
 import ./camera { Camera, picture_size }
 import ./obstacles { draw_obstacles }
 import ./pen { Pen }
+import ./people { Pose, draw_lamp, draw_name_tag, draw_reach, draw_resident }
 
-pub data Scene { round: Round, phase: F64, seconds: F64 }
+pub data Scene {
+  round: Round,
+  phase: F64,
+  seconds: F64,
+
+  // The lunch that's being aimed or thrown, and those that have arrived, as positions in the
+  // orders.
+  lunch: Int,
+  fed: List<Int>,
+}
 
 // `pixels` is the width of the pen's canvas, which is square.
 pub fn draw_scene(pen: Pen, pixels: F64, scene: Scene, viewpoint: Viewpoint) {
@@ -21,7 +31,36 @@ pub fn draw_scene(pen: Pen, pixels: F64, scene: Scene, viewpoint: Viewpoint) {
   pen.placed(Vector {}, camera.sky_turn(), () => draw_space(pen))
   pen.placed(Vector {}, camera.station_turn(), () => {
     draw_village(pen)
+    if not scene.fed.has(scene.lunch) { draw_goal(pen, scene) }
     draw_obstacles(pen, scene.round.fixtures)
     draw_hull(pen)
+    draw_residents(pen, scene)
   })
+
+  draw_name_tag(pen, camera, thrower)
+  for order in scene.round.orders { draw_name_tag(pen, camera, order.recipient) }
+}
+
+fn draw_goal(pen: Pen, scene: Scene) {
+  order = scene.round.orders[scene.lunch]
+  draw_reach(pen, order.recipient, scene.seconds)
+  if order.lamp is some(lamp) { draw_lamp(pen, lamp) }
+}
+
+fn draw_residents(pen: Pen, scene: Scene) {
+  if scene.round.orders.all(order => order.recipient.person != :you) {
+    draw_resident(pen, thrower, scene.seconds, :waiting)
+  }
+
+  for lunch, order in scene.round.orders {
+    pose: Pose = if scene.fed.has(lunch) {
+      :fed
+    } else if lunch == scene.lunch {
+      :reaching
+    } else {
+      :waiting
+    }
+
+    draw_resident(pen, order.recipient, scene.seconds, pose)
+  }
 }
