@@ -83,3 +83,14 @@ main {
 .ticket:disabled { border-style: dashed; opacity: 0.7 }
 .ticket small { color: var(--faint) }
 .dish { display: grid; grid-row: span 2; place-content: center; width: 34px; height: 34px; border-radius: 9px; color: #fff; font-size: 1.2rem }
+
+/* The controls for a throw */
+
+.launcher { display: grid; gap: 10px; padding: 12px; border-radius: 14px; background: var(--panel) }
+.dial { display: grid; grid-template-columns: auto 1fr auto; gap: 2px 8px; align-items: center }
+.dial-name { grid-area: 1 / 1 / 2 / 3; color: var(--faint) }
+.reading { grid-area: 1 / 2 / 2 / 4; justify-self: end; font-size: 1.05rem; font-weight: 700; font-variant-numeric: tabular-nums }
+.dial input { width: 100%; min-width: 0 }
+.dial button { border-color: var(--edge); background: var(--night) }
+.go { min-height: 44px; font-size: 1.05rem; font-weight: 700 }
+.go[aria-disabled="true"] { opacity: 0.5 }

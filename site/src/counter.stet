@@ -2,6 +2,7 @@
 import icons { Icon }
 import ./drawing/people { color_of }
 import ./game
+import ./launcher
 import ./rules/round { Dish, Order }
 import ./rules/rounds { rounds }
 import ./wording
@@ -18,6 +19,7 @@ pub view Counter() {
         <Ticket lunch={lunch} order={order}/>
       }
     </div>
+    <launcher.Launcher/>
   </div>
 }
 

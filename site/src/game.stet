@@ -1,29 +1,90 @@
 // The state of play, and everything that changes it.
 import math { tau }
 import ./drawing/scene { Scene }
+import ./rules/aim { Aim }
+import ./rules/playback { Playback }
 import ./rules/rounds { rounds }
 import ./rules/shift { Shift }
 import ./rules/station { spin }
+
+const first_aim = Aim { angle: 0, speed: 60 }
 
 pub var round_index = 0
 pub var shift = Shift(rounds[0])
 
 // The lunch that the next throw is for.
 pub var lunch = 0
+pub var aim = first_aim
 
-// How far the station has turned, in radians.
+// The latest attempt. The views show it until the player starts to aim again.
+pub var playback: Playback? = none
+var is_aiming = true
+
+// How far the station has turned while the player aims, in radians.
 var phase = 0.0
 
-pub live scene = Scene { round: @shift.round, phase: @phase, seconds: 0.0, lunch: @lunch, fed: [] }
+pub live shown: Playback? = if @is_aiming { none } else { @playback }
+pub live is_in_air = @shift.in_air is not none
+
+pub live scene = if @shown is some(shown) { flight_scene(shown) } else { aiming_scene() }
+
+fn aiming_scene() -> Scene {
+  Scene { round: @shift.round, phase: @phase, seconds: 0.0, lunch: @lunch, fed: @shift.delivered() }
+}
+
+// A replay of a delivery shows her waiting for it again, though it stays delivered.
+fn flight_scene(shown: Playback) -> Scene {
+  thrown = shown.attempt.lunch
+  Scene {
+    round: @shift.round,
+    phase: shown.phase,
+    seconds: shown.seconds,
+    lunch: thrown,
+    fed: @shift.delivered().filter(each => each != thrown or shown.is_over()),
+    flight: shown.attempt.flight,
+  }
+}
 
 pub fn start_round(index: Int) {
+  @phase = current_turn()
   @round_index = index
   @shift = Shift(rounds[index])
   @lunch = 0
+  @aim = first_aim
+  @playback = none
+  @is_aiming = true
 }
 
 pub fn choose_lunch(chosen: Int) {
-  if not @shift.is_delivered(chosen) { @lunch = chosen }
+  if @shift.is_delivered(chosen) { return }
+  @lunch = chosen
+  resume_aiming()
+}
+
+pub fn set_aim(chosen: Aim) {
+  @aim = chosen
+  resume_aiming()
+}
+
+// A parcel that's in the air stays on show until it lands.
+fn resume_aiming() {
+  if @is_in_air { return }
+  @phase = current_turn()
+  @is_aiming = true
+}
+
+fn current_turn() -> F64 { @scene.phase + spin * @scene.seconds }
+
+pub fn throw() {
+  if not @shift.throw(@lunch, @aim) { return }
+  attempt = @shift.in_air else panic("a throw left nothing in the air")
+  @playback = Playback(attempt, current_turn())
+  @is_aiming = false
+}
+
+fn land() {
+  @shift.land()
+  if @shift.is_delivered(@lunch) { @lunch = @shift.next_lunch() else @lunch }
 }
 
 task keep_time {
@@ -32,12 +93,18 @@ task keep_time {
     now = await Window.next_frame()
 
     // A hidden tab gets no frames, so a long gap counts as a short one.
-    pass_time(min(now - last_frame, 250.0) / 1000.0)
+    seconds = min(now - last_frame, 250.0) / 1000.0
     last_frame = now
+    if @is_aiming { idle(seconds) } else { play(seconds) }
   }
 }
 
-fn pass_time(seconds: F64) {
+fn idle(seconds: F64) {
   if Window.matches_media("(prefers-reduced-motion: reduce)") { return }
   @phase = (@phase + spin * seconds).floor_mod(tau)
+}
+
+fn play(seconds: F64) {
+  if edit @playback is some(playback) { playback.advance(seconds) }
+  if @is_in_air and @playback?.is_over() == true { land() }
 }

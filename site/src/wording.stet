@@ -20,3 +20,8 @@ pub fn order_terms(order: Order) -> Text {
 }
 
 expect [6.5, 6.501, 0.1 * 3.0].map(speed) == ["6.5 m/s", "6.6 m/s", "0.3 m/s"]
+
+pub fn angle(degrees: Int) -> Text {
+  if degrees == 0 { return "straight up" }
+  "{degrees.abs()}° {if degrees < 0 { "left" } else { "right" }}"
+}

@@ -1,5 +1,6 @@
 // Puts a picture together. Both views are drawn by this one function, from the same Scene.
 import browser
+import ../rules/flight { Flight }
 import ../rules/line { Viewpoint }
 import ../rules/round { Round, thrower }
 import ../rules/vector { Vector }
@@ -8,6 +9,7 @@ import ./camera { Camera, picture_size }
 import ./obstacles { draw_obstacles }
 import ./pen { Pen }
 import ./people { Pose, draw_lamp, draw_name_tag, draw_reach, draw_resident }
+import ./trail { draw_flying_parcel, draw_journey, draw_trail }
 
 pub data Scene {
   round: Round,
@@ -18,6 +20,7 @@ pub data Scene {
   // orders.
   lunch: Int,
   fed: List<Int>,
+  flight: Flight? = none,
 }
 
 // `pixels` is the width of the pen's canvas, which is square.
@@ -34,8 +37,17 @@ pub fn draw_scene(pen: Pen, pixels: F64, scene: Scene, viewpoint: Viewpoint) {
     if not scene.fed.has(scene.lunch) { draw_goal(pen, scene) }
     draw_obstacles(pen, scene.round.fixtures)
     draw_hull(pen)
-    draw_residents(pen, scene)
   })
+
+  if scene.flight is some(flight) {
+    draw_journey(pen, camera, flight)
+    draw_trail(pen, camera, flight)
+  }
+
+  pen.placed(Vector {}, camera.station_turn(), () => draw_residents(pen, scene))
+  if scene.flight is some(flight) and not scene.fed.has(scene.lunch) {
+    draw_flying_parcel(pen, camera, flight)
+  }
 
   draw_name_tag(pen, camera, thrower)
   for order in scene.round.orders { draw_name_tag(pen, camera, order.recipient) }

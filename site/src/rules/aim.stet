@@ -20,3 +20,11 @@ pub fn Aim.meters_a_second(self) -> F64 { F64(@speed) / 10.0 }
 pub fn Aim.velocity(self) -> Vector {
   Vector { y: -@meters_a_second() }.turned(-F64(@angle).to_radians())
 }
+
+// Changes the aim by some steps, and stops at the limits.
+pub fn Aim.nudged(self, degrees: Int, tenths: Int) -> Aim {
+  Aim {
+    angle: (@angle + degrees).clamp(-widest_angle, widest_angle),
+    speed: (@speed + tenths).clamp(lowest_speed, highest_speed),
+  }
+}

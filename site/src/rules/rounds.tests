@@ -8,15 +8,11 @@ type Offset = Int where -8 <= it <= 8
 expect rounds.size == 12
 expect Set.of(rounds.map(round => round.title)).size == rounds.size
 
-fn offset(aim: Aim, degrees: Int, tenths: Int) -> Aim {
-  Aim { angle: (aim.angle + degrees).clamp(-90, 90), speed: (aim.speed + tenths).clamp(10, 160) }
-}
-
 test "every lunch can be delivered, even by a throw that's a little off" {
   (degrees, tenths) = (each(-1, 0, 1), each(-1, 0, 1))
   for round in rounds {
     for order in round.orders {
-      expect Flight(round, order, offset(order.solution, degrees, tenths)).is_caught()
+      expect Flight(round, order, order.solution.nudged(degrees, tenths)).is_caught()
     }
   }
 }
@@ -77,7 +73,7 @@ test "any throw ends as a resident's own physics says" (index: RoundIndex, aim: 
 
 test "so does a near thing" (index: RoundIndex, degrees: Offset, tenths: Offset) {
   for order in rounds[index].orders {
-    expect_model_to_agree(rounds[index], order, offset(order.solution, degrees, tenths))
+    expect_model_to_agree(rounds[index], order, order.solution.nudged(degrees, tenths))
   }
 }
 

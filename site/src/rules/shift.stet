@@ -29,6 +29,10 @@ pub fn Shift.is_delivered(self, lunch: Int) -> Bool {
   @landed.any(attempt => attempt.delivers(lunch))
 }
 
+pub fn Shift.delivered(self) -> List<Int> {
+  @landed.filter(attempt => attempt.flight.is_caught()).map(attempt => attempt.lunch)
+}
+
 pub fn Shift.can_throw(self, lunch: Int) -> Bool {
   @in_air is none and 0 <= lunch < @round.orders.size and not @is_delivered(lunch)
 }

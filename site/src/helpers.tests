@@ -1,0 +1,38 @@
+// Steps that the page tests share.
+import test_tabs { BrowserTab, css, open_blank_tab, wait }
+
+// Reduced motion holds the station still until the throw, so the outside view is predictable.
+pub fn open_round(name: Str = "Round 1: Next door") -> BrowserTab {
+  tab = open_blank_tab()
+  tab.set_reduced_motion(true)
+  tab.resize(1360, 800)
+  tab.visit("/")
+  tab.set_frame_rate(5)
+  tab.click(name)
+  tab
+}
+
+pub fn aim_at(tab: BrowserTab, angle: Int, speed: Int) {
+  tab.type("Angle", "{angle}")
+  tab.type("Speed", "{speed}")
+}
+
+pub fn throw_and_wait(tab: BrowserTab, angle: Int, speed: Int, time: Duration = 3s) {
+  aim_at(tab, angle, speed)
+  tab.click("Throw")
+  wait(time)
+}
+
+pub fn readings(tab: BrowserTab) -> List<Text> { tab.texts(css(".reading")) }
+
+pub fn order_notes(tab: BrowserTab) -> List<Text> { tab.texts(css(".ticket small")) }
+
+// Whether the picture has this color at a place, given in meters right of and below the axle.
+pub fn is_painted(tab: BrowserTab, view: Str, x: F64, y: F64, color: (Int, Int, Int)) -> Bool {
+  canvas = css(".{view} canvas")
+  width = tab.bounding_box(canvas).width
+  found = tab.color_at(canvas, (x / 34.0 + 0.5) * width, (y / 34.0 + 0.5) * width)
+  (found.r - color.0).abs() + (found.g - color.1).abs() + (found.b - color.2).abs() < 40
+}
+
+pub const minas_color = (214, 47, 108)

@@ -1,0 +1,62 @@
+import test_tabs { css, wait }
+import ./helpers {
+  aim_at, is_painted, minas_color, open_round, order_notes, readings, throw_and_wait,
+}
+
+with test_tabs
+
+test "the sliders and their buttons set the aim, and stop at its limits" {
+  tab = open_round()
+  expect readings(tab) == ["straight up", "6.0 m/s"]
+  tab.click("Aim further left")
+  tab.click("Throw harder")
+  expect readings(tab) == ["1° left", "6.1 m/s"]
+  aim_at(tab, 90, 10)
+  tab.click("Aim further right")
+  tab.click("Throw softer")
+  expect readings(tab) == ["90° right", "1.0 m/s"]
+}
+
+test "a lunch is delivered when it arrives, and the next one is picked up" {
+  tab = open_round(name: "Round 2: Against the spin")
+  throw_and_wait(tab, -90, 95, time: 1800ms)
+  expect order_notes(tab) == ["Catches up to 12.0 m/s", "Catches up to 13.0 m/s"]
+  wait(1s)
+  expect order_notes(tab) == ["Delivered", "Catches up to 13.0 m/s"]
+  expect tab.is_disabled(css(".ticket:first-child"))
+  expect tab.texts(css("[aria-pressed=true] strong")) == ["Sandwich for Mina"]
+}
+
+test "changing the aim or the lunch in mid-flight doesn't change the flight" {
+  tab = open_round(name: "Round 2: Against the spin")
+  throw_and_wait(tab, -90, 95, time: 400ms)
+  aim_at(tab, 40, 20)
+  tab.click(css(".ticket strong", text: "Sandwich for Mina"))
+  tab.press_in(css("#throw"), "enter")
+  wait(3s)
+  expect order_notes(tab) == ["Delivered", "Catches up to 13.0 m/s"]
+}
+
+test "a parcel that's in the air when the round changes delivers nothing" {
+  tab = open_round()
+  throw_and_wait(tab, 15, 99, time: 400ms)
+  tab.click("Round 3: Gently does it")
+  wait(2s)
+  expect order_notes(tab) == ["Catches up to 6.5 m/s"]
+}
+
+test "the trail is straight from outside, and is the same line turned with the floor from inside" {
+  tab = open_round()
+  throw_and_wait(tab, -30, 80, time: 4s)
+
+  // It leaves (0, 12.5) at (7.5 - 4, -6.93) m/s, and the station turns 0.3 radians between beads.
+  for (x, y) in [(1.75, 9.04), (3.5, 5.57), (5.25, 2.11), (7.0, -1.36)] {
+    expect is_painted(tab, "outside", x, y, minas_color)
+    expect not is_painted(tab, "inside", x, y, minas_color)
+  }
+
+  for (x, y) in [(-1.0, 9.15), (-0.26, 6.57), (1.61, 5.42), (3.8, 6.03)] {
+    expect is_painted(tab, "inside", x, y, minas_color)
+    expect not is_painted(tab, "outside", x, y, minas_color)
+  }
+}

@@ -1,0 +1,26 @@
+// The one clock that both views read while they show an attempt.
+import ./contact { Contact }
+import ./shift { Attempt }
+
+pub type Playback {
+  pub readonly attempt: Attempt,
+
+  // How far the station had turned at the throw, in radians.
+  pub readonly phase: F64,
+  pub readonly seconds: F64,
+  pub readonly is_playing: Bool,
+}
+
+pub fn Playback.new(take attempt: Attempt, phase: F64) -> Playback {
+  Playback { attempt, phase, seconds: 0.0, is_playing: true }
+}
+
+pub fn Playback.is_over(self) -> Bool { @seconds >= @attempt.flight.duration() }
+
+pub fn Playback.contacts(self) -> List<Contact> { @attempt.flight.contacts_by(@seconds) }
+
+pub fn Playback.advance(edit self, seconds: F64) {
+  if not @is_playing { return }
+  @seconds = min(@seconds + seconds, @attempt.flight.duration())
+  @is_playing = not @is_over()
+}
