@@ -94,3 +94,16 @@ main {
 .dial button { border-color: var(--edge); background: var(--night) }
 .go { min-height: 44px; font-size: 1.05rem; font-weight: 700 }
 .go[aria-disabled="true"] { opacity: 0.5 }
+
+/* What came of a throw */
+
+.verdict { padding: 0 2px }
+.verdict strong { font-size: 1.1rem }
+.verdict p { margin: 0; color: var(--faint) }
+.good { color: #6ee7a0 }
+.bad { color: #ff9c94 }
+
+.contacts { display: grid; gap: 5px; margin: 10px 0 0; padding: 0 4px; list-style: none }
+.contacts li { display: flex; gap: 8px; align-items: center; margin: 0 }
+.marker { flex: none; width: 20px; border-radius: 50%; color: #fff; font-size: 0.75rem; font-weight: 700; line-height: 20px; text-align: center }
+.when { flex: none; margin-left: auto; color: var(--faint); font-variant-numeric: tabular-nums }

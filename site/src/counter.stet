@@ -20,6 +20,23 @@ pub view Counter() {
       }
     </div>
     <launcher.Launcher/>
+    <Verdict/>
+  </div>
+}
+
+view Verdict() {
+  <div class="verdict" role="status">
+    if game.is_in_air {
+      <strong>"In the air…"</strong>
+    } else if game.shift.landed.last() is some(attempt) {
+      (headline, detail) = wording.verdict(attempt.flight)
+      <strong class={if attempt.flight.is_caught() { "good" } else { "bad" }}>
+        {headline}
+      </strong>
+      <p>{detail}</p>
+    } else {
+      <p>"Set an angle and a speed, and then throw."</p>
+    }
   </div>
 }
 

@@ -1,9 +1,12 @@
 // The two views of the station, side by side.
 import browser
+import ./drawing/markers { marker_color }
 import ./drawing/pen { Pen }
 import ./drawing/scene { draw_scene }
 import ./game
+import ./rules/course { seconds_at }
 import ./rules/line { Viewpoint }
+import ./wording
 
 table heading(viewpoint: Viewpoint) -> Str {
   :inside  => "From inside"
@@ -23,7 +26,24 @@ pub view Picture(viewpoint: Viewpoint) {
       aria-label="The station, {caption(viewpoint)}"
       on.mount={await paint(element, viewpoint)}
     ></canvas>
+    <Contacts/>
   </section>
+}
+
+view Contacts() {
+  <ol class="contacts" aria-label="Contacts">
+    if game.shown is some(shown) {
+      for index, contact in shown.contacts() key index {
+        <li>
+          <span class="marker" style.background-color={marker_color(contact.event)}>
+            "{index + 1}"
+          </span>
+          <span class="what">{wording.event(shown.attempt.flight, contact.event)}</span>
+          <span class="when">{wording.time(seconds_at(contact.tick))}</span>
+        </li>
+      }
+    }
+  </ol>
 }
 
 fn paint(canvas: HTMLCanvasElement, viewpoint: Viewpoint) {

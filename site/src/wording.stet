@@ -1,6 +1,10 @@
 // Puts the rules' values into words.
+import ./rules/contact { Event }
+import ./rules/fixture { Obstacle }
+import ./rules/flight { Flight }
 import ./rules/resident { Person }
 import ./rules/round { Order }
+import ./rules/shortfall { shortfall }
 
 // A person's name in the middle of a sentence.
 fn name(person: Person) -> Str {
@@ -24,4 +28,69 @@ expect [6.5, 6.501, 0.1 * 3.0].map(speed) == ["6.5 m/s", "6.6 m/s", "0.3 m/s"]
 pub fn angle(degrees: Int) -> Text {
   if degrees == 0 { return "straight up" }
   "{degrees.abs()}° {if degrees < 0 { "left" } else { "right" }}"
+}
+
+pub fn time(seconds: F64) -> Text { "{seconds.to_fixed(2)} s" }
+
+fn distance(meters: F64) -> Text { "{max(meters, 0.1).to_fixed(1)} m" }
+
+table obstacle_name(obstacle: Obstacle) -> Str {
+  :floor => "the floor"
+  :hub   => "the hub"
+  :tree  => "a tree"
+  :spoke => "a spoke"
+  :tower => "the tower"
+}
+
+// One line of the list of contacts.
+pub fn event(flight: Flight, happening: Event) -> Text {
+  match happening {
+    :warmed => "Warmed by the lamp"
+    :passed(person, :not_hers) => "Passed {name(person)}, who didn't order it"
+    :passed(person, :cold) => "Too cold for {name(person)}"
+    :passed(person, :too_fast(slowest)) => "Too fast for {name(person)}, at {speed(slowest)}"
+    :ended(:caught) =>
+      "Caught by {name(flight.course.order.recipient.person)}, at {catch_speed(flight)}"
+    :ended(:hit(obstacle)) => "Hit {obstacle_name(obstacle)}"
+    :ended(:adrift) => "Still adrift, and fetched back"
+  }
+}
+
+fn catch_speed(flight: Flight) -> Text {
+  speed(flight.course.order.recipient.relative_speed(flight.course.line, flight.duration()))
+}
+
+// What came of a throw, as a headline and a sentence.
+pub fn verdict(flight: Flight) -> (Text, Text) {
+  order = flight.course.order
+  person = order.recipient.person
+  headline = match flight.ending {
+    :caught => return ("Delivered!", thanks(person))
+    :hit(obstacle) => "It hit {obstacle_name(obstacle)}."
+    :adrift => "It never came down."
+  }
+
+  match shortfall(flight) {
+    :wide_of_lamp(meters) => (headline, "It missed the heat lamp by {distance(meters)}.")
+    :out_of_reach(meters) if meters <= 0.0 => (headline, "It was only just coming within reach.")
+    :out_of_reach(meters) => (headline, "It was {distance(meters)} out of {whose(person)} reach.")
+    :too_fast(slowest) => (
+      "Too fast!",
+      "It passed {name(person)} at {speed(slowest)}, and {whose(person)} limit is {speed(order.recipient.catch_limit)}.",
+    )
+  }
+}
+
+fn whose(person: Person) -> Text {
+  if person == :you { "your" } else { "{person.title}'s" }
+}
+
+table thanks(person: Person) -> Str {
+  :you   => "Piping hot, and you never took a step."
+  :mina  => "“Not a crumb out of place,” says Mina."
+  :odile => "“Soft as a feather, dear,” says Odile."
+  :priya => "“I thought that was going to miss,” says Priya."
+  :wen   => "“Right on time,” says Wen."
+  :zora  => "“I watched it all the way up,” says Zora."
+  :juno  => "“Didn't even slow down!” shouts Juno."
 }

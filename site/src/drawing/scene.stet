@@ -6,6 +6,7 @@ import ../rules/round { Round, thrower }
 import ../rules/vector { Vector }
 import ./backdrop { draw_hull, draw_space, draw_village }
 import ./camera { Camera, picture_size }
+import ./markers { draw_markers }
 import ./obstacles { draw_obstacles }
 import ./pen { Pen }
 import ./people { Pose, draw_lamp, draw_name_tag, draw_reach, draw_resident }
@@ -51,6 +52,7 @@ pub fn draw_scene(pen: Pen, pixels: F64, scene: Scene, viewpoint: Viewpoint) {
 
   draw_name_tag(pen, camera, thrower)
   for order in scene.round.orders { draw_name_tag(pen, camera, order.recipient) }
+  if scene.flight is some(flight) { draw_markers(pen, camera, flight) }
 }
 
 fn draw_goal(pen: Pen, scene: Scene) {
