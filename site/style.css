@@ -46,7 +46,10 @@ html, body { background: var(--night) }
 
 main {
   display: grid;
-  grid-template: "counter inside outside" / 300px minmax(0, 1fr) minmax(0, 1fr);
+  grid-template:
+    "counter replay replay" auto
+    "counter inside outside" 1fr
+    / 300px minmax(0, 1fr) minmax(0, 1fr);
   gap: 12px 20px;
   align-items: start;
 }
@@ -107,3 +110,11 @@ main {
 .contacts li { display: flex; gap: 8px; align-items: center; margin: 0 }
 .marker { flex: none; width: 20px; border-radius: 50%; color: #fff; font-size: 0.75rem; font-weight: 700; line-height: 20px; text-align: center }
 .when { flex: none; margin-left: auto; color: var(--faint); font-variant-numeric: tabular-nums }
+
+/* The replay bar */
+
+.replay { grid-area: replay; display: flex; gap: 12px; align-items: center; padding: 6px 12px 6px 6px; border-radius: 14px; background: var(--panel) }
+.replay button { flex: none; width: 100px; border-color: var(--edge); background: var(--night) }
+.replay [type="range"] { flex: 1; min-width: 0 }
+.replay label { flex: none; color: var(--faint) }
+.clock { flex: none; width: 3.6em; font-variant-numeric: tabular-nums }

@@ -1,6 +1,7 @@
 // Catch on the Ring: throw lunches to your neighbors inside a spinning space station.
 import ./counter
 import ./game
+import ./replay
 import ./rules/rounds { rounds }
 import ./stage
 
@@ -14,6 +15,7 @@ view Page() {
       <counter.Counter/>
       <stage.Picture viewpoint={:inside}/>
       <stage.Picture viewpoint={:outside}/>
+      <replay.ReplayBar/>
     </main>
   </div>
 }

@@ -19,6 +19,7 @@ pub var aim = first_aim
 // The latest attempt. The views show it until the player starts to aim again.
 pub var playback: Playback? = none
 var is_aiming = true
+pub var is_slow = false
 
 // How far the station has turned while the player aims, in radians.
 var phase = 0.0
@@ -87,6 +88,27 @@ fn land() {
   if @shift.is_delivered(@lunch) { @lunch = @shift.next_lunch() else @lunch }
 }
 
+// Skips to the landing of a parcel that's in the air. Otherwise it plays or pauses the replay.
+pub fn skip_or_replay() {
+  if @shift.in_air is some(flying) {
+    seek(flying.flight.end)
+    land()
+  } else if edit @playback is some(playback) {
+    if @is_aiming { playback.seek(0) }
+    playback.toggle()
+    @is_aiming = false
+  }
+}
+
+pub fn seek(tick: Int) {
+  if edit @playback is some(playback) {
+    playback.seek(tick)
+    @is_aiming = false
+  }
+}
+
+pub fn set_slow(is_on: Bool) { @is_slow = is_on }
+
 task keep_time {
   var last_frame = await Window.next_frame()
   loop {
@@ -105,6 +127,9 @@ fn idle(seconds: F64) {
 }
 
 fn play(seconds: F64) {
-  if edit @playback is some(playback) { playback.advance(seconds) }
+  if edit @playback is some(playback) {
+    playback.advance(if @is_slow { seconds / 3.0 } else { seconds })
+  }
+
   if @is_in_air and @playback?.is_over() == true { land() }
 }

@@ -35,7 +35,7 @@ pub fn draw_scene(pen: Pen, pixels: F64, scene: Scene, viewpoint: Viewpoint) {
   pen.placed(Vector {}, camera.sky_turn(), () => draw_space(pen))
   pen.placed(Vector {}, camera.station_turn(), () => {
     draw_village(pen)
-    if not scene.fed.has(scene.lunch) { draw_goal(pen, scene) }
+    draw_goal(pen, scene)
     draw_obstacles(pen, scene.round.fixtures)
     draw_hull(pen)
   })

@@ -1,5 +1,6 @@
 // The one clock that both views read while they show an attempt.
 import ./contact { Contact }
+import ./course { seconds_at, ticks_a_second }
 import ./shift { Attempt }
 
 pub type Playback {
@@ -23,4 +24,19 @@ pub fn Playback.advance(edit self, seconds: F64) {
   if not @is_playing { return }
   @seconds = min(@seconds + seconds, @attempt.flight.duration())
   @is_playing = not @is_over()
+}
+
+pub fn Playback.seek(edit self, tick: Int) {
+  @seconds = seconds_at(tick.clamp(0, @attempt.flight.end))
+  @is_playing = false
+}
+
+// Pauses or goes on. At the end, it starts over.
+pub fn Playback.toggle(edit self) {
+  if @is_over() { @seconds = 0.0 }
+  @is_playing = not @is_playing
+}
+
+pub fn Playback.tick(self) -> Int {
+  (@seconds * F64(ticks_a_second)).round().to_int_clamped(0, @attempt.flight.end)
 }

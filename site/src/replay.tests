@@ -1,0 +1,58 @@
+import test_tabs { css, wait }
+import ./helpers { is_painted, minas_color, open_round, order_notes, throw_and_wait }
+
+with test_tabs
+
+test "there's nothing to replay before the first throw" {
+  tab = open_round()
+  expect tab.is_disabled("Replay") and tab.is_disabled("Time since the throw")
+}
+
+test "Skip lands the parcel at once" {
+  tab = open_round(name: "Round 11: Stand still")
+  throw_and_wait(tab, -90, 75, time: 1s)
+  tab.click("Skip")
+  expect order_notes(tab) == ["Delivered"]
+  expect tab.texts(css(".clock")) == ["10.29 s"]
+}
+
+test "a replay shows the catch again, and delivers nothing more" {
+  tab = open_round(name: "Round 2: Against the spin")
+  throw_and_wait(tab, -90, 95)
+  tab.click("Replay")
+  wait(1s)
+  expect tab.count(css(".contacts li")) == 0
+  expect order_notes(tab) == ["Delivered", "Catches up to 13.0 m/s"]
+  tab.click("Pause")
+  paused_at = tab.texts(css(".clock"))
+  wait(3s)
+  expect tab.texts(css(".clock")) == paused_at
+  tab.click("Replay")
+  wait(2s)
+
+  // It's 13.25 m from the axle by then, so its speed squared has grown by 0.36 × (13.25² - 12.5²).
+  expect tab.texts(css(".what")) == ["Caught by Priya, at 9.9 m/s", "Caught by Priya, at 9.9 m/s"]
+  expect order_notes(tab) == ["Delivered", "Catches up to 13.0 m/s"]
+}
+
+test "the slider winds both views back, even after the aim has changed" {
+  tab = open_round()
+  throw_and_wait(tab, -30, 80, time: 4s)
+  tab.click("Throw harder")
+  tab.type("Time since the throw", "100")
+  wait(400ms)
+  expect tab.texts(css(".clock")) == ["1.00 s"] and tab.count(css(".contacts li")) == 0
+  expect is_painted(tab, "outside", 3.5, 5.57, minas_color)
+  expect is_painted(tab, "inside", -0.26, 6.57, minas_color)
+  expect not is_painted(tab, "outside", 5.25, 2.11, minas_color)
+  expect not is_painted(tab, "inside", 1.61, 5.42, minas_color)
+}
+
+test "slow motion takes three times as long" {
+  tab = open_round()
+  tab.click("Slow motion")
+  throw_and_wait(tab, 15, 99, time: 2800ms)
+  expect order_notes(tab) == ["Catches up to 12.0 m/s"]
+  wait(1s)
+  expect order_notes(tab) == ["Delivered"] and tab.texts(css(".clock")) == ["1.10 s"]
+}
