@@ -118,3 +118,6 @@ main {
 .replay [type="range"] { flex: 1; min-width: 0 }
 .replay label { flex: none; color: var(--faint) }
 .clock { flex: none; width: 3.6em; font-variant-numeric: tabular-nums }
+
+.inside canvas { cursor: crosshair; touch-action: none }
+.legend { margin: 10px 4px 0; color: var(--faint); font-size: 0.85rem }

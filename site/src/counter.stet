@@ -35,7 +35,9 @@ view Verdict() {
       </strong>
       <p>{detail}</p>
     } else {
-      <p>"Set an angle and a speed, and then throw."</p>
+      <p>
+        "Drag in the inside view to aim, or use the sliders. The dots show how the flight will begin."
+      </p>
     }
   </div>
 }

@@ -2,6 +2,7 @@
 import math { tau }
 import ./drawing/scene { Scene }
 import ./rules/aim { Aim }
+import ./rules/guide { Guide }
 import ./rules/playback { Playback }
 import ./rules/rounds { rounds }
 import ./rules/shift { Shift }
@@ -26,11 +27,19 @@ var phase = 0.0
 
 pub live shown: Playback? = if @is_aiming { none } else { @playback }
 pub live is_in_air = @shift.in_air is not none
+live guide: Guide? = if @shift.is_complete() { none } else { Guide(@shift, @lunch, @aim) }
 
 pub live scene = if @shown is some(shown) { flight_scene(shown) } else { aiming_scene() }
 
 fn aiming_scene() -> Scene {
-  Scene { round: @shift.round, phase: @phase, seconds: 0.0, lunch: @lunch, fed: @shift.delivered() }
+  Scene {
+    round: @shift.round,
+    phase: @phase,
+    seconds: 0.0,
+    lunch: @lunch,
+    fed: @shift.delivered(),
+    guide: @guide,
+  }
 }
 
 // A replay of a delivery shows her waiting for it again, though it stays delivered.

@@ -2,10 +2,11 @@
 import test_tabs { BrowserTab, css, open_blank_tab, wait }
 
 // Reduced motion holds the station still until the throw, so the outside view is predictable.
-pub fn open_round(name: Str = "Round 1: Next door") -> BrowserTab {
+pub fn open_round(name: Str = "Round 1: Next door", has_touch: Bool = false) -> BrowserTab {
   tab = open_blank_tab()
   tab.set_reduced_motion(true)
   tab.resize(1360, 800)
+  if has_touch { tab.add_touch_screen() }
   tab.visit("/")
   tab.set_frame_rate(5)
   tab.click(name)
@@ -27,11 +28,14 @@ pub fn readings(tab: BrowserTab) -> List<Text> { tab.texts(css(".reading")) }
 
 pub fn order_notes(tab: BrowserTab) -> List<Text> { tab.texts(css(".ticket small")) }
 
+// How far into a picture a place is, given its meters from the axle.
+pub fn pixels(tab: BrowserTab, meters: F64) -> F64 {
+  (meters / 34.0 + 0.5) * tab.bounding_box(css(".inside canvas")).width
+}
+
 // Whether the picture has this color at a place, given in meters right of and below the axle.
 pub fn is_painted(tab: BrowserTab, view: Str, x: F64, y: F64, color: (Int, Int, Int)) -> Bool {
-  canvas = css(".{view} canvas")
-  width = tab.bounding_box(canvas).width
-  found = tab.color_at(canvas, (x / 34.0 + 0.5) * width, (y / 34.0 + 0.5) * width)
+  found = tab.color_at(css(".{view} canvas"), pixels(tab, x), pixels(tab, y))
   (found.r - color.0).abs() + (found.g - color.1).abs() + (found.b - color.2).abs() < 40
 }
 

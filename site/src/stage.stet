@@ -1,9 +1,11 @@
 // The two views of the station, side by side.
 import browser
+import ./drawing/aiming { aim_for_point }
 import ./drawing/markers { marker_color }
 import ./drawing/pen { Pen }
 import ./drawing/scene { draw_scene }
 import ./game
+import ./rules/aim { Aim }
 import ./rules/course { seconds_at }
 import ./rules/line { Viewpoint }
 import ./wording
@@ -18,6 +20,36 @@ table caption(viewpoint: Viewpoint) -> Str {
   :outside => "where the parcel flies straight"
 }
 
+table legend(viewpoint: Viewpoint) -> Str {
+  :inside  => "The arrow is your throw. Each miss leaves a gray trail, and adds to the dots."
+  :outside => "The gray arrow is the floor's own speed. Your throw adds to it."
+}
+
+// The pointer that's aiming, and the aim to go back to if the browser takes the gesture away.
+data Drag { pointer: Int, aim_before: Aim }
+
+var drag: Drag? = none
+
+fn start_drag(event: PointerEvent) {
+  if event.button != 0 or @drag is not none { return }
+  @drag = Drag { pointer: event.id, aim_before: game.aim }
+  follow_drag(event)
+}
+
+fn follow_drag(event: PointerEvent) {
+  if @drag?.pointer != event.id { return }
+  game.set_aim(aim_for_point(event.x / event.width, event.y / event.height))
+}
+
+fn end_drag(event: PointerEvent) {
+  if @drag?.pointer == event.id { @drag = none }
+}
+
+fn cancel_drag(event: PointerEvent) {
+  if @drag is some(drag) and drag.pointer == event.id { game.set_aim(drag.aim_before) }
+  end_drag(event)
+}
+
 pub view Picture(viewpoint: Viewpoint) {
   <section class="picture {viewpoint.name}" aria-label={heading(viewpoint)}>
     <h3>{heading(viewpoint)} " " <small>{caption(viewpoint)}</small></h3>
@@ -25,7 +57,13 @@ pub view Picture(viewpoint: Viewpoint) {
       role="img"
       aria-label="The station, {caption(viewpoint)}"
       on.mount={await paint(element, viewpoint)}
+      on.pointerdown={if viewpoint == :inside { start_drag(event) }}
+      on.pointermove={follow_drag(event)}
+      on.pointerup={end_drag(event)}
+      on.pointercancel={cancel_drag(event)}
+      on.lostpointercapture={end_drag(event)}
     ></canvas>
+    if game.shown is none { <p class="legend">{legend(viewpoint)}</p> }
     <Contacts/>
   </section>
 }

@@ -1,5 +1,5 @@
 import test_tabs { BrowserTab, css, wait }
-import ./helpers { is_painted, open_round, throw_and_wait }
+import ./helpers { aim_at, is_painted, minas_color, open_round, pixels, readings, throw_and_wait }
 
 with test_tabs
 
@@ -53,4 +53,46 @@ test "the verdict waits for the landing, and stays while the next throw is aimed
   tab.click("Throw harder")
   expect tab.texts(css(".verdict strong")) == ["It hit the floor."]
   expect contacts(tab).is_empty()
+}
+
+const inside = css(".inside canvas")
+
+// The thrower's hands are 12.5 m below the axle, and an arrow is 0.72 m long for each m/s.
+test "dragging puts the arrow's tip under the pointer, until the button is let go" {
+  tab = open_round()
+  tab.point_at(inside, pixels(tab, 4.32), pixels(tab, 12.5 - 5.76))
+  expect readings(tab) == ["straight up", "6.0 m/s"]
+  tab.pointer_down()
+  expect readings(tab) == ["37° right", "10.0 m/s"]
+  tab.point_at(inside, pixels(tab, -20.0), pixels(tab, 14.0))
+  expect readings(tab) == ["90° left", "16.0 m/s"]
+  tab.pointer_up()
+  tab.point_at(inside, pixels(tab, 0.0), pixels(tab, 0.0))
+  tab.click(css(".outside canvas"))
+  expect readings(tab) == ["90° left", "16.0 m/s"]
+}
+
+test "a second finger doesn't aim, and a touch that's interrupted puts the aim back" {
+  tab = open_round(has_touch: true)
+  tab.finger_down(inside, pixels(tab, 4.32), pixels(tab, 12.5 - 5.76))
+  tab.finger_down(inside, pixels(tab, -5.0), pixels(tab, 0.0), finger: 2)
+  expect readings(tab) == ["37° right", "10.0 m/s"]
+  tab.cancel_touch()
+  expect readings(tab) == ["straight up", "6.0 m/s"]
+}
+
+test "the dots show only the start of the flight, until enough throws have missed" {
+  tab = open_round()
+
+  // This throw is at (3.5, -6.93) m/s, and these are its places at 0.4 s and at 1.6 s.
+  aim_at(tab, -30, 80)
+  wait(400ms)
+  expect is_painted(tab, "outside", 1.4, 9.73, minas_color)
+  expect is_painted(tab, "inside", -0.95, 9.78, minas_color)
+  expect not is_painted(tab, "outside", 5.6, 1.41, minas_color)
+  expect not is_painted(tab, "inside", 2.05, 5.4, minas_color)
+  for _ in 0..5 { throw_and_wait(tab, 90, 10, time: 1200ms) }
+  aim_at(tab, -30, 80)
+  wait(400ms)
+  expect is_painted(tab, "inside", 2.05, 5.4, minas_color)
 }

@@ -1,9 +1,11 @@
 // Puts a picture together. Both views are drawn by this one function, from the same Scene.
 import browser
 import ../rules/flight { Flight }
+import ../rules/guide { Guide }
 import ../rules/line { Viewpoint }
 import ../rules/round { Round, thrower }
 import ../rules/vector { Vector }
+import ./aiming { draw_guide }
 import ./backdrop { draw_hull, draw_space, draw_village }
 import ./camera { Camera, picture_size }
 import ./markers { draw_markers }
@@ -22,6 +24,7 @@ pub data Scene {
   lunch: Int,
   fed: List<Int>,
   flight: Flight? = none,
+  guide: Guide? = none,
 }
 
 // `pixels` is the width of the pen's canvas, which is square.
@@ -50,6 +53,7 @@ pub fn draw_scene(pen: Pen, pixels: F64, scene: Scene, viewpoint: Viewpoint) {
     draw_flying_parcel(pen, camera, flight)
   }
 
+  if scene.guide is some(guide) { draw_guide(pen, camera, guide) }
   draw_name_tag(pen, camera, thrower)
   for order in scene.round.orders { draw_name_tag(pen, camera, order.recipient) }
   if scene.flight is some(flight) { draw_markers(pen, camera, flight) }

@@ -28,3 +28,18 @@ pub fn Aim.nudged(self, degrees: Int, tenths: Int) -> Aim {
     speed: (@speed + tenths).clamp(lowest_speed, highest_speed),
   }
 }
+
+// The allowed aim that's nearest to a velocity. One that points downward is leveled.
+pub fn Aim.toward(velocity: Vector) -> Aim {
+  degrees = velocity.x.atan2(-velocity.y).to_degrees()
+  Aim {
+    angle: degrees.round().to_int_clamped(-widest_angle, widest_angle),
+    speed: (velocity.length() * 10.0).round().to_int_clamped(lowest_speed, highest_speed),
+  }
+}
+
+test "an aim can be read back from its velocity" (aim: Aim) {
+  expect Aim.toward(aim.velocity()) == aim
+}
+
+expect Aim.toward(Vector { x: -30.0, y: 5.0 }) == Aim { angle: -90, speed: 160 }

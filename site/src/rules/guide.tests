@@ -1,0 +1,22 @@
+import ./samples { fumble, order_for, round_of, skim }
+
+fn after_misses(count: Int) -> Shift {
+  var shift = Shift(round_of([order_for(:mina, -90.0, 8.0), order_for(:wen, 90.0, 8.0)]))
+  for miss in 0..count {
+    _ = shift.throw(0, fumble.nudged(-miss, 0))
+    shift.land()
+  }
+
+  shift
+}
+
+test "the preview grows by a sixth with each miss, up to the whole flight" {
+  // This flight lasts 2.44 s.
+  shown = [0, 2, 5, 9].map(misses => Guide(after_misses(misses), 0, skim).seconds)
+  expect shown == [0.8, 1.22, 2.44, 2.44]
+}
+
+test "the last three misses are kept, and only for the lunch that they were with" {
+  expect Guide(after_misses(5), 0, skim).misses.map(flight => flight.aim.angle) == [88, 87, 86]
+  expect Guide(after_misses(5), 1, skim).misses.is_empty()
+}
