@@ -121,3 +121,20 @@ main {
 
 .inside canvas { cursor: crosshair; touch-action: none }
 .legend { margin: 10px 4px 0; color: var(--faint); font-size: 0.85rem }
+
+/* Stars, hints and the end of a round */
+
+.outcome { display: grid; gap: 10px }
+.outcome p { margin: 0 }
+.tally { padding: 0 2px; color: var(--faint); font-size: 0.85rem }
+.hint { padding: 0 2px; border: 0 }
+.hint summary { padding: 0; color: var(--gold) }
+
+.stars { color: #3b467c; line-height: 1; white-space: nowrap }
+.earned { color: var(--gold) }
+.rounds .stars { font-size: 0.62rem }
+.total { flex: none; margin: 0; color: var(--gold); font-weight: 700 }
+
+.result { display: grid; gap: 8px; justify-items: center; padding: 14px; border: 1px solid var(--gold); border-radius: 14px; text-align: center }
+.result .stars { font-size: 2rem }
+.finale { color: var(--gold); font-weight: 700 }

@@ -1,6 +1,7 @@
 // Catch on the Ring: throw lunches to your neighbors inside a spinning space station.
 import ./counter
 import ./game
+import ./outcome
 import ./replay
 import ./rules/rounds { rounds }
 import ./stage
@@ -10,6 +11,7 @@ view Page() {
     <header class="masthead">
       <h1>"Catch on the Ring"</h1>
       <RoundPicker/>
+      <p class="total">"★ {game.total_stars} / {3 * rounds.size}"</p>
     </header>
     <main>
       <counter.Counter/>
@@ -29,7 +31,8 @@ view RoundPicker() {
         aria-current={if index == game.round_index { "step" } else { "false" }}
         on.click={game.start_round(index)}
       >
-        "{index + 1}"
+        <span class="number">"{index + 1}"</span>
+        <outcome.StarRow stars={game.progress.stars(round.title)}/>
       </button>
     }
   </nav>

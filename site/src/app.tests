@@ -7,7 +7,7 @@ test "the page opens on the first round, and any other can be chosen" {
   expect tab.texts(css("h2")) == ["Next door"]
   tab.click("Round 9: Boomerang")
   expect tab.texts(css("h2")) == ["Boomerang"] and tab.is_visible("Round 9 of 12")
-  expect tab.texts(css("[aria-current=step]")) == ["9"]
+  expect tab.texts(css("[aria-current=step] .number")) == ["9"]
 }
 
 test "each order says whose it is and how fast it may arrive, and one is chosen at a time" {

@@ -3,6 +3,7 @@ import icons { Icon }
 import ./drawing/people { color_of }
 import ./game
 import ./launcher
+import ./outcome
 import ./rules/round { Dish, Order }
 import ./rules/rounds { rounds }
 import ./wording
@@ -20,25 +21,7 @@ pub view Counter() {
       }
     </div>
     <launcher.Launcher/>
-    <Verdict/>
-  </div>
-}
-
-view Verdict() {
-  <div class="verdict" role="status">
-    if game.is_in_air {
-      <strong>"In the air…"</strong>
-    } else if game.shift.landed.last() is some(attempt) {
-      (headline, detail) = wording.verdict(attempt.flight)
-      <strong class={if attempt.flight.is_caught() { "good" } else { "bad" }}>
-        {headline}
-      </strong>
-      <p>{detail}</p>
-    } else {
-      <p>
-        "Drag in the inside view to aim, or use the sliders. The dots show how the flight will begin."
-      </p>
-    }
+    <outcome.Outcome/>
   </div>
 }
 

@@ -1,17 +1,30 @@
 // The state of play, and everything that changes it.
 import math { tau }
+import storage
 import ./drawing/scene { Scene }
 import ./rules/aim { Aim }
 import ./rules/guide { Guide }
 import ./rules/playback { Playback }
+import ./rules/progress { Progress }
 import ./rules/rounds { rounds }
 import ./rules/shift { Shift }
 import ./rules/station { spin }
 
 const first_aim = Aim { angle: 0, speed: 60 }
 
-pub var round_index = 0
-pub var shift = Shift(rounds[0])
+live saved = storage.slot("progress", Progress {})
+pub live progress = @saved.value
+pub live total_stars = @progress.total(rounds)
+
+pub var round_index = @progress.first_unfinished(rounds) else 0
+pub var shift = Shift(rounds[@round_index])
+
+// After the last round comes any that was skipped.
+pub live next_round: Int? = if @round_index + 1 < rounds.size {
+  @round_index + 1
+} else {
+  @progress.first_unfinished(rounds)
+}
 
 // The lunch that the next throw is for.
 pub var lunch = 0
@@ -85,7 +98,12 @@ fn resume_aiming() {
 
 fn current_turn() -> F64 { @scene.phase + spin * @scene.seconds }
 
-pub fn throw() {
+// What the main button does.
+pub fn throw_or_move_on() {
+  if @shift.is_complete() { start_round(@next_round else 0) } else { throw() }
+}
+
+fn throw() {
   if not @shift.throw(@lunch, @aim) { return }
   attempt = @shift.in_air else panic("a throw left nothing in the air")
   @playback = Playback(attempt, current_turn())
@@ -95,6 +113,10 @@ pub fn throw() {
 fn land() {
   @shift.land()
   if @shift.is_delivered(@lunch) { @lunch = @shift.next_lunch() else @lunch }
+  if @shift.is_complete() {
+    (title, stars) = (copy @shift.round.title, @shift.stars())
+    @saved.change(it => it.record(title, stars))
+  }
 }
 
 // Skips to the landing of a parcel that's in the air. Otherwise it plays or pauses the replay.

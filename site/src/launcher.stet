@@ -31,10 +31,16 @@ pub view Launcher() {
     <button
       id="throw"
       class="primary go"
-      aria-disabled={not game.shift.can_throw(game.lunch)}
-      on.click={game.throw()}
+      aria-disabled={game.is_in_air}
+      on.click={game.throw_or_move_on()}
     >
-      "Throw"
+      if not game.shift.is_complete() {
+        "Throw"
+      } else if game.next_round is not none {
+        "Next round"
+      } else {
+        "Back to round 1"
+      }
     </button>
   </div>
 }

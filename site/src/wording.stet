@@ -1,4 +1,5 @@
 // Puts the rules' values into words.
+import ./rules/aim { Aim }
 import ./rules/contact { Event }
 import ./rules/fixture { Obstacle }
 import ./rules/flight { Flight }
@@ -93,4 +94,10 @@ table thanks(person: Person) -> Str {
   :wen   => "“Right on time,” says Wen."
   :zora  => "“I watched it all the way up,” says Zora."
   :juno  => "“Didn't even slow down!” shouts Juno."
+}
+
+// It gives the angle away, and leaves the player to find the speed.
+pub fn hint(solution: Aim) -> Text {
+  whole = (solution.speed - 1) / 10
+  "Aim {angle(solution.angle)}, at between {whole} and {whole + 1} m/s."
 }

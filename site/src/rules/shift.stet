@@ -84,8 +84,13 @@ pub fn Shift.misses(self, lunch: Int) -> List<Attempt> {
   @landed.filter(attempt => attempt.lunch == lunch and not attempt.flight.is_caught())
 }
 
+// A throw that works, once this lunch has been missed three times.
+pub fn Shift.hint(self, lunch: Int) -> Aim? {
+  if @misses(lunch).size >= 3 { @round.orders[lunch].solution } else { none }
+}
+
 // The most throws that earn three stars. Twice as many earn two.
-pub fn Shift.par(self) -> Int { 4 * @round.orders.size }
+pub fn Shift.par(self) -> Int { 3 * @round.orders.size }
 
 pub fn Shift.stars(self) -> Stars {
   claim (result > 0) == @is_complete()

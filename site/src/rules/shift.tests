@@ -35,7 +35,7 @@ fn stars_after(throws: Int) -> Stars {
 }
 
 expect Shift(two_lunches).stars() == 0
-expect [2, 8, 9, 16, 17].map(stars_after) == [3, 3, 2, 2, 1]
+expect [2, 6, 7, 12, 13].map(stars_after) == [3, 3, 2, 2, 1]
 
 type Lunch = Int where -1 <= it <= 2
 type Step = throw_well(Lunch) | throw_badly(Lunch) | land

@@ -1,0 +1,60 @@
+// What the page says after a throw, and at the end of a round.
+import ./game
+import ./rules/rounds { rounds }
+import ./rules/shift { Stars }
+import ./wording
+
+pub view Outcome() {
+  <div class="outcome">
+    <div class="verdict" role="status"><Verdict/></div>
+    if game.shift.is_complete() { <Result/> } else { <Tally/> }
+  </div>
+}
+
+view Verdict() {
+  if game.is_in_air {
+    <strong>"In the air…"</strong>
+  } else if game.shift.landed.last() is some(attempt) {
+    (headline, detail) = wording.verdict(attempt.flight)
+    <strong class={if attempt.flight.is_caught() { "good" } else { "bad" }}>
+      {headline}
+    </strong>
+    <p>{detail}</p>
+  } else {
+    <p>
+      "Drag in the inside view to aim, or use the sliders. The dots show how the flight begins."
+    </p>
+  }
+}
+
+view Tally() {
+  <p class="tally">
+    "{game.shift.landed.size.with_noun("throw", "throws")} so far. "
+    "Three stars for {game.shift.par()} or fewer."
+  </p>
+  if game.shift.hint(game.lunch) is some(aim) {
+    <details class="hint" key={game.lunch}>
+      <summary>"Ask for a hint"</summary>
+      <p>{wording.hint(aim)}</p>
+    </details>
+  }
+}
+
+view Result() {
+  <div class="result">
+    <StarRow stars={game.shift.stars()}/>
+    <p>"Round done in {game.shift.landed.size.with_noun("throw", "throws")}."</p>
+    <button class="small" on.click={game.start_round(game.round_index)}>"Play it again"</button>
+    if game.next_round is none {
+      <p class="finale">
+        "The whole ring has had lunch! You have {game.total_stars} of {3 * rounds.size} stars."
+      </p>
+    }
+  </div>
+}
+
+pub view StarRow(stars: Stars) {
+  <span class="stars" role="img" aria-label="{stars} of 3 stars">
+    for star in 1..=3 { <span class.earned={star <= stars}>"★"</span> }
+  </span>
+}

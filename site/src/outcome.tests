@@ -1,0 +1,101 @@
+import test_tabs { BrowserTab, css, open_tab }
+import ./helpers { aim_at, open_round, order_notes }
+
+with test_tabs
+
+fn throw_at_once(tab: BrowserTab, angle: Int, speed: Int) {
+  aim_at(tab, angle, speed)
+  tab.click("Throw")
+  tab.click("Skip")
+}
+
+fn finish_first_round(tab: BrowserTab, misses: Int) {
+  for _ in 0..misses { throw_at_once(tab, 90, 10) }
+  throw_at_once(tab, 15, 99)
+}
+
+fn stars_in(tab: BrowserTab, place: Str) -> Int { tab.count(css("{place} .earned")) }
+
+test "fewer throws earn more stars, and the best result is kept" {
+  tab = open_round()
+  finish_first_round(tab, 3)
+  expect tab.is_visible("Round done in 4 throws.") and stars_in(tab, ".result") == 2
+  tab.click("Play it again")
+  expect order_notes(tab) == ["Catches up to 12.0 m/s"]
+  expect tab.texts(css(".tally")) == ["0 throws so far. Three stars for 3 or fewer."]
+  finish_first_round(tab, 2)
+  expect stars_in(tab, ".result") == 3
+  tab.click("Play it again")
+  finish_first_round(tab, 6)
+  expect stars_in(tab, ".result") == 1 and stars_in(tab, ".rounds") == 3
+
+  tab.reload()
+  expect tab.texts(css("h2")) == ["Against the spin"]
+  expect stars_in(tab, ".rounds button:first-child") == 3
+  expect tab.texts(css(".total")) == ["★ 3 / 36"]
+}
+
+test "a replay adds no throw, and half a round earns no stars" {
+  tab = open_round(name: "Round 2: Against the spin")
+  throw_at_once(tab, -90, 95)
+  tab.click("Replay")
+  tab.type("Time since the throw", "220")
+  expect tab.texts(css(".tally")) == ["1 throw so far. Three stars for 6 or fewer."]
+  expect tab.texts(css(".total")) == ["★ 0 / 36"]
+}
+
+test "two tabs keep each other's stars" {
+  first = open_round()
+  second = open_round(name: "Round 9: Boomerang")
+  finish_first_round(first, 3)
+  throw_at_once(second, -38, 69)
+  first.reload()
+  expect first.texts(css(".total")) == ["★ 5 / 36"]
+}
+
+test "saved progress that makes no sense is ignored" {
+  tab = open_tab("/")
+  tab.store(:local, "progress", `{"best": {"Next door": 99}}`)
+  tab.reload()
+  expect tab.texts(css("h2")) == ["Next door"] and tab.texts(css(".total")) == ["★ 0 / 36"]
+}
+
+test "a hint is offered after three misses with one lunch" {
+  tab = open_round(name: "Round 2: Against the spin")
+  for _ in 0..3 {
+    expect not tab.is_visible("Ask for a hint")
+    throw_at_once(tab, 90, 10)
+  }
+
+  tab.click("Ask for a hint")
+  expect tab.texts(css(".hint p")) == ["Aim 85° left, at between 10 and 11 m/s."]
+  tab.click(css(".ticket strong", text: "Sandwich for Mina"))
+  expect not tab.is_visible("Ask for a hint")
+}
+
+test "the whole game can be played through" {
+  set_time_limit(120s)
+  tab = open_round()
+  for index, round in rounds {
+    if index > 0 { tab.click("Next round") }
+    expect tab.texts(css("h2")) == [round.title] and tab.count(css(".finale")) == 0
+    for order in round.orders {
+      throw_at_once(tab, order.solution.angle, order.solution.speed)
+    }
+  }
+
+  expect tab.texts(css(".finale")) == ["The whole ring has had lunch! You have 36 of 36 stars."]
+  tab.click("Back to round 1")
+  expect tab.texts(css("h2")) == ["Next door"]
+}
+
+test "after the last round, the game goes back to one that was skipped" {
+  tab = open_round(name: "Round 12: Rush hour")
+  for order in rounds[11].orders {
+    throw_at_once(tab, order.solution.angle, order.solution.speed)
+  }
+
+  expect tab.count(css(".finale")) == 0
+  tab.click("Next round")
+  expect tab.texts(css("h2")) == ["Next door"]
+}

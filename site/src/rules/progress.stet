@@ -1,0 +1,25 @@
+// What's kept between visits.
+import json { Json }
+import ./round { Round }
+import ./shift { Stars }
+
+// The best result in each round, by its title.
+pub data Progress { best: Map<Text, Stars> = Map() }
+pub Progress is Json
+
+pub fn Progress.stars(self, title: Str) -> Stars { @best.get(title) else 0 }
+
+pub fn Progress.record(edit self, title: Str, earned: Stars) {
+  claim @stars(title) == max(old @stars(title), earned)
+  claim every other, stars in old @best { @stars(other) >= stars }
+
+  @best[title] = max(@stars(title), earned)
+}
+
+pub fn Progress.total(self, rounds: [Round]) -> Int {
+  rounds.sum(round => Int(@stars(round.title)))
+}
+
+pub fn Progress.first_unfinished(self, rounds: [Round]) -> Int? {
+  rounds.find_where(round => @stars(round.title) == 0)
+}
