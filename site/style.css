@@ -13,7 +13,13 @@
   --font-heading: ui-rounded, "SF Pro Rounded", "Trebuchet MS", var(--font-sans);
 }
 
-.page { --background: var(--night); --foreground: var(--ink) }
+.page {
+  --background: var(--night);
+  --foreground: var(--ink);
+  --muted-foreground: var(--faint);
+  --border: var(--edge);
+}
+
 html, body { background: var(--night) }
 
 .page { max-width: 1760px; margin: 0 auto; padding: 0 20px 20px }
@@ -29,6 +35,7 @@ html, body { background: var(--night) }
   display: grid;
   flex: 0 1 46px;
   place-content: center;
+  gap: 1px;
   min-width: 36px;
   height: 40px;
   border: 1px solid var(--edge);
@@ -138,3 +145,11 @@ main {
 .result { display: grid; gap: 8px; justify-items: center; padding: 14px; border: 1px solid var(--gold); border-radius: 14px; text-align: center }
 .result .stars { font-size: 2rem }
 .finale { color: var(--gold); font-weight: 700 }
+
+/* The help */
+
+.help { width: min(36rem, 100vw - 24px); border-color: var(--edge); background: var(--panel) }
+.help h3 { margin: 18px 0 0; color: var(--gold); font-size: 1rem }
+.help h2 { outline: none }
+.help p { margin: 6px 0 0; color: var(--ink) }
+.help .shortcuts { margin-top: 8px }

@@ -1,17 +1,25 @@
 // Catch on the Ring: throw lunches to your neighbors inside a spinning space station.
+import icons { Icon }
 import ./counter
 import ./game
+import ./help
+import ./keys
 import ./outcome
 import ./replay
 import ./rules/rounds { rounds }
 import ./stage
 
 view Page() {
-  <div class="page dark">
+  var is_help_open = false
+
+  <div class="page dark" on.keydown={keys.press(event)}>
     <header class="masthead">
       <h1>"Catch on the Ring"</h1>
       <RoundPicker/>
       <p class="total">"★ {game.total_stars} / {3 * rounds.size}"</p>
+      <button class="icon ghost" aria-label="How to play" title="How to play" on.click={@is_help_open = true}>
+        <Icon name={icons.circle_question_mark}/>
+      </button>
     </header>
     <main>
       <counter.Counter/>
@@ -19,6 +27,7 @@ view Page() {
       <stage.Picture viewpoint={:outside}/>
       <replay.ReplayBar/>
     </main>
+    if @is_help_open { <help.Help on.close={@is_help_open = false}/> }
   </div>
 }
 

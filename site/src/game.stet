@@ -84,6 +84,14 @@ pub fn choose_lunch(chosen: Int) {
   resume_aiming()
 }
 
+pub fn choose_next_lunch() {
+  count = @shift.round.orders.size
+  for step in 1..=count {
+    candidate = (@lunch + step) % count
+    if not @shift.is_delivered(candidate) { return choose_lunch(candidate) }
+  }
+}
+
 pub fn set_aim(chosen: Aim) {
   @aim = chosen
   resume_aiming()

@@ -1,0 +1,29 @@
+// How to play, and why the flights curve.
+import widgets/dialog
+import widgets/shortcuts
+import ./keys
+
+pub view Help(on.close) {
+  <dialog.Dialog class="help" aria-label="How to play" on.close={on.close()}>
+    <h2 tabindex="-1" autofocus>"How to play"</h2>
+    <p>
+      "Pick a lunch, set an angle and a speed, and throw. Its owner catches it if it comes inside "
+      "her dashed circle, and no faster than her limit. Trees, spokes, towers, the hub and the floor "
+      "all stop it. The pale houses and the clouds don't."
+    </p>
+    <p>"Your own lunch is cold. Send it through the orange heat lamp before you catch it."</p>
+    <h3>"Why does it swerve?"</h3>
+    <p>
+      "It doesn't. There's no gravity here, only a floor that goes round every ten and a half "
+      "seconds. Once you let go, the parcel coasts in a straight line while the station turns "
+      "around it. The beads on its trail are half a second apart in both views."
+    </p>
+    <p>
+      "Your hands are already moving to the right at 7.5 m/s. Throw to the right, and the parcel "
+      "soon runs into the floor. Throw to the left, and you cancel some of that speed, so it floats."
+    </p>
+    <h3>"Keys"</h3>
+    <shortcuts.Sheet commands={keys.commands}/>
+    <footer><button class="primary" on.click={on.close()}>"Back to lunch"</button></footer>
+  </dialog.Dialog>
+}
