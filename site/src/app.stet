@@ -7,6 +7,7 @@ import ./keys
 import ./outcome
 import ./replay
 import ./rules/rounds { rounds }
+import ./sound
 import ./stage
 
 view Page() {
@@ -17,7 +18,13 @@ view Page() {
       <h1>"Catch on the Ring"</h1>
       <RoundPicker/>
       <p class="total">"★ {game.total_stars} / {3 * rounds.size}"</p>
-      <button class="icon ghost" aria-label="How to play" title="How to play" on.click={@is_help_open = true}>
+      <SoundButton/>
+      <button
+        class="icon ghost"
+        aria-label="How to play"
+        title="How to play"
+        on.click={@is_help_open = true}
+      >
         <Icon name={icons.circle_question_mark}/>
       </button>
     </header>
@@ -45,4 +52,12 @@ view RoundPicker() {
       </button>
     }
   </nav>
+}
+
+view SoundButton() {
+  live label = if sound.is_muted { "Turn sound on" } else { "Turn sound off" }
+
+  <button class="icon ghost" aria-label={@label} title={@label} on.click={sound.toggle()}>
+    if sound.is_muted { <Icon name={icons.volume_x}/> } else { <Icon name={icons.volume_2}/> }
+  </button>
 }

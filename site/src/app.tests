@@ -27,3 +27,18 @@ test "each order says whose it is and how fast it may arrive, and one is chosen 
   tab.click("Round 1: Next door")
   expect tab.texts(css("[aria-pressed=true] strong")) == ["Miso soup for Mina"]
 }
+
+test "turning the sound off is remembered" {
+  tab = open_tab("/")
+  tab.click("Turn sound off")
+  tab.reload()
+  tab.click("Turn sound on")
+  expect tab.is_visible("Turn sound off")
+}
+
+test "random clicking breaks nothing" {
+  set_time_limit(120s)
+  tab = open_tab("/")
+  tab.set_frame_rate(2)
+  tab.run_random_steps(60)
+}

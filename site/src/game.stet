@@ -9,6 +9,7 @@ import ./rules/progress { Progress }
 import ./rules/rounds { rounds }
 import ./rules/shift { Shift }
 import ./rules/station { spin }
+import ./sound
 
 const first_aim = Aim { angle: 0, speed: 60 }
 
@@ -34,6 +35,9 @@ pub var aim = first_aim
 pub var playback: Playback? = none
 var is_aiming = true
 pub var is_slow = false
+
+// The seconds for which the playback has been at its end.
+var afterglow = 0.0
 
 // How far the station has turned while the player aims, in radians.
 var phase = 0.0
@@ -65,6 +69,7 @@ fn flight_scene(shown: Playback) -> Scene {
     lunch: thrown,
     fed: @shift.delivered().filter(each => each != thrown or shown.is_over()),
     flight: shown.attempt.flight,
+    afterglow: @afterglow,
   }
 }
 
@@ -116,6 +121,8 @@ fn throw() {
   attempt = @shift.in_air else panic("a throw left nothing in the air")
   @playback = Playback(attempt, current_turn())
   @is_aiming = false
+  @afterglow = 0.0
+  sound.play_throw()
 }
 
 fn land() {
@@ -131,6 +138,7 @@ fn land() {
 pub fn skip_or_replay() {
   if @shift.in_air is some(flying) {
     seek(flying.flight.end)
+    sound.play_contact(:ended(flying.flight.ending))
     land()
   } else if edit @playback is some(playback) {
     if @is_aiming { playback.seek(0) }
@@ -160,15 +168,20 @@ task keep_time {
   }
 }
 
+fn wants_less_motion() -> Bool { Window.matches_media("(prefers-reduced-motion: reduce)") }
+
 fn idle(seconds: F64) {
-  if Window.matches_media("(prefers-reduced-motion: reduce)") { return }
-  @phase = (@phase + spin * seconds).floor_mod(tau)
+  if not wants_less_motion() { @phase = (@phase + spin * seconds).floor_mod(tau) }
 }
 
 fn play(seconds: F64) {
   if edit @playback is some(playback) {
-    playback.advance(if @is_slow { seconds / 3.0 } else { seconds })
+    for contact in playback.advance(if @is_slow { seconds / 3.0 } else { seconds }) {
+      sound.play_contact(contact.event)
+    }
   }
 
-  if @is_in_air and @playback?.is_over() == true { land() }
+  is_over = @playback?.is_over() == true
+  if is_over and @is_in_air { land() }
+  @afterglow = if is_over and not wants_less_motion() { @afterglow + seconds } else { 0.0 }
 }

@@ -7,6 +7,7 @@ import ../rules/round { Round, thrower }
 import ../rules/vector { Vector }
 import ./aiming { draw_guide }
 import ./backdrop { draw_hull, draw_space, draw_village }
+import ./burst { draw_burst }
 import ./camera { Camera, picture_size }
 import ./markers { draw_markers }
 import ./obstacles { draw_obstacles }
@@ -25,6 +26,9 @@ pub data Scene {
   fed: List<Int>,
   flight: Flight? = none,
   guide: Guide? = none,
+
+  // The time since the flight ended, for its burst of confetti or crumbs.
+  afterglow: F64 = 0.0,
 }
 
 // `pixels` is the width of the pen's canvas, which is square.
@@ -56,7 +60,10 @@ pub fn draw_scene(pen: Pen, pixels: F64, scene: Scene, viewpoint: Viewpoint) {
   if scene.guide is some(guide) { draw_guide(pen, camera, guide) }
   draw_name_tag(pen, camera, thrower)
   for order in scene.round.orders { draw_name_tag(pen, camera, order.recipient) }
-  if scene.flight is some(flight) { draw_markers(pen, camera, flight) }
+  if scene.flight is some(flight) {
+    draw_markers(pen, camera, flight)
+    draw_burst(pen, camera, flight, scene.afterglow)
+  }
 }
 
 fn draw_goal(pen: Pen, scene: Scene) {

@@ -20,10 +20,13 @@ pub fn Playback.is_over(self) -> Bool { @seconds >= @attempt.flight.duration() }
 
 pub fn Playback.contacts(self) -> List<Contact> { @attempt.flight.contacts_by(@seconds) }
 
-pub fn Playback.advance(edit self, seconds: F64) {
-  if not @is_playing { return }
+// Returns the contacts that happen in this time.
+pub fn Playback.advance(edit self, seconds: F64) -> List<Contact> {
+  if not @is_playing { return [] }
+  earlier = @contacts().size
   @seconds = min(@seconds + seconds, @attempt.flight.duration())
   @is_playing = not @is_over()
+  @contacts()[earlier..]
 }
 
 pub fn Playback.seek(edit self, tick: Int) {
