@@ -22,7 +22,8 @@
 
 html, body { background: var(--night) }
 
-.page { max-width: 1760px; margin: 0 auto; padding: 0 20px 20px }
+/* In a low window the page narrows, so that the pictures and a few contacts fit without scrolling. */
+.page { max-width: clamp(1040px, 200dvh - 70px, 1900px); margin: 0 auto; padding: 0 20px 20px }
 
 /* The top bar */
 
@@ -143,6 +144,7 @@ main {
 .total { flex: none; margin: 0; color: var(--gold); font-weight: 700 }
 
 .result { display: grid; gap: 8px; justify-items: center; padding: 14px; border: 1px solid var(--gold); border-radius: 14px; text-align: center }
+.result button { border-color: var(--edge); background: var(--panel) }
 .result .stars { font-size: 2rem }
 .finale { color: var(--gold); font-weight: 700 }
 
@@ -153,3 +155,70 @@ main {
 .help h2 { outline: none }
 .help p { margin: 6px 0 0; color: var(--ink) }
 .help .shortcuts { margin-top: 8px }
+
+/* On a tablet, the counter's parts go above and below the pictures. */
+@media (max-width: 999px) {
+  .masthead { flex-wrap: wrap; column-gap: 6px }
+  .masthead h1 { flex: 1 }
+  .rounds { flex: 0 0 100%; order: 1 }
+  .rounds button { flex: 1; min-width: 0 }
+
+  main {
+    grid-template:
+      "briefing orders"
+      "inside outside"
+      "launcher outcome"
+      "replay replay"
+      / minmax(0, 1fr) minmax(0, 1fr);
+  }
+
+  .counter { display: contents }
+  .briefing { grid-area: briefing }
+  .orders { grid-area: orders; grid-template-columns: repeat(auto-fit, minmax(160px, 1fr)) }
+  .launcher { grid-area: launcher }
+  .outcome { grid-area: outcome }
+  .picture .legend, .picture .contacts { min-height: 45px; align-content: start }
+}
+
+/* On a phone, the outside view sits beside the controls, so that both views show during a throw. */
+@media (max-width: 599px) {
+  .page { padding: 0 10px 20px }
+  .masthead { padding: 4px 0 8px; row-gap: 2px }
+  .masthead h1 { font-size: 1.1rem }
+  .rounds { gap: 2px }
+  .rounds button { height: 34px; border-radius: 7px; font-size: 0.8rem }
+  .rounds .stars { font-size: 0.5rem }
+
+  main {
+    grid-template:
+      "briefing briefing"
+      "orders orders"
+      "inside inside"
+      "launcher outside"
+      "outcome outcome"
+      "replay replay"
+      "contacts contacts"
+      / minmax(0, 1fr) minmax(0, 1fr);
+    gap: 8px;
+  }
+
+  .eyebrow, .picture h3 small, .picture .legend, .outside .contacts { display: none }
+  .briefing h2 { margin: 0; font-size: 1.1rem }
+  .orders { gap: 4px }
+  .ticket { gap: 0 6px; padding: 4px; font-size: 0.8rem }
+  .ticket small { font-size: 0.72rem }
+  .dish { width: 28px; height: 28px; font-size: 1rem }
+
+  .picture { display: contents }
+  .picture h3 { z-index: 1; margin: 4px 8px; font-size: 0.72rem; pointer-events: none }
+  .inside h3, .inside canvas { grid-area: inside }
+  .outside h3, .outside canvas { grid-area: outside }
+  .outside canvas { padding-top: 16px; box-sizing: content-box; border-radius: 14px; background: #0c1230 }
+  .inside .contacts { grid-area: contacts; margin: 0 }
+
+  .launcher { gap: 4px; align-self: stretch; padding: 8px }
+  .dial { gap: 0 4px }
+  .reading { font-size: 0.95rem }
+  .replay { flex-wrap: wrap; row-gap: 6px }
+  .replay label { flex-basis: 100%; padding: 0 6px 4px }
+}

@@ -44,6 +44,7 @@ view RoundPicker() {
       <button
         class="plain"
         aria-label="Round {index + 1}: {round.title}"
+        title={round.title}
         aria-current={if index == game.round_index { "step" } else { "false" }}
         on.click={game.start_round(index)}
       >

@@ -19,7 +19,7 @@ test "each order says whose it is and how fast it may arrive, and one is chosen 
     "Catches up to 7.0 m/s",
     "Catches up to 9.0 m/s",
     "Catches up to 14.0 m/s",
-    "Via the lamp, up to 11.0 m/s",
+    "Via lamp, up to 11.0 m/s",
   ]
 
   tab.click(css(".ticket strong", text: "Pizza for you"))
@@ -41,4 +41,16 @@ test "random clicking breaks nothing" {
   tab = open_tab("/")
   tab.set_frame_rate(2)
   tab.run_random_steps(60)
+}
+
+test "on a phone, both views and the Throw button fit on the screen together" {
+  tab = open_tab("/")
+  tab.resize(360, 640)
+  tab.click("Round 12: Rush hour")
+  expect not tab.overflows_horizontally(css("html"))
+  top = tab.bounding_box(css(".inside canvas")).y
+  for target in [css(".outside canvas"), css("#throw")] {
+    box = tab.bounding_box(target)
+    expect top < box.y and box.y + box.height - top <= 640.0
+  }
 }

@@ -8,6 +8,7 @@ import ./game
 import ./rules/aim { Aim }
 import ./rules/course { seconds_at }
 import ./rules/line { Viewpoint }
+import ./rules/playback { Playback }
 import ./wording
 
 table heading(viewpoint: Viewpoint) -> Str {
@@ -63,23 +64,24 @@ pub view Picture(viewpoint: Viewpoint) {
       on.pointercancel={cancel_drag(event)}
       on.lostpointercapture={end_drag(event)}
     ></canvas>
-    if game.shown is none { <p class="legend">{legend(viewpoint)}</p> }
-    <Contacts/>
+    if game.shown is some(shown) {
+      <Contacts shown={shown}/>
+    } else {
+      <p class="legend">{legend(viewpoint)}</p>
+    }
   </section>
 }
 
-view Contacts() {
+view Contacts(shown: Playback) {
   <ol class="contacts" aria-label="Contacts">
-    if game.shown is some(shown) {
-      for index, contact in shown.contacts() key index {
-        <li>
-          <span class="marker" style.background-color={marker_color(contact.event)}>
-            "{index + 1}"
-          </span>
-          <span class="what">{wording.event(shown.attempt.flight, contact.event)}</span>
-          <span class="when">{wording.time(seconds_at(contact.tick))}</span>
-        </li>
-      }
+    for index, contact in shown.contacts() key index {
+      <li>
+        <span class="marker" style.background-color={marker_color(contact.event)}>
+          "{index + 1}"
+        </span>
+        <span class="what">{wording.event(shown.attempt.flight, contact.event)}</span>
+        <span class="when">{wording.time(seconds_at(contact.tick))}</span>
+      </li>
     }
   </ol>
 }

@@ -21,7 +21,7 @@ pub fn order_title(order: Order) -> Text { "{order.dish.title} for {name(order.r
 
 pub fn order_terms(order: Order) -> Text {
   limit = speed(order.recipient.catch_limit)
-  if order.lamp is none { "Catches up to {limit}" } else { "Via the lamp, up to {limit}" }
+  if order.lamp is none { "Catches up to {limit}" } else { "Via lamp, up to {limit}" }
 }
 
 expect [6.5, 6.501, 0.1 * 3.0].map(speed) == ["6.5 m/s", "6.6 m/s", "0.3 m/s"]
