@@ -11,7 +11,8 @@ import ./rules/shift { Shift }
 import ./rules/station { spin }
 import ./sound
 
-const first_aim = Aim { angle: 0, speed: 60 }
+// This draws a loop, and delivers nothing.
+const first_aim = Aim { angle: -42, speed: 84 }
 
 live saved = storage.slot("progress", Progress {})
 pub live progress = @saved.value

@@ -11,6 +11,7 @@ pub view Help(on.close) {
       "her dashed circle, and no faster than her limit. Trees, spokes, towers, the hub and the floor "
       "all stop it. The pale houses and the clouds don't."
     </p>
+    <p>"The dots show how a flight begins. They reach further after each miss."</p>
     <p>"Your own lunch is cold. Send it through the orange heat lamp before you catch it."</p>
     <h3>"Why does it swerve?"</h3>
     <p>

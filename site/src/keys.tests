@@ -6,9 +6,9 @@ with test_tabs
 test "the arrow keys aim, but a slider that has the focus keeps them" {
   tab = open_round()
   for key in ["left", "left", "right", "up", "up", "up", "down"] { tab.press(key) }
-  expect readings(tab) == ["1° left", "6.2 m/s"]
+  expect readings(tab) == ["43° left", "8.6 m/s"]
   tab.press_in("Speed", "right")
-  expect readings(tab) == ["1° left", "6.3 m/s"]
+  expect readings(tab) == ["43° left", "8.7 m/s"]
 }
 
 test "a round can be played from the keyboard" {
@@ -40,5 +40,5 @@ test "the keys do nothing while the help is open" {
   expect tab.is_visible(role(:dialog, "How to play"))
   for key in ["left", "t", "escape"] { tab.press(key) }
   expect not tab.is_visible(role(:dialog, "How to play"))
-  expect readings(tab) == ["straight up", "6.0 m/s"] and tab.is_disabled("Replay")
+  expect readings(tab) == ["42° left", "8.4 m/s"] and tab.is_disabled("Replay")
 }

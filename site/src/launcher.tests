@@ -7,10 +7,12 @@ with test_tabs
 
 test "the sliders and their buttons set the aim, and stop at its limits" {
   tab = open_round()
-  expect readings(tab) == ["straight up", "6.0 m/s"]
+  expect readings(tab) == ["42° left", "8.4 m/s"]
   tab.click("Aim further left")
   tab.click("Throw harder")
-  expect readings(tab) == ["1° left", "6.1 m/s"]
+  expect readings(tab) == ["43° left", "8.5 m/s"]
+  aim_at(tab, 0, 60)
+  expect readings(tab) == ["straight up", "6.0 m/s"]
   aim_at(tab, 90, 10)
   tab.click("Aim further right")
   tab.click("Throw softer")

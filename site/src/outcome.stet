@@ -21,9 +21,7 @@ view Verdict() {
     </strong>
     <p>{detail}</p>
   } else {
-    <p>
-      "Drag in the inside view to aim, or use the sliders. The dots show how the flight begins."
-    </p>
+    <p>"Drag in the inside view to aim, or use the sliders. Then throw."</p>
   }
 }
 

@@ -22,7 +22,7 @@ table caption(viewpoint: Viewpoint) -> Str {
 }
 
 table legend(viewpoint: Viewpoint) -> Str {
-  :inside  => "The arrow is your throw. Each miss leaves a gray trail, and adds to the dots."
+  :inside  => "The arrow is your throw, the dots are its path, and gray trails are misses."
   :outside => "The gray arrow is the floor's own speed. Your throw adds to it."
 }
 

@@ -61,7 +61,7 @@ const inside = css(".inside canvas")
 test "dragging puts the arrow's tip under the pointer, until the button is let go" {
   tab = open_round()
   tab.point_at(inside, pixels(tab, 4.32), pixels(tab, 12.5 - 5.76))
-  expect readings(tab) == ["straight up", "6.0 m/s"]
+  expect readings(tab) == ["42° left", "8.4 m/s"]
   tab.pointer_down()
   expect readings(tab) == ["37° right", "10.0 m/s"]
   tab.point_at(inside, pixels(tab, -20.0), pixels(tab, 14.0))
@@ -78,11 +78,12 @@ test "a second finger doesn't aim, and a touch that's interrupted puts the aim b
   tab.finger_down(inside, pixels(tab, -5.0), pixels(tab, 0.0), finger: 2)
   expect readings(tab) == ["37° right", "10.0 m/s"]
   tab.cancel_touch()
-  expect readings(tab) == ["straight up", "6.0 m/s"]
+  expect readings(tab) == ["42° left", "8.4 m/s"]
 }
 
 test "the dots show only the start of the flight, until enough throws have missed" {
-  tab = open_round()
+  tab = open_round(name: "Round 2: Against the spin")
+  tab.click(css(".ticket strong", text: "Sandwich for Mina"))
 
   // This throw is at (3.5, -6.93) m/s, and these are its places at 0.4 s and at 1.6 s.
   aim_at(tab, -30, 80)
@@ -95,4 +96,12 @@ test "the dots show only the start of the flight, until enough throws have misse
   aim_at(tab, -30, 80)
   wait(400ms)
   expect is_painted(tab, "inside", 2.05, 5.4, minas_color)
+}
+
+test "the first round shows the whole flight from the start" {
+  tab = open_round()
+  aim_at(tab, -30, 80)
+  wait(400ms)
+  expect is_painted(tab, "inside", 2.05, 5.4, minas_color)
+  expect is_painted(tab, "outside", 5.6, 1.41, minas_color)
 }

@@ -20,6 +20,12 @@ pub fn aim_for_point(across: F64, down: F64) -> Aim {
   Aim.toward((tip - thrower.hands(:inside, 0.0)) / arrow_seconds)
 }
 
+pub fn draw_held_parcel(pen: Pen, camera: Camera, flight: Flight) {
+  owner = flight.course.order.recipient.person
+  hands = camera.place(flight.course.line.start)
+  pen.placed(hands, camera.station_turn(), () => draw_parcel(pen, Vector {}, owner))
+}
+
 pub fn draw_guide(pen: Pen, camera: Camera, guide: Guide) {
   // From outside, an old trail would cross spokes and trees that were elsewhere at the time.
   if camera.viewpoint == :inside {
@@ -34,11 +40,6 @@ pub fn draw_guide(pen: Pen, camera: Camera, guide: Guide) {
   }
 
   draw_arrows(pen, camera, guide.flight)
-  pen.placed(
-    camera.place(line.start),
-    camera.station_turn(),
-    () => draw_parcel(pen, Vector {}, owner),
-  )
 }
 
 fn draw_miss(pen: Pen, camera: Camera, miss: Flight) {

@@ -5,7 +5,7 @@ import ../rules/guide { Guide }
 import ../rules/line { Viewpoint }
 import ../rules/round { Round, thrower }
 import ../rules/vector { Vector }
-import ./aiming { draw_guide }
+import ./aiming { draw_guide, draw_held_parcel }
 import ./backdrop { draw_hull, draw_space, draw_village }
 import ./burst { draw_burst }
 import ./camera { Camera, picture_size }
@@ -39,6 +39,13 @@ pub fn draw_scene(pen: Pen, pixels: F64, scene: Scene, viewpoint: Viewpoint) {
   pen.context.line_join = :round
 
   camera = Camera { viewpoint, phase: scene.phase, seconds: scene.seconds }
+  draw_station(pen, camera, scene)
+  draw_paths(pen, camera, scene)
+  pen.placed(Vector {}, camera.station_turn(), () => draw_residents(pen, scene))
+  draw_foreground(pen, camera, scene)
+}
+
+fn draw_station(pen: Pen, camera: Camera, scene: Scene) {
   pen.placed(Vector {}, camera.sky_turn(), () => draw_space(pen))
   pen.placed(Vector {}, camera.station_turn(), () => {
     draw_village(pen)
@@ -46,23 +53,24 @@ pub fn draw_scene(pen: Pen, pixels: F64, scene: Scene, viewpoint: Viewpoint) {
     draw_obstacles(pen, scene.round.fixtures)
     draw_hull(pen)
   })
+}
 
+fn draw_paths(pen: Pen, camera: Camera, scene: Scene) {
+  if scene.guide is some(guide) { draw_guide(pen, camera, guide) }
   if scene.flight is some(flight) {
     draw_journey(pen, camera, flight)
     draw_trail(pen, camera, flight)
   }
+}
 
-  pen.placed(Vector {}, camera.station_turn(), () => draw_residents(pen, scene))
-  if scene.flight is some(flight) and not scene.fed.has(scene.lunch) {
-    draw_flying_parcel(pen, camera, flight)
-  }
-
-  if scene.guide is some(guide) { draw_guide(pen, camera, guide) }
+fn draw_foreground(pen: Pen, camera: Camera, scene: Scene) {
   draw_name_tag(pen, camera, thrower)
   for order in scene.round.orders { draw_name_tag(pen, camera, order.recipient) }
+  if scene.guide is some(guide) { draw_held_parcel(pen, camera, guide.flight) }
   if scene.flight is some(flight) {
-    draw_markers(pen, camera, flight)
+    if not scene.fed.has(scene.lunch) { draw_flying_parcel(pen, camera, flight) }
     draw_burst(pen, camera, flight, scene.afterglow)
+    draw_markers(pen, camera, flight)
   }
 }
 

@@ -19,7 +19,12 @@ pub data Guide {
 pub fn Guide.new(shift: Shift, lunch: Int, aim: Aim) -> Guide {
   flight = Flight(shift.round, shift.round.orders[lunch], aim)
   misses = shift.misses(lunch).map(attempt => attempt.flight)
-  share = F64(misses.size + 1) / F64(misses_to_see_all + 1)
+  share = if shift.round.is_lesson {
+    1.0
+  } else {
+    F64(misses.size + 1) / F64(misses_to_see_all + 1)
+  }
+
   seconds = min(max(flight.duration() * share, shortest_preview), flight.duration())
   Guide { flight, seconds, misses: misses[max(misses.size - misses_remembered, 0)..] }
 }

@@ -32,7 +32,15 @@ pub data Order {
   lamp: Vector? = none,
 }
 
-pub data Round { title: Text, story: Text, orders: List<Order>, fixtures: List<Fixture> = [] }
+pub data Round {
+  title: Text,
+  story: Text,
+  orders: List<Order>,
+  fixtures: List<Fixture> = [],
+
+  // In a lesson, the player sees the whole flight while aiming.
+  is_lesson: Bool = false,
+}
 
 // Everyone throws from the same place, on the floor at the bottom of the inside view.
 pub const thrower = Resident { person: :you, bearing: 0.0, catch_limit: 11.0 }

@@ -8,9 +8,10 @@ import ./vector { Vector }
 pub const rounds: List<Round> = [
   Round {
     title: "Next door",
-    story: "Mina is just up the slope, and she's hungry. Lob her the soup.",
+    story: "Lob the soup into Mina's circle. Just this once, the dots show the whole flight.",
     orders: [lunch(:soup, Resident { person: :mina, bearing: 45.0, catch_limit: 12.0 }, 15, 99)],
     fixtures: [:tree(-100.0, 3.2, 1.5), :tree(140.0, 2.6, 1.3)],
+    is_lesson: true,
   },
   Round {
     title: "Against the spin",

@@ -1,0 +1,7 @@
+import ./rules/flight { Flight }
+
+test "no lunch is delivered by a throw that hasn't been aimed" {
+  for round in rounds {
+    for order in round.orders { expect not Flight(round, order, first_aim).is_caught() }
+  }
+}
