@@ -32,6 +32,11 @@ pub fn Course.new(round: Round, order: Order, aim: Aim) -> Course {
 }
 
 fn first_tick_in_lamp(order: Order, line: Line) -> Tick? {
+  claim if result is some(tick) {
+    order.lamp is some(lamp)
+      and line.position(:inside, seconds_at(tick)).distance_to(lamp) <= lamp_radius
+  }
+
   lamp = try order.lamp
   for tick in 0..=last_tick {
     if line.position(:inside, seconds_at(tick)).distance_to(lamp) <= lamp_radius { return tick }

@@ -19,6 +19,8 @@ pub type Flight {
       and @course.order.recipient.relative_speed(@course.line, seconds_at(@end))
         <= @course.order.recipient.catch_limit
   }
+  // A cold lunch isn't caught.
+  claim if @ending == :caught { @course.is_warm(@end) }
   // It never flies on through an obstacle, or past a catch that she could have made.
   claim every tick in 0..@end {
     @course.obstacle(tick) is none and not @course.is_catchable(tick)
@@ -45,7 +47,10 @@ pub fn Flight.is_caught(self) -> Bool { @ending == :caught }
 
 pub fn Flight.duration(self) -> F64 { seconds_at(@end) }
 
-// The contacts that have happened this long after the throw.
+// The contacts that have happened this long after the throw. None is skipped or out of turn.
 pub fn Flight.contacts_by(self, seconds: F64) -> List<Contact> {
-  @contacts.filter(contact => seconds_at(contact.tick) <= seconds)
+  claim result.size <= @contacts.size and identical(result[..], @contacts[..result.size])
+
+  count = @contacts.find_where(contact => seconds_at(contact.tick) > seconds) else @contacts.size
+  @contacts[..count]
 }

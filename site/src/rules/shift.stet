@@ -14,9 +14,16 @@ pub type Shift {
   pub readonly landed: List<Attempt>,
   pub readonly in_air: Attempt?,
 }
+  // Every attempt is judged against the order that it's counted for.
+  claim every attempt in @landed { attempt.is_for(@round) }
+  claim if @in_air is some(flying) { flying.is_for(@round) }
   // No lunch is delivered twice.
   claim every lunch: Int { @landed.count(attempt => attempt.delivers(lunch)) <= 1 }
   claim if @in_air is some(flying) { not @landed.any(attempt => attempt.delivers(flying.lunch)) }
+
+spec fn Attempt.is_for(self, round: Round) -> Bool {
+  0 <= @lunch < round.orders.size and identical(@flight.course.order, round.orders[@lunch])
+}
 
 fn Attempt.delivers(self, lunch: Int) -> Bool { @lunch == lunch and @flight.is_caught() }
 
