@@ -45,7 +45,7 @@ var phase = 0.0
 
 pub live shown: Playback? = if @is_aiming { none } else { @playback }
 pub live is_in_air = @shift.in_air is not none
-live guide: Guide? = if @shift.is_complete() { none } else { Guide(@shift, @lunch, @aim) }
+live guide = Guide(@shift, @lunch, @aim)
 
 pub live scene = if @shown is some(shown) { flight_scene(shown) } else { aiming_scene() }
 
@@ -103,9 +103,9 @@ pub fn set_aim(chosen: Aim) {
   resume_aiming()
 }
 
-// A parcel that's in the air stays on show until it lands.
+// A parcel that's in the air stays on show until it lands, and so does the throw that ends a round.
 fn resume_aiming() {
-  if @is_in_air { return }
+  if @is_in_air or @shift.is_complete() { return }
   @phase = current_turn()
   @is_aiming = true
 }

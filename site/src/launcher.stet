@@ -28,12 +28,7 @@ pub view Launcher() {
     />
 
     // It's never disabled outright, which would take the keyboard's focus away at every throw.
-    <button
-      id="throw"
-      class="primary go"
-      aria-disabled={game.is_in_air}
-      on.click={game.throw_or_move_on()}
-    >
+    <button id="throw" class="primary go" aria-disabled={game.is_in_air} on.click={press(event)}>
       if not game.shift.is_complete() {
         "Throw"
       } else if game.next_round is not none {
@@ -43,6 +38,11 @@ pub view Launcher() {
       }
     </button>
   </div>
+}
+
+// The second half of a double click on "Next round" would otherwise waste a throw.
+fn press(event: PointerEvent) {
+  if event.click_count <= 1 { game.throw_or_move_on() }
 }
 
 // A slider, with a button at each end for single steps. `on.turn` is sent the size of the change.

@@ -62,3 +62,13 @@ test "the trail is straight from outside, and is the same line turned with the f
     expect not is_painted(tab, "outside", x, y, minas_color)
   }
 }
+
+test "the winning throw stays on show, and a double click on Next round wastes no throw" {
+  tab = open_round()
+  throw_and_wait(tab, 15, 99)
+  tab.click(css(".inside canvas"))
+  expect tab.count(css(".inside .contacts li")) == 1
+  tab.double_click("Next round")
+  wait(5s)
+  expect tab.texts(css(".tally")) == ["0 throws so far. Three stars for 6 or fewer."]
+}
