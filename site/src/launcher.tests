@@ -11,6 +11,8 @@ test "the sliders and their buttons set the aim, and stop at its limits" {
   tab.click("Aim further left")
   tab.click("Throw harder")
   expect readings(tab) == ["43° left", "8.5 m/s"]
+  tab.double_click("Throw harder")
+  expect readings(tab) == ["43° left", "8.7 m/s"]
   aim_at(tab, 0, 60)
   expect readings(tab) == ["straight up", "6.0 m/s"]
   aim_at(tab, 90, 10)
@@ -64,11 +66,12 @@ test "the trail is straight from outside, and is the same line turned with the f
 }
 
 test "the winning throw stays on show, and a double click on Next round wastes no throw" {
-  tab = open_round()
-  throw_and_wait(tab, 15, 99)
+  // The next round is laid out like this one, so the button stays under the pointer.
+  tab = open_round(name: "Round 9: Boomerang")
+  throw_and_wait(tab, -38, 69, time: 4s)
   tab.click(css(".inside canvas"))
-  expect tab.count(css(".inside .contacts li")) == 1
+  expect tab.count(css(".inside .contacts li")) == 2
   tab.double_click("Next round")
   wait(5s)
-  expect tab.texts(css(".tally")) == ["0 throws so far. Three stars for 6 or fewer."]
+  expect tab.texts(css(".tally")) == ["0 throws so far. Three stars for 3 or fewer."]
 }
