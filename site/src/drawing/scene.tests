@@ -1,0 +1,60 @@
+// These read pixels back, at places worked out by hand in meters from the axle.
+import test_tabs { BrowserTab, wait }
+import ../helpers { is_painted, minas_color, open_round, throw_and_wait }
+
+with test_tabs
+
+fn wind_to(tab: BrowserTab, tick: Int) {
+  tab.type("Time since the throw", "{tick}")
+  wait(400ms)
+}
+
+test "the skater and the spoke are where the rules have them, in both views" {
+  tab = open_round(name: "Round 8: Go long")
+  throw_and_wait(tab, -90, 75, time: 4s)
+  wind_to(tab, 200)
+
+  // In two seconds Juno skates from -60 to -92.74 degrees, and the station turns 68.75 degrees.
+  junos_color = (184, 47, 184)
+  steel = (71, 83, 125)
+  expect is_painted(tab, "inside", -12.89, -0.62, junos_color)
+  expect is_painted(tab, "outside", -5.25, 11.79, junos_color)
+  expect is_painted(tab, "inside", 10.83, 6.25, steel)
+  expect is_painted(tab, "outside", 9.75, -7.82, steel)
+
+  // This is in the spoke's opening.
+  expect not is_painted(tab, "inside", 7.36, 4.25, steel)
+}
+
+test "the circle round her hands is as wide as her reach" {
+  tab = open_round()
+  wait(400ms)
+
+  // These are 1.15 m and 1.65 m from Mina's hands.
+  pale = (240, 247, 249)
+  expect is_painted(tab, "inside", 9.65, 8.03, pale)
+  expect not is_painted(tab, "inside", 10.01, 7.67, pale)
+}
+
+test "from outside, a throw starts wherever the station has carried the thrower" {
+  tab = open_round()
+  throw_and_wait(tab, -30, 80, time: 4s)
+
+  // A second after the first throw, the station has turned 0.6 radians.
+  wind_to(tab, 100)
+  throw_and_wait(tab, -30, 80, time: 4s)
+  expect is_painted(tab, "outside", 6.03, 2.62, minas_color)
+  expect is_painted(tab, "inside", -0.26, 6.57, minas_color)
+  wind_to(tab, 0)
+  expect is_painted(tab, "outside", 7.37, 10.77, (217, 72, 28))
+}
+
+test "the replay of a delivery shows the parcel in the air again" {
+  tab = open_round()
+  throw_and_wait(tab, 15, 99)
+
+  // After 0.6 s the parcel is at (6.04, 6.76), and this is its knot, which is clear of the trail.
+  expect not is_painted(tab, "outside", 5.89, 6.34, minas_color)
+  wind_to(tab, 60)
+  expect is_painted(tab, "outside", 5.89, 6.34, minas_color)
+}
