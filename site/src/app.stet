@@ -1,5 +1,6 @@
 // Catch on the Ring: throw lunches to your neighbors inside a spinning space station.
 import icons { Icon }
+import widgets/tooltips
 import ./counter
 import ./game
 import ./help
@@ -22,7 +23,7 @@ view Page() {
       <button
         class="icon ghost"
         aria-label="How to play"
-        title="How to play"
+        data-tip="How to play"
         on.click={@is_help_open = true}
       >
         <Icon name={icons.circle_question_mark}/>
@@ -34,6 +35,7 @@ view Page() {
       <stage.Picture viewpoint={:outside}/>
       <replay.ReplayBar/>
     </main>
+    <tooltips.Tooltips/>
     if @is_help_open { <help.Help on.close={@is_help_open = false}/> }
   </div>
 }
@@ -44,7 +46,7 @@ view RoundPicker() {
       <button
         class="plain"
         aria-label="Round {index + 1}: {round.title}"
-        title={round.title}
+        data-tip={round.title}
         aria-current={if index == game.round_index { "step" } else { "false" }}
         on.click={game.start_round(index)}
       >
@@ -58,7 +60,7 @@ view RoundPicker() {
 view SoundButton() {
   live label = if sound.is_muted { "Turn sound on" } else { "Turn sound off" }
 
-  <button class="icon ghost" aria-label={@label} title={@label} on.click={sound.toggle()}>
+  <button class="icon ghost" aria-label={@label} data-tip={@label} on.click={sound.toggle()}>
     if sound.is_muted { <Icon name={icons.volume_x}/> } else { <Icon name={icons.volume_2}/> }
   </button>
 }
