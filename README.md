@@ -5,7 +5,7 @@ clock: from inside, where it swerves and loops, and from outside, where it's a s
 rounds take you past trees, spokes and the hub, and the last four ask for a loop back to your own hands.
 
 Pick a lunch, drag in the inside view or use the sliders, and press **Throw**. The arrow keys aim and
-T throws. The bar beside the pictures skips, replays, scrubs and slows a flight. After each miss the
+T throws. The replay bar skips, replays, scrubs and slows a flight. After each miss the
 dotted preview reaches further, and after three there's a hint. Stars are kept in your browser.
 
     stet run --watch    # serves it at http://127.0.0.1:8080
