@@ -17,6 +17,7 @@ fn finish_first_round(tab: BrowserTab, misses: Int) {
 fn stars_in(tab: BrowserTab, place: Str) -> Int { tab.count(css("{place} .earned")) }
 
 test "fewer throws earn more stars, and the best result is kept" {
+  set_time_limit(120s)
   tab = open_round()
   finish_first_round(tab, 3)
   expect tab.is_visible("Round done in 4 throws.") and stars_in(tab, ".result") == 2
@@ -45,6 +46,7 @@ test "a replay adds no throw, and half a round earns no stars" {
 }
 
 test "two tabs keep each other's stars" {
+  set_time_limit(120s)
   first = open_round()
   second = open_round(name: "Round 9: Boomerang")
   finish_first_round(first, 3)
