@@ -49,7 +49,12 @@ sounds sound or how the confetti looks.
 
 - Parcels don't bounce, so that they stay straight. The floor, the hub, a tree, a spoke or a tower ends
   a flight, and so do twenty seconds adrift. Residents don't block a parcel.
-- A contact is an ending, a pass within someone's reach, or a pass through a heat lamp.
+- A contact is an ending, a pass within someone's reach, or the warming of a lunch.
+- A pass is listed when the parcel comes within anyone's reach, and that includes yours, in every round.
+  Leaving your hands isn't a pass. Nor is the approach that ends in a catch, or coming within reach at
+  the very moment that the flight ends.
+- A lunch is warmed once, so only its first pass through its heat lamp is listed. The lamp does nothing
+  to anyone else's lunch, and isn't drawn for it.
 - Each lunch has one owner, and nobody else will catch it.
 - "Relative to her" is the speed that she sees, as the station and her skateboard carry and turn her.
   Speeds are shown rounded up, so one that's over a limit never reads as equal to it.

@@ -40,6 +40,7 @@ test "each contact has its own words" {
     "Too cold for Mina",
     "Passed Wen, who didn't order it",
     "Warmed by the lamp",
+    "Passed you, who didn't order it",
     "Caught by Mina, at 7.5 m/s",
   ]
 }

@@ -64,8 +64,7 @@ fn draw_paths(pen: Pen, camera: Camera, scene: Scene) {
 }
 
 fn draw_foreground(pen: Pen, camera: Camera, scene: Scene) {
-  draw_name_tag(pen, camera, thrower)
-  for order in scene.round.orders { draw_name_tag(pen, camera, order.recipient) }
+  for resident in scene.round.residents() { draw_name_tag(pen, camera, resident) }
   if scene.guide is some(guide) { draw_held_parcel(pen, camera, guide.flight) }
   if scene.flight is some(flight) {
     if not scene.fed.has(scene.lunch) { draw_flying_parcel(pen, camera, flight) }

@@ -38,7 +38,7 @@ pub fn Flight.new(round: Round, order: Order, aim: Aim) -> Flight {
 
   course = Course(round, order, aim)
   (end, ending) = course.finish()
-  var contacts = contacts_before(course, round.orders.map(each => each.recipient), end, ending)
+  var contacts = contacts_before(course, round.residents(), end, ending)
   contacts.push(Contact { tick: end, event: :ended(ending) })
   Flight { aim, course, end, ending, contacts }
 }

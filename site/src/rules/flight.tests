@@ -40,8 +40,10 @@ test "contacts are listed as they happen, whatever order the residents are in" {
 
 test "a cold lunch is refused, and is caught on its next lap once it's warm" {
   cold = Order { ..mina, lamp: spot(180.0, 1.5) }
-  expect history(Flight(round_of([cold]), cold, skim).contacts)
-    == [(244, :passed(:mina, :cold)), (504, :warmed), (1291, :ended(:caught))]
+  expect history(Flight(round_of([cold]), cold, skim).contacts) == [
+    (244, :passed(:mina, :cold)), (504, :warmed), (1029, :passed(:you, :not_hers)),
+    (1291, :ended(:caught)),
+  ]
 }
 
 test "leaving the thrower's hands isn't a contact" {

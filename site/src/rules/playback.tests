@@ -13,6 +13,6 @@ test "however the frames fall, each contact comes once and in order" (frame_time
   }
 
   heard += playback.advance(60.0)
-  expect heard == flight.contacts and heard.size == 4
+  expect heard == flight.contacts and heard.size == 5
   expect playback.seconds == flight.duration() and not playback.is_playing
 }

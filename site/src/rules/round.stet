@@ -45,6 +45,17 @@ pub data Round {
 // Everyone throws from the same place, on the floor at the bottom of the inside view.
 pub const thrower = Resident { person: :you, bearing: 0.0, catch_limit: 11.0 }
 
+// Everyone who's on the ring. The thrower is there even in a round that has no lunch for them.
+pub fn Round.residents(self) -> List<Resident> {
+  claim any resident in result { resident.person == :you }
+  claim every order in @orders {
+    any resident in result { identical(resident, order.recipient) }
+  }
+
+  recipients = @orders.map(order => order.recipient)
+  if recipients.any(each => each.person == :you) { recipients } else { recipients + [thrower] }
+}
+
 pub fn Round.solids(self) -> List<Solid> { @fixtures.flat_map(fixture => fixture.solids()) + [hub] }
 
 // What a parcel at this place in the station is touching, if anything.

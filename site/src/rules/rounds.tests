@@ -27,6 +27,25 @@ test "nobody has two lunches in a round, and the thrower's own always needs a lo
   }
 }
 
+test "a parcel that comes back past the thrower is listed, whether or not they have a lunch" {
+  for round in [rounds[0], rounds[11]] {
+    flight = Flight(round, round.orders[0], Aim { angle: -38, speed: 69 })
+    expect flight.contacts.map(contact => (contact.tick, contact.event))
+      == [(322, :passed(:you, :not_hers)), (361, :ended(:hit(:floor)))]
+  }
+}
+
+test "a lunch that goes through the lamp twice is warmed once" {
+  (round, order) = (rounds[10], rounds[10].orders[0])
+  flight = Flight(round, order, Aim { angle: -88, speed: 80 })
+  lamp = order.lamp else panic("this round has a lamp")
+  expect [14.33, 14.34].map(
+    time => flight.course.line.position(:inside, time).distance_to(lamp) <= 1.5
+  ) == [false, true]
+  expect flight.contacts.map(contact => (contact.tick, contact.event))
+    == [(468, :warmed), (1923, :ended(:caught))]
+}
+
 // Where a resident's hands are in the station, worked out without the game's own formulas.
 fn hands_of(resident: Resident, seconds: F64) -> Vector {
   angle = resident.bearing.to_radians() + resident.pace / 14.0 * seconds
