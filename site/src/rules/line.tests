@@ -8,7 +8,7 @@ test "the inside view is the curve that a resident's own physics predicts" (aim:
   var body = model.launch(hands, aim)
   for tick in 1..=600 {
     body.advance()
-    expect line.position(:inside, F64(tick) / 100.0).distance_to(body.position) < 0.001
+    expect line.position(:inside, F64(tick) / 100.0).distance_to(body.position) < 1e-6
   }
 }
 

@@ -1,6 +1,6 @@
+import ./contact { Contact }
 import ./flight { Flight }
-import ./model { Body }
-import ./round { parcel_radius }
+import ./model
 
 type RoundIndex = Int where 0 <= it < 12
 type Offset = Int where -8 <= it <= 8
@@ -46,47 +46,27 @@ test "a lunch that goes through the lamp twice is warmed once" {
     == [(468, :warmed), (1923, :ended(:caught))]
 }
 
-// Where a resident's hands are in the station, worked out without the game's own formulas.
-fn hands_of(resident: Resident, seconds: F64) -> Vector {
-  angle = resident.bearing.to_radians() + resident.pace / 14.0 * seconds
-  Vector { x: angle.sin(), y: angle.cos() } * (12.5 - resident.height)
-}
+// The model's speeds drift by far less than this.
+const speed_margin = 1e-6
 
-// A skater sees the parcel's speed over the floor, less her own at the parcel's height.
-fn speed_seen_by(resident: Resident, body: Body) -> F64 {
-  radius = body.position.length()
-  along = (body.velocity.x * body.position.y - body.velocity.y * body.position.x) / radius
-  down = body.velocity.inner(body.position) / radius
-  down.hypot(along - resident.pace * radius / 14.0)
-}
+fn is_same_contact(real: Contact, modeled: Contact) -> Bool {
+  if real.event is :passed(person, :too_fast(speed))
+      and modeled.event is :passed(modeled_person, :too_fast(modeled_speed)) {
+    return real.tick == modeled.tick
+      and person == modeled_person
+      and speed.is_near(modeled_speed, speed_margin)
+  }
 
-// The model drifts by under a millimeter, so it isn't asked about calls that are closer than this.
-const margin = 0.002
+  real == modeled
+}
 
 fn expect_model_to_agree(round: Round, order: Order, aim: Aim) {
-  flight = Flight(round, order, aim)
-  solids = round.solids()
-  var body = model.launch(Vector { y: 12.5 }, aim)
-  var is_warm = order.lamp is none
-  for tick in 1..=flight.end {
-    body.advance()
-    if order.lamp is some(lamp) and body.position.distance_to(lamp) <= 1.5 { is_warm = true }
-    hands = hands_of(order.recipient, F64(tick) / 100.0)
-    too_far_by = body.position.distance_to(hands) - 1.4
-    too_fast_by = speed_seen_by(order.recipient, body) - order.recipient.catch_limit
-    room = solids.map(solid => solid.clearance(body.position)) + [14.0 - body.position.length()]
-    if tick < flight.end or flight.ending == :adrift {
-      expect not is_warm or max(too_far_by, too_fast_by) > -margin
-      expect room.all(clearance => clearance > parcel_radius - margin)
-    } else if flight.is_caught() {
-      expect is_warm and max(too_far_by, too_fast_by) < margin
-    } else {
-      expect room.any(clearance => clearance < parcel_radius + margin)
-    }
-  }
+  (real, modeled) = (Flight(round, order, aim).contacts, model.contacts_of(round, order, aim))
+  expect real.map(contact => contact.tick) == modeled.map(contact => contact.tick)
+  for index, contact in real { expect is_same_contact(contact, modeled[index]) }
 }
 
-test "any throw ends as a resident's own physics says" (index: RoundIndex, aim: Aim) {
+test "any throw has the contacts that a resident's own physics says" (index: RoundIndex, aim: Aim) {
   for order in rounds[index].orders { expect_model_to_agree(rounds[index], order, aim) }
 }
 
@@ -99,4 +79,23 @@ test "so does a near thing" (index: RoundIndex, degrees: Offset, tenths: Offset)
 // This one passes wide of Wen, where leaving out her own turning would misjudge its speed.
 test "so does a fast throw at the edge of her reach" {
   expect_model_to_agree(rounds[3], rounds[3].orders[0], Aim { angle: -63, speed: 137 })
+}
+
+// There are few enough aims to try them all, which takes about a minute. The tests above are
+// quicker to name an aim that fails.
+test "so does every throw that a player can make, with every lunch" {
+  set_time_limit(10m)
+  round = rounds[each(0..12)]
+  for angle in -90..=90 {
+    for speed in 10..=160 {
+      for order in round.orders { expect_model_to_agree(round, order, Aim { angle, speed }) }
+    }
+  }
+}
+
+test "a parcel that's too fast is listed at its slowest within her reach" {
+  // It comes within Odile's reach at 7.21 m/s, and has sped up to over 7.7 m/s when it lands.
+  (round, order, aim) = (rounds[2], rounds[2].orders[0], Aim { angle: -55, speed: 70 })
+  expect Flight(round, order, aim).contacts[0].event is :passed(:odile, :too_fast(speed))
+    and speed.round_to(2) == 7.21
 }
