@@ -2,6 +2,7 @@
 import ./aim { Aim }
 import ./fixture { Obstacle, Solid }
 import ./line { Line }
+import ./resident { Resident }
 import ./round { Order, Round, lamp_radius, obstacle_at, thrower }
 
 // The fastest parcel moves under 0.17 m in a tick, which is less than its own radius, so it can't
@@ -21,6 +22,7 @@ pub data Course {
   order: Order,
   line: Line,
   solids: List<Solid>,
+  residents: List<Resident>,
 
   // The first tick at which the line is in the order's heat lamp, if it ever is.
   warmed_at: Tick?,
@@ -28,7 +30,13 @@ pub data Course {
 
 pub fn Course.new(round: Round, order: Order, aim: Aim) -> Course {
   line = Line.thrown(thrower.hands(:inside, 0.0), aim)
-  Course { order, line, solids: round.solids(), warmed_at: first_tick_in_lamp(order, line) }
+  Course {
+    order,
+    line,
+    solids: round.solids(),
+    residents: round.residents(),
+    warmed_at: first_tick_in_lamp(order, line),
+  }
 }
 
 fn first_tick_in_lamp(order: Order, line: Line) -> Tick? {

@@ -3,6 +3,7 @@
 import ./aim { Aim }
 import ./contact { Contact, contacts_before }
 import ./course { Course, Ending, Tick, seconds_at }
+import ./listing { has_happened, lists_each_pass_once, lists_warming_once }
 import ./resident { reach }
 import ./round { Order, Round }
 
@@ -32,15 +33,35 @@ pub type Flight {
     and last.event is :ended(ending)
     and ending == @ending
   claim every i in 0..@contacts.size - 1 { @contacts[i].event is not :ended(_) }
+  // Every pass is listed just once, and so is the lunch's warming.
+  claim lists_each_pass_once(@contacts, @course, @course.residents, @end, @ending)
+  claim lists_warming_once(@contacts, @course, @end)
+  // Nothing else is, and each pass gives the true reason why it wasn't a catch.
+  claim every contact in @contacts { has_happened(contact, @course, @end, @ending) }
 
 pub fn Flight.new(round: Round, order: Order, aim: Aim) -> Flight {
   claim identical(result.course.order, order)
 
   course = Course(round, order, aim)
   (end, ending) = course.finish()
-  var contacts = contacts_before(course, round.residents(), end, ending)
+  var contacts = contacts_before(course, end, ending)
   contacts.push(Contact { tick: end, event: :ended(ending) })
   Flight { aim, course, end, ending, contacts }
+}
+
+// Nobody is told that a throw was too fast, at a speed that she can catch.
+pub proof fn too_fast_is_over_her_limit(flight: Flight, contact: Contact) {
+  spec owner = flight.course.order.recipient
+
+  require every resident in flight.course.residents {
+    if resident.person == owner.person { identical(resident, owner) }
+  }
+
+  require any listed in flight.contacts { identical(listed, contact) }
+
+  claim if contact.event is :passed(person, :too_fast(speed)) {
+    person == owner.person and not (speed <= owner.catch_limit)
+  }
 }
 
 pub fn Flight.is_caught(self) -> Bool { @ending == :caught }

@@ -57,7 +57,8 @@ fn speed_seen_by(resident: Resident, body: Body) -> F64 {
   down.hypot(along - resident.pace * radius / 14.0)
 }
 
-// How far a place is from an upright rectangle, which stands on the line from a bearing to the axle.
+// How far a place is from an upright rectangle, which stands on the line from a bearing to the
+// axle.
 fn distance_from(place: Vector, bearing: F64, bottom: F64, top: F64, half_width: F64 = 0.0) -> F64 {
   (sine, cosine) = (bearing.to_radians().sin(), bearing.to_radians().cos())
   (across, height) = (place.x * cosine - place.y * sine, 14.0 - place.x * sine - place.y * cosine)
