@@ -2,7 +2,7 @@
 import ./aim { Aim }
 import ./fixture { Obstacle, Solid }
 import ./line { Line }
-import ./resident { Resident }
+import ./resident { Resident, reach }
 import ./round { Order, Round, lamp_radius, obstacle_at, thrower }
 
 // The fastest parcel moves under 0.17 m in a tick, which is less than its own radius, so it can't
@@ -18,17 +18,30 @@ pub fn seconds_at(tick: Int) -> F64 { F64(tick) / F64(ticks_a_second) }
 
 pub type Ending = caught | hit(Obstacle) | adrift
 
-pub data Course {
-  order: Order,
-  line: Line,
-  solids: List<Solid>,
-  residents: List<Resident>,
+pub type Course {
+  pub readonly order: Order,
+  pub readonly line: Line,
+  pub readonly solids: List<Solid>,
+  pub readonly residents: List<Resident>,
 
   // The first tick at which the line is in the order's heat lamp, if it ever is.
-  warmed_at: Tick?,
+  pub readonly warmed_at: Tick?,
+}
+  claim if @warmed_at is some(tick) { is_in_lamp(@order, @line, tick) }
+  claim every tick in 0..=last_tick {
+    if is_in_lamp(@order, @line, tick) { @warmed_at is some(first) and first <= tick }
+  }
+
+spec fn is_in_lamp(order: Order, line: Line, tick: Int) -> Bool {
+  order.lamp is some(lamp)
+    and line.position(:inside, seconds_at(tick)).distance_to(lamp) <= lamp_radius
 }
 
 pub fn Course.new(round: Round, order: Order, aim: Aim) -> Course {
+  claim identical(result.order, order)
+  claim identical(result.line, Line.thrown(thrower.hands(:inside, 0.0), aim))
+  claim identical(result.solids, round.solids()) and identical(result.residents, round.residents())
+
   line = Line.thrown(thrower.hands(:inside, 0.0), aim)
   Course {
     order,
@@ -40,9 +53,9 @@ pub fn Course.new(round: Round, order: Order, aim: Aim) -> Course {
 }
 
 fn first_tick_in_lamp(order: Order, line: Line) -> Tick? {
-  claim if result is some(tick) {
-    order.lamp is some(lamp)
-      and line.position(:inside, seconds_at(tick)).distance_to(lamp) <= lamp_radius
+  claim if result is some(tick) { is_in_lamp(order, line, tick) }
+  claim every tick in 0..=last_tick {
+    if is_in_lamp(order, line, tick) { result is some(first) and first <= tick }
   }
 
   lamp = try order.lamp
@@ -54,6 +67,11 @@ fn first_tick_in_lamp(order: Order, line: Line) -> Tick? {
 }
 
 pub fn Course.is_warm(self, tick: Int) -> Bool {
+  claim if tick <= last_tick {
+    result
+      == (@order.lamp is none or any earlier in 0..=tick { is_in_lamp(@order, @line, earlier) })
+  }
+
   @order.lamp is none or (@warmed_at is some(warmed_at) and warmed_at <= tick)
 }
 
@@ -62,6 +80,11 @@ pub fn Course.obstacle(self, tick: Int) -> Obstacle? {
 }
 
 pub fn Course.is_catchable(self, tick: Int) -> Bool {
+  claim result
+    == (@is_warm(tick)
+      and @order.recipient.distance_to(@line, seconds_at(tick)) <= reach
+      and @order.recipient.relative_speed(@line, seconds_at(tick)) <= @order.recipient.catch_limit)
+
   @is_warm(tick) and @order.recipient.can_catch(@line, seconds_at(tick))
 }
 
@@ -72,7 +95,8 @@ pub fn Course.finish(self) -> (Tick, Ending) {
   claim match result.1 {
     :caught => @is_catchable(result.0) and @obstacle(result.0) is none
     :hit(obstacle) => @obstacle(result.0) == obstacle
-    :adrift => result.0 == last_tick
+    :adrift =>
+      result.0 == last_tick and @obstacle(last_tick) is none and not @is_catchable(last_tick)
   }
 
   for tick in 0..=last_tick {

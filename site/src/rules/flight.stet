@@ -2,7 +2,7 @@
 // nothing of which view is asking, so they can't disagree about what happened.
 import ./aim { Aim }
 import ./contact { Contact, contacts_before }
-import ./course { Course, Ending, Tick, seconds_at }
+import ./course { Course, Ending, Tick, last_tick, seconds_at }
 import ./listing { has_happened, lists_each_pass_once, lists_warming_once }
 import ./resident { reach }
 import ./round { Order, Round }
@@ -26,6 +26,13 @@ pub type Flight {
   claim every tick in 0..@end {
     @course.obstacle(tick) is none and not @course.is_catchable(tick)
   }
+  // It ends in a crash only if it's touching that obstacle, and adrift only when time is up.
+  claim match @ending {
+    :caught => @course.obstacle(@end) is none
+    :hit(obstacle) => @course.obstacle(@end) == obstacle
+    :adrift =>
+      @end == last_tick and @course.obstacle(@end) is none and not @course.is_catchable(@end)
+  }
   // The contacts are in order of time, and the ending is the last of them and no other.
   claim every i in 1..@contacts.size { @contacts[i - 1].tick <= @contacts[i].tick }
   claim @contacts.last() is some(last)
@@ -41,6 +48,7 @@ pub type Flight {
 
 pub fn Flight.new(round: Round, order: Order, aim: Aim) -> Flight {
   claim identical(result.course.order, order)
+  claim result.aim == aim and identical(result.course, Course(round, order, aim))
 
   course = Course(round, order, aim)
   (end, ending) = course.finish()
@@ -71,6 +79,8 @@ pub fn Flight.duration(self) -> F64 { seconds_at(@end) }
 // The contacts that have happened this long after the throw. None is skipped or out of turn.
 pub fn Flight.contacts_by(self, seconds: F64) -> List<Contact> {
   claim result.size <= @contacts.size and identical(result[..], @contacts[..result.size])
+  claim every contact in result { not (seconds_at(contact.tick) > seconds) }
+  claim result.size == @contacts.size or seconds_at(@contacts[result.size].tick) > seconds
 
   count = @contacts.find_where(contact => seconds_at(contact.tick) > seconds) else @contacts.size
   @contacts[..count]

@@ -18,10 +18,23 @@ pub fn Playback.new(take attempt: Attempt, phase: F64) -> Playback {
 
 pub fn Playback.is_over(self) -> Bool { @seconds >= @attempt.flight.duration() }
 
-pub fn Playback.contacts(self) -> List<Contact> { @attempt.flight.contacts_by(@seconds) }
+pub fn Playback.contacts(self) -> List<Contact> {
+  claim identical(result, @attempt.flight.contacts_by(@seconds))
+  claim if @is_over() { identical(result, @attempt.flight.contacts) }
+
+  @attempt.flight.contacts_by(@seconds)
+}
 
 // Returns the contacts that happen in this time.
 pub fn Playback.advance(edit self, seconds: F64) -> List<Contact> {
+  claim identical((old self).contacts() + result, @contacts())
+  claim identical(@attempt, old @attempt) and identical(@phase, old @phase)
+  claim if old @is_playing {
+    identical(@seconds, min(old @seconds + seconds, @attempt.flight.duration()))
+  } else {
+    identical(self, old self)
+  }
+
   if not @is_playing { return [] }
   earlier = @contacts().size
   @seconds = min(@seconds + seconds, @attempt.flight.duration())

@@ -52,6 +52,10 @@ pub fn Round.residents(self) -> List<Resident> {
     any resident in result { identical(resident, order.recipient) }
   }
 
+  claim every resident in result {
+    identical(resident, thrower) or any order in @orders { identical(resident, order.recipient) }
+  }
+
   recipients = @orders.map(order => order.recipient)
   if recipients.any(each => each.person == :you) { recipients } else { recipients + [thrower] }
 }

@@ -1,5 +1,6 @@
 // One go at a round: the throws so far, and the lunches that they've delivered.
 import ./aim { Aim }
+import ./course { Course }
 import ./flight { Flight }
 import ./round { Round }
 
@@ -14,7 +15,7 @@ pub type Shift {
   pub readonly landed: List<Attempt>,
   pub readonly in_air: Attempt?,
 }
-  // Every attempt is judged against the order that it's counted for.
+  // Every attempt is judged against the order that it's counted for, in this round's station.
   claim every attempt in @landed { attempt.is_for(@round) }
   claim if @in_air is some(flying) { flying.is_for(@round) }
   // No lunch is delivered twice.
@@ -22,7 +23,9 @@ pub type Shift {
   claim if @in_air is some(flying) { not @landed.any(attempt => attempt.delivers(flying.lunch)) }
 
 spec fn Attempt.is_for(self, round: Round) -> Bool {
-  0 <= @lunch < round.orders.size and identical(@flight.course.order, round.orders[@lunch])
+  0 <= @lunch < round.orders.size
+    and identical(@flight.course.order, round.orders[@lunch])
+    and identical(@flight.course, Course(round, round.orders[@lunch], @flight.aim))
 }
 
 fn Attempt.delivers(self, lunch: Int) -> Bool { @lunch == lunch and @flight.is_caught() }
@@ -37,6 +40,8 @@ pub fn Shift.is_delivered(self, lunch: Int) -> Bool {
 }
 
 pub fn Shift.delivered(self) -> List<Int> {
+  claim every lunch: Int { result.has(lunch) == @is_delivered(lunch) }
+
   @landed.filter(attempt => attempt.flight.is_caught()).map(attempt => attempt.lunch)
 }
 
@@ -53,6 +58,7 @@ pub fn Shift.throw(edit self, lunch: Int, aim: Aim) -> Bool {
   claim if result {
     @in_air is some(flying)
       and flying.lunch == lunch
+      and flying.flight.aim == aim
       and identical(flying.flight.course.order, @round.orders[lunch])
   }
 
@@ -63,7 +69,11 @@ pub fn Shift.throw(edit self, lunch: Int, aim: Aim) -> Bool {
 
 // Counts the throw that's in the air, if there is one.
 pub fn Shift.land(edit self) {
-  claim @in_air is none
+  claim @in_air is none and identical(@round, old @round)
+  claim every lunch: Int {
+    if old @is_delivered(lunch) { @is_delivered(lunch) }
+  }
+
   claim if old @in_air is some(flying) {
     identical(@landed, old @landed + [flying])
   } else {
@@ -85,7 +95,11 @@ pub fn Shift.next_lunch(self) -> Int? {
   none
 }
 
-pub fn Shift.is_complete(self) -> Bool { @next_lunch() is none }
+pub fn Shift.is_complete(self) -> Bool {
+  claim result == every lunch in 0..@round.orders.size { @is_delivered(lunch) }
+
+  @next_lunch() is none
+}
 
 pub fn Shift.misses(self, lunch: Int) -> List<Attempt> {
   @landed.filter(attempt => attempt.lunch == lunch and not attempt.flight.is_caught())
@@ -101,6 +115,8 @@ pub fn Shift.par(self) -> Int { 3 * @round.orders.size }
 
 pub fn Shift.stars(self) -> Stars {
   claim (result > 0) == @is_complete()
+  claim (result == 3) == (@is_complete() and @landed.size <= 3 * @round.orders.size)
+  claim (result >= 2) == (@is_complete() and @landed.size <= 6 * @round.orders.size)
 
   if not @is_complete() { return 0 }
   if @landed.size <= @par() { 3 } else if @landed.size <= 2 * @par() { 2 } else { 1 }
