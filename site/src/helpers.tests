@@ -1,5 +1,5 @@
 // Steps that the page tests share.
-import test_tabs { BrowserTab, css, open_blank_tab, wait }
+import test_tabs { BrowserTab, TestColor, css, open_blank_tab, wait }
 
 // Reduced motion holds the station still until the throw, so the outside view is predictable.
 pub fn open_round(name: Str = "Round 1: Next door", has_touch: Bool = false) -> BrowserTab {
@@ -24,6 +24,17 @@ pub fn throw_and_wait(tab: BrowserTab, angle: Int, speed: Int, time: Duration = 
   wait(time)
 }
 
+pub fn throw_at_once(tab: BrowserTab, angle: Int, speed: Int) {
+  aim_at(tab, angle, speed)
+  tab.click("Throw")
+  tab.click("Skip")
+}
+
+pub fn wind_to(tab: BrowserTab, tick: Int) {
+  tab.type("Time since the throw", "{tick}")
+  wait(400ms)
+}
+
 pub fn readings(tab: BrowserTab) -> List<Text> { tab.texts(css(".reading")) }
 
 pub fn order_notes(tab: BrowserTab) -> List<Text> { tab.texts(css(".ticket small")) }
@@ -33,9 +44,17 @@ pub fn pixels(tab: BrowserTab, meters: F64) -> F64 {
   (meters / 34.0 + 0.5) * tab.bounding_box(css(".inside canvas")).width
 }
 
-// Whether the picture has this color at a place, given in meters right of and below the axle.
+// A picture's colors at some places, given in meters right of and below the axle. On a phone the
+// outside picture is smaller, and has padding above it.
+pub fn colors_in(tab: BrowserTab, view: Str, places: [(F64, F64)]) -> List<TestColor> {
+  canvas = css(".{view} canvas")
+  box = tab.bounding_box(canvas)
+  places.map(((x, y)) => tab.color_at(canvas, (x / 34.0 + 0.5) * box.width, (y / 34.0 - 0.5) * box.width + box.height))
+}
+
+// Whether the picture has this color at such a place.
 pub fn is_painted(tab: BrowserTab, view: Str, x: F64, y: F64, color: (Int, Int, Int)) -> Bool {
-  found = tab.color_at(css(".{view} canvas"), pixels(tab, x), pixels(tab, y))
+  found = colors_in(tab, view, [(x, y)])[0]
   (found.r - color.0).abs() + (found.g - color.1).abs() + (found.b - color.2).abs() < 40
 }
 

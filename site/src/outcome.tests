@@ -1,13 +1,7 @@
 import test_tabs { BrowserTab, css, open_tab }
-import ./helpers { aim_at, open_round, order_notes }
+import ./helpers { open_round, order_notes, throw_at_once }
 
 with test_tabs
-
-fn throw_at_once(tab: BrowserTab, angle: Int, speed: Int) {
-  aim_at(tab, angle, speed)
-  tab.click("Throw")
-  tab.click("Skip")
-}
 
 fn finish_first_round(tab: BrowserTab, misses: Int) {
   for _ in 0..misses { throw_at_once(tab, 90, 10) }

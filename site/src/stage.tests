@@ -8,6 +8,11 @@ fn contacts(tab: BrowserTab) -> List<Text> {
   listed = tab.texts(css(".inside li .what"))
   expect tab.texts(css(".outside li .what")) == listed
   expect tab.texts(css(".outside li .when")) == tab.texts(css(".inside li .when"))
+  for view in ["inside", "outside"] {
+    expect tab.texts(css(".{view} li .marker"))
+      == List.filled_by(listed.size, index => "{index + 1}")
+  }
+
   listed
 }
 
@@ -26,9 +31,10 @@ test "both views list each contact as it happens" {
   expect tab.texts(css(".inside li .when")) == ["1.71 s", "2.83 s"]
   expect tab.texts(css(".verdict strong")) == ["It hit a spoke."]
 
-  // The last marker's stem runs toward the hub from where the parcel stopped.
+  // The last number stands toward the hub from where the parcel stopped. From outside, the first is
+  // in that place already, so it's 1.5 m further on.
   red = (185, 28, 28)
-  expect is_painted(tab, "outside", 0.45, 10.5, red)
+  expect is_painted(tab, "outside", 0.45, 9.0, red)
   expect is_painted(tab, "inside", -10.47, -0.89, red)
 }
 

@@ -1,13 +1,8 @@
 // These read pixels back, at places worked out by hand in meters from the axle.
-import test_tabs { BrowserTab, wait }
-import ../helpers { is_painted, minas_color, open_round, throw_and_wait }
+import test_tabs { wait }
+import ../helpers { is_painted, minas_color, open_round, throw_and_wait, wind_to }
 
 with test_tabs
-
-fn wind_to(tab: BrowserTab, tick: Int) {
-  tab.type("Time since the throw", "{tick}")
-  wait(400ms)
-}
 
 test "the skater and the spoke are where the rules have them, in both views" {
   tab = open_round(name: "Round 8: Go long")
