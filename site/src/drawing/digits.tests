@@ -18,7 +18,8 @@ const shapes: List<Text> = [
 // The white points in a square that's 0.8 m across, as a column and a row from 0 to 15.
 fn ink_around(tab: BrowserTab, view: Str, x: F64, y: F64) -> List<(Int, Int)> {
   grid = List.filled_by(256, index => (index % 16, index / 16))
-  places = grid.map(((column, row)) => (x + (F64(column) - 7.5) * 0.05, y + (F64(row) - 7.5) * 0.05))
+  places =
+    grid.map(((column, row)) => (x + (F64(column) - 7.5) * 0.05, y + (F64(row) - 7.5) * 0.05))
   var ink = List<(Int, Int)>()
   for index, color in colors_in(tab, view, places) {
     if min(color.r, min(color.g, color.b)) > 190 { ink.push(grid[index]) }
