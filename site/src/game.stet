@@ -47,6 +47,13 @@ pub live shown: Playback? = if @is_aiming { none } else { @playback }
 pub live is_in_air = @shift.in_air is not none
 live guide = Guide(@shift, @lunch, @aim)
 
+// The views follow the parcel that's in the air, and otherwise can replay only the latest throw.
+tested claim if @shift.in_air is some(flying) { @shown?.attempt == flying }
+tested claim if not @is_in_air { @playback?.attempt == @shift.landed.last() }
+
+// The lunch in hand is still to be delivered, as long as any is.
+tested claim @shift.is_complete() or not @shift.is_delivered(@lunch)
+
 pub live scene = if @shown is some(shown) { flight_scene(shown) } else { aiming_scene() }
 
 fn aiming_scene() -> Scene {

@@ -1,5 +1,7 @@
 import test_tabs { css, wait }
-import ./helpers { is_painted, minas_color, open_round, order_notes, throw_and_wait }
+import ./helpers {
+  aim_at, is_painted, minas_color, open_round, order_notes, throw_and_wait, wind_to,
+}
 
 with test_tabs
 
@@ -55,4 +57,16 @@ test "slow motion takes three times as long" {
   expect order_notes(tab) == ["Catches up to 12.0 m/s"]
   wait(1s)
   expect order_notes(tab) == ["Delivered"] and tab.texts(css(".clock")) == ["1.10 s"]
+}
+
+test "after the aim has changed, a replay starts from the throw, and delivers nothing" {
+  tab = open_round()
+  throw_and_wait(tab, -30, 80, time: 4s)
+  wind_to(tab, 200)
+  aim_at(tab, 15, 99)
+  tab.click("Replay")
+  expect tab.texts(css(".clock")) == ["0.00 s"]
+  wait(4s)
+  expect tab.texts(css(".what")) == ["Hit the floor", "Hit the floor"]
+  expect order_notes(tab) == ["Catches up to 12.0 m/s"]
 }

@@ -1,3 +1,4 @@
+import ./rules/course { Ending }
 import ./rules/fixture { Fixture }
 import ./rules/resident { Resident }
 import ./rules/round { thrower }
@@ -43,4 +44,40 @@ test "each contact has its own words" {
     "Passed you, who didn't order it",
     "Caught by Mina, at 7.5 m/s",
   ]
+}
+
+test "of two passes that are too fast, the verdict gives the slower" {
+  // It drifts at 0.3 m/s, so after t seconds its speed squared is 7.8² + 0.36 × (0.3 t)².
+  frail = order_for(:mina, -90.0, 7.0)
+  flight = Flight(round_of([frail]), frail, Aim { angle: -90, speed: 78 })
+  expect flight.contacts.map(contact => event(flight, contact.event)) == [
+    "Too fast for Mina, at 7.9 m/s",
+    "Passed you, who didn't order it",
+    "Too fast for Mina, at 8.2 m/s",
+    "Hit the floor",
+  ]
+
+  expect verdict(flight).1 == "It passed Mina at 7.9 m/s, and Mina's limit is 7.0 m/s."
+}
+
+test "each way of missing has its own words" {
+  endings: List<Ending> = [
+    :hit(:floor), :hit(:hub), :hit(:tree), :hit(:spoke), :hit(:tower), :adrift,
+  ]
+  expect endings.map(ending => event(skim_to(mina), :ended(ending))) == [
+    "Hit the floor",
+    "Hit the hub",
+    "Hit a tree",
+    "Hit a spoke",
+    "Hit the tower",
+    "Still adrift, and fetched back",
+  ]
+}
+
+test "a parcel that crashes just as it comes within reach is neither caught nor a pass" {
+  // The trunk stops it at (86 - 2.29) / 34.377 s, in the same hundredth of a second as her reach.
+  flight = skim_to(mina, fixtures: [:tree(-86.0, 5.0, 1.0)])
+  expect flight.end == skim_to(mina).end
+  expect flight.contacts.map(contact => event(flight, contact.event)) == ["Hit a tree"]
+  expect verdict(flight) == ("It hit a tree.", "It was only just coming within reach.")
 }
