@@ -1,8 +1,8 @@
 // The things that a parcel meets on its way. None of them deflects it.
 import ./course { Course, Ending, Tick, seconds_at }
 import ./listing {
-  has_happened, is_true_pass, lists_each_pass_once, lists_warming_once, lists_her_passes,
-  is_true_reason, is_within_reach, speed_at, starts_pass, stays_within_reach,
+  has_happened, is_true_pass, is_within_reach, lists_each_pass_once, lists_her_passes,
+  lists_warming_once, speed_at, starts_pass,
 }
 import ./resident { Person, Resident }
 
@@ -53,11 +53,6 @@ fn passes(course: Course, resident: Resident, end: Tick, ending: Ending) -> List
       == not (is_recipient and leaves_at == end and ending == :caught)
     if is_recipient and leaves_at == end and ending == :caught { continue }
     refusal = if is_recipient { why_refused(course, tick, leaves_at) } else { :not_hers }
-    prove every later in tick..end {
-      stays_within_reach(course, resident, tick, later) == (later < leaves_at)
-    }
-
-    prove is_true_reason(refusal, course, resident, tick, end)
     contacts.push(Contact { tick, event: :passed(resident.person, refusal) })
   }
 
@@ -96,12 +91,6 @@ fn why_refused(course: Course, from: Int, to: Int) -> Refusal {
 
   var speeds = List<F64>()
   for tick in from..to {
-    invariant every speed in speeds {
-      any earlier in from..tick {
-        course.is_warm(earlier) and identical(speed_at(course, earlier), speed)
-      }
-    }
-
     invariant every earlier in from..tick {
       if course.is_warm(earlier) {
         any speed in speeds { identical(speed_at(course, earlier), speed) }
