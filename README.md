@@ -18,32 +18,49 @@ one has been tried only in Chromium.
 
 ## The rules it keeps
 
+The proofs look at a flight every hundredth of a second. They take the formulas for positions, distances,
+speeds and the obstacles' shapes as given, and none says what reaches the screen.
+
+Those formulas are only tested, but on every throw that a player can make: all 27,331 aims, with each
+lunch of each round. A separate model stays inside the station, adds up centrifugal and Coriolis forces,
+and has its own shapes. It has to give the same whole list of contacts, to the hundredth of a second.
+
 **A neighbor catches a parcel only if it comes within reach slowly enough relative to her.**
 
-- Proved: a flight ends in a catch only if the parcel is then within 1.4 m of her hands, and no faster
-  than her limit. It never flies on past a moment when she could have caught it, or when it's touching
-  something. Those moments are a hundredth of a second apart.
-- Only tested: the formulas for that distance and speed, and the obstacles' shapes. Flights in every
-  round are compared with a separate model, which stays inside the station and adds up centrifugal and
-  Coriolis forces.
+- Proved: a flight ends in a catch only if the parcel is then within 1.4 m of her hands, no faster than
+  her limit, and has been through its heat lamp, if it has one. It never flies on past a moment when she
+  could have caught it, or when it's touching something. It ends in a crash only when it's touching
+  something, and adrift only after twenty seconds.
+- Only tested: which obstacle a crash names, and that each picture shows the people, the circle of reach,
+  the heat lamp and the obstacles where a parcel meets them. Tests read back pixels in every round.
 
 **Each lunch can be delivered only once.**
 
-- Proved: in one go at a round, no lunch is caught twice, and each throw is judged against its own
-  order. A throw is refused exactly when that lunch is delivered, there's no such lunch, or a parcel is
-  in the air. A round earns stars exactly when all of its lunches are delivered.
-- Only tested: that the page's buttons, keys and replays use these rules as they should.
+- Proved: in one go at a round, no lunch is caught twice, and a delivered lunch stays delivered. Each
+  throw is judged by its own aim and order, among that round's people and obstacles. A throw is refused
+  exactly when that lunch is delivered, there's no such lunch, or a parcel is in the air.
+- Proved: a round earns stars exactly when all of its lunches are delivered, and as many as the limits
+  below say. Recording them keeps the better result, and changes no other round's.
+- Only tested: that the page's buttons, keys and replays use these rules as they should, and that the
+  stars are saved. After every event, page tests also check that the views have the latest throw, and
+  that the lunch in hand is still to be delivered.
 
 **Both views show the same flight and the same ordered list of contacts.** A flight is worked out once,
 with no view in mind, and one function draws both pictures from that record.
 
-- Proved: a flight's contacts are in order of time, and the last is its one ending. What playback has
-  reached is always the start of that list, with none skipped.
-- Only tested: that the list has every contact, that both views list it alike, and that each picture has
-  the trail, the people and the obstacles in the right places. Tests read back pixels for that.
+- Proved: a flight's list has each pass once, the lunch's warming if there was one, and nothing else but
+  its one ending, which is last. It's in order of time, and each pass gives the true reason why it wasn't
+  a catch.
+- Proved: the speed recorded for "Too fast" is the slowest of that pass, once the lunch is warm. It's
+  over her limit, given that nobody is in a round twice, which is tested.
+- Proved: playback has always reached just the contacts up to its time, and at the end all of them.
+- Proved: from either viewpoint, the marks that are laid out are those same contacts, numbered in order
+  from 1, each where the parcel then was. No number overlaps another.
+- Only tested: that both lists put the contacts into the right words, and that both pictures paint the
+  trail and the marks. Tests read the digits back from both, on a desktop and on a phone.
 
-It's also tested that every lunch can be delivered, by playing the whole game. Nothing checks how the
-sounds sound or how the confetti looks.
+It's also tested that every lunch can be delivered, by playing the whole game, and that a verdict says
+how near a miss came. Nothing checks how the sounds sound or how the confetti looks.
 
 ## Where the brief was silent
 
@@ -61,13 +78,15 @@ sounds sound or how the confetti looks.
 - Your own lunch has to pass through a heat lamp, so a little toss doesn't count as a loop.
 - Three stars take at most three throws a lunch, and two take at most six. Every round is open from the
   start. Choosing a round or reloading starts it afresh, and only the best stars are saved.
-- On a phone, the two views share one list of contacts. Both still number them.
+- On a phone, the two views share one list of contacts. Both still number them. Where contacts happen
+  close together, their numbers stand in a row.
 - With reduced motion, the station turns only during a flight, and there's no confetti.
 
 ## The code
 
 - site/src/rules/ has the physics, the rounds and the claims, with no vars or views. Start with
-  line.stet, flight.stet and shift.stet.
+  line.stet, flight.stet and shift.stet. listing.stet says what a list of contacts has to hold, and
+  model.tests is the separate model.
 - site/src/drawing/ paints a `Scene` on a 2D canvas, from either viewpoint.
 - site/src/game.stet has the state of play. The files beside it have the views, words, keys and sounds.
 
