@@ -20,3 +20,12 @@ test "the last three misses are kept, and only for the lunch that they were with
   expect Guide(after_misses(5), 0, skim).misses.map(flight => flight.aim.angle) == [88, 87, 86]
   expect Guide(after_misses(5), 1, skim).misses.is_empty()
 }
+
+test "the first miss lengthens the preview of a short flight too" {
+  // The skim reaches Odile after 1.13 s.
+  var shift = Shift(round_of([order_for(:odile, -45.0, 8.0)]))
+  expect Guide(shift, 0, skim).seconds == 0.8
+  _ = shift.throw(0, fumble)
+  shift.land()
+  expect Guide(shift, 0, skim).seconds > 0.8
+}
