@@ -1,3 +1,4 @@
+import ./rounds { rounds }
 import ./samples { fumble, order_for, round_of, skim }
 
 fn after_misses(count: Int) -> Shift {
@@ -28,4 +29,21 @@ test "the first miss lengthens the preview of a short flight too" {
   _ = shift.throw(0, fumble)
   shift.land()
   expect Guide(shift, 0, skim).seconds > 0.8
+}
+
+type RoundIndex = Int where 0 <= it < 12
+
+test "each miss shows more of any flight, and five show all of it" (index: RoundIndex, aim: Aim) {
+  for lunch in 0..rounds[index].orders.size {
+    var shift = Shift(rounds[index]), shown = 0.0
+    for misses in 0..=6 {
+      guide = Guide(shift, lunch, aim)
+      whole = guide.flight.duration()
+      expect guide.seconds == whole or (misses < 5 and shown < guide.seconds < whole)
+      expect guide.seconds >= shown
+      shown = guide.seconds
+      expect shift.throw(lunch, fumble)
+      shift.land()
+    }
+  }
 }
