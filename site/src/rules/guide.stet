@@ -3,6 +3,7 @@ import ./aim { Aim }
 import ./flight { Flight }
 import ./shift { Shift }
 
+const first_share = 1.0 / 6.0
 const shortest_preview = 0.8
 const misses_to_see_all = 5
 const misses_remembered = 3
@@ -19,12 +20,14 @@ pub data Guide {
 pub fn Guide.new(shift: Shift, lunch: Int, aim: Aim) -> Guide {
   flight = Flight(shift.round, shift.round.orders[lunch], aim)
   misses = shift.misses(lunch).map(attempt => attempt.flight)
-  share = if shift.round.is_lesson {
-    1.0
-  } else {
-    F64(misses.size + 1) / F64(misses_to_see_all + 1)
-  }
-
-  seconds = min(max(flight.duration() * share, shortest_preview), flight.duration())
+  whole = flight.duration()
+  seconds = if shift.round.is_lesson { whole } else { preview_seconds(whole, misses.size) }
   Guide { flight, seconds, misses: misses[max(misses.size - misses_remembered, 0)..] }
+}
+
+// Each miss adds an equal part of what the first preview left out.
+fn preview_seconds(whole: F64, misses: Int) -> F64 {
+  first = max(whole * first_share, shortest_preview)
+  if first >= whole or misses >= misses_to_see_all { return whole }
+  first + (whole - first) * F64(misses) / F64(misses_to_see_all)
 }

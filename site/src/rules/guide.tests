@@ -11,10 +11,15 @@ fn after_misses(count: Int) -> Shift {
   shift
 }
 
-test "the preview grows by a sixth with each miss, up to the whole flight" {
-  // This flight lasts 2.44 s.
-  shown = [0, 2, 5, 9].map(misses => Guide(after_misses(misses), 0, skim).seconds)
-  expect shown == [0.8, 1.22, 2.44, 2.44]
+test "the preview grows by equal steps with each miss, up to the whole flight" {
+  // This flight lasts 2.44 s, so each step is a fifth of 1.64 s.
+  shown = [0, 1, 2, 5, 9].map(misses => Guide(after_misses(misses), 0, skim).seconds.round_to(6))
+  expect shown == [0.8, 1.128, 1.456, 2.44, 2.44]
+}
+
+test "the first preview of a long flight is a sixth of it" {
+  // Wen is three quarters of a turn away, and (270 - 6.42) / 34.377 is 7.667.
+  expect Guide(after_misses(0), 1, skim).seconds.is_near(7.67 / 6.0, 1e-9)
 }
 
 test "the last three misses are kept, and only for the lunch that they were with" {
