@@ -95,3 +95,28 @@ test "after the last round, the game goes back to one that was skipped" {
   tab.click("Next round")
   expect tab.texts(css("h2")) == ["Next door"]
 }
+
+// Saves one star in every round but these, and opens the first of them.
+fn leave_unfinished(tab: BrowserTab, unfinished: [Int]) {
+  var entries = List<Text>()
+  for index, round in rounds {
+    if not unfinished.has(index) { entries.push("\"{round.title}\": 1") }
+  }
+
+  tab.store(:local, "progress", "\{\"best\": \{{entries.join(", ")}}}")
+  tab.reload()
+  tab.set_frame_rate(2)
+}
+
+fn finish_round(tab: BrowserTab, index: Int) {
+  for order in rounds[index].orders {
+    throw_at_once(tab, order.solution.angle, order.solution.speed)
+  }
+}
+
+test "finishing a round that was skipped can finish the game" {
+  tab = open_tab("/")
+  leave_unfinished(tab, [2])
+  finish_round(tab, 2)
+  expect tab.texts(css(".finale")) == ["The whole ring has had lunch! You have 14 of 36 stars."]
+}
