@@ -120,3 +120,17 @@ test "finishing a round that was skipped can finish the game" {
   finish_round(tab, 2)
   expect tab.texts(css(".finale")) == ["The whole ring has had lunch! You have 14 of 36 stars."]
 }
+
+test "the ending comes when every round has stars and not before, whichever is last" {
+  set_time_limit(5m)
+  last = each(0..12)
+  other = (last + 5) % 12
+  tab = open_tab("/")
+  leave_unfinished(tab, [last, other])
+  for index in [other, last] {
+    tab.click("Round {index + 1}: {rounds[index].title}")
+    finish_round(tab, index)
+    expect tab.count(css(".result")) == 1
+    expect tab.count(css(".finale")) == if index == last { 1 } else { 0 }
+  }
+}
