@@ -43,7 +43,7 @@ view Result() {
     <StarRow stars={game.shift.stars()}/>
     <p>"Round done in {game.shift.landed.size.with_noun("throw", "throws")}."</p>
     <button class="small" on.click={game.start_round(game.round_index)}>"Play it again"</button>
-    if game.next_round is none {
+    if game.progress.first_unfinished(rounds) is none {
       <p class="finale">
         "The whole ring has had lunch! You have {game.total_stars} of {3 * rounds.size} stars."
       </p>
