@@ -1,8 +1,43 @@
 // Where things are on the page, on screens of every shape.
-import test_tabs { css, wait }
+import test_tabs { BrowserTab, css, wait }
 import ./helpers { open_round, readings, throw_at_once }
 
 with test_tabs
+
+// Phones and tablets both ways up, desktops, and the windows on each side of a change of layout.
+const screens = [
+  (320, 568), (360, 640), (390, 800), (568, 320), (667, 375), (844, 390), (599, 1000), (600, 1000),
+  (768, 1024), (820, 1100), (999, 699), (999, 700), (1000, 700), (1024, 768), (1360, 500),
+  (1920, 1080),
+]
+
+// Where each thing to aim or throw with is, measured from the heading so that scrolling is left
+// out.
+fn places_of_controls(tab: BrowserTab) -> List<(F64, F64)> {
+  heading = tab.bounding_box(css("h1"))
+  tab.bounding_boxes(css(".ticket, .inside canvas, .launcher button, .launcher input"))
+    .map(box => ((box.x - heading.x).round(), (box.y - heading.y).round()))
+}
+
+test "nothing that's used to aim or throw moves during a round, on any screen" {
+  set_time_limit(10m)
+  (width, height) = screens[each(0..screens.size)]
+  tab = open_round(name: "Round 12: Rush hour")
+  tab.set_frame_rate(2)
+  tab.resize(width, height)
+  places = places_of_controls(tab)
+  always(
+    () => places_of_controls(tab) == places,
+    () => {
+      // The first throw has four contacts, and the rest deliver every lunch.
+      for (angle, speed) in [(-79, 91), (-90, 61), (-22, 99), (-61, 130), (-45, 77)] {
+        throw_at_once(tab, angle, speed)
+      }
+    },
+  )
+
+  expect tab.count(css(".result")) == 1
+}
 
 test "on a tablet, a second tap on the speed's button doesn't throw" {
   set_time_limit(120s)
