@@ -92,7 +92,8 @@ main {
 .ticket:enabled:hover, .ticket[aria-pressed="true"] { background: var(--panel) }
 .ticket[aria-pressed="true"] { border-color: var(--gold) }
 .ticket:disabled { border-style: dashed; opacity: 0.7 }
-.ticket small { color: var(--faint) }
+.ticket small { grid-area: 2 / 2; color: var(--faint) }
+.ticket .spent { visibility: hidden }
 .dish { display: grid; grid-row: span 2; place-content: center; width: 34px; height: 34px; border-radius: 9px; color: #fff; font-size: 1.2rem }
 
 /* The controls for a throw */
@@ -156,7 +157,8 @@ main {
 .help p { margin: 6px 0 0; color: var(--ink) }
 .help .shortcuts { margin-top: 8px }
 
-/* On a tablet, the counter's parts go above and below the pictures. */
+/* On a tablet, the counter's parts go above and below the pictures. The lists of contacts come last,
+   since they'd push the controls about as they grow. */
 @media (max-width: 999px) {
   .masthead { flex-wrap: wrap; column-gap: 6px }
   .masthead h1 { flex: 1 }
@@ -166,18 +168,28 @@ main {
   main {
     grid-template:
       "briefing orders"
+      "inside-title outside-title"
       "inside outside"
       "launcher outcome"
       "replay replay"
+      "inside-notes outside-notes"
       / minmax(0, 1fr) minmax(0, 1fr);
   }
 
-  .counter { display: contents }
+  .counter, .picture { display: contents }
   .briefing { grid-area: briefing }
   .orders { grid-area: orders; grid-template-columns: repeat(auto-fit, minmax(160px, 1fr)) }
   .launcher { grid-area: launcher }
   .outcome { grid-area: outcome }
-  .picture .legend, .picture .contacts { min-height: 45px; align-content: start }
+
+  .inside h3 { grid-area: inside-title }
+  .outside h3 { grid-area: outside-title }
+  .inside canvas { grid-area: inside }
+  .outside canvas { grid-area: outside }
+  .inside .legend, .inside .contacts { grid-area: inside-notes }
+  .outside .legend, .outside .contacts { grid-area: outside-notes }
+  .picture h3 { margin-bottom: -4px }
+  .picture .legend, .picture .contacts { margin-top: 0 }
 }
 
 /* On a phone, the outside view sits beside the controls, so that both views show during a throw. */
@@ -209,7 +221,6 @@ main {
   .ticket small { font-size: 0.72rem }
   .dish { width: 28px; height: 28px; font-size: 1rem }
 
-  .picture { display: contents }
   .picture h3 { z-index: 1; margin: 4px 8px; font-size: 0.72rem; pointer-events: none }
   .inside h3, .inside canvas { grid-area: inside }
   .outside h3, .outside canvas { grid-area: outside }

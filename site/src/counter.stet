@@ -38,9 +38,10 @@ view Ticket(lunch: Int, order: Order) {
       if @is_delivered { <Icon name={icons.check}/> } else { <DishIcon dish={order.dish}/> }
     </span>
     <strong>{wording.order_title(order)}</strong>
-    <small>
-      if @is_delivered { "Delivered" } else { {wording.order_terms(order)} }
-    </small>
+
+    // The terms keep their room once they're hidden, so that a delivery moves nothing below.
+    <small class.spent={@is_delivered}>{wording.order_terms(order)}</small>
+    if @is_delivered { <small>"Delivered"</small> }
   </button>
 }
 
