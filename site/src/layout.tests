@@ -57,3 +57,9 @@ test "on a tablet, a second tap on the speed's button doesn't throw" {
   expect readings(tab) == ["79° left", "9.3 m/s"]
   expect tab.texts(css(".verdict strong")) == ["Too fast!"]
 }
+
+test "in a window that's 1000 pixels wide, the total of stars is clear of the last round" {
+  tab = open_round()
+  tab.resize(1000, 700)
+  expect not tab.bounding_box(css(".total")).overlaps(tab.bounding_box("Round 12: Rush hour"))
+}
