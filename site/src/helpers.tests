@@ -1,5 +1,6 @@
 // Steps that the page tests share.
 import test_tabs { BrowserTab, TestColor, css, open_blank_tab, wait }
+import ./rules/rounds { rounds }
 
 // Reduced motion holds the station still until the throw, so the outside view is predictable.
 pub fn open_round(name: Str = "Round 1: Next door", has_touch: Bool = false) -> BrowserTab {
@@ -11,6 +12,18 @@ pub fn open_round(name: Str = "Round 1: Next door", has_touch: Bool = false) -> 
   tab.set_frame_rate(5)
   tab.click(name)
   tab
+}
+
+// Saves one star in every round but these, and opens the first of them.
+pub fn leave_unfinished(tab: BrowserTab, unfinished: [Int]) {
+  var entries = List<Text>()
+  for index, round in rounds {
+    if not unfinished.has(index) { entries.push("\"{round.title}\": 1") }
+  }
+
+  tab.store(:local, "progress", "\{\"best\": \{{entries.join(", ")}}}")
+  tab.reload()
+  tab.set_frame_rate(2)
 }
 
 pub fn aim_at(tab: BrowserTab, angle: Int, speed: Int) {

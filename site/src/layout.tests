@@ -1,6 +1,6 @@
 // Where things are on the page, on screens of every shape.
 import test_tabs { BrowserTab, css, wait }
-import ./helpers { open_round, readings, throw_at_once }
+import ./helpers { leave_unfinished, open_round, readings, throw_at_once }
 
 with test_tabs
 
@@ -62,4 +62,23 @@ test "in a window that's 1000 pixels wide, the total of stars is clear of the la
   tab = open_round()
   tab.resize(1000, 700)
   expect not tab.bounding_box(css(".total")).overlaps(tab.bounding_box("Round 12: Rush hour"))
+}
+
+const parts = "h1, .total, hgroup, canvas, button, input, .reading, .outcome, .clock, .contacts"
+
+test "no part of the page overlaps another or runs off the side, on any screen" {
+  set_time_limit(5m)
+  tab = open_round()
+
+  // This makes the total of stars two digits wide.
+  leave_unfinished(tab, [11])
+  throw_at_once(tab, -79, 91)
+  for (width, height) in screens {
+    tab.resize(width, height)
+    expect not tab.overflows_horizontally(css("html"))
+    boxes = tab.bounding_boxes(css(parts))
+    for index, box in boxes {
+      expect boxes[..index].filter(earlier => earlier.overlaps(box)).is_empty()
+    }
+  }
 }

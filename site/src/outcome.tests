@@ -1,5 +1,5 @@
 import test_tabs { BrowserTab, css, open_tab }
-import ./helpers { open_round, order_notes, throw_at_once }
+import ./helpers { leave_unfinished, open_round, order_notes, throw_at_once }
 
 with test_tabs
 
@@ -94,18 +94,6 @@ test "after the last round, the game goes back to one that was skipped" {
   expect tab.count(css(".finale")) == 0
   tab.click("Next round")
   expect tab.texts(css("h2")) == ["Next door"]
-}
-
-// Saves one star in every round but these, and opens the first of them.
-fn leave_unfinished(tab: BrowserTab, unfinished: [Int]) {
-  var entries = List<Text>()
-  for index, round in rounds {
-    if not unfinished.has(index) { entries.push("\"{round.title}\": 1") }
-  }
-
-  tab.store(:local, "progress", "\{\"best\": \{{entries.join(", ")}}}")
-  tab.reload()
-  tab.set_frame_rate(2)
 }
 
 fn finish_round(tab: BrowserTab, index: Int) {
