@@ -37,7 +37,7 @@ html, body { background: var(--night) }
   flex: 0 1 46px;
   place-content: center;
   gap: 1px;
-  min-width: 36px;
+  min-width: 0;
   height: 40px;
   border: 1px solid var(--edge);
   border-radius: var(--radius);
@@ -163,7 +163,7 @@ main {
   .masthead { flex-wrap: wrap; column-gap: 6px }
   .masthead h1 { flex: 1 }
   .rounds { flex: 0 0 100%; order: 1 }
-  .rounds button { flex: 1; min-width: 0 }
+  .rounds button { flex: 1 }
 
   main {
     grid-template:
