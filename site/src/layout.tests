@@ -82,3 +82,16 @@ test "no part of the page overlaps another or runs off the side, on any screen" 
     }
   }
 }
+
+// The height from the top of the highest to the foot of the lowest, of both views and Throw.
+fn height_of_play(tab: BrowserTab) -> F64 {
+  boxes = tab.bounding_boxes(css("canvas, #throw"))
+  top = boxes.map(box => box.y).min() else panic("the page has no views")
+  boxes.map(box => box.y + box.height - top).max() else panic("the page has no views")
+}
+
+test "on a phone that's on its side, both views and the Throw button fit on the screen together" {
+  tab = open_round()
+  tab.resize(844, 390)
+  expect height_of_play(tab) <= 390.0
+}
