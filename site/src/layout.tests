@@ -95,3 +95,15 @@ test "on a phone that's on its side, both views and the Throw button fit on the 
   tab.resize(844, 390)
   expect height_of_play(tab) <= 390.0
 }
+
+test "both views and the Throw button fit together on every screen, with few lunches or many" {
+  set_time_limit(5m)
+  tab = open_round()
+  for round in ["Round 1: Next door", "Round 5: The orchard", "Round 12: Rush hour"] {
+    tab.click(round)
+    for (width, height) in screens {
+      tab.resize(width, height)
+      expect height_of_play(tab) <= F64(height)
+    }
+  }
+}
