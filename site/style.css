@@ -192,8 +192,25 @@ main {
   .picture .legend, .picture .contacts { margin-top: 0 }
 }
 
-/* On a phone, the outside view sits beside the controls, so that both views show during a throw. */
-@media (max-width: 599px) {
+/* On a phone that's on its side, the controls and both views share one row. */
+@media (max-width: 999px) and (max-height: 699px) and (orientation: landscape) {
+  main {
+    grid-template:
+      "briefing briefing briefing"
+      "orders orders orders"
+      "launcher inside-title outside-title"
+      "launcher inside outside" 1fr
+      "replay replay replay"
+      "outcome inside-notes outside-notes"
+      / 190px minmax(0, 1fr) minmax(0, 1fr);
+    column-gap: 12px;
+  }
+
+  .picture h3 small { display: none }
+}
+
+/* On an upright phone, the outside view sits beside the controls, so that both views show during a throw. */
+@media (max-width: 599px) and (orientation: portrait) {
   .page { padding: 0 10px 20px }
   .masthead { padding: 4px 0 8px; row-gap: 2px }
   .masthead h1 { font-size: 1.1rem }
