@@ -3,7 +3,8 @@ import ./aim { Aim }
 import ./fixture { Obstacle, Solid }
 import ./line { Line }
 import ./resident { Resident, reach }
-import ./round { Order, Round, lamp_radius, obstacle_at, thrower }
+import ./round { Order, Round, lamp_radius, obstacle_at, parcel_radius, thrower }
+import ./station { floor_radius }
 
 // The fastest parcel moves under 0.17 m in a tick, which is less than its own radius, so it can't
 // jump over anything.
@@ -76,6 +77,12 @@ pub fn Course.is_warm(self, tick: Int) -> Bool {
 }
 
 pub fn Course.obstacle(self, tick: Int) -> Obstacle? {
+  // The obstacles stand still in the station, so they meet the parcel where the residents see it.
+  spec place = @line.position(:inside, seconds_at(tick))
+  claim (result is none)
+    == (place.length() < floor_radius - parcel_radius
+      and every solid in @solids { solid.clearance(place) > parcel_radius })
+
   obstacle_at(@solids, @line.position(:inside, seconds_at(tick)))
 }
 

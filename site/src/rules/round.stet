@@ -60,7 +60,23 @@ pub fn Round.residents(self) -> List<Resident> {
   if recipients.any(each => each.person == :you) { recipients } else { recipients + [thrower] }
 }
 
-pub fn Round.solids(self) -> List<Solid> { @fixtures.flat_map(fixture => fixture.solids()) + [hub] }
+pub fn Round.solids(self) -> List<Solid> {
+  // A parcel can hit the hub and every part of every fixture, and nothing that isn't there.
+  claim any solid in result { identical(solid, hub) }
+  claim every fixture in @fixtures {
+    every part in fixture.solids() {
+      any solid in result { identical(solid, part) }
+    }
+  }
+
+  claim every solid in result {
+    identical(solid, hub) or any fixture in @fixtures {
+      any part in fixture.solids() { identical(solid, part) }
+    }
+  }
+
+  @fixtures.flat_map(fixture => fixture.solids()) + [hub]
+}
 
 // What a parcel at this place in the station is touching, if anything.
 pub fn obstacle_at(solids: [Solid], place: Vector) -> Obstacle? {
