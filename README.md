@@ -16,21 +16,41 @@ dotted preview reaches further, and after three there's a hint. Stars are kept i
 It's written in Stet, and needs Node 22.15 or later to build. Stet's pages are experimental, and this
 one has been tried only in Chromium.
 
+## Questions for the owner
+
+1. **Is a lunch delivered once in each go, or once for good?** Today a round starts afresh, without
+   asking, when you reload or choose any round, even the one that you're in. That loses a half-done
+   round, and lets its lunches be delivered again. Saving deliveries would end both.
+2. **Is "relative to her" the speed that she sees as she turns?** That's what is built. It could mean
+   the parcel's velocity less that of her hands, which differs by up to 0.84 m/s. Of the 6,863 throws
+   that are caught today, 292 would then miss, and 268 others would be caught.
+3. **Is a hundredth of a second fine enough?** At a thousandth, 22 more throws would be caught, out of
+   nearly half a million, and no catch would be lost. And 32 throws come within someone's reach in the
+   very hundredth in which they end, which isn't listed as a pass.
+4. **Should the spoke stop Juno?** In round 8 she skates through its foot if a flight lasts about
+   15 s, as 68 throws do. At 86° left and 8.1 m/s she then catches it. The spoke could be opened at
+   the floor, or she could stop short of it.
+5. **Is the outside view large enough on an upright phone?** It's half as wide as the inside view, so
+   its numbers are about four pixels high, and the two share one list. At full size, they wouldn't both
+   fit on the screen with Throw.
+
 ## The rules it keeps
 
 The proofs look at a flight every hundredth of a second. They take the formulas for positions, distances,
-speeds and the obstacles' shapes as given, and none says what reaches the screen.
+speeds and the obstacles' shapes as given, and figures such as the 1.4 m and the twenty seconds. None
+says what reaches the screen.
 
-Those formulas are only tested, but on every throw that a player can make: all 27,331 aims, with each
+Those formulas and figures are only tested, but on every throw that a player can make: all 27,331 aims, with each
 lunch of each round. A separate model stays inside the station, adds up centrifugal and Coriolis forces,
-and has its own shapes. It has to give the same whole list of contacts, to the hundredth of a second.
+and has its own shapes and figures. It has to give the same whole list of contacts, to the hundredth of a
+second.
 
 **A neighbor catches a parcel only if it comes within reach slowly enough relative to her.**
 
 - Proved: a flight ends in a catch only if the parcel is then within 1.4 m of her hands, no faster than
   her limit, and has been through its heat lamp, if it has one. It never flies on past a moment when she
-  could have caught it, or when it's touching something. It ends in a crash only when it's touching
-  something, and adrift only after twenty seconds.
+  could have caught it, or when it's touching the floor, the hub or one of the round's obstacles. It ends
+  in a crash only when it's touching one of those, and adrift only after twenty seconds.
 - Only tested: which obstacle a crash names, and that each picture shows the people, the circle of reach,
   the heat lamp and the obstacles where a parcel meets them. Tests read back pixels in every round.
 
@@ -57,10 +77,13 @@ with no view in mind, and one function draws both pictures from that record.
 - Proved: from either viewpoint, the marks that are laid out are those same contacts, numbered in order
   from 1, each where the parcel then was. No number overlaps another.
 - Only tested: that both lists put the contacts into the right words, and that both pictures paint the
-  trail and the marks. Tests read the digits back from both, on a desktop and on a phone.
+  trail and the marks. Tests read the digits back from both, on a desktop and on a phone. They need the
+  system's font to be DejaVu Sans: with Liberation Sans they take a 3 for a 0, and fail.
 
-It's also tested that every lunch can be delivered, by playing the whole game, and that a verdict says
-how near a miss came. Nothing checks how the sounds sound or how the confetti looks.
+It's also tested that every lunch can be delivered, by playing the whole game, that a verdict says how
+near a miss came, that each miss lengthens the preview, and that a catch throws confetti. On sixteen sizes
+of screen, tests check that both views fit with Throw, that no parts overlap, and that the controls for a
+throw stay still during a round. No test checks the sounds.
 
 ## Where the brief was silent
 
@@ -78,8 +101,10 @@ how near a miss came. Nothing checks how the sounds sound or how the confetti lo
 - Your own lunch has to pass through a heat lamp, so a little toss doesn't count as a loop.
 - Three stars take at most three throws a lunch, and two take at most six. Every round is open from the
   start. Choosing a round or reloading starts it afresh, and only the best stars are saved.
-- On a phone, the two views share one list of contacts. Both still number them. Where contacts happen
-  close together, their numbers stand in a row.
+- The preview starts as a sixth of the flight, or 0.8 s if that's more, and five misses show all of it.
+- Once every round has stars, finishing any round shows the ending.
+- On an upright phone, the two views share one list of contacts. Both still number them. Where contacts
+  happen close together, their numbers stand in a row.
 - With reduced motion, the station turns only during a flight, and there's no confetti.
 
 ## The code

@@ -22,7 +22,7 @@ pub data Resident {
   person: Person,
   bearing: F64,
 
-  // The fastest parcel that she can hold, in meters a second relative to her hands.
+  // The fastest parcel that she can hold, in meters a second as she sees it.
   catch_limit: F64,
 
   // The height of what she stands on.
