@@ -1,5 +1,7 @@
 import test_tabs { BrowserTab, css, wait }
-import ./helpers { aim_at, is_painted, minas_color, open_round, pixels, readings, throw_and_wait }
+import ./helpers {
+  aim_at, is_painted, minas_color, open_round, pixels, readings, throw_and_wait, throw_at_once,
+}
 
 with test_tabs
 
@@ -49,6 +51,19 @@ test "a parcel within reach but too fast isn't caught, and a slower one is" {
   expect contacts(tab) == ["Too fast for Juno, at 6.4 m/s", "Hit the floor"]
   expect tab.texts(css(".verdict strong")) == ["Too fast!"]
   expect tab.texts(css(".ticket small")) == ["Catches up to 4.5 m/s"]
+}
+
+test "Juno stops short of the spoke, and a parcel then meets her as it does anyone who stands" {
+  tab = open_round(name: "Round 8: Go long")
+  throw_at_once(tab, -86, 81)
+  expect contacts(tab) == ["Still adrift, and fetched back"]
+  expect tab.texts(css(".inside li .when")) == ["20.00 s"]
+  throw_at_once(tab, -85, 83)
+  expect contacts(tab) == ["Too fast for Juno, at 8.3 m/s", "Hit a spoke"]
+  expect tab.texts(css(".inside li .when")) == ["16.19 s", "16.57 s"]
+  throw_at_once(tab, -90, 72)
+  expect contacts(tab) == ["Caught by Juno, at 3.7 m/s"]
+  expect tab.texts(css(".inside li .when")) == ["3.23 s"]
 }
 
 test "the verdict waits for the landing, and stays while the next throw is aimed" {
