@@ -1,4 +1,5 @@
 import ./contact { Contact }
+import ./course { last_tick, seconds_at }
 import ./flight { Flight }
 import ./model
 
@@ -23,6 +24,21 @@ test "nobody has two lunches in a round, and the thrower's own always needs a lo
     for order in round.orders {
       if order.recipient.person != :you { continue }
       expect order.lamp is some(lamp) and lamp.distance_to(Vector { y: 12.5 }) > 6.0
+    }
+  }
+}
+
+// This is half the length of a skateboard, and more than half the width of anyone.
+const elbow_room = 0.75
+
+test "nobody is ever in an obstacle or in anyone else, however long a flight lasts" {
+  for round in rounds {
+    for tick in 0..=last_tick {
+      places = round.residents().map(resident => resident.hands(:inside, seconds_at(tick)))
+      for index, place in places {
+        expect round.solids().filter(solid => solid.clearance(place) < elbow_room) == []
+        expect places[..index].all(other => other.distance_to(place) > 2.0 * elbow_room)
+      }
     }
   }
 }
