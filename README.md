@@ -27,10 +27,7 @@ one has been tried only in Chromium.
 3. **Is a hundredth of a second fine enough?** At a thousandth, 22 more throws would be caught, out of
    nearly half a million, and no catch would be lost. And 32 throws come within someone's reach in the
    very hundredth in which they end, which isn't listed as a pass.
-4. **Should the spoke stop Juno?** In round 8 she skates through its foot if a flight lasts about
-   15 s, as 68 throws do. At 86° left and 8.1 m/s she then catches it. The spoke could be opened at
-   the floor, or she could stop short of it.
-5. **Is the outside view large enough on an upright phone?** It's half as wide as the inside view, so
+4. **Is the outside view large enough on an upright phone?** It's half as wide as the inside view, so
    its numbers are about four pixels high, and the two share one list. At full size, they wouldn't both
    fit on the screen with Throw.
 
@@ -51,7 +48,9 @@ second.
   her limit, and has been through its heat lamp, if it has one. It never flies on past a moment when she
   could have caught it, or when it's touching the floor, the hub or one of the round's obstacles. It ends
   in a crash only when it's touching one of those, and adrift only after twenty seconds.
-- Only tested: which obstacle a crash names, and that each picture shows the people, the circle of reach,
+- Proved: that holds for a skater too. Once she has stopped, she stays in one place, and a parcel's speed
+  relative to her is just what it is for someone who stands.
+- Only tested: that nobody is ever in an obstacle, which obstacle a crash names, and that each picture shows the people, the circle of reach,
   the heat lamp and the obstacles where a parcel meets them. Tests read back pixels in every round.
 
 **Each lunch can be delivered only once.**
@@ -98,6 +97,8 @@ throw stay still during a round. No test checks the sounds.
 - Each lunch has one owner, and nobody else will catch it.
 - "Relative to her" is the speed that she sees, as the station and her skateboard carry and turn her.
   Speeds are shown rounded up, so one that's over a limit never reads as equal to it.
+- Juno stops 14 seconds after the throw, about 2.6 m short of the spoke. From 14.00 s on she stands
+  there, and a parcel's speed relative to her is as for anyone who stands.
 - Your own lunch has to pass through a heat lamp, so a little toss doesn't count as a loop.
 - Three stars take at most three throws a lunch, and two take at most six. Every round is open from the
   start. Choosing a round or reloading starts it afresh, and only the best stars are saved.

@@ -32,7 +32,7 @@ pub type Pose = waiting | reaching | fed
 
 // Where she has got to along the floor, in degrees.
 fn bearing_at(resident: Resident, seconds: F64) -> F64 {
-  resident.bearing + (resident.lap_rate() * seconds).to_degrees()
+  resident.bearing + resident.skated(seconds).to_degrees()
 }
 
 pub fn draw_resident(pen: Pen, resident: Resident, seconds: F64, pose: Pose) {
@@ -43,7 +43,8 @@ pub fn draw_resident(pen: Pen, resident: Resident, seconds: F64, pose: Pose) {
       pen.line([point(0.28 * side, -1.55), hand(pose, side)], 0.2, color)
     }
 
-    if resident.pace != 0.0 { draw_skateboard(pen, resident.pace.sign(), color) }
+    if resident.pace != 0.0 { draw_skateboard(pen, color) }
+    if resident.is_skating(seconds) { draw_heading(pen, resident.pace.sign(), color) }
     pen.box(point(0.0, -1.25), 0.72, 0.95, color, rounding: 0.28)
     draw_head(pen, resident.person, pose)
     if pose == :fed { draw_parcel(pen, point(0.0, -1.15), resident.person) }
@@ -79,10 +80,13 @@ fn draw_head(pen: Pen, person: Person, pose: Pose) {
   }
 }
 
-// The arrow shows which way she'll go.
-fn draw_skateboard(pen: Pen, direction: F64, color: Str) {
+fn draw_skateboard(pen: Pen, color: Str) {
   pen.line([point(-0.65, -0.2), point(0.65, -0.2)], 0.16, color)
   for x in [-0.42, 0.42] { pen.disc(point(x, -0.08), 0.12, ink) }
+}
+
+// The arrow shows which way she'll go.
+fn draw_heading(pen: Pen, direction: F64, color: Str) {
   for x in [1.7, 2.1] {
     tip = point(x * direction, -0.75)
     back = point(-0.25 * direction, 0.0)

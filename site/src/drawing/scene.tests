@@ -1,6 +1,6 @@
 // These read pixels back, at places worked out by hand in meters from the axle.
 import test_tabs { wait }
-import ../helpers { is_painted, minas_color, open_round, throw_and_wait, wind_to }
+import ../helpers { is_painted, minas_color, open_round, throw_and_wait, throw_at_once, wind_to }
 
 with test_tabs
 
@@ -19,6 +19,23 @@ test "the skater and the spoke are where the rules have them, in both views" {
 
   // This is in the spoke's opening.
   expect not is_painted(tab, "inside", 7.36, 4.25, steel)
+}
+
+test "from 14 seconds on, both views show Juno standing short of the spoke" {
+  set_time_limit(120s)
+  tab = open_round(name: "Round 8: Go long")
+  throw_at_once(tab, -86, 81)
+  junos_color = (184, 47, 184)
+
+  // She stops at 70.82 degrees. Her arrow, 2.1 m ahead of her, shows until then.
+  wind_to(tab, 1399)
+  expect is_painted(tab, "inside", 11.84, 6.3, junos_color)
+  for (tick, x, y) in [(1400, -2.70, -12.61), (1700, -11.67, 5.50), (2000, 8.01, 10.11)] {
+    wind_to(tab, tick)
+    expect is_painted(tab, "inside", 12.18, 4.24, junos_color)
+    expect is_painted(tab, "outside", x, y, junos_color)
+    expect not is_painted(tab, "inside", 11.84, 6.3, junos_color)
+  }
 }
 
 test "the circle round her hands is as wide as her reach" {

@@ -42,19 +42,24 @@ pub fn Body.advance(edit self) {
 
 fn gap(a: Vector, b: Vector) -> F64 { (a.x - b.x).hypot(a.y - b.y) }
 
+// A skater stops 14 seconds after the throw, and stands from that very tick on.
+const stopping_tick = 1400
+
 fn is_in_reach(resident: Resident, body: Body, tick: Int) -> Bool {
-  angle = resident.bearing.to_radians() + resident.pace / 14.0 * F64(tick) * 0.01
+  meters_skated = resident.pace * F64(min(tick, stopping_tick)) * 0.01
+  angle = resident.bearing.to_radians() + meters_skated / 14.0
   hands = Vector { x: angle.sin(), y: angle.cos() } * (12.5 - resident.height)
   gap(body.position, hands) <= 1.4
 }
 
 // A skater sees the parcel's speed over the floor, less her own at the parcel's height.
-fn speed_seen_by(resident: Resident, body: Body) -> F64 {
+fn speed_seen_by(resident: Resident, body: Body, tick: Int) -> F64 {
+  pace = if tick < stopping_tick { resident.pace } else { 0.0 }
   (at, velocity) = (body.position, body.velocity)
   radius = at.x.hypot(at.y)
   along = (velocity.x * at.y - velocity.y * at.x) / radius
   down = (velocity.x * at.x + velocity.y * at.y) / radius
-  down.hypot(along - resident.pace * radius / 14.0)
+  down.hypot(along - pace * radius / 14.0)
 }
 
 // How far a place is from an upright rectangle, which stands on the line from a bearing to the
@@ -124,7 +129,7 @@ pub fn contacts_of(round: Round, order: Order, aim: Aim) -> List<Contact> {
       return log.contacts + [Contact { tick, event: :ended(:hit(obstacle)) }]
     }
 
-    speed = speed_seen_by(owner, body)
+    speed = speed_seen_by(owner, body, tick)
     if is_warm and is_in_reach(owner, body, tick) and speed <= owner.catch_limit {
       if log.passes.get(owner.person) is some(approach) { log.contacts.remove(approach) }
       return log.contacts + [Contact { tick, event: :ended(:caught) }]

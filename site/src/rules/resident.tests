@@ -30,3 +30,14 @@ test "a skater moves along the floor at her pace" {
   // Seven meters of floor are half a radian, which is 28.648 degrees.
   expect mina(9.0, pace: 3.5).hands(:inside, 2.0).distance_to(spot(-61.352, 1.5)) < 0.001
 }
+
+test "a skater stands from the very moment that she stops" {
+  skater = Resident { ..mina(9.0, pace: -5.6), stops_at: 2.0 }
+  expect skater.relative_speed(hanging, 1.99).is_near(2.5, 1e-9)
+  expect skater.relative_speed(hanging, 2.0).is_near(7.5, 1e-9)
+
+  // She has skated 11.2 m by then, which is 45.837 degrees.
+  for seconds in [2.0, 2.01, 20.0] {
+    expect skater.hands(:inside, seconds).distance_to(spot(-135.837, 1.5)) < 0.001
+  }
+}

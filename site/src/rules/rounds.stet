@@ -76,7 +76,8 @@ pub const rounds: List<Round> = [
     orders: [
       lunch(
         :pizza,
-        Resident { person: :juno, bearing: -60.0, pace: -4.0, catch_limit: 4.5 },
+        // She stops about 2.6 m short of the spoke.
+        Resident { person: :juno, bearing: -60.0, pace: -4.0, stops_at: 14.0, catch_limit: 4.5 },
         -90,
         72,
       ),
