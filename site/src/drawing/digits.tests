@@ -1,5 +1,5 @@
 // Reads a white digit off a picture. The font is the machine's own, so this compares coarse shapes.
-import test_tabs { BrowserTab }
+import test_tabs { BrowserTab, TestColor, css }
 import ../helpers { colors_in }
 
 // The digits from 0 to 5, each seven cells wide and nine high. No flight has over four contacts.
@@ -15,14 +15,17 @@ const shapes: List<Text> = [
   "..###.. ####### ####### ######. ....##. ######.",
 ]
 
-// The white points in a square that's 0.8 m across, as a column and a row from 0 to 15.
-fn ink_around(tab: BrowserTab, view: Str, x: F64, y: F64) -> List<(Int, Int)> {
+fn is_ink(color: TestColor) -> Bool { min(color.r, min(color.g, color.b)) > 190 }
+
+// The white points in a square that's `side` meters across, as a column and a row from 0 to 15.
+fn ink_around(tab: BrowserTab, view: Str, x: F64, y: F64, side: F64) -> List<(Int, Int)> {
+  cell = side / 16.0
   grid = List.filled_by(256, index => (index % 16, index / 16))
   places =
-    grid.map(((column, row)) => (x + (F64(column) - 7.5) * 0.05, y + (F64(row) - 7.5) * 0.05))
+    grid.map(((column, row)) => (x + (F64(column) - 7.5) * cell, y + (F64(row) - 7.5) * cell))
   var ink = List<(Int, Int)>()
   for index, color in colors_in(tab, view, places) {
-    if min(color.r, min(color.g, color.b)) > 190 { ink.push(grid[index]) }
+    if is_ink(color) { ink.push(grid[index]) }
   }
 
   ink
@@ -49,9 +52,22 @@ fn mismatches(ink: [(Int, Int)], digit: Int) -> Int {
 }
 
 // The digit whose middle is at a place, given in meters right of and below the axle.
-pub fn digit_at(tab: BrowserTab, view: Str, x: F64, y: F64) -> Int? {
-  ink = ink_around(tab, view, x, y)
+pub fn digit_at(tab: BrowserTab, view: Str, x: F64, y: F64, side: F64 = 0.8) -> Int? {
+  ink = ink_around(tab, view, x, y, side)
   if not (20 <= ink.size <= 128) { return none }
   scores = List.filled_by(6, digit => mismatches(ink, digit))
   scores.find_min_by(score => score)
+}
+
+// How high the digit in such a square is, in CSS pixels. It's measured a little short, if anything.
+pub fn digit_height(tab: BrowserTab, view: Str, x: F64, y: F64, side: F64) -> F64 {
+  rows = List.filled_by(49, row => y + side * (F64(row) / 48.0 - 0.5))
+  top = rows.first_where(row => has_ink(tab, view, x, row, side)) else return 0.0
+  foot = rows.reversed().first_where(row => has_ink(tab, view, x, row, side)) else return 0.0
+  (foot - top) / 34.0 * tab.bounding_box(css(".{view} canvas")).width
+}
+
+fn has_ink(tab: BrowserTab, view: Str, x: F64, row: F64, side: F64) -> Bool {
+  places = List.filled_by(9, column => (x + side * (F64(column) - 4.0) / 12.0, row))
+  colors_in(tab, view, places).any(is_ink)
 }

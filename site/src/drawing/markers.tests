@@ -1,7 +1,10 @@
 // These read the numbers off both pictures, at places worked out by hand in meters from the axle.
 import test_tabs { BrowserTab, css, wait }
 import ../helpers { is_painted, open_round, throw_at_once, wind_to }
-import ./digits { digit_at }
+import ../rules/aim { Aim }
+import ../rules/line { Viewpoint }
+import ../rules/rounds { rounds }
+import ./digits { digit_at, digit_height }
 
 with test_tabs
 
@@ -92,4 +95,29 @@ test "at the hub, a number stands off toward the floor" {
   expect tab.texts(css(".inside .what")) == ["Hit the hub"]
   expect numbers(tab, "outside", [(0.01, 4.08)]) == [1]
   expect numbers(tab, "inside", [(-3.01, 2.75)]) == [1]
+}
+
+// Throws the salad that has four contacts, and reads and measures each number where it's laid out.
+fn expect_four_readable_numbers(width: Int, height: Int) {
+  tab = open_round(name: "Round 12: Rush hour")
+  tab.set_frame_rate(2)
+  tab.resize(width, height, pixel_ratio: 3.0)
+  throw_at_once(tab, -79, 91)
+  wait(600ms)
+  flight = Flight(rounds[11], rounds[11].orders[0], Aim { angle: -79, speed: 91 })
+  for viewpoint in Viewpoint.all {
+    markers = lay_out_markers(Camera { viewpoint, phase: 0.0, seconds: 9.24 }, flight)
+    expect markers.size == 4
+    for index, marker in markers {
+      (x, y, side) = (marker.badge.x, marker.badge.y, badge_radius / 0.9)
+      expect digit_height(tab, viewpoint.name, x, y, side) >= 8.0
+      expect digit_at(tab, viewpoint.name, x, y, side: side) == index + 1
+    }
+  }
+}
+
+test "on an upright phone, both pictures' digits are at least eight pixels high" {
+  set_time_limit(3m)
+  (width, height) = each((390, 800), (320, 568))
+  expect_four_readable_numbers(width, height)
 }
