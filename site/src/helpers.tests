@@ -2,6 +2,13 @@
 import test_tabs { BrowserTab, TestColor, css, open_blank_tab, wait }
 import ./rules/rounds { rounds }
 
+// Phones and tablets both ways up, desktops, and the windows on each side of a change of layout.
+pub const screens = [
+  (320, 568), (360, 640), (390, 800), (568, 320), (667, 375), (844, 390), (599, 1000), (600, 1000),
+  (768, 1024), (820, 1100), (999, 699), (999, 700), (1000, 700), (1024, 768), (1360, 500),
+  (1920, 1080),
+]
+
 // Reduced motion holds the station still until the throw, so the outside view is predictable.
 pub fn open_round(name: Str = "Round 1: Next door", has_touch: Bool = false) -> BrowserTab {
   tab = open_blank_tab()

@@ -1,15 +1,8 @@
 // Where things are on the page, on screens of every shape.
 import test_tabs { BrowserTab, css, wait }
-import ./helpers { leave_unfinished, open_round, readings, throw_at_once }
+import ./helpers { leave_unfinished, open_round, readings, screens, throw_at_once }
 
 with test_tabs
-
-// Phones and tablets both ways up, desktops, and the windows on each side of a change of layout.
-const screens = [
-  (320, 568), (360, 640), (390, 800), (568, 320), (667, 375), (844, 390), (599, 1000), (600, 1000),
-  (768, 1024), (820, 1100), (999, 699), (999, 700), (1000, 700), (1024, 768), (1360, 500),
-  (1920, 1080),
-]
 
 // Where each thing to aim or throw with is, measured from the heading so that scrolling is left
 // out.

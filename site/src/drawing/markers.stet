@@ -3,7 +3,7 @@ import ../rules/contact { Event }
 import ../rules/course { seconds_at }
 import ../rules/flight { Flight }
 import ../rules/vector { Vector }
-import ./camera { Camera }
+import ./camera { Camera, picture_size }
 import ./pen { Pen }
 import ./trail { place_parcel }
 
@@ -28,6 +28,9 @@ fn lay_out_markers(camera: Camera, flight: Flight) -> List<Marker> {
   claim every later in 0..result.size {
     every earlier in 0..later { not overlap(result[earlier].badge, result[later].badge) }
   }
+
+  // Each is wholly in the picture, and clear of its rounded corners.
+  claim every marker in result { marker.badge.length() + badge_radius <= picture_size / 2.0 }
 
   var markers = List<Marker>()
   for index, contact in flight.contacts_by(camera.seconds) {

@@ -1,6 +1,6 @@
 // These read the numbers off both pictures, at places worked out by hand in meters from the axle.
 import test_tabs { BrowserTab, css, wait }
-import ../helpers { is_painted, open_round, throw_at_once, wind_to }
+import ../helpers { is_painted, open_round, screens, throw_at_once, wind_to }
 import ../rules/aim { Aim }
 import ../rules/line { Viewpoint }
 import ../rules/rounds { rounds }
@@ -119,5 +119,11 @@ fn expect_four_readable_numbers(width: Int, height: Int) {
 test "on an upright phone, both pictures' digits are at least eight pixels high" {
   set_time_limit(3m)
   (width, height) = each((390, 800), (320, 568))
+  expect_four_readable_numbers(width, height)
+}
+
+test "on every screen, both pictures' digits are at least eight pixels high" {
+  set_time_limit(10m)
+  (width, height) = screens[each(0..screens.size)]
   expect_four_readable_numbers(width, height)
 }
