@@ -27,9 +27,6 @@ one has been tried only in Chromium.
 3. **Is a hundredth of a second fine enough?** At a thousandth, 22 more throws would be caught, out of
    nearly half a million, and no catch would be lost. And 32 throws come within someone's reach in the
    very hundredth in which they end, which isn't listed as a pass.
-4. **Is the outside view large enough on an upright phone?** It's half as wide as the inside view, so
-   its numbers are about four pixels high, and the two share one list. At full size, they wouldn't both
-   fit on the screen with Throw.
 
 ## The rules it keeps
 
@@ -74,10 +71,14 @@ with no view in mind, and one function draws both pictures from that record.
   over her limit, given that nobody is in a round twice, which is tested.
 - Proved: playback has always reached just the contacts up to its time, and at the end all of them.
 - Proved: from either viewpoint, the marks that are laid out are those same contacts, numbered in order
-  from 1, each where the parcel then was. No number overlaps another.
+  from 1, each where the parcel then was.
+- Checked whenever they're laid out: each number is wholly inside its picture, and covers no other number
+  and no contact's place. It's proved that a layout which fails this is never returned, and only tested
+  that there's always room: for every throw, at the largest size, the smallest and a small phone's.
 - Only tested: that both lists put the contacts into the right words, and that both pictures paint the
-  trail and the marks. Tests read the digits back from both, on a desktop and on a phone. They need the
-  system's font to be DejaVu Sans: with Liberation Sans they take a 3 for a 0, and fail.
+  trail and the marks. Tests read the digits back from both on sixteen sizes of screen, and check that
+  each is at least eight CSS pixels high and has a stem to its place. They need the system's font
+  to be DejaVu Sans: with Liberation Sans they take a 3 for a 0, and fail.
 
 It's also tested that every lunch can be delivered, by playing the whole game, that a verdict says how
 near a miss came, that each miss lengthens the preview, and that a catch throws confetti. On sixteen sizes
@@ -105,7 +106,9 @@ throw stay still during a round. No test checks the sounds.
 - The preview starts as a sixth of the flight, or 0.8 s if that's more, and five misses show all of it.
 - Once every round has stars, finishing any round shows the ending.
 - On an upright phone, the two views share one list of contacts. Both still number them. Where contacts
-  happen close together, their numbers stand in a row.
+  happen close together, their numbers stand in a row, or swing to the side.
+- The numbers don't shrink with a small picture, so their digits stay at least eight CSS pixels high.
+  They give way only in a picture under 120 pixels wide, where four of them wouldn't fit.
 - With reduced motion, the station turns only during a flight, and there's no confetti.
 
 ## The code

@@ -89,13 +89,14 @@ view Contacts(shown: Playback) {
 fn paint(canvas: HTMLCanvasElement, viewpoint: Viewpoint) {
   context = canvas.get_context("2d") else return
   loop {
-    pixels = (F64(canvas.client_width) * window.device_pixel_ratio).to_int_clamped(1, 2048)
+    width = F64(canvas.client_width)
+    pixels = (width * window.device_pixel_ratio).to_int_clamped(1, 2048)
     if canvas.width != pixels or canvas.height != pixels {
       canvas.width = pixels
       canvas.height = pixels
     }
 
-    draw_scene(Pen { context }, F64(pixels), game.scene, viewpoint)
+    draw_scene(Pen { context }, F64(pixels), width, game.scene, viewpoint)
     _ = await Window.next_frame()
   }
 }

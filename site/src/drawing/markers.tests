@@ -1,6 +1,6 @@
 // These read the numbers off both pictures, at places worked out by hand in meters from the axle.
 import test_tabs { BrowserTab, css, wait }
-import ../helpers { is_painted, open_round, screens, throw_at_once, wind_to }
+import ../helpers { colors_in, is_like, is_painted, open_round, screens, throw_at_once, wind_to }
 import ../rules/aim { Aim }
 import ../rules/line { Viewpoint }
 import ../rules/rounds { rounds }
@@ -21,9 +21,9 @@ fn open_sharp(name: Str, is_phone: Bool = false) -> BrowserTab {
   tab
 }
 
-fn numbers(tab: BrowserTab, view: Str, places: [(F64, F64)]) -> List<Int?> {
+fn numbers(tab: BrowserTab, view: Str, places: [(F64, F64)], side: F64 = 0.8) -> List<Int?> {
   wait(600ms)
-  places.map(((x, y)) => digit_at(tab, view, x, y))
+  places.map(((x, y)) => digit_at(tab, view, x, y, side: side))
 }
 
 // At 79° left and 9.1 m/s, a salad leaves (0, 12.5) at (-1.433, -1.736) m/s. It passes Zora, you
@@ -32,9 +32,15 @@ fn numbers(tab: BrowserTab, view: Str, places: [(F64, F64)]) -> List<Int?> {
 const inside_badges = [(6.55, 2.59), (-0.08, 9.11), (-10.29, 5.51), (-9.06, 4.69)]
 const outside_badges = [(-6.91, 1.36), (-9.08, -0.76), (-11.28, -3.0), (-9.86, -2.64)]
 
+// On a phone the discs' radii are 0.97 m and 1.98 m, so the numbers stand further off. From outside
+// the last three swing aside, by 30, 60 and 90 degrees.
+const phone_inside_badges = [(6.31, 2.5), (-0.08, 8.87), (-10.07, 5.39), (-8.4, 4.35)]
+const phone_outside_badges = [(-5.67, 1.12), (-8.13, -2.31), (-10.91, -5.82), (-14.08, -0.4)]
+
 test "both pictures number every contact as the list does, on a desktop and on a phone" {
   set_time_limit(3m)
-  tab = open_sharp("Round 12: Rush hour", is_phone: each(false, true))
+  is_phone = each(false, true)
+  tab = open_sharp("Round 12: Rush hour", is_phone: is_phone)
   throw_at_once(tab, -79, 91)
   expect tab.texts(css(".inside .contacts li")) == [
     "1 Passed Zora, who didn't order it 6.19 s",
@@ -43,8 +49,13 @@ test "both pictures number every contact as the list does, on a desktop and on a
     "4 Hit the floor 9.24 s",
   ]
 
-  expect numbers(tab, "inside", inside_badges) == [1, 2, 3, 4]
-  expect numbers(tab, "outside", outside_badges) == [1, 2, 3, 4]
+  if is_phone {
+    expect numbers(tab, "inside", phone_inside_badges, side: 1.07) == [1, 2, 3, 4]
+    expect numbers(tab, "outside", phone_outside_badges, side: 2.2) == [1, 2, 3, 4]
+  } else {
+    expect numbers(tab, "inside", inside_badges) == [1, 2, 3, 4]
+    expect numbers(tab, "outside", outside_badges) == [1, 2, 3, 4]
+  }
 }
 
 test "a number appears in both pictures at the moment of its contact" {
@@ -97,6 +108,21 @@ test "at the hub, a number stands off toward the floor" {
   expect numbers(tab, "inside", [(-3.01, 2.75)]) == [1]
 }
 
+// Whether a line sets out from a contact's place toward its number. The passes' are steel, and the
+// fourth is red. That one runs beside the third, and may cover some or all of a pixel of it.
+fn has_stem(tab: BrowserTab, view: Str, marker: Marker) -> Bool {
+  span = marker.badge - marker.place
+  at = marker.place + span * (1.0 / span.length())
+  found = colors_in(tab, view, [(at.x, at.y)])[0]
+  red = match marker.number {
+    4 => 114
+    3 => (found.r - 71).clamp(0, 114)
+    else => 0
+  }
+
+  is_like(found, (71 + red, 83 - 55 * red / 114, 125 - 97 * red / 114))
+}
+
 // Throws the salad that has four contacts, and reads and measures each number where it's laid out.
 fn expect_four_readable_numbers(width: Int, height: Int) {
   tab = open_round(name: "Round 12: Rush hour")
@@ -106,12 +132,14 @@ fn expect_four_readable_numbers(width: Int, height: Int) {
   wait(600ms)
   flight = Flight(rounds[11], rounds[11].orders[0], Aim { angle: -79, speed: 91 })
   for viewpoint in Viewpoint.all {
-    markers = lay_out_markers(Camera { viewpoint, phase: 0.0, seconds: 9.24 }, flight)
+    radius = badge_radius(tab.bounding_box(css(".{viewpoint.name} canvas")).width)
+    markers = lay_out_markers(Camera { viewpoint, phase: 0.0, seconds: 9.24 }, flight, radius)
     expect markers.size == 4
     for index, marker in markers {
-      (x, y, side) = (marker.badge.x, marker.badge.y, badge_radius / 0.9)
+      (x, y, side) = (marker.badge.x, marker.badge.y, radius / 0.9)
       expect digit_height(tab, viewpoint.name, x, y, side) >= 8.0
       expect digit_at(tab, viewpoint.name, x, y, side: side) == index + 1
+      expect has_stem(tab, viewpoint.name, marker)
     }
   }
 }
@@ -126,4 +154,40 @@ test "on every screen, both pictures' digits are at least eight pixels high" {
   set_time_limit(10m)
   (width, height) = screens[each(0..screens.size)]
   expect_four_readable_numbers(width, height)
+}
+
+// Laying out panics if a number has no room. A picture's turn makes no difference to that.
+test "every throw's numbers have room, in the largest picture, the smallest, and a phone's" {
+  set_time_limit(10m)
+  round = rounds[each(0..12)]
+  for angle in -90..=90 {
+    for speed in 10..=160 {
+      for order in round.orders {
+        flight = Flight(round, order, Aim { angle, speed })
+        for width in [2000.0, 146.0, 0.0] { expect_room(flight, width) }
+      }
+    }
+  }
+}
+
+fn expect_room(flight: Flight, width: F64) {
+  for viewpoint in Viewpoint.all {
+    camera = Camera { viewpoint, phase: 0.0, seconds: flight.duration() }
+    expect lay_out_markers(camera, flight, badge_radius(width)).size == flight.contacts.size
+  }
+}
+
+type Width = Int where 100 <= it <= 600
+
+test "numbers have room in a picture of any width, and stay put as a flight goes on" (
+  width: Width,
+  turn: u8,
+) {
+  radius = badge_radius(F64(width))
+  flight = Flight(rounds[11], rounds[11].orders[0], Aim { angle: -79, speed: 91 })
+  for viewpoint in Viewpoint.all {
+    camera = Camera { viewpoint, phase: F64(turn), seconds: 9.24 }
+    markers = lay_out_markers(camera, flight, radius)
+    expect lay_out_markers(Camera { ..camera, seconds: 8.0 }, flight, radius) == markers[..2]
+  }
 }

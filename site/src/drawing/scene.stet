@@ -31,8 +31,9 @@ pub data Scene {
   afterglow: F64 = 0.0,
 }
 
-// `pixels` is the width of the pen's canvas, which is square.
-pub fn draw_scene(pen: Pen, pixels: F64, scene: Scene, viewpoint: Viewpoint) {
+// `pixels` is the width of the pen's canvas, which is square, and `width` is the same in CSS
+// pixels.
+pub fn draw_scene(pen: Pen, pixels: F64, width: F64, scene: Scene, viewpoint: Viewpoint) {
   scale = pixels / picture_size
   pen.context.set_transform(scale, 0, 0, scale, pixels / 2.0, pixels / 2.0)
   pen.context.line_cap = :round
@@ -43,6 +44,7 @@ pub fn draw_scene(pen: Pen, pixels: F64, scene: Scene, viewpoint: Viewpoint) {
   draw_paths(pen, camera, scene)
   pen.placed(Vector {}, camera.station_turn(), () => draw_residents(pen, scene))
   draw_foreground(pen, camera, scene)
+  if scene.flight is some(flight) { draw_markers(pen, camera, flight, width) }
 }
 
 fn draw_station(pen: Pen, camera: Camera, scene: Scene) {
@@ -69,7 +71,6 @@ fn draw_foreground(pen: Pen, camera: Camera, scene: Scene) {
   if scene.flight is some(flight) {
     if not scene.fed.has(scene.lunch) { draw_flying_parcel(pen, camera, flight) }
     draw_burst(pen, camera, flight, scene.afterglow)
-    draw_markers(pen, camera, flight)
   }
 }
 

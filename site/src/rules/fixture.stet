@@ -27,9 +27,7 @@ pub const hub = Solid { obstacle: :hub, from: Vector {}, to: Vector {}, radius: 
 
 // How far a point is from the surface. It's negative for a point inside.
 pub fn Solid.clearance(self, point: Vector) -> F64 {
-  span = @to - @from
-  share = if span == Vector {} { 0.0 } else { (point - @from).inner(span) / span.inner(span) }
-  point.distance_to(@from + span * share.clamp(0.0, 1.0)) - @radius
+  point.distance_to_segment(@from, @to) - @radius
 }
 
 pub fn Fixture.solids(self) -> List<Solid> {
