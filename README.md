@@ -83,7 +83,11 @@ with no view in mind, and one function draws both pictures from that record.
 It's also tested that every lunch can be delivered, by playing the whole game, that a verdict says how
 near a miss came, that each miss lengthens the preview, and that a catch throws confetti. On sixteen sizes
 of screen, tests check that both views fit with Throw, that no parts overlap, and that the controls for a
-throw stay still during a round. No test checks the sounds.
+throw stay still during a round.
+
+**With the sound off, no note plays.** It's proved that one function alone asks for notes, and only while
+the sound is on. Tests listen for the notes of a throw and a catch, through a stand-in for the browser's
+speaker. None hears the other contacts' notes, or what the browser makes of them.
 
 ## Where the brief was silent
 

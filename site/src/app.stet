@@ -11,6 +11,11 @@ import ./rules/rounds { rounds }
 import ./sound
 import ./stage
 
+with sound.Speaker = sound.BrowserSpeaker {}
+
+// Every note goes through the one function that heeds the sound button.
+claim never uses sound.Speaker except [sound.play]
+
 view Page() {
   var is_help_open = false
 

@@ -24,7 +24,24 @@ pub fn play_contact(event: Event) {
 }
 
 fn play(frequencies: [F64]) {
+  claim before Speaker.sound(_) { not @is_muted }
+
   if @is_muted { return }
+  Speaker.sound(frequencies)
+}
+
+// Tests put their own speaker in the browser's place, to hear what's played.
+pub port Speaker {
+  sound(frequencies: [F64])
+}
+
+pub data BrowserSpeaker {}
+
+pub BrowserSpeaker is Speaker {
+  fn sound(self, frequencies: [F64]) { play_notes(frequencies) }
+}
+
+fn play_notes(frequencies: [F64]) {
   if @audio is none and window.supports("AudioContext") { @audio = AudioContext() }
   context = @audio else return
   for index, frequency in frequencies {
