@@ -1,0 +1,99 @@
+// Two tabs throw, change rounds and reload at random. After each step, the page has to agree with a
+// plain account of the goes, which knows nothing of flights or of how anything is saved.
+import random
+import test_tabs { BrowserTab, css }
+import ./helpers { aim_at, open_round, order_notes }
+import ./rules/aim { Aim }
+import ./rules/rounds { rounds }
+
+with test_tabs
+
+data Go { throws: Int = 0, delivered: List<Int> = [], aim: Aim = Aim { angle: -42, speed: 84 } }
+
+// What the browser should be keeping, by round.
+data Kept { goes: Map<Int, Go> = Map(), stars: List<Int> = List.filled(12, 0) }
+
+data Player { tab: BrowserTab, round: Int = 0, go: Go = Go {}, is_in_air: Bool = false }
+
+fn Player.lunches(self) -> Int { rounds[@round].orders.size }
+fn Player.is_done(self) -> Bool { @go.delivered.size == @lunches() }
+
+fn Player.arrive(edit self, kept: Kept, round: Int) {
+  self = Player { tab: @tab, round, go: kept.goes.get(round) else Go {} }
+}
+
+fn Player.choose(edit self, kept: Kept, round: Int) {
+  @tab.click("Round {round + 1}: {rounds[round].title}")
+  if round != @round { @arrive(kept, round) }
+}
+
+fn Player.reload(edit self, kept: Kept) {
+  @tab.reload()
+  @tab.set_frame_rate(2)
+  @arrive(kept, if kept.goes.has(@round) { @round } else { kept.stars.find(0) else 0 })
+}
+
+fn Player.land(edit self) {
+  if @is_in_air { @tab.click("Skip") }
+  @is_in_air = false
+}
+
+fn Player.throw(edit self, edit kept: Kept, lunch: Int, is_good: Bool) {
+  @land()
+  if @is_done() {
+    @tab.click("Play it again")
+    @go = Go {}
+  }
+
+  if @go.delivered.has(lunch) { return }
+  @tab.click(css(".ticket:nth-child({lunch + 1})"))
+  @go.aim = if is_good { rounds[@round].orders[lunch].solution } else { fumble(@go.throws) }
+  aim_at(@tab, @go.aim.angle, @go.aim.speed)
+  @tab.click("Throw")
+  @is_in_air = true
+  @go.throws += 1
+  if is_good { @go.delivered.push(lunch) }
+  kept.goes[@round] = @go
+  if @is_done() {
+    _ = kept.goes.swap_remove(@round)
+    earned = 1 + [3, 6].count(limit => @go.throws <= limit * @lunches())
+    kept.stars[@round] = max(kept.stars[@round], earned)
+  }
+}
+
+// Each of these drops the parcel at the thrower's feet.
+fn fumble(throws: Int) -> Aim { Aim { angle: 90 - throws % 20, speed: 10 } }
+
+fn Player.expect_agreement(self, kept: Kept) {
+  expect @tab.texts(css("h2")) == [rounds[@round].title]
+  expect @tab.value("Angle") == "{@go.aim.angle}" and @tab.value("Speed") == "{@go.aim.speed}"
+  expect (@tab.texts(css(".verdict strong")) == ["In the air…"]) == @is_in_air
+  if @is_in_air { return }
+  for lunch, note in order_notes(@tab) { expect (note == "Delivered") == @go.delivered.has(lunch) }
+  throws = @go.throws.with_noun("throw", "throws")
+  if @is_done() {
+    expect @tab.is_visible("Round done in {throws}.")
+  } else {
+    expect @tab.is_visible("{throws} so far. Three stars for {3 * @lunches()} or fewer.")
+  }
+
+  expect @tab.texts(css(".total")) == ["★ {kept.stars.sum()} / 36"]
+}
+
+test "however two tabs wander, no throw, delivery or star is lost or added" {
+  set_time_limit(10m)
+  var chance = random.new(each(0..8)), kept = Kept {}, turn = 0
+  var players = [Player { tab: open_round() }, Player { tab: open_round() }]
+  for _ in 0..60 {
+    if chance.below(5) == 0 { turn = 1 - turn }
+    edit player = players[turn]
+    match chance.below(10) {
+      0..=2 => player.choose(kept, [0, 1, 11][chance.below(3)])
+      3 => player.reload(kept)
+      4 => player.land()
+      else => player.throw(edit kept, chance.below(player.lunches()), chance.below(2) == 0)
+    }
+
+    player.expect_agreement(kept)
+  }
+}
