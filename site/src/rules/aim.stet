@@ -1,5 +1,6 @@
 // What the player chooses for a throw. Both parts are whole numbers, so that the figures on the
 // screen are all there is to a throw, and the same figures always give the same flight.
+import json { Json }
 import ./vector { Vector }
 
 pub const widest_angle = 90
@@ -13,6 +14,7 @@ pub type Angle = Int where -widest_angle <= it <= widest_angle
 pub type Speed = Int where lowest_speed <= it <= highest_speed
 
 pub data Aim { angle: Angle, speed: Speed }
+pub Aim is Json
 
 pub fn Aim.meters_a_second(self) -> F64 { F64(@speed) / 10.0 }
 

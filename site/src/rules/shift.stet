@@ -21,11 +21,16 @@ pub type Shift {
   // No lunch is delivered twice.
   claim every lunch: Int { @landed.count(attempt => attempt.delivers(lunch)) <= 1 }
   claim if @in_air is some(flying) { not @landed.any(attempt => attempt.delivers(flying.lunch)) }
+  // Nor is one thrown again once it's delivered.
+  claim every later in 0..@landed.size {
+    every earlier in 0..later { not @landed[earlier].delivers(@landed[later].lunch) }
+  }
 
 spec fn Attempt.is_for(self, round: Round) -> Bool {
   0 <= @lunch < round.orders.size
     and identical(@flight.course.order, round.orders[@lunch])
     and identical(@flight.course, Course(round, round.orders[@lunch], @flight.aim))
+    and identical(@flight, Flight(round, round.orders[@lunch], @flight.aim))
 }
 
 fn Attempt.delivers(self, lunch: Int) -> Bool { @lunch == lunch and @flight.is_caught() }
@@ -81,6 +86,13 @@ pub fn Shift.land(edit self) {
   }
 
   if @in_air.take() is some(flying) { @landed.push(flying) }
+}
+
+// The go as it will be once the parcel that's in the air has landed.
+pub fn Shift.settled(self) -> Shift {
+  var settled = self
+  settled.land()
+  settled
 }
 
 // The first lunch that's still to be delivered.

@@ -1,0 +1,96 @@
+// The unfinished goes that are kept between visits. Only the throws are saved, since the same
+// figures always give the same flight.
+import json { Json }
+import ./aim { Aim }
+import ./flight { Flight }
+import ./round { Round }
+import ./shift { Shift }
+
+pub data Throw { lunch: Int, aim: Aim }
+pub Throw is Json
+
+// The throws of each round's go, oldest first, by the round's title.
+pub data Goes { throws: Map<Text, List<Throw>> = Map() }
+pub Goes is Json
+
+// A parcel that's in the air counts as landed. A finished go ends here, so it isn't kept.
+pub fn Goes.keep(edit self, shift: Shift) {
+  claim every other: Text {
+    if other != shift.round.title { @throws.get(other) == old @throws.get(other) }
+  }
+
+  settled = shift.settled()
+  if settled.is_complete() {
+    _ = @throws.swap_remove(shift.round.title)
+  } else {
+    @throws[shift.round.title] = throws_of(settled)
+  }
+}
+
+// A go that's missing, or that `keep` couldn't have saved, starts afresh.
+pub fn Goes.resume(self, round: Round) -> Shift {
+  claim identical(result.round, round) and result.in_air is none
+  claim result.landed.is_empty() or not result.is_complete()
+
+  throws = @throws.get(round.title) else return Shift(round)
+  shift = throw_again(round, throws) else return Shift(round)
+  if shift.is_complete() { Shift(round) } else { shift }
+}
+
+// Coming back to a round finds the very go that was left, with its last parcel landed, or a new one
+// if that finished it.
+pub proof fn comes_back(goes: Goes, shift: Shift) {
+  spec found = after_keeping(goes, shift).resume(shift.round)
+  claim identical(
+    found,
+    if shift.settled().is_complete() { Shift(shift.round) } else { shift.settled() },
+  )
+}
+
+fn after_keeping(take goes: Goes, shift: Shift) -> Goes {
+  goes.keep(shift)
+  goes
+}
+
+fn throws_of(shift: Shift) -> List<Throw> {
+  shift.landed.map(attempt => Throw { lunch: attempt.lunch, aim: attempt.flight.aim })
+}
+
+fn throw_again(round: Round, throws: [Throw]) -> Shift? {
+  claim every left: Shift {
+    if identical(left.round, round) and left.in_air is none and throws_of(left) == throws {
+      result is some(found) and identical(found, left)
+    }
+  }
+
+  claim if result is some(found) { identical(found.round, round) and found.in_air is none }
+
+  var shift = Shift(round)
+  for done, throw in throws {
+    invariant identical(shift.round, round) and shift.in_air is none
+    invariant every left: Shift {
+      if identical(left.round, round) and throws_of(left) == throws {
+        identical(shift.landed[..], left.landed[..done])
+      }
+    }
+
+    if not shift.throw(throw.lunch, throw.aim) { return none }
+    shift.land()
+  }
+
+  shift
+}
+
+data UnreadGoes { throws: Map<Text, json.RawJson> }
+UnreadGoes is Json
+
+// Reads each go by itself, so that one that's damaged costs no other.
+pub fn read_goes(text: Str) -> Goes? {
+  unread = try json.try_decode<UnreadGoes>(text)
+  var goes = Goes {}
+  for title, raw in unread.throws {
+    if json.try_decode<List<Throw>>(raw.text()) is some(throws) { goes.throws[title] = throws }
+  }
+
+  goes
+}

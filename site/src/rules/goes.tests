@@ -1,0 +1,47 @@
+import ./rounds { rounds }
+import ./samples { fumble }
+
+type Lunch = Int where 0 <= it < 4
+type Step = throw_well(Lunch) | throw_anyhow(Lunch, Aim) | land
+
+const rush_hour = rounds[11]
+
+test "a go comes back from its saved text as it was left, unless it's finished" (
+  steps: List<Step>,
+) {
+  var shift = Shift(rush_hour), goes = Goes {}
+  for step in steps {
+    match step {
+      :throw_well(lunch) => _ = shift.throw(lunch, rush_hour.orders[lunch].solution)
+      :throw_anyhow(lunch, aim) => _ = shift.throw(lunch, aim)
+      :land => shift.land()
+    }
+
+    goes.keep(shift)
+  }
+
+  shift.land()
+  expect read_goes(json.encode(goes)) == goes
+  expect goes.resume(rush_hour) == if shift.is_complete() { Shift(rush_hour) } else { shift }
+}
+
+const miss = `{"lunch": 0, "aim": {"angle": 90, "speed": 10}}`
+const soup = `{"lunch": 0, "aim": {"angle": 15, "speed": 99}}`
+const salad = `{"lunch": 0, "aim": {"angle": -90, "speed": 61}}`
+
+test "a go that can't be read or couldn't have been played starts afresh, and costs no other" {
+  (index, damaged) = each(
+    (11, `"nonsense"`),
+    (11, `[{"lunch": 0, "aim": {"angle": 91, "speed": 10}}]`),
+    (11, `[{"lunch": 4, "aim": {"angle": 90, "speed": 10}}]`),
+    (11, `[{"lunch": -1, "aim": {"angle": 90, "speed": 10}}]`),
+    (11, "[{salad}, {salad}]"),
+    (0, "[{miss}, {soup}]"),
+  )
+  text = "\{\"throws\": \{\"{rounds[index].title}\": {damaged}, \"Go long\": [{miss}]}}"
+  goes = read_goes(text) else panic("the text is JSON")
+  expect goes.resume(rounds[index]) == Shift(rounds[index])
+  expect throws_of(goes.resume(rounds[7])) == [Throw { lunch: 0, aim: fumble }]
+}
+
+expect read_goes("nonsense") is none
