@@ -6,7 +6,8 @@ rounds take you past trees, spokes and the hub, and the last four ask for a loop
 
 Pick a lunch, drag in the inside view or use the sliders, and press **Throw**. The arrow keys aim and
 T throws. The replay bar skips, replays, scrubs and slows a flight. After each miss the
-dotted preview reaches further, and after three there's a hint. Stars are kept in your browser.
+dotted preview reaches further, and after three there's a hint. Stars and half-done rounds are
+kept in your browser.
 
     stet run --watch    # serves it at http://127.0.0.1:8080
     stet prove          # proves the claims
@@ -16,17 +17,22 @@ dotted preview reaches further, and after three there's a hint. Stars are kept i
 It's written in Stet, and needs Node 22.15 or later to build. Stet's pages are experimental, and this
 one has been tried only in Chromium.
 
-## Questions for the owner
+## How a go lasts
 
-1. **Is a lunch delivered once in each go, or once for good?** Today a round starts afresh, without
-   asking, when you reload or choose any round, even the one that you're in. That loses a half-done
-   round, and lets its lunches be delivered again. Saving deliveries would end both.
-2. **Is "relative to her" the speed that she sees as she turns?** That's what is built. It could mean
-   the parcel's velocity less that of her hands, which differs by up to 0.84 m/s. Of the 6,863 throws
-   that are caught today, 292 would then miss, and 268 others would be caught.
-3. **Is a hundredth of a second fine enough?** At a thousandth, 22 more throws would be caught, out of
-   nearly half a million, and no catch would be lost. And 32 throws come within someone's reach in the
-   very hundredth in which they end, which isn't listed as a pass.
+A lunch is delivered once in each go at a round, and each round keeps its unfinished go in the browser.
+
+- Choosing the round that you're in changes nothing. Coming back from another round, or reloading, carries
+  on with the same deliveries, count of throws, gray trails, length of preview and hint. The aim is that of
+  the go's latest throw, which can be replayed. So is the lunch in hand, unless that throw delivered it.
+- A throw counts once it leaves your hands. If you leave or reload while it's in the air, it has landed,
+  with any delivery and stars that it earns.
+- A finished go ends when you leave it, reload or press **Play it again**. That round then starts afresh.
+- A reload opens the round that the tab was in, if its go has a throw and is unfinished. Otherwise it
+  opens the first round that has no stars, or else round 1, and so does a new tab.
+- **Two tabs don't follow each other's throws.** Where both play one round, the go that changed last is
+  kept, and the other tab's throws in it are lost. Neither loses stars, or a go at another round.
+- A saved go that can't be read starts afresh, and costs no stars. If the browser won't save, the page says
+  so, and the goes last until you reload.
 
 ## The rules it keeps
 
@@ -55,10 +61,14 @@ second.
 - Proved: in one go at a round, no lunch is caught twice, and a delivered lunch stays delivered. Each
   throw is judged by its own aim and order, among that round's people and obstacles. A throw is refused
   exactly when that lunch is delivered, there's no such lunch, or a parcel is in the air.
+- Proved: a go that's kept and then taken up again is the very go that was left, with its last parcel
+  landed, or a new one if that finished it. So no throw or delivery is lost or added. Keeping one round's
+  go changes no other's.
 - Proved: a round earns stars exactly when all of its lunches are delivered, and as many as the limits
   below say. Recording them keeps the better result, and changes no other round's.
 - Only tested: that the page's buttons, keys and replays use these rules as they should, and that the
-  stars are saved. After every event, page tests also check that the views have the latest throw, and
+  stars and the goes are saved and read back. Two tabs throw, change rounds and reload at random, and have
+  to agree with a plain account of the goes. After every event, page tests also check that the views have the latest throw, and
   that the lunch in hand is still to be delivered.
 
 **Both views show the same flight and the same ordered list of contacts.** A flight is worked out once,
@@ -89,7 +99,7 @@ throw stay still during a round.
 the sound is on. Tests listen for the notes of a throw and a catch, through a stand-in for the browser's
 speaker. None hears the other contacts' notes, or what the browser makes of them.
 
-## Where the brief was silent
+## Its other rules
 
 - Parcels don't bounce, so that they stay straight. The floor, the hub, a tree, a spoke or a tower ends
   a flight, and so do twenty seconds adrift. Residents don't block a parcel.
@@ -100,13 +110,14 @@ speaker. None hears the other contacts' notes, or what the browser makes of them
 - A lunch is warmed once, so only its first pass through its heat lamp is listed. The lamp does nothing
   to anyone else's lunch, and isn't drawn for it.
 - Each lunch has one owner, and nobody else will catch it.
+- A flight is judged every hundredth of a second.
 - "Relative to her" is the speed that she sees, as the station and her skateboard carry and turn her.
   Speeds are shown rounded up, so one that's over a limit never reads as equal to it.
 - Juno stops 14 seconds after the throw, about 2.6 m short of the spoke. From 14.00 s on she stands
   there, and a parcel's speed relative to her is as for anyone who stands.
 - Your own lunch has to pass through a heat lamp, so a little toss doesn't count as a loop.
 - Three stars take at most three throws a lunch, and two take at most six. Every round is open from the
-  start. Choosing a round or reloading starts it afresh, and only the best stars are saved.
+  start. Only a round's best stars are kept, and they never go down.
 - The preview starts as a sixth of the flight, or 0.8 s if that's more, and five misses show all of it.
 - Once every round has stars, finishing any round shows the ending.
 - On an upright phone, the two views share one list of contacts. Both still number them. Where contacts
@@ -118,7 +129,7 @@ speaker. None hears the other contacts' notes, or what the browser makes of them
 ## The code
 
 - site/src/rules/ has the physics, the rounds and the claims, with no vars or views. Start with
-  line.stet, flight.stet and shift.stet. listing.stet says what a list of contacts has to hold, and
+  line.stet, flight.stet, shift.stet and goes.stet. listing.stet says what a list of contacts has to hold, and
   model.tests is the separate model.
 - site/src/drawing/ paints a `Scene` on a 2D canvas, from either viewpoint.
 - site/src/game.stet has the state of play. The files beside it have the views, words, keys and sounds.

@@ -53,7 +53,7 @@ view RoundPicker() {
         aria-label="Round {index + 1}: {round.title}"
         data-tip={round.title}
         aria-current={if index == game.round_index { "step" } else { "false" }}
-        on.click={game.start_round(index)}
+        on.click={game.choose_round(index)}
       >
         <span class="number">"{index + 1}"</span>
         <outcome.StarRow stars={game.progress.stars(round.title)}/>

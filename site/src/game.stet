@@ -3,6 +3,7 @@ import math { tau }
 import storage
 import ./drawing/scene { Scene }
 import ./rules/aim { Aim }
+import ./rules/goes { Goes, read_goes }
 import ./rules/guide { Guide }
 import ./rules/playback { Playback }
 import ./rules/progress { Progress }
@@ -15,11 +16,28 @@ import ./sound
 const first_aim = Aim { angle: -42, speed: 84 }
 
 live saved = storage.slot("progress", Progress {})
-pub live progress = @saved.value
+live goes = storage.slot("goes", Goes {}, from_text: read_goes)
+
+// Stars are saved as a parcel leaves the player's hands, but mustn't give its landing away.
+var progress_before_throw = Progress {}
+pub live progress = if @is_in_air { @progress_before_throw } else { @saved.value }
 pub live total_stars = @progress.total(rounds)
 
-pub var round_index = @progress.first_unfinished(rounds) else 0
-pub var shift = Shift(rounds[@round_index])
+pub var round_index = round_in_hand() else @saved.value.first_unfinished(rounds) else 0
+pub var shift = @goes.value.resume(rounds[@round_index])
+
+// The round that this tab was in before a reload, if it has a go to carry on with.
+fn round_in_hand() -> Int? {
+  title = try Storage.get(:session, "round")
+  index = try rounds.find_where(round => round.title == title)
+  if @goes.value.resume(rounds[index]).landed.is_empty() { none } else { index }
+}
+
+task remember_round {
+  restart on @round_index
+
+  _ = Storage.set(:session, "round", rounds[@round_index].title)
+}
 
 // After the last round comes any that was skipped.
 pub live next_round: Int? = if @round_index + 1 < rounds.size {
@@ -29,11 +47,11 @@ pub live next_round: Int? = if @round_index + 1 < rounds.size {
 }
 
 // The lunch that the next throw is for.
-pub var lunch = 0
-pub var aim = first_aim
+pub var lunch = latest_lunch(@shift)
+pub var aim = latest_aim(@shift)
 
 // The latest attempt. The views show it until the player starts to aim again.
-pub var playback: Playback? = none
+pub var playback = latest_playback(@shift, 0.0)
 var is_aiming = true
 pub var is_slow = false
 
@@ -81,14 +99,37 @@ fn flight_scene(shown: Playback) -> Scene {
   }
 }
 
-pub fn start_round(index: Int) {
-  @phase = current_turn()
+pub fn choose_round(index: Int) {
+  if index != @round_index { open_round(index) }
+}
+
+fn open_round(index: Int) {
   @round_index = index
-  @shift = Shift(rounds[index])
-  @lunch = 0
-  @aim = first_aim
-  @playback = none
+  take_up(@goes.value.resume(rounds[index]))
+}
+
+// The finished go was dropped at its last throw, so whatever is saved now is another tab's.
+pub fn play_again() { take_up(Shift(@shift.round)) }
+
+fn take_up(take go: Shift) {
+  @phase = current_turn()
+  @shift = go
+  @lunch = latest_lunch(@shift)
+  @aim = latest_aim(@shift)
+  @playback = latest_playback(@shift, @phase)
   @is_aiming = true
+}
+
+// The lunch of a go's latest throw, unless that delivered it.
+fn latest_lunch(go: Shift) -> Int {
+  latest = go.landed.last() else return 0
+  if latest.flight.is_caught() { go.next_lunch() else latest.lunch } else { latest.lunch }
+}
+
+fn latest_aim(go: Shift) -> Aim { go.landed.last()?.flight.aim else first_aim }
+
+fn latest_playback(go: Shift, turn: F64) -> Playback? {
+  Playback(try go.landed.last(), turn)
 }
 
 pub fn choose_lunch(chosen: Int) {
@@ -121,7 +162,7 @@ fn current_turn() -> F64 { @scene.phase + spin * @scene.seconds }
 
 // What the main button does.
 pub fn throw_or_move_on() {
-  if @shift.is_complete() { start_round(@next_round else 0) } else { throw() }
+  if @shift.is_complete() { open_round(@next_round else 0) } else { throw() }
 }
 
 fn throw() {
@@ -130,16 +171,20 @@ fn throw() {
   @playback = Playback(attempt, current_turn())
   @is_aiming = false
   @afterglow = 0.0
+  @progress_before_throw = @saved.value
+  save(@shift.settled())
   sound.play_throw()
+}
+
+// Only a change to a go saves it, so a tab that merely leaves a round can't undo another's throws.
+fn save(go: Shift) {
+  if go.is_complete() { @saved.change(it => it.record(go.round.title, go.stars())) }
+  @goes.change(it => it.keep(go))
 }
 
 fn land() {
   @shift.land()
   if @shift.is_delivered(@lunch) { @lunch = @shift.next_lunch() else @lunch }
-  if @shift.is_complete() {
-    (title, stars) = (copy @shift.round.title, @shift.stars())
-    @saved.change(it => it.record(title, stars))
-  }
 }
 
 // Skips to the landing of a parcel that's in the air. Otherwise it plays or pauses the replay.

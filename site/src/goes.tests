@@ -1,11 +1,21 @@
 // A go at a round lasts, wherever the player goes meanwhile.
-import test_tabs { BrowserTab, css }
-import ./helpers { open_round, order_notes, throw_at_once }
+import test_tabs { BrowserTab, css, wait }
+import ./helpers {
+  aim_at, colors_in, open_round, order_notes, readings, throw_and_wait, throw_at_once,
+}
 
 with test_tabs
 
+const against_the_spin = "Round 2: Against the spin"
 const gently = "Round 3: Gently does it"
 const rush_hour = "Round 12: Rush hour"
+
+fn reload(tab: BrowserTab) {
+  tab.reload()
+  tab.set_frame_rate(5)
+}
+
+fn total(tab: BrowserTab) -> List<Text> { tab.texts(css(".total")) }
 
 fn expect_round(tab: BrowserTab, title: Str, throws: Str) {
   expect tab.texts(css("h2")) == [title]
@@ -28,5 +38,119 @@ test "a delivery lasts through a click on its round, a visit to another, and a r
   tab.click(rush_hour)
   expect_salad_delivered(tab)
   tab.reload()
+  expect_salad_delivered(tab)
+}
+
+test "after a reload, a go has its misses, its aim, its hint and its replay" {
+  set_time_limit(120s)
+  tab = open_round(name: gently)
+  for _ in 0..3 { throw_at_once(tab, -42, 84) }
+  aim_at(tab, 10, 20)
+  reload(tab)
+  expect_round(tab, "Gently does it", "3 throws")
+  expect tab.is_visible("Ask for a hint") and readings(tab) == ["42° left", "8.4 m/s"]
+  tab.click("Replay")
+  wait(5s)
+  expect tab.texts(css(".contacts li")) == ["1 Hit the floor 3.87 s", "1 Hit the floor 3.87 s"]
+  throw_at_once(tab, -57, 53)
+  expect tab.texts(css(".when")) == ["3.86 s", "3.86 s"]
+  expect tab.is_visible("Round done in 4 throws.") and tab.count(css(".result .earned")) == 2
+}
+
+test "a go comes back with the lunch last thrown, its gray trails and its longer preview" {
+  set_time_limit(3m)
+  tab = open_round(name: against_the_spin)
+  tab.click(css(".ticket strong", text: "Sandwich for Mina"))
+
+  // This line across the ring meets the misses' trails, and the later dots of the preview.
+  line = List.filled_by(300, step => (0.05 * F64(step) - 5.0, 5.4))
+  aim_at(tab, -30, 80)
+  wait(400ms)
+  fresh = colors_in(tab, "inside", line)
+  for (angle, speed) in [(-45, 90), (-42, 84), (-30, 80)] { throw_at_once(tab, angle, speed) }
+  tab.click(css(".ticket strong", text: "Sandwich for Mina"))
+  wait(400ms)
+  before = colors_in(tab, "inside", line)
+  expect before != fresh and not order_notes(tab).has("Delivered")
+  reload(tab)
+  wait(400ms)
+  expect tab.texts(css("[aria-pressed=true] strong")) == ["Sandwich for Mina"]
+  expect colors_in(tab, "inside", line) == before
+}
+
+test "asking for one round's hint doesn't give away another's" {
+  set_time_limit(120s)
+  tab = open_round()
+  for round in [against_the_spin, gently] {
+    tab.click(round)
+    for _ in 0..3 { throw_at_once(tab, 90, 10) }
+  }
+
+  tab.click("Ask for a hint")
+  expect tab.is_visible(css(".hint p"))
+  tab.click(against_the_spin)
+  expect tab.is_visible("Ask for a hint") and not tab.is_visible(css(".hint p"))
+}
+
+test "a winning throw that's left in the air earns its stars, and ends the go" {
+  set_time_limit(120s)
+  tab = open_round(name: against_the_spin)
+  throw_at_once(tab, -85, 105)
+  throw_and_wait(tab, 0, 112, time: 500ms)
+  expect tab.is_visible("In the air…") and total(tab) == ["★ 0 / 36"]
+  if each(true, false) { reload(tab) } else { tab.click("Round 1: Next door") }
+  expect_round(tab, "Next door", "0 throws")
+  expect tab.count(css(".rounds button:nth-child(2) .earned")) == 3
+  tab.click(against_the_spin)
+  expect_round(tab, "Against the spin", "0 throws")
+  expect order_notes(tab) == ["Catches up to 12.0 m/s", "Catches up to 13.0 m/s"]
+}
+
+test "two tabs keep both their goes and the old stars, and nonsense costs only the goes" {
+  set_time_limit(3m)
+  first = open_round()
+  first.store(:local, "progress", `{"best":{"Next door":3}}`)
+  second = open_round(name: rush_hour)
+  first.click(gently)
+  throw_at_once(first, -42, 84)
+  throw_at_once(second, -90, 61)
+  for tab in [first, second] { reload(tab) }
+  expect_round(first, "Gently does it", "1 throw")
+  expect_salad_delivered(second)
+  first.click(rush_hour)
+  second.click(gently)
+  expect_salad_delivered(first)
+  expect_round(second, "Gently does it", "1 throw")
+
+  for tab in [first, second] {
+    expect total(tab) == ["★ 3 / 36"]
+    tab.store(:local, "goes", "nonsense")
+    reload(tab)
+    expect_round(tab, "Against the spin", "0 throws")
+    expect total(tab) == ["★ 3 / 36"]
+  }
+}
+
+test "where two tabs play one round, a landing or a finished go doesn't undo a later throw" {
+  set_time_limit(3m)
+  first = open_round()
+  second = open_round()
+  throw_and_wait(first, 15, 99, time: 200ms)
+  throw_at_once(second, 90, 10)
+  wait(2s)
+  first.click("Play it again")
+  reload(first)
+  expect_round(first, "Next door", "1 throw")
+  expect total(first) == ["★ 3 / 36"]
+}
+
+test "a go still lasts from round to round when the browser has no room to save it" {
+  set_time_limit(120s)
+  tab = open_round(name: rush_hour)
+  tab.set_storage_full(true)
+  throw_at_once(tab, -90, 61)
+  tab.click(gently)
+  throw_at_once(tab, -42, 84)
+  tab.click(rush_hour)
   expect_salad_delivered(tab)
 }

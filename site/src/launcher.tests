@@ -41,7 +41,7 @@ test "changing the aim or the lunch in mid-flight doesn't change the flight" {
   expect order_notes(tab) == ["Delivered", "Catches up to 13.0 m/s"]
 }
 
-test "a parcel that's in the air when the round changes delivers nothing" {
+test "a parcel that's in the air when the round changes delivers nothing in the new round" {
   tab = open_round()
   throw_and_wait(tab, 15, 99, time: 400ms)
   tab.click("Round 3: Gently does it")

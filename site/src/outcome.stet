@@ -31,7 +31,7 @@ view Tally() {
     "Three stars for {game.shift.par()} or fewer."
   </p>
   if game.shift.hint(game.lunch) is some(aim) {
-    <details class="hint" key={game.lunch}>
+    <details class="hint" key={(game.round_index, game.lunch)}>
       <summary>"Ask for a hint"</summary>
       <p>{wording.hint(aim)}</p>
     </details>
@@ -42,7 +42,7 @@ view Result() {
   <div class="result">
     <StarRow stars={game.shift.stars()}/>
     <p>"Round done in {game.shift.landed.size.with_noun("throw", "throws")}."</p>
-    <button class="small" on.click={game.start_round(game.round_index)}>"Play it again"</button>
+    <button class="small" on.click={game.play_again()}>"Play it again"</button>
     if game.progress.first_unfinished(rounds) is none {
       <p class="finale">
         "The whole ring has had lunch! You have {game.total_stars} of {3 * rounds.size} stars."

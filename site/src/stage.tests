@@ -46,7 +46,7 @@ test "a parcel within reach but too fast isn't caught, and a slower one is" {
   // Juno skates left at 4 m/s, which is 3.57 m/s at the height of her hands.
   throw_and_wait(tab, -90, 75, time: 4s)
   expect contacts(tab) == ["Caught by Juno, at 4.0 m/s"]
-  tab.click("Round 8: Go long")
+  tab.click("Play it again")
   throw_and_wait(tab, -85, 100, time: 5s)
   expect contacts(tab) == ["Too fast for Juno, at 6.4 m/s", "Hit the floor"]
   expect tab.texts(css(".verdict strong")) == ["Too fast!"]

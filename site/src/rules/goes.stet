@@ -11,7 +11,7 @@ pub Throw is Json
 
 // The throws of each round's go, oldest first, by the round's title.
 pub data Goes { throws: Map<Text, List<Throw>> = Map() }
-pub Goes is Json
+pub Goes is Json { is_saved = true }
 
 // A parcel that's in the air counts as landed. A finished go ends here, so it isn't kept.
 pub fn Goes.keep(edit self, shift: Shift) {
