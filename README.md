@@ -27,6 +27,9 @@ A lunch is delivered once in each go at a round, and each round keeps its unfini
 - A throw counts once it leaves your hands. If you leave or reload while it's in the air, it has landed,
   with any delivery and stars that it earns.
 - A finished go ends when you leave it, reload or press **Play it again**. That round then starts afresh.
+- **Start over** drops this round's unfinished go, and no other. It asks first if a lunch has been
+  delivered. It's disabled before the first throw and while a parcel is in the air, and once the round is
+  done, **Play it again** takes its place.
 - A reload opens the round that the tab was in, if its go has a throw and is unfinished. Otherwise it
   opens the first round that has no stars, or else round 1, and so does a new tab.
 - **Two tabs don't follow each other's throws.** Where both play one round, the go that changed last is
@@ -67,7 +70,7 @@ second.
 - Proved: a round earns stars exactly when all of its lunches are delivered, and as many as the limits
   below say. Recording them keeps the better result, and changes no other round's.
 - Only tested: that the page's buttons, keys and replays use these rules as they should, and that the
-  stars and the goes are saved and read back. Two tabs throw, change rounds and reload at random, and have
+  stars and the goes are saved and read back. Two tabs throw, change rounds, start over and reload at random, and have
   to agree with a plain account of the goes. After every event, page tests also check that the views have the latest throw, and
   that the lunch in hand is still to be delivered.
 

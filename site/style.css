@@ -135,6 +135,8 @@ main {
 
 .outcome { display: grid; gap: 10px }
 .outcome p { margin: 0 }
+.standing { display: flex; gap: 8px; align-items: center; justify-content: space-between }
+.standing button { flex: none }
 .tally { padding: 0 2px; color: var(--faint); font-size: 0.85rem }
 .hint { padding: 0 2px; border: 0 }
 .hint summary { padding: 0; color: var(--gold) }
@@ -145,13 +147,14 @@ main {
 .total { flex: none; margin: 0; color: var(--gold); font-weight: 700 }
 
 .result { display: grid; gap: 8px; justify-items: center; padding: 14px; border: 1px solid var(--gold); border-radius: 14px; text-align: center }
-.result button { border-color: var(--edge); background: var(--panel) }
+.outcome button { border-color: var(--edge); background: var(--panel) }
 .result .stars { font-size: 2rem }
 .finale { color: var(--gold); font-weight: 700 }
 
-/* The help */
+/* The help, and the question before starting over */
 
-.help { width: min(36rem, 100vw - 24px); border-color: var(--edge); background: var(--panel) }
+.page dialog { border-color: var(--edge); background: var(--panel) }
+.help { width: min(36rem, 100vw - 24px) }
 .help h3 { margin: 18px 0 0; color: var(--gold); font-size: 1rem }
 .help h2 { outline: none }
 .help p { margin: 6px 0 0; color: var(--ink) }

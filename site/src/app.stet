@@ -1,5 +1,6 @@
 // Catch on the Ring: throw lunches to your neighbors inside a spinning space station.
 import icons { Icon }
+import widgets/dialog
 import widgets/tooltips
 import ./counter
 import ./game
@@ -41,6 +42,7 @@ view Page() {
       <replay.ReplayBar/>
     </main>
     <tooltips.Tooltips/>
+    <dialog.ConfirmDialog/>
     if @is_help_open { <help.Help on.close={@is_help_open = false}/> }
   </div>
 }

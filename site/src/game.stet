@@ -1,6 +1,7 @@
 // The state of play, and everything that changes it.
 import math { tau }
 import storage
+import widgets/dialog
 import ./drawing/scene { Scene }
 import ./rules/aim { Aim }
 import ./rules/goes { Goes, read_goes }
@@ -110,6 +111,26 @@ fn open_round(index: Int) {
 
 // The finished go was dropped at its last throw, so whatever is saved now is another tab's.
 pub fn play_again() { take_up(Shift(@shift.round)) }
+
+pub live can_start_over = not @is_in_air and not @shift.landed.is_empty()
+
+pub action start_over() {
+  skip if running
+
+  if not @shift.delivered().is_empty() {
+    is_agreed = await dialog.confirm(
+      "Start this round over?",
+      detail: "The lunches that you've delivered go back on order. Your stars stay.",
+      accept: "Start over",
+      decline: "Keep playing",
+      is_destructive: true,
+    )
+    if not is_agreed { return }
+  }
+
+  take_up(Shift(@shift.round))
+  save(@shift)
+}
 
 fn take_up(take go: Shift) {
   @phase = current_turn()

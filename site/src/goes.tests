@@ -154,3 +154,54 @@ test "a go still lasts from round to round when the browser has no room to save 
   tab.click(rush_hour)
   expect_salad_delivered(tab)
 }
+
+const start_over = css(".standing button", text: "Start over")
+
+test "Start over drops this round's go alone, and asks first only if a lunch has been delivered" {
+  set_time_limit(3m)
+  tab = open_round(name: gently)
+  throw_at_once(tab, -42, 84)
+  tab.click(rush_hour)
+  throw_at_once(tab, -90, 61)
+
+  tab.click(start_over)
+  expect tab.is_visible("Start this round over?")
+  tab.press("t")
+  tab.click("Keep playing")
+  expect_salad_delivered(tab)
+  reload(tab)
+  expect_salad_delivered(tab)
+
+  tab.click(start_over)
+  tab.click(css("dialog button", text: "Start over"))
+  for _ in 0..2 {
+    expect_round(tab, "Rush hour", "0 throws")
+    expect tab.count(css(".ticket:enabled")) == 4 and not order_notes(tab).has("Delivered")
+    expect readings(tab) == ["42° left", "8.4 m/s"] and tab.is_disabled("Replay")
+    reload(tab)
+    expect_round(tab, "Next door", "0 throws")
+    tab.click(rush_hour)
+  }
+
+  tab.click(gently)
+  expect_round(tab, "Gently does it", "1 throw")
+  tab.click(start_over)
+  expect not tab.is_visible("Start this round over?")
+  expect_round(tab, "Gently does it", "0 throws")
+}
+
+test "Start over is disabled before the first throw and in mid-flight, and leaves the keys working" {
+  set_time_limit(120s)
+  tab = open_round()
+  for _ in 0..2 {
+    expect tab.is_disabled(start_over)
+    for _ in 0..2 {
+      tab.press("t")
+      expect tab.is_visible("In the air…") and tab.is_disabled(start_over)
+      tab.press("r")
+      expect tab.is_enabled(start_over)
+    }
+
+    tab.press_in(start_over, "enter")
+  }
+}

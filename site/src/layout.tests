@@ -57,7 +57,11 @@ test "in a window that's 1000 pixels wide, the total of stars is clear of the la
   expect not tab.bounding_box(css(".total")).overlaps(tab.bounding_box("Round 12: Rush hour"))
 }
 
-const parts = "h1, .total, hgroup, canvas, button, input, .reading, .outcome, .clock, .contacts"
+const parts =
+  "h1, .total, hgroup, canvas, button:not(.outcome *), input, .reading, .outcome, .clock, .contacts"
+
+// The outcome has parts of its own, which are checked against all the others in its place.
+const finer_parts = parts.replace(".outcome,", ".verdict, .tally, .outcome button,")
 
 test "no part of the page overlaps another or runs off the side, on any screen" {
   set_time_limit(5m)
@@ -69,9 +73,10 @@ test "no part of the page overlaps another or runs off the side, on any screen" 
   for (width, height) in screens {
     tab.resize(width, height)
     expect not tab.overflows_horizontally(css("html"))
-    boxes = tab.bounding_boxes(css(parts))
-    for index, box in boxes {
-      expect boxes[..index].filter(earlier => earlier.overlaps(box)).is_empty()
+    for boxes in [tab.bounding_boxes(css(parts)), tab.bounding_boxes(css(finer_parts))] {
+      for index, box in boxes {
+        expect boxes[..index].filter(earlier => earlier.overlaps(box)).is_empty()
+      }
     }
   }
 }

@@ -26,10 +26,15 @@ view Verdict() {
 }
 
 view Tally() {
-  <p class="tally">
-    "{game.shift.landed.size.with_noun("throw", "throws")} so far. "
-    "Three stars for {game.shift.par()} or fewer."
-  </p>
+  <div class="standing">
+    <p class="tally">
+      "{game.shift.landed.size.with_noun("throw", "throws")} so far. "
+      "Three stars for {game.shift.par()} or fewer."
+    </p>
+    <button class="small" disabled={not game.can_start_over} on.click={game.start_over()}>
+      "Start over"
+    </button>
+  </div>
   if game.shift.hint(game.lunch) is some(aim) {
     <details class="hint" key={(game.round_index, game.lunch)}>
       <summary>"Ask for a hint"</summary>

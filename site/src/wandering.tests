@@ -1,5 +1,6 @@
-// Two tabs throw, change rounds and reload at random. After each step, the page has to agree with a
-// plain account of the goes, which knows nothing of flights or of how anything is saved.
+// Two tabs throw, change rounds, start over and reload at random. After each step, the page has to
+// agree with a plain account of the goes, which knows nothing of flights or of how anything is
+// saved.
 import random
 import test_tabs { BrowserTab, css }
 import ./helpers { aim_at, open_round, order_notes }
@@ -61,6 +62,15 @@ fn Player.throw(edit self, edit kept: Kept, lunch: Int, is_good: Bool) {
   }
 }
 
+fn Player.start_over(edit self, edit kept: Kept) {
+  @land()
+  if @go.throws == 0 or @is_done() { return }
+  @tab.click("Start over")
+  if not @go.delivered.is_empty() { @tab.click(css("dialog button", text: "Start over")) }
+  _ = kept.goes.swap_remove(@round)
+  @go = Go {}
+}
+
 // Each of these drops the parcel at the thrower's feet.
 fn fumble(throws: Int) -> Aim { Aim { angle: 90 - throws % 20, speed: 10 } }
 
@@ -87,10 +97,11 @@ test "however two tabs wander, no throw, delivery or star is lost or added" {
   for _ in 0..60 {
     if chance.below(5) == 0 { turn = 1 - turn }
     edit player = players[turn]
-    match chance.below(10) {
+    match chance.below(11) {
       0..=2 => player.choose(kept, [0, 1, 11][chance.below(3)])
       3 => player.reload(kept)
       4 => player.land()
+      5 => player.start_over(edit kept)
       else => player.throw(edit kept, chance.below(player.lunches()), chance.below(2) == 0)
     }
 
