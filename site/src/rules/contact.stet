@@ -43,7 +43,6 @@ fn passes(course: Course, resident: Resident, end: Tick, ending: Ending) -> List
 
   var contacts = List<Contact>()
   for tick in 1..end {
-    invariant every contact in contacts { is_true_pass(contact, course, resident, end, ending) }
     invariant lists_her_passes(contacts, course, resident, end, ending, tick)
 
     if not comes_within_reach(course, resident, tick) { continue }
