@@ -24,14 +24,17 @@ var progress_before_throw = Progress {}
 pub live progress = if @is_in_air { @progress_before_throw } else { @saved.value }
 pub live total_stars = @progress.total(rounds)
 
-pub var round_index = round_in_hand() else @saved.value.first_unfinished(rounds) else 0
-pub var shift = @goes.value.resume(rounds[@round_index])
+pub var shift = go_before_reload() else saved_go(@saved.value.first_unfinished(rounds) else 0)
+pub live round_index = index_of(@shift.round.title) else panic("every go is at one of the rounds")
 
-// The round that this tab was in before a reload, if it has a go to carry on with.
-fn round_in_hand() -> Int? {
-  title = try Storage.get(:session, "round")
-  index = try rounds.find_where(round => round.title == title)
-  if @goes.value.resume(rounds[index]).landed.is_empty() { none } else { index }
+fn index_of(title: Str) -> Int? { rounds.find_where(round => round.title == title) }
+
+fn saved_go(index: Int) -> Shift { @goes.value.resume(rounds[index]) }
+
+// The go at the round that this tab was in, if it has a throw and is unfinished.
+fn go_before_reload() -> Shift? {
+  go = saved_go(try index_of(try Storage.get(:session, "round")))
+  if go.landed.is_empty() { none } else { go }
 }
 
 task remember_round {
@@ -101,12 +104,7 @@ fn flight_scene(shown: Playback) -> Scene {
 }
 
 pub fn choose_round(index: Int) {
-  if index != @round_index { open_round(index) }
-}
-
-fn open_round(index: Int) {
-  @round_index = index
-  take_up(@goes.value.resume(rounds[index]))
+  if index != @round_index { take_up(saved_go(index)) }
 }
 
 // The finished go was dropped at its last throw, so whatever is saved now is another tab's.
@@ -183,7 +181,7 @@ fn current_turn() -> F64 { @scene.phase + spin * @scene.seconds }
 
 // What the main button does.
 pub fn throw_or_move_on() {
-  if @shift.is_complete() { open_round(@next_round else 0) } else { throw() }
+  if @shift.is_complete() { take_up(saved_go(@next_round else 0)) } else { throw() }
 }
 
 fn throw() {

@@ -1,5 +1,5 @@
 // A go at a round lasts, wherever the player goes meanwhile.
-import test_tabs { BrowserTab, css, wait }
+import test_tabs { BrowserTab, css, role, wait }
 import ./helpers {
   aim_at, colors_in, open_round, order_notes, readings, throw_and_wait, throw_at_once,
 }
@@ -153,6 +153,7 @@ test "a go still lasts from round to round when the browser has no room to save 
   throw_at_once(tab, -42, 84)
   tab.click(rush_hour)
   expect_salad_delivered(tab)
+  expect tab.has_text(role(:alert), "Your changes couldn't be saved on this device.")
 }
 
 const start_over = css(".standing button", text: "Start over")
