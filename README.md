@@ -54,10 +54,11 @@ second.
   her limit, and has been through its heat lamp, if it has one. It never flies on past a moment when she
   could have caught it, or when it's touching the floor, the hub or one of the round's obstacles. It ends
   in a crash only when it's touching one of those, and adrift only after twenty seconds.
-- Proved: that holds for a skater too. Once she has stopped, she stays in one place, and a parcel's speed
-  relative to her is just what it is for someone who stands.
-- Only tested: that nobody is ever in an obstacle, which obstacle a crash names, and that each picture shows the people, the circle of reach,
-  the heat lamp and the obstacles where a parcel meets them. Tests read back pixels in every round.
+- Proved: that holds whether she's skating or standing. Once she has stopped, she stays in one place, and
+  a parcel's speed relative to her is just what it is for someone who stands.
+- Only tested: when and where Juno stops, that nobody is ever in an obstacle, which obstacle a crash
+  names, and that each picture shows the people, the circle of reach, the heat lamp and the obstacles
+  where a parcel meets them. Tests read back pixels in every round.
 
 **Each lunch can be delivered only once.**
 
@@ -70,9 +71,9 @@ second.
 - Proved: a round earns stars exactly when all of its lunches are delivered, and as many as the limits
   below say. Recording them keeps the better result, and changes no other round's.
 - Only tested: that the page's buttons, keys and replays use these rules as they should, and that the
-  stars and the goes are saved and read back. Two tabs throw, change rounds, start over and reload at random, and have
-  to agree with a plain account of the goes. After every event, page tests also check that the views have the latest throw, and
-  that the lunch in hand is still to be delivered.
+  stars and the goes are saved and read back. Two tabs throw, change rounds, start over and reload at
+  random, and have to agree with a plain account of the goes. After every event, page tests also check
+  that the views have the latest throw, and that the lunch in hand is still to be delivered.
 
 **Both views show the same flight and the same ordered list of contacts.** A flight is worked out once,
 with no view in mind, and one function draws both pictures from that record.
@@ -98,9 +99,9 @@ near a miss came, that each miss lengthens the preview, and that a catch throws 
 of screen, tests check that both views fit with Throw, that no parts overlap, and that the controls for a
 throw stay still during a round.
 
-**With the sound off, no note plays.** It's proved that one function alone asks for notes, and only while
-the sound is on. Tests listen for the notes of a throw and a catch, through a stand-in for the browser's
-speaker. None hears the other contacts' notes, or what the browser makes of them.
+**With the sound off, no note plays.** It's proved that one function alone asks the speaker for notes, and
+only while the sound is on. Tests listen for the notes of a throw and a catch, through a stand-in for the
+browser's speaker. None hears the other contacts' notes, or what the browser makes of them.
 
 ## Its other rules
 
@@ -131,13 +132,13 @@ speaker. None hears the other contacts' notes, or what the browser makes of them
 
 ## The code
 
-- site/src/rules/ has the physics, the rounds and the claims, with no vars or views. Start with
-  line.stet, flight.stet, shift.stet and goes.stet. listing.stet says what a list of contacts has to hold, and
+- site/src/rules/ has the physics, the rounds and the claims, with no vars or views. Start with line.stet,
+  flight.stet, shift.stet and goes.stet. listing.stet says what a list of contacts has to hold, and
   model.tests is the separate model.
 - site/src/drawing/ paints a `Scene` on a 2D canvas, from either viewpoint.
 - site/src/game.stet has the state of play. The files beside it have the views, words, keys and sounds.
 
 The page uses Stet's look, icons, dialog, shortcuts and tooltips. It leaves out tabs, since their arrow
-keys would abandon a round where here they aim; extra/data_table, since the contacts are a short list
+keys would leave a round where here they aim; extra/data_table, since the contacts are a short list
 that mustn't be sorted; extra/zoomable, since dragging the picture aims; and toasts, since a verdict has
 to stay while the next throw is lined up.

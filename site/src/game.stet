@@ -147,9 +147,7 @@ fn latest_lunch(go: Shift) -> Int {
 
 fn latest_aim(go: Shift) -> Aim { go.landed.last()?.flight.aim else first_aim }
 
-fn latest_playback(go: Shift, turn: F64) -> Playback? {
-  Playback(try go.landed.last(), turn)
-}
+fn latest_playback(go: Shift, turn: F64) -> Playback? { Playback(try go.landed.last(), turn) }
 
 pub fn choose_lunch(chosen: Int) {
   if @shift.is_delivered(chosen) { return }

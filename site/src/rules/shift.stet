@@ -90,6 +90,9 @@ pub fn Shift.land(edit self) {
 
 // The go as it will be once the parcel that's in the air has landed.
 pub fn Shift.settled(self) -> Shift {
+  claim result.in_air is none and identical(result.round, @round)
+  claim identical(result.landed, if @in_air is some(flying) { @landed + [flying] } else { @landed })
+
   var settled = self
   settled.land()
   settled
