@@ -37,6 +37,41 @@ A lunch is delivered once in each go at a round, and each round keeps its unfini
 - A saved go that can't be read starts afresh, and costs no stars. If the browser won't save, the page says
   so, and the goes last until you reload.
 
+## Making and sharing a round
+
+**Make a round** opens your one draft, which the browser keeps. Pick a thing from the list or in the inside
+view, and drag it or set its figures. Places are in whole degrees, and other figures in tenths.
+
+- The title has 1 to 40 characters. They're counted as Unicode code points, and spaces count.
+- There are one to four lunches, each with a dish and a different owner. A neighbor has a limit of 2.0 to
+  16.0 m/s, and stands on the floor or on a tower 2.0 to 6.0 m high. Nobody skates, not even Juno. Your own
+  lunch has your usual place and limit, and a heat lamp 2.0 to 10.0 m up.
+- There are up to six trees and spokes. A crown's middle is 1.0 to 4.0 m up, and its radius is 0.5 to 2.0 m.
+  A spoke's opening is at least 2.0 m long, between 0.4 and 11.0 m up, so one end pushes the other along.
+- A figure that's typed outside its range becomes the nearest one that's allowed.
+- Everyone's hands are at least 3 m from anyone else's, and 0.75 m from any tree, spoke or tower. The lamp
+  is more than 6 m from yours. While things clash, or the title won't do, the page says so, and the draft
+  can't be tried or shared. Obstacles may overlap each other and the lamp.
+- **Try it** starts a new go, with the whole flight previewed, and no hints or stars. That go isn't kept.
+  The draft remembers the latest throw that delivered each lunch, even if its dish or owner changes. A
+  lunch is ticked exactly when that throw would deliver it in the draft as it now stands.
+- **Share** needs every lunch ticked. It shows and copies a link that holds the round and those throws,
+  and adds the round to your shared rounds. Later changes to the draft affect neither.
+- A tab that's making or trying the draft reloads to the draft. If another tab changes the draft while
+  you're trying it, you go back to it.
+
+**Opening a link** adds its round to the shared rounds that the browser keeps, and chooses it. The link
+then leaves the address bar, so a reload doesn't open it again.
+
+- A shared round plays by all the usual rules, with its own go and best stars, and hints from the maker's
+  throws. Its stars don't count toward the 36, and it never shows the ending. Once it's done, the main
+  button leads to the first of the twelve that has no stars, or else round 1.
+- Two shared rounds are the same if their titles, lunches, trees and spokes are, in the same order. The
+  maker's throws don't count. Opening or sharing one again keeps its go, stars and hints.
+- **Remove** asks first, and drops that round with its go and stars. Any tab that's in it goes to the twelve.
+- A link that's damaged, breaks a rule above, or has a throw that doesn't deliver, gets a message and
+  changes nothing.
+
 ## The rules it keeps
 
 The proofs look at a flight every hundredth of a second. They take the formulas for positions, distances,
