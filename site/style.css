@@ -21,6 +21,7 @@
 }
 
 html, body { background: var(--night) }
+.unbroken, .reading { white-space: nowrap }
 
 /* In a low window the page narrows, so that the pictures and a few contacts fit without scrolling. */
 .page { max-width: clamp(1040px, 200dvh - 70px, 1900px); margin: 0 auto; padding: 0 20px 20px }

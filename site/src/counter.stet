@@ -4,6 +4,7 @@ import ./drawing/people { color_of }
 import ./game
 import ./launcher
 import ./outcome
+import ./prose { Prose }
 import ./rules/round { Dish, Order }
 import ./rules/rounds { rounds }
 import ./wording
@@ -40,7 +41,7 @@ view Ticket(lunch: Int, order: Order) {
     <strong>{wording.order_title(order)}</strong>
 
     // The terms keep their room once they're hidden, so that a delivery moves nothing below.
-    <small class.spent={@is_delivered}>{wording.order_terms(order)}</small>
+    <small class.spent={@is_delivered}><Prose text={wording.order_terms(order)}/></small>
     if @is_delivered { <small>"Delivered"</small> }
   </button>
 }

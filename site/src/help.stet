@@ -20,8 +20,9 @@ pub view Help(on.close) {
       "around it. The beads on its trail are half a second apart in both views."
     </p>
     <p>
-      "Your hands are already moving to the right at 7.5 m/s. Throw to the right, and the parcel "
-      "soon runs into the floor. Throw to the left, and you cancel some of that speed, so it floats."
+      "Your hands are already moving to the right at " <span class="unbroken">"7.5 m/s"</span>
+      ". Throw to the right, and the parcel soon runs into the floor. Throw to the left, and you "
+      "cancel some of that speed, so it floats."
     </p>
     <h3>"Keys"</h3>
     <shortcuts.Sheet commands={keys.commands}/>

@@ -105,3 +105,18 @@ test "both views and the Throw button fit together on every screen, with few lun
     }
   }
 }
+
+test "no speed is split across lines, on any screen" {
+  set_time_limit(5m)
+  tab = open_round(name: "Round 12: Rush hour")
+  throw_at_once(tab, -79, 91)
+  expect tab.texts(css(".ticket .unbroken")) == ["7.0 m/s", "9.0 m/s", "14.0 m/s", "11.0 m/s"]
+  expect tab.texts(css(".verdict .unbroken, .inside .unbroken")) == ["9.7 m/s", "7.0 m/s", "9.7 m/s"]
+  for (width, height) in screens {
+    tab.resize(width, height)
+
+    // Two lines of the smallest type are over 24 pixels high.
+    expect tab.bounding_boxes(css(".unbroken")).all(box => box.height < 20.0)
+    expect not tab.overflows_horizontally(css(".ticket"))
+  }
+}

@@ -1,5 +1,6 @@
 // What the page says after a throw, and at the end of a round.
 import ./game
+import ./prose { Prose }
 import ./rules/rounds { rounds }
 import ./rules/shift { Stars }
 import ./wording
@@ -19,7 +20,7 @@ view Verdict() {
     <strong class={if attempt.flight.is_caught() { "good" } else { "bad" }}>
       {headline}
     </strong>
-    <p>{detail}</p>
+    <p><Prose text={detail}/></p>
   } else {
     <p>"Drag in the inside view to aim, or use the sliders. Then throw."</p>
   }
@@ -38,7 +39,7 @@ view Tally() {
   if game.shift.hint(game.lunch) is some(aim) {
     <details class="hint" key={(game.round_index, game.lunch)}>
       <summary>"Ask for a hint"</summary>
-      <p>{wording.hint(aim)}</p>
+      <p><Prose text={wording.hint(aim)}/></p>
     </details>
   }
 }

@@ -5,6 +5,7 @@ import ./drawing/markers { marker_color }
 import ./drawing/pen { Pen }
 import ./drawing/scene { draw_scene }
 import ./game
+import ./prose { Prose }
 import ./rules/aim { Aim }
 import ./rules/course { seconds_at }
 import ./rules/line { Viewpoint }
@@ -79,7 +80,7 @@ view Contacts(shown: Playback) {
         <span class="marker" style.background-color={marker_color(contact.event)}>
           "{index + 1}"
         </span>
-        <span class="what">{wording.event(shown.attempt.flight, contact.event)}</span>
+        <span class="what"><Prose text={wording.event(shown.attempt.flight, contact.event)}/></span>
         <span class="when">{wording.time(seconds_at(contact.tick))}</span>
       </li>
     }
