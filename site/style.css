@@ -130,7 +130,7 @@ main {
 .clock { flex: none; width: 3.6em; font-variant-numeric: tabular-nums }
 
 .inside canvas { cursor: crosshair; touch-action: none }
-.legend { margin: 10px 4px 0; color: var(--faint); font-size: 0.85rem }
+.legend, .arc-note { margin: 10px 4px 0; color: var(--faint); font-size: 0.85rem }
 
 /* Stars, hints and the end of a round */
 
@@ -177,6 +177,7 @@ main {
       "launcher outcome"
       "replay replay"
       "inside-notes outside-notes"
+      "inside-notes arc"
       / minmax(0, 1fr) minmax(0, 1fr);
   }
 
@@ -192,8 +193,9 @@ main {
   .outside canvas { grid-area: outside }
   .inside .legend, .inside .contacts { grid-area: inside-notes }
   .outside .legend, .outside .contacts { grid-area: outside-notes }
+  .arc-note { grid-area: arc }
   .picture h3 { margin-bottom: -4px }
-  .picture .legend, .picture .contacts { margin-top: 0 }
+  .picture .legend, .picture .contacts, .arc-note { margin-top: 0 }
 }
 
 /* On a phone that's on its side, the controls and both views share one row. */
@@ -206,6 +208,7 @@ main {
       "launcher inside outside" 1fr
       "replay replay replay"
       "outcome inside-notes outside-notes"
+      "outcome inside-notes arc"
       / 190px minmax(0, 1fr) minmax(0, 1fr);
     column-gap: 12px;
   }
@@ -231,6 +234,7 @@ main {
       "outcome outcome"
       "replay replay"
       "contacts contacts"
+      "arc arc"
       / minmax(0, 1fr) minmax(0, 1fr);
     gap: 8px;
   }

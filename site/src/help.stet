@@ -17,7 +17,8 @@ pub view Help(on.close) {
     <p>
       "It doesn't. There's no gravity here, only a floor that goes round every ten and a half "
       "seconds. Once you let go, the parcel coasts in a straight line while the station turns "
-      "around it. The beads on its trail are half a second apart in both views."
+      "around it. The beads on its trail are half a second apart in both views. The thin dotted "
+      "arc shows where the catcher's hands have been meanwhile."
     </p>
     <p>
       "Your hands are already moving to the right at " <span class="unbroken">"7.5 m/s"</span>

@@ -57,8 +57,7 @@ test "in a window that's 1000 pixels wide, the total of stars is clear of the la
   expect not tab.bounding_box(css(".total")).overlaps(tab.bounding_box("Round 12: Rush hour"))
 }
 
-const parts =
-  "h1, .total, hgroup, canvas, button:not(.outcome *), input, .reading, .outcome, .clock, .contacts"
+const parts = "h1, .total, hgroup, canvas, button:not(.outcome *), input, .reading, .outcome, .clock, .contacts, .arc-note"
 
 // The outcome has parts of its own, which are checked against all the others in its place.
 const finer_parts = parts.replace(".outcome,", ".verdict, .tally, .outcome button,")
@@ -111,7 +110,8 @@ test "no speed is split across lines, on any screen" {
   tab = open_round(name: "Round 12: Rush hour")
   throw_at_once(tab, -79, 91)
   expect tab.texts(css(".ticket .unbroken")) == ["7.0 m/s", "9.0 m/s", "14.0 m/s", "11.0 m/s"]
-  expect tab.texts(css(".verdict .unbroken, .inside .unbroken")) == ["9.7 m/s", "7.0 m/s", "9.7 m/s"]
+  expect tab.texts(css(".verdict .unbroken, .inside .unbroken"))
+    == ["9.7 m/s", "7.0 m/s", "9.7 m/s"]
   for (width, height) in screens {
     tab.resize(width, height)
 

@@ -67,6 +67,9 @@ pub view Picture(viewpoint: Viewpoint) {
     ></canvas>
     if game.shown is some(shown) {
       <Contacts shown={shown}/>
+      if viewpoint == :outside {
+        <p class="arc-note">{wording.arc(shown.attempt.flight.course.order.recipient.person)}</p>
+      }
     } else {
       <p class="legend">{legend(viewpoint)}</p>
     }

@@ -126,3 +126,15 @@ test "the first round shows the whole flight from the start" {
   expect is_painted(tab, "inside", 2.05, 5.4, minas_color)
   expect is_painted(tab, "outside", 5.6, 1.41, minas_color)
 }
+
+test "the catcher's dotted arc is explained while a flight is on show, on a phone too" {
+  tab = open_round()
+  expect tab.count(css(".arc-note")) == 0
+  throw_at_once(tab, -30, 80)
+  for (width, height) in [(1360, 800), (820, 1100), (320, 568)] {
+    tab.resize(width, height)
+    expect tab.texts(css(".arc-note")) == [
+      "The thin dotted arc shows where Mina's hands have been since the throw, as the floor turns.",
+    ]
+  }
+}

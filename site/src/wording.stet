@@ -86,6 +86,11 @@ fn whose(person: Person) -> Text {
   if person == :you { "your" } else { "{person.title}'s" }
 }
 
+// Explains the arc that a lunch's owner leaves in the picture.
+pub fn arc(person: Person) -> Text {
+  "The thin dotted arc shows where {whose(person)} hands have been since the throw, as the floor turns."
+}
+
 table thanks(person: Person) -> Str {
   :you   => "Piping hot, and you never took a step."
   :mina  => "“Not a crumb out of place,” says Mina."
