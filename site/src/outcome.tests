@@ -1,5 +1,6 @@
 import test_tabs { BrowserTab, css, open_tab }
 import ./helpers { leave_unfinished, open_round, order_notes, throw_at_once }
+import ./rules/samples { solution_of }
 
 with test_tabs
 
@@ -76,7 +77,7 @@ test "the whole game can be played through" {
     if index > 0 { tab.click("Next round") }
     expect tab.texts(css("h2")) == [round.title] and tab.count(css(".finale")) == 0
     for order in round.orders {
-      throw_at_once(tab, order.solution.angle, order.solution.speed)
+      throw_at_once(tab, solution_of(order).angle, solution_of(order).speed)
     }
   }
 
@@ -88,7 +89,7 @@ test "the whole game can be played through" {
 test "after the last round, the game goes back to one that was skipped" {
   tab = open_round(name: "Round 12: Rush hour")
   for order in rounds[11].orders {
-    throw_at_once(tab, order.solution.angle, order.solution.speed)
+    throw_at_once(tab, solution_of(order).angle, solution_of(order).speed)
   }
 
   expect tab.count(css(".finale")) == 0
@@ -98,7 +99,7 @@ test "after the last round, the game goes back to one that was skipped" {
 
 fn finish_round(tab: BrowserTab, index: Int) {
   for order in rounds[index].orders {
-    throw_at_once(tab, order.solution.angle, order.solution.speed)
+    throw_at_once(tab, solution_of(order).angle, solution_of(order).speed)
   }
 }
 

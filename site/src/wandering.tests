@@ -6,6 +6,7 @@ import test_tabs { BrowserTab, css }
 import ./helpers { aim_at, open_round, order_notes }
 import ./rules/aim { Aim }
 import ./rules/rounds { rounds }
+import ./rules/samples { solution_of }
 
 with test_tabs
 
@@ -48,7 +49,7 @@ fn Player.throw(edit self, edit kept: Kept, lunch: Int, is_good: Bool) {
 
   if @go.delivered.has(lunch) { return }
   @tab.click(css(".ticket:nth-child({lunch + 1})"))
-  @go.aim = if is_good { rounds[@round].orders[lunch].solution } else { fumble(@go.throws) }
+  @go.aim = if is_good { solution_of(rounds[@round].orders[lunch]) } else { fumble(@go.throws) }
   aim_at(@tab, @go.aim.angle, @go.aim.speed)
   @tab.click("Throw")
   @is_in_air = true

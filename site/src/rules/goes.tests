@@ -1,5 +1,5 @@
 import ./rounds { rounds }
-import ./samples { fumble }
+import ./samples { fumble, solution_of }
 
 type Lunch = Int where 0 <= it < 4
 type Step = throw_well(Lunch) | throw_anyhow(Lunch, Aim) | land
@@ -12,7 +12,7 @@ test "a go comes back from its saved text as it was left, unless it's finished" 
   var shift = Shift(rush_hour), goes = Goes {}
   for step in steps {
     match step {
-      :throw_well(lunch) => _ = shift.throw(lunch, rush_hour.orders[lunch].solution)
+      :throw_well(lunch) => _ = shift.throw(lunch, solution_of(rush_hour.orders[lunch]))
       :throw_anyhow(lunch, aim) => _ = shift.throw(lunch, aim)
       :land => shift.land()
     }

@@ -1,4 +1,5 @@
 // The people who live on the ring, and what it takes for one of them to catch a parcel.
+import json { Json }
 import ./line { Line, Viewpoint }
 import ./station { circling_velocity, floor_radius, spin, spot }
 import ./vector { Vector }
@@ -17,6 +18,8 @@ pub table Person | title: Str {
   zora           | "Zora"
   juno           | "Juno"
 }
+
+pub Person is Json
 
 pub data Resident {
   person: Person,

@@ -1,4 +1,5 @@
 // What a round asks of the player, and what stands in the way.
+import json { Json }
 import ./aim { Aim }
 import ./fixture { Fixture, Obstacle, Solid, hub }
 import ./resident { Resident }
@@ -19,13 +20,15 @@ pub table Dish | title: Str {
   fish         | "Fish pie"
 }
 
+pub Dish is Json
+
 // One lunch, and the only person who'll take it.
 pub data Order {
   dish: Dish,
   recipient: Resident,
 
-  // A throw that delivers it. Hints come from this.
-  solution: Aim,
+  // A throw that delivers it. Hints come from this. A draft that's being tried has none.
+  solution: Aim?,
 
   // A cold lunch has to fly through this heat lamp first. The thrower's own lunch always has one,
   // which is what sends it round a loop.

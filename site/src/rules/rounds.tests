@@ -2,6 +2,7 @@ import ./contact { Contact }
 import ./course { last_tick, seconds_at }
 import ./flight { Flight }
 import ./model
+import ./samples { solution_of }
 
 type RoundIndex = Int where 0 <= it < 12
 type Offset = Int where -8 <= it <= 8
@@ -13,7 +14,7 @@ test "every lunch can be delivered, even by a throw that's a little off" {
   (degrees, tenths) = (each(-1, 0, 1), each(-1, 0, 1))
   for round in rounds {
     for order in round.orders {
-      expect Flight(round, order, order.solution.nudged(degrees, tenths)).is_caught()
+      expect Flight(round, order, solution_of(order).nudged(degrees, tenths)).is_caught()
     }
   }
 }
@@ -88,7 +89,7 @@ test "any throw has the contacts that a resident's own physics says" (index: Rou
 
 test "so does a near thing" (index: RoundIndex, degrees: Offset, tenths: Offset) {
   for order in rounds[index].orders {
-    expect_model_to_agree(rounds[index], order, order.solution.nudged(degrees, tenths))
+    expect_model_to_agree(rounds[index], order, solution_of(order).nudged(degrees, tenths))
   }
 }
 

@@ -1,5 +1,6 @@
 // Small rounds for the rules' tests, whose answers can be worked out by hand.
 import ./aim { Aim }
+import ./design { Design, Lamp, Lunch, Neighbor, Spoke, TowerHeight, Tree }
 import ./fixture { Fixture }
 import ./resident { Person, Resident }
 import ./round { Order, Round }
@@ -17,4 +18,43 @@ pub fn order_for(person: Person, bearing: F64, catch_limit: F64) -> Order {
 
 pub fn round_of(orders: List<Order>, fixtures: List<Fixture> = []) -> Round {
   Round { title: "Sample", story: "", orders, fixtures }
+}
+
+pub fn solution_of(order: Order) -> Aim { order.solution else panic("this lunch has no solution") }
+
+pub fn soup_for(person: Person, bearing: Int, limit: Int = 120, tower: Int? = none) -> Lunch {
+  height = tower.map(tenths => TowerHeight(tenths))
+  Lunch { dish: :soup, owner: :neighbor(Neighbor { person, bearing, limit, tower: height }) }
+}
+
+pub fn own_pizza(bearing: Int, height: Int) -> Lunch {
+  Lunch { dish: :pizza, owner: :you(Lamp { bearing, height }) }
+}
+
+pub const picnic = Design {
+  title: "Zoë's picnic & pie #2",
+  lunches: [
+    Lunch { ..soup_for(:zora, 80, limit: 110, tower: 30), dish: :fish },
+    own_pizza(-20, 80),
+  ],
+  things: [
+    :spoke(Spoke { bearing: -120, bottom: 20, top: 70 }),
+    :tree(Tree { bearing: 40, height: 20, radius: 10 }),
+  ],
+}
+
+pub const picnic_throws: List<Aim?> = [
+  Aim { angle: -20, speed: 115 },
+  Aim { angle: -44, speed: 75 },
+]
+
+// A skim passes each of these twice, and none can catch it.
+pub const queue = Design {
+  title: "Queue",
+  lunches: [
+    soup_for(:mina, -30, limit: 20),
+    soup_for(:odile, -60, limit: 20),
+    soup_for(:priya, -90, limit: 20),
+    soup_for(:wen, -120, limit: 20),
+  ],
 }
