@@ -36,43 +36,68 @@ fn badge_radius(width: F64) -> F64 {
 // `place` is where the parcel was, and `badge` is the middle of the disc that has the number.
 data Marker { number: Int, event: Event, place: Vector, badge: Vector }
 
-fn lay_out_markers(camera: Camera, flight: Flight, radius: F64) -> List<Marker> {
+// It's none if there's no room for numbers of this size.
+fn lay_out_markers(camera: Camera, flight: Flight, radius: F64) -> List<Marker>? {
   // Whatever the viewpoint, each contact so far is marked where it happened, and numbered in order.
-  claim result.size == flight.contacts_by(camera.seconds).size
-  claim every index, marker in result { is_marker_of(marker, camera, flight, index) }
-
-  // No number hides another, or the place of any contact.
-  claim every later in 0..result.size {
-    every earlier in 0..later {
-      result[earlier].badge.distance_to(result[later].badge) >= 2.0 * radius
-    }
+  claim if result is some(markers) {
+    markers.size == flight.contacts_by(camera.seconds).size
+      and every index, marker in markers { is_marker_of(marker, camera, flight, index) }
   }
 
-  claim every marker in result {
-    every other in result { other.place.distance_to(marker.badge) > elbow_room * radius }
+  claim if result is some(markers) { are_in_sight(markers, radius) }
+
+  // The contacts that are still to come are laid out too, so that no number has to move.
+  markers =
+    try (arrange(camera, flight, radius, :loose) else arrange(camera, flight, radius, :packed))
+  markers[..flight.contacts_by(camera.seconds).size]
+}
+
+// Packed numbers may be further from their contacts, but leave no gaps, so more of them fit.
+type Arrangement = loose | packed
+
+fn arrange(camera: Camera, flight: Flight, radius: F64, arrangement: Arrangement) -> List<Marker>? {
+  claim if result is some(markers) {
+    markers.size == flight.contacts.size
+      and every index, marker in markers { is_marker_of(marker, camera, flight, index) }
+      and are_in_sight(markers, radius)
   }
 
-  // Each is wholly in the picture, and clear of its rounded corners.
-  claim every marker in result { marker.badge.length() + radius <= picture_size / 2.0 }
-
-  // The places that are still to come are kept clear too, so that no number has to move.
   places = flight.contacts.map(
     contact => place_parcel(camera, flight.course.line, seconds_at(contact.tick))
   )
 
   var markers = List<Marker>()
-  for index, contact in flight.contacts_by(camera.seconds) {
+  for index, contact in flight.contacts {
     invariant every marker in markers {
       marker.badge.length() + radius <= picture_size / 2.0
         and every other in places { other.distance_to(marker.badge) > elbow_room * radius }
     }
 
     place = places[index]
-    badge = choose_spot(place, radius, places, markers)
+    spots = match arrangement {
+      :loose => spots_near(place, radius)
+      :packed => honeycomb(radius, places[0]).sorted_by(spot => spot.distance_to(place))
+    }
+
+    badge = try choose_spot(spots, place, radius, places, markers)
     markers.push(Marker { number: index + 1, event: contact.event, place, badge })
   }
 
   markers
+}
+
+spec fn are_in_sight(markers: [Marker], radius: F64) -> Bool {
+  // No number hides another, or the place of any contact.
+  every later in 0..markers.size {
+    every earlier in 0..later {
+      markers[earlier].badge.distance_to(markers[later].badge) >= 2.0 * radius
+    }
+  }
+    and every marker in markers {
+      every other in markers { other.place.distance_to(marker.badge) > elbow_room * radius }
+    }
+    // Each is wholly in the picture, and clear of its rounded corners.
+    and every marker in markers { marker.badge.length() + radius <= picture_size / 2.0 }
 }
 
 spec fn is_marker_of(marker: Marker, camera: Camera, flight: Flight, index: Int) -> Bool {
@@ -83,12 +108,18 @@ spec fn is_marker_of(marker: Marker, camera: Camera, flight: Flight, index: Int)
     and identical(marker.place, camera.place(position))
 }
 
-fn choose_spot(place: Vector, radius: F64, places: [Vector], earlier: [Marker]) -> Vector {
-  claim is_free(result, radius, places, earlier)
+fn choose_spot(
+  spots: [Vector],
+  place: Vector,
+  radius: F64,
+  places: [Vector],
+  earlier: [Marker],
+) -> Vector? {
+  claim if result is some(spot) { is_free(spot, radius, places, earlier) }
 
-  free = spots_near(place, radius).filter(spot => is_free(spot, radius, places, earlier))
+  free = spots.filter(spot => is_free(spot, radius, places, earlier))
   neat = free.first_where(spot => not earlier.any(other => is_tangled(place, spot, radius, other)))
-  neat else free.first() else panic("there's no room for a contact's number")
+  neat else free.first()
 }
 
 fn is_free(spot: Vector, radius: F64, places: [Vector], earlier: [Marker]) -> Bool {
@@ -118,11 +149,35 @@ fn spots_near(place: Vector, radius: F64) -> List<Vector> {
   row + row.flat_map(spot => swings.map(swing => place + (spot - place).turned(swing.to_radians())))
 }
 
-// `width` is the picture's, in CSS pixels.
+// Spots that cover the picture as closely as discs can stand. One row runs from the axle through
+// `place`, so a picture has the same room however it has turned.
+fn honeycomb(radius: F64, place: Vector) -> List<Vector> {
+  pitch = 2.0 * radius + 0.06
+  along = place * (pitch / place.length())
+  aslant = along.turned(60.0.to_radians())
+  count = (picture_size / 2.0 / pitch).ceil().to_int_clamped(0, 100)
+  var spots = List<Vector>()
+  for row in -count..=count {
+    for column in -count..=count { spots.push(aslant * F64(row) + along * F64(column)) }
+  }
+
+  spots
+}
+
+// `width` is the picture's, in CSS pixels. Numbers that can't all fit in a tiny one shrink.
 pub fn draw_markers(pen: Pen, camera: Camera, flight: Flight, width: F64) {
-  radius = badge_radius(width)
+  var radius = badge_radius(width)
+  loop {
+    if lay_out_markers(camera, flight, radius) is some(markers) {
+      return draw_laid_out(pen, markers, radius)
+    }
+
+    radius *= 0.95
+  }
+}
+
+fn draw_laid_out(pen: Pen, markers: [Marker], radius: F64) {
   growth = radius / usual_radius
-  markers = lay_out_markers(camera, flight, radius)
 
   // The stems go first, so that none crosses a number.
   for marker in markers {
@@ -132,7 +187,7 @@ pub fn draw_markers(pen: Pen, camera: Camera, flight: Flight, width: F64) {
 
   for marker in markers {
     pen.disc(marker.badge, radius, "#ffffff")
-    pen.label(
+    pen.round_label(
       marker.badge,
       "{marker.number}",
       usual_type * growth,

@@ -1,7 +1,12 @@
 // These read the numbers off both pictures, at places worked out by hand in meters from the axle.
+import random
 import test_tabs { BrowserTab, css, wait }
 import ../helpers { colors_in, is_like, is_painted, open_round, screens, throw_at_once, wind_to }
 import ../rules/aim { Aim }
+import ../rules/design { Design, Lunch }
+import ../rules/faults { faults_of }
+import ../rules/resident { Person }
+import ../rules/samples { soup_for }
 import ../rules/line { Viewpoint }
 import ../rules/rounds { rounds }
 import ./digits { digit_at, digit_height }
@@ -134,6 +139,7 @@ fn expect_four_readable_numbers(width: Int, height: Int) {
   for viewpoint in Viewpoint.all {
     radius = badge_radius(tab.bounding_box(css(".{viewpoint.name} canvas")).width)
     markers = lay_out_markers(Camera { viewpoint, phase: 0.0, seconds: 9.24 }, flight, radius)
+      else panic("no room")
     expect markers.size == 4
     for index, marker in markers {
       (x, y, side) = (marker.badge.x, marker.badge.y, radius / 0.9)
@@ -156,7 +162,7 @@ test "on every screen, both pictures' digits are at least eight pixels high" {
   expect_four_readable_numbers(width, height)
 }
 
-// Laying out panics if a number has no room. A picture's turn makes no difference to that.
+// A picture's turn makes no difference to the room in it.
 test "every throw's numbers have room, in the largest picture, the smallest, and a phone's" {
   set_time_limit(10m)
   round = rounds[each(0..12)]
@@ -173,7 +179,7 @@ test "every throw's numbers have room, in the largest picture, the smallest, and
 fn expect_room(flight: Flight, width: F64) {
   for viewpoint in Viewpoint.all {
     camera = Camera { viewpoint, phase: 0.0, seconds: flight.duration() }
-    expect lay_out_markers(camera, flight, badge_radius(width)).size == flight.contacts.size
+    expect lay_out_markers(camera, flight, badge_radius(width))?.size == flight.contacts.size
   }
 }
 
@@ -187,7 +193,60 @@ test "numbers have room in a picture of any width, and stay put as a flight goes
   flight = Flight(rounds[11], rounds[11].orders[0], Aim { angle: -79, speed: 91 })
   for viewpoint in Viewpoint.all {
     camera = Camera { viewpoint, phase: F64(turn), seconds: 9.24 }
-    markers = lay_out_markers(camera, flight, radius)
+    markers = lay_out_markers(camera, flight, radius) else panic("no room")
     expect lay_out_markers(Camera { ..camera, seconds: 8.0 }, flight, radius) == markers[..2]
+  }
+}
+
+// Four neighbors who catch nothing, spread over some of the ring, and half of them on towers.
+fn crowd(edit chance: random.Rng) -> Design {
+  spread = [70, 120, 359][chance.below(3)]
+  var lunches = List<Lunch>()
+  for person in [Person.mina, :odile, :priya, :wen] {
+    tower = if chance.below(2) == 0 { some(20 + chance.below(41)) } else { none }
+    lunches.push(
+      soup_for(person, 180 - (180 + chance.below(spread)) % 360, limit: 20, tower: tower)
+    )
+  }
+
+  Design { title: "Crowd", lunches }
+}
+
+// The flights with the most contacts are those that nearly hang still.
+test "a homemade round's numbers have room at full size, in the smallest picture that's tested" {
+  set_time_limit(10m)
+  var chance = random.new(each(0..4)), most = 0
+  for _ in 0..100 {
+    design = crowd(edit chance)
+    if not faults_of(design).is_empty() { continue }
+    round = design.round([])
+    for angle in -90..=-82 {
+      for speed in 70..=84 {
+        flight = Flight(round, round.orders[0], Aim { angle, speed })
+        most = max(most, flight.contacts.size)
+        for width in [2000.0, 146.0] { expect_room(flight, width) }
+      }
+    }
+  }
+
+  expect most >= 10
+}
+
+test "twelve numbers are packed into a small picture, and stay put as the flight goes on" (
+  width: Width,
+  turn: u8,
+) {
+  lunches = [(Person.mina, 159), (:odile, -21), (:priya, -145), (:wen, 14)].map(
+    ((person, bearing)) => soup_for(person, bearing, limit: 20)
+  )
+  round = Design { title: "Crowd", lunches }.round([])
+  flight = Flight(round, round.orders[0], Aim { angle: -88, speed: 81 })
+  radius = badge_radius(F64(width))
+  for viewpoint in Viewpoint.all {
+    camera = Camera { viewpoint, phase: F64(turn), seconds: 20.0 }
+    markers = lay_out_markers(camera, flight, radius) else panic("no room")
+    expect markers.size == 12
+    expect lay_out_markers(Camera { ..camera, seconds: 8.0 }, flight, radius)
+      == markers[..flight.contacts_by(8.0).size]
   }
 }

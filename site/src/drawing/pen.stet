@@ -69,17 +69,33 @@ fn Pen.stroke(self, width: F64, color: Str, dashes: [F64]) {
 // Browsers lay out very small type badly, so text is set at 20 pixels and then scaled down.
 const font_pixels = 20.0
 
+const label_height = 1.5 * font_pixels
+
 // Draws a word or two on a pill that fits them.
 pub fn Pen.label(self, center: Vector, text: Str, size: F64, ink: Str, paper: Str) {
+  @lettering(center, size, () => {
+    width = max(@context.measure_text(text).width + font_pixels * 0.8, label_height)
+    @box(point(0.0, 0.0), width, label_height, paper, rounding: label_height / 2.0)
+    @context.fill_style = ink
+    @context.fill_text(text, 0, 1)
+  })
+}
+
+// Draws a number on a disc. Two digits are narrowed to fit it, and keep their height.
+pub fn Pen.round_label(self, center: Vector, text: Str, size: F64, ink: Str, paper: Str) {
+  @lettering(center, size, () => {
+    @disc(point(0.0, 0.0), label_height / 2.0, paper)
+    @context.fill_style = ink
+    @context.fill_text(text, 0, 1, 1.15 * font_pixels)
+  })
+}
+
+fn Pen.lettering(self, center: Vector, size: F64, draw: fn()) {
   @placed(center, 0.0, () => {
     @context.scale(size / font_pixels, size / font_pixels)
     @context.font = "700 {font_pixels}px system-ui, sans-serif"
     @context.text_align = :center
     @context.text_baseline = :middle
-    height = font_pixels * 1.5
-    width = max(@context.measure_text(text).width + font_pixels * 0.8, height)
-    @box(point(0.0, 0.0), width, height, paper, rounding: height / 2.0)
-    @context.fill_style = ink
-    @context.fill_text(text, 0, 1)
+    draw()
   })
 }
