@@ -1,8 +1,10 @@
 import ./contact { Contact }
 import ./course { last_tick, seconds_at }
+import ./design { Design }
+import ./faults { faults_of }
 import ./flight { Flight }
 import ./model
-import ./samples { solution_of }
+import ./samples { skim, solution_of }
 
 type RoundIndex = Int where 0 <= it < 12
 type Offset = Int where -8 <= it <= 8
@@ -90,6 +92,14 @@ test "any throw has the contacts that a resident's own physics says" (index: Rou
 test "so does a near thing" (index: RoundIndex, degrees: Offset, tenths: Offset) {
   for order in rounds[index].orders {
     expect_model_to_agree(rounds[index], order, solution_of(order).nudged(degrees, tenths))
+  }
+}
+
+test "so does any throw in a homemade round" (design: Design, aim: Aim) {
+  if not faults_of(Design { ..design, title: "Sample" }).is_empty() { return }
+  round = design.round([])
+  for order in round.orders {
+    for each_aim in [aim, skim] { expect_model_to_agree(round, order, each_aim) }
   }
 }
 
