@@ -24,7 +24,7 @@ html, body { background: var(--night) }
 .unbroken, .reading { white-space: nowrap }
 
 /* In a low window the page narrows, so that the pictures and a few contacts fit without scrolling. */
-.page { max-width: clamp(1040px, 200dvh - 70px, 1900px); margin: 0 auto; padding: 0 20px 20px }
+.page { max-width: clamp(1040px, 200dvh - 150px, 1900px); margin: 0 auto; padding: 0 20px 20px }
 
 /* The top bar */
 
@@ -48,8 +48,24 @@ html, body { background: var(--night) }
   text-align: center;
 }
 
-.rounds button:hover { background: var(--panel) }
-.rounds [aria-current="step"] { border-color: var(--gold); background: var(--panel); color: var(--ink) }
+.homemade { display: flex; gap: 12px; align-items: start; margin-bottom: 10px }
+
+.homemade .plain {
+  display: flex;
+  flex: none;
+  gap: 6px;
+  align-items: center;
+  height: 30px;
+  padding: 0 10px;
+  border: 1px solid var(--edge);
+  border-radius: var(--radius);
+  color: var(--faint);
+  font-weight: 600;
+  white-space: nowrap;
+}
+
+.rounds button:hover, .homemade .plain:hover { background: var(--panel) }
+.rounds [aria-current="step"], .homemade .plain[aria-current="step"] { border-color: var(--gold); background: var(--panel); color: var(--ink) }
 
 /* The round, and its two pictures */
 
@@ -152,6 +168,41 @@ main {
 .result .stars { font-size: 2rem }
 .finale { color: var(--gold); font-weight: 700 }
 
+/* Making a round */
+
+.making {
+  grid-template:
+    "counter inside outside" auto
+    "counter inspector inspector" 1fr
+    / 300px minmax(0, 1fr) minmax(0, 1fr);
+}
+
+.making .eyebrow { margin: 0 0 4px; color: var(--faint); font-family: inherit; font-size: 0.75rem }
+.making label, .figure { min-width: 0; color: var(--faint); font-weight: 400 }
+.making :is(input, select) { width: 100%; min-width: 0; border-color: var(--edge); background-color: var(--night); color: var(--ink) }
+.title-field { display: grid; grid-template-columns: auto 1fr; gap: 8px; align-items: center }
+
+.contents { display: grid; gap: 6px }
+.things { display: grid; grid-template-columns: repeat(2, minmax(0, 1fr)); gap: 6px }
+.things:empty { display: none }
+.thing { padding: 6px 4px; border: 1px solid var(--edge); border-radius: var(--radius); font-size: 0.85rem; text-align: center; white-space: nowrap }
+.thing:hover, .thing[aria-pressed="true"] { background: var(--panel) }
+.thing[aria-pressed="true"] { border-color: var(--gold) }
+.additions { display: flex; gap: 6px }
+.additions button { flex: 1; border-color: var(--edge); background: var(--panel) }
+.faults { display: grid; gap: 6px }
+
+.inspector { grid-area: inspector; padding: 8px 12px 12px; border-radius: 14px; background: var(--panel) }
+.inspector header { display: flex; align-items: center; justify-content: space-between; margin-bottom: 4px }
+.inspector h3 { margin: 0; font-size: 1rem }
+.inspector button { border-color: var(--edge); background: var(--night) }
+.fields { display: grid; grid-template-columns: repeat(auto-fill, minmax(126px, 1fr)); gap: 8px; align-items: end }
+.fields label { gap: 2px }
+.figure { display: grid; grid-template-columns: auto minmax(0, 1fr) auto; gap: 2px; align-items: center }
+.figure > span { grid-column: span 3 }
+.figure input { padding-inline: 2px; appearance: textfield; text-align: center }
+.figure input::-webkit-inner-spin-button { display: none }
+
 /* The help, and the question before starting over */
 
 .page dialog { border-color: var(--edge); background: var(--panel) }
@@ -181,6 +232,19 @@ main {
       / minmax(0, 1fr) minmax(0, 1fr);
   }
 
+  .making {
+    grid-template:
+      "briefing briefing"
+      "inside-title outside-title"
+      "inside outside"
+      "inside-notes outside-notes"
+      "inspector inspector"
+      "contents outcome"
+      / minmax(0, 1fr) minmax(0, 1fr);
+  }
+
+  .contents { grid-area: contents }
+  .contents .orders { grid-area: auto }
   .counter, .picture { display: contents }
   .briefing { grid-area: briefing }
   .orders { grid-area: orders; grid-template-columns: repeat(auto-fit, minmax(160px, 1fr)) }
@@ -213,6 +277,19 @@ main {
     column-gap: 12px;
   }
 
+  .making {
+    grid-template:
+      "briefing briefing briefing"
+      "contents contents contents"
+      "outcome inside-title outside-title"
+      "outcome inside outside" 1fr
+      "outcome inside-notes outside-notes"
+      "inspector inspector inspector"
+      / 190px minmax(0, 1fr) minmax(0, 1fr);
+  }
+
+  .things { grid-template-columns: repeat(auto-fill, minmax(140px, 1fr)) }
+
   .picture h3 small { display: none }
 }
 
@@ -238,6 +315,22 @@ main {
       / minmax(0, 1fr) minmax(0, 1fr);
     gap: 8px;
   }
+
+  .making {
+    grid-template:
+      "briefing briefing"
+      "contents contents"
+      "inside inside"
+      "inspector inspector"
+      "outcome outside"
+      / minmax(0, 1fr) minmax(0, 1fr);
+  }
+
+  .homemade { margin: -4px 0 6px; font-size: 0.8rem }
+  .contents .orders { grid-template-columns: repeat(2, minmax(0, 1fr)) }
+  .inspector { padding: 6px 8px 8px }
+  .fields { grid-template-columns: repeat(auto-fill, minmax(112px, 1fr)); gap: 4px 6px; font-size: 0.8rem }
+  .faults { font-size: 0.85rem }
 
   .eyebrow, .picture h3 small, .picture .legend, .outside .contacts { display: none }
   .briefing h2 { margin: 0; font-size: 1.1rem }

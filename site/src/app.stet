@@ -3,8 +3,10 @@ import icons { Icon }
 import widgets/dialog
 import widgets/tooltips
 import ./counter
+import ./editor
 import ./game
 import ./help
+import ./inspector
 import ./keys
 import ./outcome
 import ./replay
@@ -35,11 +37,21 @@ view Page() {
         <Icon name={icons.circle_question_mark}/>
       </button>
     </header>
-    <main>
-      <counter.Counter/>
+    <nav class="homemade" aria-label="Homemade rounds">
+      <button
+        class="plain"
+        aria-current={if game.shift.round.origin == :draft { "step" } else { "false" }}
+        on.click={game.make_round()}
+      >
+        <Icon name={icons.pencil_ruler}/>
+        "Make a round"
+      </button>
+    </nav>
+    <main class.making={game.is_making}>
+      if game.is_making { <editor.Editor/> } else { <counter.Counter/> }
       <stage.Picture viewpoint={:inside}/>
       <stage.Picture viewpoint={:outside}/>
-      <replay.ReplayBar/>
+      if game.is_making { <inspector.Inspector/> } else { <replay.ReplayBar/> }
     </main>
     <tooltips.Tooltips/>
     <dialog.ConfirmDialog/>
@@ -54,7 +66,7 @@ view RoundPicker() {
         class="plain"
         aria-label="Round {index + 1}: {round.title}"
         data-tip={round.title}
-        aria-current={if index == game.round_index { "step" } else { "false" }}
+        aria-current={if game.round_index == index { "step" } else { "false" }}
         on.click={game.choose_round(index)}
       >
         <span class="number">"{index + 1}"</span>

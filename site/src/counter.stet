@@ -12,7 +12,9 @@ import ./wording
 pub view Counter() {
   <div class="counter">
     <hgroup class="briefing">
-      <p class="eyebrow">"Round {game.round_index + 1} of {rounds.size}"</p>
+      if game.round_index is some(index) {
+        <p class="eyebrow">"Round {index + 1} of {rounds.size}"</p>
+      }
       <h2>{game.shift.round.title}</h2>
       <p>{game.shift.round.story}</p>
     </hgroup>
@@ -46,7 +48,7 @@ view Ticket(lunch: Int, order: Order) {
   </button>
 }
 
-view DishIcon(dish: Dish) {
+pub view DishIcon(dish: Dish) {
   match dish {
     :soup => <Icon name={icons.soup}/>
     :sandwich => <Icon name={icons.sandwich}/>

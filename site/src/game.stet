@@ -12,6 +12,7 @@ import ./rules/rounds { rounds }
 import ./rules/shift { Shift }
 import ./rules/station { spin }
 import ./sound
+import ./workshop
 
 // This draws a loop, and delivers nothing.
 const first_aim = Aim { angle: -42, speed: 84 }
@@ -25,27 +26,43 @@ pub live progress = if @is_in_air { @progress_before_throw } else { @saved.value
 pub live total_stars = @progress.total(rounds)
 
 pub var shift = go_before_reload() else saved_go(@saved.value.first_unfinished(rounds) else 0)
-pub live round_index = index_of(@shift.round.title) else panic("every go is at one of the rounds")
+
+// While the draft is being made, the go is an empty one at it, and nothing can be thrown.
+pub var is_making = Storage.get(:session, "round") == draft_name
+
+// The round's position among the twelve, if it's one of them.
+pub live round_index: Int? = if @shift.round.origin == :twelve {
+  index_of(@shift.round.title)
+} else {
+  none
+}
 
 fn index_of(title: Str) -> Int? { rounds.find_where(round => round.title == title) }
 
 fn saved_go(index: Int) -> Shift { @goes.value.resume(rounds[index]) }
 
-// The go at the round that this tab was in, if it has a throw and is unfinished.
+const draft_name = "draft"
+
+// What a tab remembers of the round that it's in. One of the twelve goes by its title.
+live round_name = if @shift.round.origin == :twelve { @shift.round.title } else { draft_name }
+
+// The go at the round that this tab was in, if that's the draft, or has a throw and is unfinished.
 fn go_before_reload() -> Shift? {
-  go = saved_go(try index_of(try Storage.get(:session, "round")))
+  name = try Storage.get(:session, "round")
+  if name == draft_name { return Shift(workshop.draft.trial()) }
+  go = saved_go(try index_of(name))
   if go.landed.is_empty() { none } else { go }
 }
 
 task remember_round {
-  restart on @round_index
+  restart on @round_name
 
-  _ = Storage.set(:session, "round", rounds[@round_index].title)
+  _ = Storage.set(:session, "round", @round_name)
 }
 
 // After the last round comes any that was skipped.
-pub live next_round: Int? = if @round_index + 1 < rounds.size {
-  @round_index + 1
+pub live next_round: Int? = if @round_index is some(index) and index + 1 < rounds.size {
+  index + 1
 } else {
   @progress.first_unfinished(rounds)
 }
@@ -76,7 +93,24 @@ tested claim if not @is_in_air { @playback?.attempt == @shift.landed.last() }
 // The lunch in hand is still to be delivered, as long as any is.
 tested claim @shift.is_complete() or not @shift.is_delivered(@lunch)
 
-pub live scene = if @shown is some(shown) { flight_scene(shown) } else { aiming_scene() }
+pub live scene = if @is_making {
+  making_scene()
+} else if @shown is some(shown) {
+  flight_scene(shown)
+} else {
+  aiming_scene()
+}
+
+fn making_scene() -> Scene {
+  Scene {
+    round: workshop.draft.trial(),
+    phase: @phase,
+    seconds: 0.0,
+    lunch: 0,
+    fed: [],
+    picked: workshop.picked,
+  }
+}
 
 fn aiming_scene() -> Scene {
   Scene {
@@ -104,7 +138,12 @@ fn flight_scene(shown: Playback) -> Scene {
 }
 
 pub fn choose_round(index: Int) {
-  if index != @round_index { take_up(saved_go(index)) }
+  if @round_index != index { take_up(saved_go(index)) }
+}
+
+pub fn make_round() {
+  take_up(Shift(workshop.draft.trial()))
+  @is_making = true
 }
 
 // The finished go was dropped at its last throw, so whatever is saved now is another tab's.
@@ -133,6 +172,7 @@ pub action start_over() {
 fn take_up(take go: Shift) {
   @phase = current_turn()
   @shift = go
+  @is_making = false
   @lunch = latest_lunch(@shift)
   @aim = latest_aim(@shift)
   @playback = latest_playback(@shift, @phase)

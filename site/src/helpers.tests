@@ -1,5 +1,7 @@
 // Steps that the page tests share.
 import test_tabs { BrowserTab, TestColor, css, open_blank_tab, wait }
+import json
+import ./rules/draft { Draft }
 import ./rules/rounds { rounds }
 
 // Phones and tablets both ways up, desktops, and the windows on each side of a change of layout.
@@ -88,3 +90,44 @@ pub fn is_like(found: TestColor, color: (Int, Int, Int)) -> Bool {
 }
 
 pub const minas_color = (214, 47, 108)
+
+pub fn open_draft(has_touch: Bool = false) -> BrowserTab {
+  open_round(name: "Make a round", has_touch: has_touch)
+}
+
+// Puts a whole draft in place, as another tab would.
+pub fn store_draft(tab: BrowserTab, draft: Draft) { tab.store(:local, "draft", json.encode(draft)) }
+
+pub fn set_figure(tab: BrowserTab, name: Str, figure: Str) {
+  tab.type(name, figure)
+  tab.press("enter")
+}
+
+pub fn set_place(tab: BrowserTab, degrees: Int, name: Str = "Place") {
+  set_figure(tab, name, "{degrees.abs()}")
+  tab.type("Side", if degrees < 0 { "left" } else { "right" })
+}
+
+// Makes "Zoë's picnic & pie #2" out of a new draft, by its figures.
+pub fn make_picnic(tab: BrowserTab) {
+  tab.type("Title", "Zoë's picnic & pie #2")
+  tab.type("Dish", "Fish pie")
+  tab.type("Owner", "Zora")
+  tab.type("Stands on", "A tower")
+  set_figure(tab, "Tower height", "3.0")
+  set_place(tab, 80)
+  set_figure(tab, "Limit", "11")
+  tab.click("Add a lunch")
+  tab.type("Dish", "Pizza")
+  tab.type("Owner", "You")
+  set_place(tab, -20, name: "Lamp place")
+  set_figure(tab, "Lamp height", "8.0")
+  tab.click("Add a spoke")
+  set_place(tab, -120)
+  set_figure(tab, "Open from", "2.0")
+  set_figure(tab, "Open to", "7.0")
+  tab.click("Add a tree")
+  set_place(tab, 40)
+  set_figure(tab, "Crown height", "2.0")
+  set_figure(tab, "Crown radius", "1.0")
+}

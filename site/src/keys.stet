@@ -17,6 +17,7 @@ pub const commands: List<Command<Action>> = [
 var listener = shortcuts.Listener()
 
 pub fn press(event: KeyEvent) {
+  if game.is_making { return }
   if event.key.starts_with("Arrow") and is_on_slider() { return }
   chosen = @listener.press(event, commands) else return
   match chosen {

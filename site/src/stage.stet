@@ -27,6 +27,11 @@ table legend(viewpoint: Viewpoint) -> Str {
   :outside => "The gray arrow is the floor's own speed. Your throw adds to it."
 }
 
+table making_legend(viewpoint: Viewpoint) -> Str {
+  :inside  => "The gold ring shows whose figures are below."
+  :outside => "The same round, turning with the station."
+}
+
 // The pointer that's aiming, and the aim to go back to if the browser takes the gesture away.
 data Drag { pointer: Int, aim_before: Aim }
 
@@ -59,7 +64,7 @@ pub view Picture(viewpoint: Viewpoint) {
       role="img"
       aria-label="The station, {caption(viewpoint)}"
       on.mount={await paint(element, viewpoint)}
-      on.pointerdown={if viewpoint == :inside { start_drag(event) }}
+      on.pointerdown={if viewpoint == :inside and not game.is_making { start_drag(event) }}
       on.pointermove={follow_drag(event)}
       on.pointerup={end_drag(event)}
       on.pointercancel={cancel_drag(event)}
@@ -71,7 +76,9 @@ pub view Picture(viewpoint: Viewpoint) {
         <p class="arc-note">{wording.arc(shown.attempt.flight.course.order.recipient.person)}</p>
       }
     } else {
-      <p class="legend">{legend(viewpoint)}</p>
+      <p class="legend">
+        {if game.is_making { making_legend(viewpoint) } else { legend(viewpoint) }}
+      </p>
     }
   </section>
 }

@@ -1,10 +1,14 @@
 // Puts the rules' values into words.
 import ./rules/aim { Aim }
 import ./rules/contact { Event }
-import ./rules/fixture { Obstacle }
+import ./rules/draft { Piece }
+import ./rules/faults {
+  Fault, longest_title, room_from_lamp, room_from_obstacles, room_from_people,
+}
+import ./rules/fixture { Fixture, Obstacle }
 import ./rules/flight { Flight }
 import ./rules/resident { Person }
-import ./rules/round { Order }
+import ./rules/round { Dish, Order }
 import ./rules/shortfall { shortfall }
 
 // A person's name in the middle of a sentence.
@@ -17,7 +21,9 @@ pub fn speed(meters_a_second: F64) -> Text {
   "{((meters_a_second * 10.0 - 1e-9).ceil() / 10.0).to_fixed(1)} m/s"
 }
 
-pub fn order_title(order: Order) -> Text { "{order.dish.title} for {name(order.recipient.person)}" }
+pub fn order_title(order: Order) -> Text { lunch_title(order.dish, order.recipient.person) }
+
+fn lunch_title(dish: Dish, person: Person) -> Text { "{dish.title} for {name(person)}" }
 
 pub fn order_terms(order: Order) -> Text {
   limit = speed(order.recipient.catch_limit)
@@ -105,4 +111,41 @@ table thanks(person: Person) -> Str {
 pub fn hint(solution: Aim) -> Text {
   whole = (solution.speed - 1) / 10
   "Aim {angle(solution.angle)}, at between {whole} and {whole + 1} m/s."
+}
+
+// A place round the ring, from where the thrower stands.
+pub fn place(degrees: Int) -> Text {
+  if degrees % 180 == 0 { "{degrees}°" } else { angle(degrees) }
+}
+
+pub fn piece(part: Piece) -> Text {
+  match part {
+    :lunch(_, lunch) => lunch_title(lunch.dish, lunch.person())
+    :thing(_, :tree(_)) => "Tree"
+    :thing(_, :spoke(_)) => "Spoke"
+  }
+}
+
+pub fn fault(found: Fault) -> Text {
+  match found {
+    :bad_title => "The title needs 1 to {longest_title} characters."
+    :crowded(one, other) =>
+      "{clashes(one)} with {name(other)}. Hands have to be {room_from_people.to_fixed(0)} m apart."
+    :blocked(person, fixture) => "{clashes(person)} with {fixture_name(fixture)}. Hands have to be {room_from_obstacles} m clear of it."
+    :lamp_too_near => "The lamp clashes with you. It has to be more than {room_from_lamp.to_fixed(0)} m from your hands."
+  }
+}
+
+fn clashes(person: Person) -> Text {
+  if person == :you { "You clash" } else { "{person.title} clashes" }
+}
+
+fn fixture_name(fixture: Fixture) -> Text {
+  (noun, bearing) = match fixture {
+    :tree(at, _, _) => ("tree", at)
+    :spoke(at, _, _) => ("spoke", at)
+    :tower(at, _) => ("tower", at)
+  }
+
+  "the {noun} at {place(bearing.to_int() else panic("a draft's places are whole degrees"))}"
 }

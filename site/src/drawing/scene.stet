@@ -1,5 +1,6 @@
 // Puts a picture together. Both views are drawn by this one function, from the same Scene.
 import browser
+import ../rules/draft { Piece }
 import ../rules/flight { Flight }
 import ../rules/guide { Guide }
 import ../rules/line { Viewpoint }
@@ -9,6 +10,7 @@ import ./aiming { draw_guide, draw_held_parcel }
 import ./backdrop { draw_hull, draw_space, draw_village }
 import ./burst { draw_burst }
 import ./camera { Camera, picture_size }
+import ./handles { draw_picked }
 import ./markers { draw_markers }
 import ./obstacles { draw_obstacles }
 import ./pen { Pen }
@@ -26,6 +28,9 @@ pub data Scene {
   fed: List<Int>,
   flight: Flight? = none,
   guide: Guide? = none,
+
+  // While a round is being made, one piece is ringed, and every lunch's goal shows.
+  picked: Piece? = none,
 
   // The time since the flight ended, for its burst of confetti or crumbs.
   afterglow: F64 = 0.0,
@@ -51,9 +56,10 @@ fn draw_station(pen: Pen, camera: Camera, scene: Scene) {
   pen.placed(Vector {}, camera.sky_turn(), () => draw_space(pen))
   pen.placed(Vector {}, camera.station_turn(), () => {
     draw_village(pen)
-    draw_goal(pen, scene)
+    draw_goals(pen, scene)
     draw_obstacles(pen, scene.round.fixtures)
     draw_hull(pen)
+    if scene.picked is some(piece) { draw_picked(pen, piece) }
   })
 }
 
@@ -74,10 +80,14 @@ fn draw_foreground(pen: Pen, camera: Camera, scene: Scene) {
   }
 }
 
-fn draw_goal(pen: Pen, scene: Scene) {
-  order = scene.round.orders[scene.lunch]
-  draw_reach(pen, order.recipient, scene.seconds)
-  if order.lamp is some(lamp) { draw_lamp(pen, lamp) }
+fn Scene.shows_goal(self, lunch: Int) -> Bool { lunch == @lunch or @picked is not none }
+
+fn draw_goals(pen: Pen, scene: Scene) {
+  for lunch, order in scene.round.orders {
+    if not scene.shows_goal(lunch) { continue }
+    draw_reach(pen, order.recipient, scene.seconds)
+    if order.lamp is some(lamp) { draw_lamp(pen, lamp) }
+  }
 }
 
 fn draw_residents(pen: Pen, scene: Scene) {
@@ -88,7 +98,7 @@ fn draw_residents(pen: Pen, scene: Scene) {
   for lunch, order in scene.round.orders {
     pose: Pose = if scene.fed.has(lunch) {
       :fed
-    } else if lunch == scene.lunch {
+    } else if scene.shows_goal(lunch) {
       :reaching
     } else {
       :waiting

@@ -68,6 +68,7 @@ pub fn Design.round(self, solutions: [Aim?]) -> Round {
   claim result.title == @title and result.orders.size == @lunches.size
 
   Round {
+    origin: :shared(self),
     title: @title,
     story: "A homemade round. Its maker has delivered every lunch, so it can be done.",
     orders: List.filled_by(@lunches.size, i => @lunches[i].order(solutions.get(i) else none)),

@@ -2,8 +2,8 @@
 import json { Json }
 import ./aim { Aim }
 import ./design {
-  Bearing, Design, Lamp, Lunch, Neighbor, Spoke, Thing, Tree, has_different_owners, most_lunches,
-  most_things,
+  Bearing, Design, Lamp, Lunch, Lunches, Neighbor, Spoke, Thing, Tree, has_different_owners,
+  most_lunches, most_things,
 }
 import ./faults { faults_of }
 import ./flight { Flight }
@@ -32,6 +32,7 @@ pub const first_draft = Draft {
 pub fn Draft.trial(self) -> Round {
   Round {
     ..@design.round([]),
+    origin: :draft,
     story: "Deliver each lunch once, and then you can share it.",
     is_lesson: true,
   }
@@ -138,11 +139,10 @@ pub fn Draft.add_lunch(edit self) {
     else panic("there are more neighbors than lunches")
   her = Neighbor { person, bearing: @emptiest_place(), limit: usual_limit }
   lunch = Lunch { dish: Dish.all[@design.lunches.size], owner: :neighbor(her) }
-  self = Draft {
-      // allow(slow-guard): there are at most four lunches to compare.
-    design: Design { ..@design, lunches: @design.lunches + [lunch] },
-    throws: @throws + [none],
-  }
+
+  // allow(slow-guard): there are at most four owners to compare.
+  lunches: Lunches = @design.lunches + [lunch]
+  self = Draft { design: Design { ..@design, lunches }, throws: @throws + [none] }
 }
 
 pub fn Draft.add_tree(edit self) {

@@ -1,6 +1,7 @@
 // What a round asks of the player, and what stands in the way.
 import json { Json }
 import ./aim { Aim }
+import ./design { Design }
 import ./fixture { Fixture, Obstacle, Solid, hub }
 import ./resident { Resident }
 import ./station { floor_radius }
@@ -35,7 +36,11 @@ pub data Order {
   lamp: Vector? = none,
 }
 
+// Where a round comes from, which decides where its go and its stars are kept.
+pub type Origin = twelve | draft | shared(Design)
+
 pub data Round {
+  origin: Origin = :twelve,
   title: Text,
   story: Text,
   orders: List<Order>,

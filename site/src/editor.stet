@@ -1,0 +1,87 @@
+// Takes the counter's place while a round is being made: its title, what's in it, and its faults.
+import icons { Icon }
+import ./counter { DishIcon }
+import ./drawing/people { color_of }
+import ./prose { Prose }
+import ./rules/draft { Piece }
+import ./wording
+import ./workshop
+
+pub view Editor() {
+  live lunches = workshop.draft.design.lunches.size
+
+  <div class="counter">
+    <div class="briefing">
+      <h2 class="eyebrow">"Your draft"</h2>
+      <label class="title-field">
+        "Title"
+        <input value={workshop.draft.design.title} on.input={workshop.set_title(value)}/>
+      </label>
+    </div>
+    <div class="contents">
+      <div class="orders" role="group" aria-label="Lunches">
+        for index in 0..@lunches { <LunchCard lunch={index}/> }
+      </div>
+      <div class="things" role="group" aria-label="Trees and spokes">
+        for index, piece in workshop.pieces key index {
+          if piece is :thing(_, _) { <ThingChip index={index} piece={piece}/> }
+        }
+      </div>
+      <Additions/>
+    </div>
+    <div class="outcome">
+      <div class="faults" role="status">
+        for index, fault in workshop.faults key index { <p class="bad">{wording.fault(fault)}</p> }
+      </div>
+    </div>
+  </div>
+}
+
+view LunchCard(lunch: Int) {
+  order = workshop.draft.trial().orders.get(lunch) else return
+
+  <button
+    class="plain ticket"
+    aria-pressed={lunch == workshop.picked_index}
+    on.click={workshop.pick(lunch)}
+  >
+    <span class="dish" style.background-color={color_of(order.recipient.person)}>
+      <DishIcon dish={order.dish}/>
+    </span>
+    <strong>{wording.order_title(order)}</strong>
+    <small><Prose text={wording.order_terms(order)}/></small>
+  </button>
+}
+
+view ThingChip(index: Int, piece: Piece) {
+  <button
+    class="plain thing"
+    aria-pressed={index == workshop.picked_index}
+    on.click={workshop.pick(index)}
+  >
+    "{wording.piece(piece)}, {wording.place(piece.bearing())}"
+  </button>
+}
+
+view Additions() {
+  <div class="additions">
+    <Addition
+      noun="lunch"
+      is_allowed={workshop.draft.can_add_lunch()}
+      on.add={workshop.add_lunch()}
+    />
+    <Addition noun="tree" is_allowed={workshop.draft.can_add_thing()} on.add={workshop.add_tree()}/>
+    <Addition
+      noun="spoke"
+      is_allowed={workshop.draft.can_add_thing()}
+      on.add={workshop.add_spoke()}
+    />
+  </div>
+}
+
+view Addition(noun: Str, is_allowed: Bool, on.add) {
+  <button class="small" aria-label="Add a {noun}" disabled={not is_allowed} on.click={on.add()}>
+    <Icon name={icons.plus}/>
+    {noun}
+  </button>
+}
