@@ -182,6 +182,7 @@ main {
 .making :is(input, select) { width: 100%; min-width: 0; border-color: var(--edge); background-color: var(--night); color: var(--ink) }
 .title-field { display: grid; grid-template-columns: auto 1fr; gap: 8px; align-items: center }
 
+.making .inside canvas { cursor: grab }
 .contents { display: grid; gap: 6px }
 .things { display: grid; grid-template-columns: repeat(2, minmax(0, 1fr)); gap: 6px }
 .things:empty { display: none }

@@ -1,6 +1,8 @@
 // The two views of the station, side by side.
 import browser
 import ./drawing/aiming { aim_for_point }
+import ./drawing/camera { picture_size, place_at }
+import ./drawing/handles { dragged, piece_at }
 import ./drawing/markers { marker_color }
 import ./drawing/pen { Pen }
 import ./drawing/scene { draw_scene }
@@ -8,9 +10,12 @@ import ./game
 import ./prose { Prose }
 import ./rules/aim { Aim }
 import ./rules/course { seconds_at }
+import ./rules/draft { Piece }
 import ./rules/line { Viewpoint }
 import ./rules/playback { Playback }
+import ./rules/vector { Vector }
 import ./wording
+import ./workshop
 
 table heading(viewpoint: Viewpoint) -> Str {
   :inside  => "From inside"
@@ -28,24 +33,49 @@ table legend(viewpoint: Viewpoint) -> Str {
 }
 
 table making_legend(viewpoint: Viewpoint) -> Str {
-  :inside  => "The gold ring shows whose figures are below."
+  :inside  => "Drag anything to move it. The gold ring shows whose figures are below."
   :outside => "The same round, turning with the station."
 }
 
-// The pointer that's aiming, and the aim to go back to if the browser takes the gesture away.
-data Drag { pointer: Int, aim_before: Aim }
+// What's being dragged, as it was at the press. It goes back to that if the browser takes the
+// gesture away.
+type Held = aim(Aim) | piece(Piece)
+
+data Drag { pointer: Int, held: Held, from: Vector, has_moved: Bool = false }
 
 var drag: Drag? = none
 
+// A press that slips by fewer CSS pixels than this only picks a piece.
+const slip_pixels = 4.0
+
+fn place_of(event: PointerEvent) -> Vector {
+  place_at(event.x / event.width, event.y / event.height)
+}
+
 fn start_drag(event: PointerEvent) {
   if event.button != 0 or @drag is not none { return }
-  @drag = Drag { pointer: event.id, aim_before: game.aim }
+  from = place_of(event)
+  if game.is_making {
+    workshop.pick(piece_at(workshop.pieces, workshop.picked_index, from) else return)
+  }
+
+  held: Held = if game.is_making { :piece(workshop.picked) } else { :aim(game.aim) }
+  @drag = Drag { pointer: event.id, held, from }
   follow_drag(event)
 }
 
 fn follow_drag(event: PointerEvent) {
-  if @drag?.pointer != event.id { return }
-  game.set_aim(aim_for_point(event.x / event.width, event.y / event.height))
+  if edit @drag is some(drag) and drag.pointer == event.id {
+    to = place_of(event)
+    if to.distance_to(drag.from) / picture_size * event.width >= slip_pixels {
+      drag.has_moved = true
+    }
+
+    match drag.held {
+      :aim(_) => game.set_aim(aim_for_point(to))
+      :piece(piece) => if drag.has_moved { workshop.put(dragged(piece, drag.from, to)) }
+    }
+  }
 }
 
 fn end_drag(event: PointerEvent) {
@@ -53,7 +83,13 @@ fn end_drag(event: PointerEvent) {
 }
 
 fn cancel_drag(event: PointerEvent) {
-  if @drag is some(drag) and drag.pointer == event.id { game.set_aim(drag.aim_before) }
+  if @drag is some(drag) and drag.pointer == event.id {
+    match drag.held {
+      :aim(aim) => game.set_aim(aim)
+      :piece(piece) => workshop.put(piece)
+    }
+  }
+
   end_drag(event)
 }
 
@@ -64,7 +100,7 @@ pub view Picture(viewpoint: Viewpoint) {
       role="img"
       aria-label="The station, {caption(viewpoint)}"
       on.mount={await paint(element, viewpoint)}
-      on.pointerdown={if viewpoint == :inside and not game.is_making { start_drag(event) }}
+      on.pointerdown={if viewpoint == :inside { start_drag(event) }}
       on.pointermove={follow_drag(event)}
       on.pointerup={end_drag(event)}
       on.pointercancel={cancel_drag(event)}

@@ -4,7 +4,7 @@ import ../rules/flight { Flight }
 import ../rules/guide { Guide }
 import ../rules/round { thrower }
 import ../rules/vector { Vector }
-import ./camera { Camera, picture_size }
+import ./camera { Camera }
 import ./pen { Pen }
 import ./people { color_of, draw_parcel, ink }
 import ./trail { place_parcel, times_until }
@@ -14,9 +14,8 @@ const arrow_seconds = 0.72
 
 const floor_color = "#7683ad"
 
-// The aim whose arrow ends at this point of the inside view. Both run from 0 to 1 across it.
-pub fn aim_for_point(across: F64, down: F64) -> Aim {
-  tip = Vector { x: across - 0.5, y: down - 0.5 } * picture_size
+// The aim whose arrow ends at this place in the inside view.
+pub fn aim_for_point(tip: Vector) -> Aim {
   Aim.toward((tip - thrower.hands(:inside, 0.0)) / arrow_seconds)
 }
 

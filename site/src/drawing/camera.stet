@@ -6,6 +6,11 @@ import ../rules/vector { Vector }
 // How many meters a picture is across.
 pub const picture_size = 34.0
 
+// The place at a point of a picture. Both figures run from 0 to 1 across it.
+pub fn place_at(across: F64, down: F64) -> Vector {
+  Vector { x: across - 0.5, y: down - 0.5 } * picture_size
+}
+
 // `phase` is how far the station had turned when the parcel was thrown, in radians, and `seconds`
 // is the time since then.
 pub data Camera { viewpoint: Viewpoint, phase: F64, seconds: F64 }
