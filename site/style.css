@@ -111,7 +111,7 @@ main {
 .ticket:disabled { border-style: dashed; opacity: 0.7 }
 .ticket small { grid-area: 2 / 2; color: var(--faint) }
 .ticket .spent { visibility: hidden }
-.dish { display: grid; grid-row: span 2; place-content: center; width: 34px; height: 34px; border-radius: 9px; color: #fff; font-size: 1.2rem }
+.dish { position: relative; display: grid; grid-row: span 2; place-content: center; width: 34px; height: 34px; border-radius: 9px; color: #fff; font-size: 1.2rem }
 
 /* The controls for a throw */
 
@@ -191,6 +191,16 @@ main {
 .thing[aria-pressed="true"] { border-color: var(--gold) }
 .additions { display: flex; gap: 6px }
 .additions button { flex: 1; border-color: var(--edge); background: var(--panel) }
+.actions { display: flex; flex-wrap: wrap; gap: 6px }
+.actions button { flex: 1 0 auto }
+.actions .primary { border-color: transparent; background: var(--primary) }
+.progress { color: var(--faint); font-size: 0.85rem }
+.checklist { display: grid; gap: 4px; margin: 0; padding: 0; font-size: 0.85rem; list-style: none }
+.checklist li { display: flex; gap: 8px; align-items: center; margin: 0 }
+.box, .tick { width: 18px; height: 18px; border-radius: 50% }
+.box { background: var(--edge) }
+.tick { display: grid; place-content: center; background: #6ee7a0; color: var(--night); font-size: 0.8rem }
+.dish .tick { position: absolute; right: -5px; bottom: -4px }
 .faults { display: grid; gap: 6px }
 
 .inspector { grid-area: inspector; padding: 8px 12px 12px; border-radius: 14px; background: var(--panel) }

@@ -14,6 +14,8 @@ pub view Counter() {
     <hgroup class="briefing">
       if game.round_index is some(index) {
         <p class="eyebrow">"Round {index + 1} of {rounds.size}"</p>
+      } else {
+        <p class="eyebrow">"Trying your draft"</p>
       }
       <h2>{game.shift.round.title}</h2>
       <p>{game.shift.round.story}</p>

@@ -4,6 +4,7 @@ import ./counter { DishIcon }
 import ./drawing/people { color_of }
 import ./prose { Prose }
 import ./rules/draft { Piece }
+import ./trial
 import ./wording
 import ./workshop
 
@@ -30,6 +31,7 @@ pub view Editor() {
       <Additions/>
     </div>
     <div class="outcome">
+      <trial.Actions/>
       <div class="faults" role="status">
         for index, fault in workshop.faults key index { <p class="bad">{wording.fault(fault)}</p> }
       </div>
@@ -47,6 +49,7 @@ view LunchCard(lunch: Int) {
   >
     <span class="dish" style.background-color={color_of(order.recipient.person)}>
       <DishIcon dish={order.dish}/>
+      <trial.Tick lunch={lunch}/>
     </span>
     <strong>{wording.order_title(order)}</strong>
     <small><Prose text={wording.order_terms(order)}/></small>

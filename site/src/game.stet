@@ -20,10 +20,12 @@ const first_aim = Aim { angle: -42, speed: 84 }
 live saved = storage.slot("progress", Progress {})
 live goes = storage.slot("goes", Goes {}, from_text: read_goes)
 
-// Stars are saved as a parcel leaves the player's hands, but mustn't give its landing away.
+// Stars and ticks are saved as a parcel leaves the player's hands, but mustn't give its landing away.
 var progress_before_throw = Progress {}
 pub live progress = if @is_in_air { @progress_before_throw } else { @saved.value }
 pub live total_stars = @progress.total(rounds)
+var ticks_before_throw = List<Bool>()
+pub live ticks = if @is_in_air { @ticks_before_throw } else { workshop.ticks }
 
 pub var shift = go_before_reload() else saved_go(@saved.value.first_unfinished(rounds) else 0)
 
@@ -146,6 +148,19 @@ pub fn make_round() {
   @is_making = true
 }
 
+pub fn try_draft() {
+  if workshop.faults.is_empty() { take_up(Shift(workshop.draft.trial())) }
+}
+
+pub live is_trying = @shift.round.origin == :draft and not @is_making
+
+// Another tab may change the draft, and what's tried has to be what would be shared.
+task leave_outdated_trial {
+  run while @is_trying and @shift.round != workshop.draft.trial()
+
+  make_round()
+}
+
 // The finished go was dropped at its last throw, so whatever is saved now is another tab's.
 pub fn play_again() { take_up(Shift(@shift.round)) }
 
@@ -219,7 +234,8 @@ fn current_turn() -> F64 { @scene.phase + spin * @scene.seconds }
 
 // What the main button does.
 pub fn throw_or_move_on() {
-  if @shift.is_complete() { take_up(saved_go(@next_round else 0)) } else { throw() }
+  if not @shift.is_complete() { return throw() }
+  if @is_trying { make_round() } else { take_up(saved_go(@next_round else 0)) }
 }
 
 fn throw() {
@@ -229,14 +245,19 @@ fn throw() {
   @is_aiming = false
   @afterglow = 0.0
   @progress_before_throw = @saved.value
+  @ticks_before_throw = workshop.ticks
   save(@shift.settled())
   sound.play_throw()
 }
 
 // Only a change to a go saves it, so a tab that merely leaves a round can't undo another's throws.
 fn save(go: Shift) {
-  if go.is_complete() { @saved.change(it => it.record(go.round.title, go.stars())) }
-  @goes.change(it => it.keep(go))
+  if go.round.origin == :twelve {
+    if go.is_complete() { @saved.change(it => it.record(go.round.title, go.stars())) }
+    @goes.change(it => it.keep(go))
+  } else if go.landed.last() is some(latest) {
+    workshop.note_throw(latest.lunch, latest.flight.aim)
+  }
 }
 
 fn land() {

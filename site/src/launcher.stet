@@ -31,6 +31,8 @@ pub view Launcher() {
     <button id="throw" class="primary go" aria-disabled={game.is_in_air} on.click={press(event)}>
       if not game.shift.is_complete() {
         "Throw"
+      } else if game.is_trying {
+        "Back to the draft"
       } else if game.next_round is not none {
         "Next round"
       } else {

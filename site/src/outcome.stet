@@ -3,12 +3,17 @@ import ./game
 import ./prose { Prose }
 import ./rules/rounds { rounds }
 import ./rules/shift { Stars }
+import ./trial
 import ./wording
 
 pub view Outcome() {
   <div class="outcome">
     <div class="verdict" role="status"><Verdict/></div>
     if game.shift.is_complete() { <Result/> } else { <Tally/> }
+    if game.is_trying {
+      <trial.Actions/>
+      <trial.Checklist/>
+    }
   </div>
 }
 
@@ -29,8 +34,8 @@ view Verdict() {
 view Tally() {
   <div class="standing">
     <p class="tally">
-      "{game.shift.landed.size.with_noun("throw", "throws")} so far. "
-      "Three stars for {game.shift.par()} or fewer."
+      "{game.shift.landed.size.with_noun("throw", "throws")} so far."
+      if not game.is_trying { " Three stars for {game.shift.par()} or fewer." }
     </p>
     <button class="small" disabled={not game.can_start_over} on.click={game.start_over()}>
       "Start over"
@@ -46,10 +51,10 @@ view Tally() {
 
 view Result() {
   <div class="result">
-    <StarRow stars={game.shift.stars()}/>
+    if not game.is_trying { <StarRow stars={game.shift.stars()}/> }
     <p>"Round done in {game.shift.landed.size.with_noun("throw", "throws")}."</p>
     <button class="small" on.click={game.play_again()}>"Play it again"</button>
-    if game.progress.first_unfinished(rounds) is none {
+    if game.round_index is not none and game.progress.first_unfinished(rounds) is none {
       <p class="finale">
         "The whole ring has had lunch! You have {game.total_stars} of {3 * rounds.size} stars."
       </p>

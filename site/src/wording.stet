@@ -149,3 +149,8 @@ fn fixture_name(fixture: Fixture) -> Text {
 
   "the {noun} at {place(bearing.to_int() else panic("a draft's places are whole degrees"))}"
 }
+
+pub fn ticks(ticked: Int, lunches: Int) -> Text {
+  if ticked == lunches { return "Every lunch is ticked." }
+  "{ticked} of {lunches} ticked. Deliver each lunch to share the round."
+}

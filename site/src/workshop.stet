@@ -1,11 +1,13 @@
 // The player's one draft, and everything that changes it.
 import storage
+import ./rules/aim { Aim }
 import ./rules/draft { Piece, first_draft }
 import ./rules/faults { faults_of }
 
 live saved = storage.slot("draft", first_draft)
 pub live draft = @saved.value
 pub live faults = faults_of(@draft.design)
+pub live ticks = List.filled_by(@draft.throws.size, lunch => @draft.is_ticked(lunch))
 pub live pieces = @draft.pieces()
 
 // The position of the piece whose figures are on show. The last stands in for one that has gone.
@@ -18,6 +20,8 @@ pub fn pick(index: Int) { @wanted = index }
 pub fn set_title(title: Str) { @saved.change(it => it.design.title = copy title) }
 pub fn put(piece: Piece) { @saved.change(it => it.put(piece)) }
 pub fn remove(piece: Piece) { @saved.change(it => it.remove(piece)) }
+
+pub fn note_throw(lunch: Int, aim: Aim) { @saved.change(it => it.note_throw(lunch, aim)) }
 
 pub fn add_lunch() {
   @saved.change(it => it.add_lunch())

@@ -1,0 +1,34 @@
+// How near the draft is to being shared, while it's made and while it's tried.
+import icons { Icon }
+import ./game
+import ./wording
+import ./workshop
+
+pub view Tick(lunch: Int) {
+  if game.ticks.get(lunch) == true {
+    <span class="tick" role="img" aria-label="Ticked"><Icon name={icons.check}/></span>
+  }
+}
+
+pub view Actions() {
+  live ticked = game.ticks.count(is_ticked => is_ticked)
+
+  <div class="actions">
+    if game.is_making {
+      <button class="primary" disabled={not workshop.faults.is_empty()} on.click={game.try_draft()}>
+        "Try it"
+      </button>
+    } else if not game.shift.is_complete() {
+      <button on.click={game.make_round()}>"Back to the draft"</button>
+    }
+  </div>
+  <p class="progress">{wording.ticks(@ticked, game.ticks.size)}</p>
+}
+
+pub view Checklist() {
+  <ul class="checklist" aria-label="Ticks">
+    for lunch, order in game.shift.round.orders key lunch {
+      <li><span class="box"><Tick lunch={lunch}/></span>{wording.order_title(order)}</li>
+    }
+  </ul>
+}
