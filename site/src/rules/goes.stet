@@ -33,6 +33,11 @@ pub fn Goes.resume(self, round: Round) -> Shift {
   claim result.landed.is_empty() or not result.is_complete()
 
   throws = @throws.get(round.title) else return Shift(round)
+  go_from(round, throws)
+}
+
+// The go that these throws make, or a new one if they finish it or couldn't have been made.
+pub fn go_from(round: Round, throws: [Throw]) -> Shift {
   shift = throw_again(round, throws) else return Shift(round)
   if shift.is_complete() { Shift(round) } else { shift }
 }
@@ -52,7 +57,7 @@ fn after_keeping(take goes: Goes, shift: Shift) -> Goes {
   goes
 }
 
-fn throws_of(shift: Shift) -> List<Throw> {
+pub fn throws_of(shift: Shift) -> List<Throw> {
   shift.landed.map(attempt => Throw { lunch: attempt.lunch, aim: attempt.flight.aim })
 }
 

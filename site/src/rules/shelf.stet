@@ -1,0 +1,86 @@
+// The shared rounds that a browser keeps. Each has its stars and its go with it, so they're apart
+// from the twelve's, and they go when it does.
+import json { Json }
+import ./aim { Aim }
+import ./challenge { Challenge }
+import ./design { Design }
+import ./goes { Throw, go_from, throws_of }
+import ./shift { Shift, Stars }
+
+pub data Kept { hints: List<Aim?>, stars: Stars = 0, go: List<Throw> = [] }
+
+// A round is known by its whole design, and not by its title or its maker's throws.
+pub data Shelf { rounds: Map<Design, Kept> = Map() }
+pub Shelf is Json { is_saved = true }
+
+pub fn Shelf.add(edit self, challenge: Challenge) {
+  spec design = challenge.draft.design
+  claim if old @rounds.has(design) {
+    identical(self, old self)
+  } else {
+    @rounds.get(design) == Kept { hints: challenge.draft.throws, stars: 0, go: [] }
+  }
+
+  claim every other: Design {
+    if other != design { @rounds.get(other) == old @rounds.get(other) }
+  }
+
+  if @rounds.has(challenge.draft.design) { return }
+  @rounds[challenge.draft.design] = Kept { hints: challenge.draft.throws }
+}
+
+pub fn Shelf.remove(edit self, design: Design) {
+  claim not @rounds.has(design)
+  claim every other: Design {
+    if other != design { @rounds.get(other) == old @rounds.get(other) }
+  }
+
+  @rounds.retain((each, _) => each != design)
+}
+
+pub fn Shelf.stars(self, design: Design) -> Stars { @rounds.get(design)?.stars else 0 }
+
+// As with one of the twelve, a parcel that's in the air counts as landed, and a finished go leaves
+// only its stars. A round that has been removed isn't brought back.
+pub fn Shelf.keep(edit self, shift: Shift) {
+  claim every design: Design {
+    if shift.round.origin == :shared(design) and old @rounds.has(design) {
+      @stars(design) == max(old @stars(design), shift.settled().stars())
+        and @rounds.get(design)?.hints == old @rounds.get(design)?.hints
+    } else {
+      @rounds.get(design) == old @rounds.get(design)
+    }
+  }
+
+  :shared(design) = shift.round.origin else return
+  settled = shift.settled()
+  if edit @rounds.get(design) is some(kept) {
+    kept.stars = max(kept.stars, settled.stars())
+    kept.go = if settled.is_complete() { [] } else { throws_of(settled) }
+  }
+}
+
+pub fn Shelf.resume(self, design: Design) -> Shift? {
+  kept = try @rounds.get(design)
+  go_from(design.round(kept.hints), kept.go)
+}
+
+data UnreadKept { hints: List<Aim?>, stars: Stars, go: json.RawJson }
+UnreadKept is Json
+
+data UnreadShelf { rounds: List<(json.RawJson, json.RawJson)> }
+UnreadShelf is Json
+
+// Reads each round and each go by itself, so that one that's damaged costs nothing else.
+pub fn read_shelf(text: Str) -> Shelf? {
+  unread = try json.try_decode<UnreadShelf>(text)
+  var shelf = Shelf {}
+  for (raw_design, raw_kept) in unread.rounds {
+    design = json.try_decode<Design>(raw_design.text()) else continue
+    kept = json.try_decode<UnreadKept>(raw_kept.text()) else continue
+    go = json.try_decode<List<Throw>>(kept.go.text()) else []
+    shelf.rounds[design] = Kept { hints: kept.hints, stars: kept.stars, go }
+  }
+
+  shelf
+}
