@@ -64,6 +64,10 @@ html, body { background: var(--night) }
   white-space: nowrap;
 }
 
+.shelf { display: flex; gap: 10px; min-width: 0; margin: -3px; padding: 3px; overflow-x: auto; outline: none; list-style: none; scrollbar-width: thin }
+.shelf li { display: flex; flex: none; align-items: center; margin: 0 }
+.shelf bdi { max-width: min(24em, 100vw - 290px); overflow: hidden; text-overflow: ellipsis }
+
 .rounds button:hover, .homemade .plain:hover { background: var(--panel) }
 .rounds [aria-current="step"], .homemade .plain[aria-current="step"] { border-color: var(--gold); background: var(--panel); color: var(--ink) }
 
@@ -80,7 +84,7 @@ main {
 }
 
 .counter { grid-area: counter; display: grid; gap: 14px }
-.briefing h2 { margin: 0 0 4px; font-size: 1.5rem }
+.briefing h2 { margin: 0 0 4px; font-size: 1.5rem; overflow-wrap: anywhere }
 .briefing p { margin: 0; color: var(--faint) }
 .eyebrow { font-size: 0.75rem; font-weight: 600; letter-spacing: 0.08em; text-transform: uppercase }
 
@@ -160,7 +164,7 @@ main {
 
 .stars { color: #3b467c; line-height: 1; white-space: nowrap }
 .earned { color: var(--gold) }
-.rounds .stars { font-size: 0.62rem }
+.rounds .stars, .shelf .stars { font-size: 0.62rem }
 .total { flex: none; margin: 0; color: var(--gold); font-weight: 700 }
 
 .result { display: grid; gap: 8px; justify-items: center; padding: 14px; border: 1px solid var(--gold); border-radius: 14px; text-align: center }

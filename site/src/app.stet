@@ -1,13 +1,16 @@
 // Catch on the Ring: throw lunches to your neighbors inside a spinning space station.
 import icons { Icon }
 import widgets/dialog
+import widgets/toasts
 import widgets/tooltips
 import ./counter
 import ./editor
 import ./game
 import ./help
+import ./homemade
 import ./inspector
 import ./keys
+import ./links
 import ./outcome
 import ./replay
 import ./rules/rounds { rounds }
@@ -37,16 +40,7 @@ view Page() {
         <Icon name={icons.circle_question_mark}/>
       </button>
     </header>
-    <nav class="homemade" aria-label="Homemade rounds">
-      <button
-        class="plain"
-        aria-current={if game.shift.round.origin == :draft { "step" } else { "false" }}
-        on.click={game.make_round()}
-      >
-        <Icon name={icons.pencil_ruler}/>
-        "Make a round"
-      </button>
-    </nav>
+    <homemade.Homemade/>
     <main class.making={game.is_making}>
       if game.is_making { <editor.Editor/> } else { <counter.Counter/> }
       <stage.Picture viewpoint={:inside}/>
@@ -54,6 +48,7 @@ view Page() {
       if game.is_making { <inspector.Inspector/> } else { <replay.ReplayBar/> }
     </main>
     <tooltips.Tooltips/>
+    <toasts.ToastList/>
     <dialog.ConfirmDialog/>
     if @is_help_open { <help.Help on.close={@is_help_open = false}/> }
   </div>

@@ -1,15 +1,19 @@
 // The state of play, and everything that changes it.
+import json
 import math { tau }
 import storage
 import widgets/dialog
 import ./drawing/scene { Scene }
 import ./rules/aim { Aim }
+import ./rules/challenge { Challenge }
+import ./rules/design { Design }
 import ./rules/goes { Goes, read_goes }
 import ./rules/guide { Guide }
 import ./rules/playback { Playback }
 import ./rules/progress { Progress }
 import ./rules/rounds { rounds }
-import ./rules/shift { Shift }
+import ./rules/shelf { Shelf, read_shelf }
+import ./rules/shift { Shift, Stars }
 import ./rules/station { spin }
 import ./sound
 import ./workshop
@@ -19,6 +23,8 @@ const first_aim = Aim { angle: -42, speed: 84 }
 
 live saved = storage.slot("progress", Progress {})
 live goes = storage.slot("goes", Goes {}, from_text: read_goes)
+live shelf = storage.slot("shelf", Shelf {}, from_text: read_shelf)
+pub live shared_rounds = @shelf.value.rounds.keys()
 
 // Stars and ticks are saved as a parcel leaves the player's hands, but mustn't give its landing away.
 var progress_before_throw = Progress {}
@@ -26,8 +32,13 @@ pub live progress = if @is_in_air { @progress_before_throw } else { @saved.value
 pub live total_stars = @progress.total(rounds)
 var ticks_before_throw = List<Bool>()
 pub live ticks = if @is_in_air { @ticks_before_throw } else { workshop.ticks }
+var shelf_before_throw = Shelf {}
 
-pub var shift = go_before_reload() else saved_go(@saved.value.first_unfinished(rounds) else 0)
+pub fn shared_stars(design: Design) -> Stars {
+  if @is_in_air { @shelf_before_throw.stars(design) } else { @shelf.value.stars(design) }
+}
+
+pub var shift = go_before_reload() else first_unfinished_go()
 
 // While the draft is being made, the go is an empty one at it, and nothing can be thrown.
 pub var is_making = Storage.get(:session, "round") == draft_name
@@ -43,16 +54,22 @@ fn index_of(title: Str) -> Int? { rounds.find_where(round => round.title == titl
 
 fn saved_go(index: Int) -> Shift { @goes.value.resume(rounds[index]) }
 
+fn first_unfinished_go() -> Shift { saved_go(@saved.value.first_unfinished(rounds) else 0) }
+
 const draft_name = "draft"
 
-// What a tab remembers of the round that it's in. One of the twelve goes by its title.
-live round_name = if @shift.round.origin == :twelve { @shift.round.title } else { draft_name }
+// What a tab remembers of the round that it's in. Only one of the twelve goes by its title.
+pub live round_name: Text = match @shift.round.origin {
+  :twelve => @shift.round.title
+  :draft => draft_name
+  :shared(design) => json.encode(design)
+}
 
 // The go at the round that this tab was in, if that's the draft, or has a throw and is unfinished.
 fn go_before_reload() -> Shift? {
   name = try Storage.get(:session, "round")
   if name == draft_name { return Shift(workshop.draft.trial()) }
-  go = saved_go(try index_of(name))
+  go = if index_of(name) is some(index) { saved_go(index) } else { try @shelf.value.resume(try json.try_decode<Design>(name)) }
   if go.landed.is_empty() { none } else { go }
 }
 
@@ -62,7 +79,7 @@ task remember_round {
   _ = Storage.set(:session, "round", @round_name)
 }
 
-// After the last round comes any that was skipped.
+// After the last round, or a shared one, comes any that was skipped.
 pub live next_round: Int? = if @round_index is some(index) and index + 1 < rounds.size {
   index + 1
 } else {
@@ -143,6 +160,12 @@ pub fn choose_round(index: Int) {
   if @round_index != index { take_up(saved_go(index)) }
 }
 
+pub fn shelve(challenge: Challenge) { @shelf.change(it => it.add(challenge)) }
+
+pub fn choose_shared(design: Design) {
+  if @shift.round.origin != :shared(design) and @shelf.value.resume(design) is some(go) { take_up(go) }
+}
+
 pub fn make_round() {
   take_up(Shift(workshop.draft.trial()))
   @is_making = true
@@ -170,6 +193,7 @@ pub action start_over() {
   skip if running
 
   if not @shift.delivered().is_empty() {
+    asked_about = copy @shift.round
     is_agreed = await dialog.confirm(
       "Start this round over?",
       detail: "The lunches that you've delivered go back on order. Your stars stay.",
@@ -177,7 +201,9 @@ pub action start_over() {
       decline: "Keep playing",
       is_destructive: true,
     )
-    if not is_agreed { return }
+
+    // Another tab may have moved this one out of the round while the question was up.
+    if not is_agreed or @shift.round != asked_about { return }
   }
 
   take_up(Shift(@shift.round))
@@ -246,17 +272,20 @@ fn throw() {
   @afterglow = 0.0
   @progress_before_throw = @saved.value
   @ticks_before_throw = workshop.ticks
+  @shelf_before_throw = @shelf.value
   save(@shift.settled())
   sound.play_throw()
 }
 
 // Only a change to a go saves it, so a tab that merely leaves a round can't undo another's throws.
 fn save(go: Shift) {
-  if go.round.origin == :twelve {
-    if go.is_complete() { @saved.change(it => it.record(go.round.title, go.stars())) }
-    @goes.change(it => it.keep(go))
-  } else if go.landed.last() is some(latest) {
-    workshop.note_throw(latest.lunch, latest.flight.aim)
+  match go.round.origin {
+    :twelve => {
+      if go.is_complete() { @saved.change(it => it.record(go.round.title, go.stars())) }
+      @goes.change(it => it.keep(go))
+    }
+    :shared(_) => @shelf.change(it => it.keep(go))
+    :draft => if go.landed.last() is some(latest) { workshop.note_throw(latest.lunch, latest.flight.aim) }
   }
 }
 

@@ -1,7 +1,7 @@
 // A go at a round lasts, wherever the player goes meanwhile.
 import test_tabs { BrowserTab, css, role, wait }
 import ./helpers {
-  aim_at, colors_in, open_round, order_notes, readings, throw_and_wait, throw_at_once,
+  aim_at, colors_in, expect_round, open_round, order_notes, readings, throw_and_wait, throw_at_once,
 }
 
 with test_tabs
@@ -16,11 +16,6 @@ fn reload(tab: BrowserTab) {
 }
 
 fn total(tab: BrowserTab) -> List<Text> { tab.texts(css(".total")) }
-
-fn expect_round(tab: BrowserTab, title: Str, throws: Str) {
-  expect tab.texts(css("h2")) == [title]
-  expect tab.texts(css(".tally")).map(tally => tally.cut('.').0) == ["{throws} so far"]
-}
 
 fn expect_salad_delivered(tab: BrowserTab) {
   expect_round(tab, "Rush hour", "1 throw")

@@ -1,6 +1,9 @@
 // Steps that the page tests share.
 import test_tabs { BrowserTab, TestColor, css, open_blank_tab, wait }
 import json
+import ./rules/aim { Aim }
+import ./rules/challenge { seal }
+import ./rules/design { Design }
 import ./rules/draft { Draft }
 import ./rules/rounds { rounds }
 
@@ -13,14 +16,40 @@ pub const screens = [
 
 // Reduced motion holds the station still until the throw, so the outside view is predictable.
 pub fn open_round(name: Str = "Round 1: Next door", has_touch: Bool = false) -> BrowserTab {
-  tab = open_blank_tab()
+  tab = open_at("/", has_touch: has_touch)
+  tab.click(name)
+  tab
+}
+
+pub fn open_at(address: Str, browser: Str = "tab", has_touch: Bool = false) -> BrowserTab {
+  tab = open_blank_tab(browser: browser)
   tab.set_reduced_motion(true)
   tab.resize(1360, 800)
   if has_touch { tab.add_touch_screen() }
-  tab.visit("/")
+  tab.visit(address)
   tab.set_frame_rate(5)
-  tab.click(name)
   tab
+}
+
+pub fn link_to(design: Design, throws: List<Aim?>) -> Text {
+  "/#{seal(json.encode(Draft { design, throws }))}"
+}
+
+// Each shared round's title and stars, with a mark on the one that's chosen.
+pub fn shelf_of(tab: BrowserTab) -> List<Text> {
+  var rows = List<Text>()
+  for index, title in tab.texts(css(".shelf bdi")) {
+    row = ".shelf li:nth-child({index + 1})"
+    mark = if tab.count(css("{row} [aria-current=step]")) == 1 { "> " } else { "" }
+    rows.push("{mark}{title} {tab.count(css("{row} .earned"))}")
+  }
+
+  rows
+}
+
+pub fn expect_round(tab: BrowserTab, title: Str, throws: Str) {
+  expect tab.texts(css("h2")) == [title]
+  expect tab.texts(css(".tally")).map(tally => tally.cut('.').0) == ["{throws} so far"]
 }
 
 // Saves one star in every round but these, and opens the first of them.

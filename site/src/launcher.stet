@@ -33,6 +33,8 @@ pub view Launcher() {
         "Throw"
       } else if game.is_trying {
         "Back to the draft"
+      } else if game.round_index is none {
+        "Back to the twelve"
       } else if game.next_round is not none {
         "Next round"
       } else {

@@ -42,7 +42,7 @@ view Tally() {
     </button>
   </div>
   if game.shift.hint(game.lunch) is some(aim) {
-    <details class="hint" key={(game.round_index, game.lunch)}>
+    <details class="hint" key={(game.round_name, game.lunch)}>
       <summary>"Ask for a hint"</summary>
       <p><Prose text={wording.hint(aim)}/></p>
     </details>

@@ -1,0 +1,48 @@
+// The row under the twelve, which leads to the draft and to the shared rounds.
+import icons { Icon }
+import ./game
+import ./outcome
+import ./rules/design { Design }
+
+pub view Homemade() {
+  <nav class="homemade" aria-label="Homemade rounds">
+    <button
+      class="plain"
+      aria-current={if game.shift.round.origin == :draft { "step" } else { "false" }}
+      on.click={game.make_round()}
+    >
+      <Icon name={icons.pencil_ruler}/>
+      "Make a round"
+    </button>
+    if not game.shared_rounds.is_empty() {
+      <ol class="shelf" aria-label="Shared rounds" tabindex="-1">
+        for index, design in game.shared_rounds key index {
+          <SharedRound number={index + 1} design={design}/>
+        }
+      </ol>
+    }
+  </nav>
+}
+
+view SharedRound(number: Int, design: Design) {
+  live is_current = game.shift.round.origin == :shared(design)
+
+  // A long list scrolls sideways.
+  task come_into_view {
+    run while @is_current
+
+    Window.scroll_into_view("shared-{number}")
+  }
+
+  <li id="shared-{number}">
+    <button
+      class="plain"
+      aria-label="Shared round {number}: {design.title}"
+      aria-current={if @is_current { "step" } else { "false" }}
+      on.click={game.choose_shared(design)}
+    >
+      <bdi>{design.title}</bdi>
+      <outcome.StarRow stars={game.shared_stars(design)}/>
+    </button>
+  </li>
+}

@@ -1,0 +1,33 @@
+// Opens the round in a link.
+import router
+import widgets/toasts
+import ./game
+import ./rules/challenge { Challenge }
+
+task open_link {
+  restart on router.fragment()
+
+  fragment = router.fragment()
+  if fragment.is_empty() { return }
+
+  // If it stayed in the address, each reload would choose its round again, even once it's removed.
+  router.replace("/")
+  if Challenge.from_fragment(fragment) is some(challenge) {
+    refuse.stop()
+    game.shelve(challenge)
+    game.choose_shared(challenge.draft.design)
+  } else {
+    refuse()
+  }
+}
+
+action refuse() {
+  restart if running
+
+  _ = await toasts.show_with_button(
+    "That link can't be opened. It's damaged, or its round can't be played. Ask for it again.",
+    "OK",
+    kind: :error,
+    duration: 0s,
+  )
+}

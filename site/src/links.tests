@@ -1,0 +1,131 @@
+import json
+import test_tabs { BrowserTab, css, wait }
+import ./helpers {
+  aim_at, expect_round, is_painted, leave_unfinished, link_to, minas_color, open_at, open_round,
+  order_notes, shelf_of, throw_and_wait, throw_at_once,
+}
+import ./rules/aim { Aim }
+import ./rules/challenge { seal }
+import ./rules/design { Design }
+import ./rules/draft { Draft, first_draft }
+import ./rules/samples { picnic, picnic_throws }
+
+with test_tabs
+
+const lob = Aim { angle: 15, speed: 99 }
+const soup_link = link_to(first_draft.design, [lob])
+const picnic_link = link_to(picnic, picnic_throws)
+
+test "a shared round has the usual preview, the maker's hint, and stars of its own" {
+  set_time_limit(3m)
+  tab = open_at(soup_link)
+  expect_round(tab, "My round", "0 throws")
+  expect shelf_of(tab) == ["> My round 0"] and tab.address() == "/"
+
+  // These are the throw's places at 0.4 s and at 1.6 s.
+  aim_at(tab, -30, 80)
+  wait(400ms)
+  expect is_painted(tab, "inside", -0.95, 9.78, minas_color)
+  expect not is_painted(tab, "inside", 2.05, 5.4, minas_color)
+  for _ in 0..3 {
+    throw_at_once(tab, -42, 84)
+    expect tab.texts(css(".inside .contacts li")) == ["1 Hit the floor 3.87 s"]
+  }
+
+  // Other throws don't make it another round, or change its hint.
+  tab.visit(link_to(first_draft.design, [lob.nudged(1, 0)]))
+  tab.click("Ask for a hint")
+  expect tab.texts(css(".hint p")) == ["Aim 15° right, at between 9 and 10 m/s."]
+  throw_and_wait(tab, 15, 99, time: 400ms)
+  expect shelf_of(tab) == ["> My round 0"]
+  wait(2s)
+  expect tab.texts(css(".inside .contacts li")) == ["1 Caught by Mina, at 9.4 m/s 1.10 s"]
+  expect shelf_of(tab) == ["> My round 2"] and tab.count(css(".result .earned")) == 2
+  expect tab.texts(css(".total")) == ["★ 0 / 36"]
+  tab.click("Back to the twelve")
+  expect_round(tab, "Next door", "0 throws")
+}
+
+test "a shared round's go lasts through a reload, a visit to another round, and its link again" {
+  set_time_limit(3m)
+  var tab = open_at(picnic_link)
+  throw_at_once(tab, -20, 115)
+  for way in 0..4 {
+    match way {
+      0 => tab.reload()
+      1 => tab.visit(picnic_link)
+      2 => tab = open_at(picnic_link)
+      else => {
+        tab.click("Round 1: Next door")
+        tab.click("Shared round 1: Zoë's picnic & pie #2")
+      }
+    }
+
+    expect_round(tab, "Zoë's picnic & pie #2", "1 throw")
+    expect shelf_of(tab) == ["> Zoë's picnic & pie #2 0"]
+    expect order_notes(tab) == ["Delivered", "Via lamp, up to 11.0 m/s"]
+  }
+}
+
+test "a shared round never brings the ending, even with one of the twelve's titles" {
+  set_time_limit(3m)
+  tab = open_round()
+  is_game_done = each(false, true)
+  leave_unfinished(tab, if is_game_done { List<Int>() } else { [2] })
+  tab.visit(link_to(Design { ..first_draft.design, title: "Gently does it" }, [lob]))
+  throw_at_once(tab, 15, 99)
+  expect tab.count(css(".result")) == 1 and tab.count(css(".finale")) == 0
+  expect tab.texts(css(".total")) == [if is_game_done { "★ 12 / 36" } else { "★ 11 / 36" }]
+  tab.click("Back to the twelve")
+  expect tab.is_visible(if is_game_done { "Round 1 of 12" } else { "Round 3 of 12" })
+}
+
+const message =
+  "That link can't be opened. It's damaged, or its round can't be played. Ask for it again."
+
+const old_progress = `{"best":{"Next door":3}}`
+const old_goes = `{"throws":{"Gently does it":[{"lunch":0,"aim":{"angle":-42,"speed":84}}]}}`
+
+fn link_with_limit(limit: Int) -> Text {
+  text = json.encode(Draft { ..first_draft, throws: [lob] })
+  "/#{seal(text.replace(`"limit":120`, "\"limit\":{limit}"))}"
+}
+
+test "a link that's cut off, can't be finished or breaks a rule gets a message, and changes nothing" {
+  set_time_limit(3m)
+  old_tab = open_at("/")
+  old_tab.store(:local, "progress", old_progress)
+  old_tab.store(:local, "goes", old_goes)
+  link = each(
+    soup_link[..soup_link.size / 2],
+    link_with_limit(93)[..],
+    link_with_limit(161)[..],
+    "/#round=%E0%",
+  )
+  tab = open_at(link)
+  expect tab.is_visible(message) and shelf_of(tab).is_empty()
+  expect_round(tab, "Against the spin", "0 throws")
+  expect tab.stored_keys(:local) == ["goes", "progress"]
+  expect tab.stored(:local, "progress") == old_progress and tab.stored(:local, "goes") == old_goes
+  tab.click("Round 3: Gently does it")
+  expect_round(tab, "Gently does it", "1 throw")
+  expect tab.texts(css(".total")) == ["★ 3 / 36"]
+
+  tab.visit(link_with_limit(94))
+  expect not tab.is_visible(message) and shelf_of(tab) == ["> My round 0"]
+}
+
+test "a link that's opened while Start over is asking withdraws the question, and costs no go" {
+  set_time_limit(3m)
+  tab = open_at(soup_link)
+  throw_at_once(tab, 90, 10)
+  tab.click("Round 12: Rush hour")
+  throw_at_once(tab, -90, 61)
+  tab.click("Start over")
+  expect tab.is_visible("Start this round over?")
+  tab.visit(soup_link)
+  expect not tab.is_visible("Start this round over?")
+  expect_round(tab, "My round", "1 throw")
+  tab.click("Round 12: Rush hour")
+  expect_round(tab, "Rush hour", "1 throw")
+}
