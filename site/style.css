@@ -218,14 +218,15 @@ main {
 .figure input { padding-inline: 2px; appearance: textfield; text-align: center }
 .figure input::-webkit-inner-spin-button { display: none }
 
-/* The help, and the question before starting over */
+/* The help, the link, and the questions before anything is dropped */
 
 .page dialog { border-color: var(--edge); background: var(--panel) }
-.help { width: min(36rem, 100vw - 24px) }
+.help, .link-dialog { width: min(36rem, 100vw - 24px) }
 .help h3 { margin: 18px 0 0; color: var(--gold); font-size: 1rem }
 .help h2 { outline: none }
 .help p { margin: 6px 0 0; color: var(--ink) }
 .help .shortcuts { margin-top: 8px }
+.link-dialog textarea { max-height: 7rem; border-color: var(--edge); background: var(--night); font-size: 0.8rem; word-break: break-all; user-select: all }
 
 /* On a tablet, the counter's parts go above and below the pictures. The lists of contacts come last,
    since they'd push the controls about as they grow. */

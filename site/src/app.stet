@@ -14,6 +14,7 @@ import ./links
 import ./outcome
 import ./replay
 import ./rules/rounds { rounds }
+import ./sharing
 import ./sound
 import ./stage
 
@@ -50,6 +51,7 @@ view Page() {
     <tooltips.Tooltips/>
     <toasts.ToastList/>
     <dialog.ConfirmDialog/>
+    <sharing.LinkDialog/>
     if @is_help_open { <help.Help on.close={@is_help_open = false}/> }
   </div>
 }

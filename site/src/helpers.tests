@@ -160,3 +160,14 @@ pub fn make_picnic(tab: BrowserTab) {
   set_figure(tab, "Crown height", "2.0")
   set_figure(tab, "Crown radius", "1.0")
 }
+
+// Presses Share, and gives the address of the link that's shown and copied.
+pub fn get_link(tab: BrowserTab) -> Text {
+  tab.click("Share")
+  link = tab.value("Link")
+  expect tab.copied() == link and tab.is_visible("It's been copied, and added to your shared rounds.")
+  tab.click("Done")
+  (site, fragment) = link.cut('#')
+  expect site.starts_with("http") and site.ends_with("/")
+  "/#{fragment else ""}"
+}

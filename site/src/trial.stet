@@ -1,6 +1,7 @@
 // How near the draft is to being shared, while it's made and while it's tried.
 import icons { Icon }
 import ./game
+import ./sharing
 import ./wording
 import ./workshop
 
@@ -21,6 +22,7 @@ pub view Actions() {
     } else if not game.shift.is_complete() {
       <button on.click={game.make_round()}>"Back to the draft"</button>
     }
+    <sharing.ShareButton/>
   </div>
   <p class="progress">{wording.ticks(@ticked, game.ticks.size)}</p>
 }
