@@ -66,7 +66,8 @@ html, body { background: var(--night) }
 
 .shelf { display: flex; gap: 10px; min-width: 0; margin: -3px; padding: 3px; overflow-x: auto; outline: none; list-style: none; scrollbar-width: thin }
 .shelf li { display: flex; flex: none; align-items: center; margin: 0 }
-.shelf bdi { max-width: min(24em, 100vw - 290px); overflow: hidden; text-overflow: ellipsis }
+.shelf .ghost { color: var(--faint) }
+.shelf bdi { max-width: min(24em, 100vw - 170px); overflow: hidden; text-overflow: ellipsis }
 
 .rounds button:hover, .homemade .plain:hover { background: var(--panel) }
 .rounds [aria-current="step"], .homemade .plain[aria-current="step"] { border-color: var(--gold); background: var(--panel); color: var(--ink) }
@@ -184,7 +185,7 @@ main {
 .making .eyebrow { margin: 0 0 4px; color: var(--faint); font-family: inherit; font-size: 0.75rem }
 .making label, .figure { min-width: 0; color: var(--faint); font-weight: 400 }
 .making :is(input, select) { width: 100%; min-width: 0; border-color: var(--edge); background-color: var(--night); color: var(--ink) }
-.title-field { display: grid; grid-template-columns: auto 1fr; gap: 8px; align-items: center }
+.title-field { gap: 2px }
 
 .making .inside canvas { cursor: grab }
 .contents { display: grid; gap: 6px }
@@ -220,7 +221,7 @@ main {
 
 /* The help, the link, and the questions before anything is dropped */
 
-.page dialog { border-color: var(--edge); background: var(--panel) }
+.page dialog { border-color: var(--edge); background: var(--panel); overflow-wrap: anywhere }
 .help, .link-dialog { width: min(36rem, 100vw - 24px) }
 .help h3 { margin: 18px 0 0; color: var(--gold); font-size: 1rem }
 .help h2 { outline: none }
@@ -342,7 +343,7 @@ main {
       / minmax(0, 1fr) minmax(0, 1fr);
   }
 
-  .homemade { margin: -4px 0 6px; font-size: 0.8rem }
+  .homemade { flex-wrap: wrap; gap: 4px 12px; margin: -4px 0 6px; font-size: 0.8rem }
   .contents .orders { grid-template-columns: repeat(2, minmax(0, 1fr)) }
   .inspector { padding: 6px 8px 8px }
   .fields { grid-template-columns: repeat(auto-fill, minmax(112px, 1fr)); gap: 4px 6px; font-size: 0.8rem }

@@ -166,6 +166,26 @@ pub fn choose_shared(design: Design) {
   if @shift.round.origin != :shared(design) and @shelf.value.resume(design) is some(go) { take_up(go) }
 }
 
+pub action remove_shared(design: Design) {
+  skip if running
+
+  is_agreed = await dialog.confirm(
+    "Remove “{design.title}”?",
+    detail: "Its stars and any unfinished go are dropped too. Its link will still open it afresh.",
+    accept: "Remove",
+    decline: "Keep it",
+    is_destructive: true,
+  )
+  if is_agreed { @shelf.change(it => it.remove(design)) }
+}
+
+// This tab or another may remove the round that's being played.
+task leave_removed_round {
+  run while @shift.round.origin is :shared(design) and not @shelf.value.rounds.has(design)
+
+  take_up(first_unfinished_go())
+}
+
 pub fn make_round() {
   take_up(Shift(workshop.draft.trial()))
   @is_making = true

@@ -44,5 +44,12 @@ view SharedRound(number: Int, design: Design) {
       <bdi>{design.title}</bdi>
       <outcome.StarRow stars={game.shared_stars(design)}/>
     </button>
+    <button
+      class="small ghost"
+      aria-label="Remove shared round {number}: {design.title}"
+      on.click={game.remove_shared(design)}
+    >
+      "Remove"
+    </button>
   </li>
 }

@@ -1,0 +1,102 @@
+import test_tabs { BrowserTab, css }
+import ./helpers {
+  expect_round, get_link, link_to, open_at, open_draft, screens, set_figure, set_place, shelf_of,
+  throw_at_once,
+}
+import ./rules/aim { Aim }
+import ./rules/draft { first_draft }
+import ./rules/samples { picnic, picnic_throws }
+
+with test_tabs
+
+fn share_two_next_doors() -> (Text, Text) {
+  maker = open_draft()
+  maker.type("Title", "Next door")
+  maker.click("Try it")
+  throw_at_once(maker, 15, 99)
+  first = get_link(maker)
+  maker.click("Back to the draft")
+  set_place(maker, 60)
+  set_figure(maker, "Limit", "13.0")
+  maker.click("Try it")
+  throw_at_once(maker, 0, 112)
+  (first, get_link(maker))
+}
+
+fn remove(tab: BrowserTab, round: Str, answer: Str = "Remove") {
+  tab.click("Remove shared round {round}")
+  tab.click(css("dialog button", text: answer))
+}
+
+fn expect_one_miss_in_round_1(tab: BrowserTab) {
+  expect_round(tab, "Next door", "1 throw")
+  expect tab.is_visible("Round 1 of 12") and tab.count(css(".rounds .earned")) == 0
+}
+
+test "three rounds with one title are kept apart, and removing one leaves the others" {
+  set_time_limit(5m)
+  (first, second) = share_two_next_doors()
+  tab = open_at("/", browser: "friend")
+  throw_at_once(tab, -42, 84)
+  for link in [first, second] { tab.visit(link) }
+  tab.click("Shared round 1: Next door")
+  throw_at_once(tab, 15, 99)
+  tab.click("Shared round 2: Next door")
+  expect_round(tab, "Next door", "0 throws")
+  expect shelf_of(tab) == ["Next door 3", "> Next door 0"]
+
+  tab.click("Round 1: Next door")
+  tab.reload()
+  expect_one_miss_in_round_1(tab)
+  remove(tab, "1: Next door", answer: "Keep it")
+  expect shelf_of(tab) == ["Next door 3", "Next door 0"]
+  remove(tab, "1: Next door")
+  tab.reload()
+  expect shelf_of(tab) == ["Next door 0"]
+  expect_one_miss_in_round_1(tab)
+  tab.click("Shared round 1: Next door")
+  expect_round(tab, "Next door", "0 throws")
+  expect tab.texts(css(".ticket small")) == ["Catches up to 13.0 m/s"]
+
+  tab.visit(first)
+  expect shelf_of(tab) == ["Next door 0", "> Next door 0"]
+}
+
+test "every tab leaves a round that's removed, and its go is gone" {
+  set_time_limit(3m)
+  link = link_to(picnic, picnic_throws)
+  (first, second) = (open_at("/"), open_at("/"))
+  throw_at_once(first, -42, 84)
+  for tab in [first, second] { tab.visit(link) }
+  throw_at_once(second, -20, 115)
+
+  // This question is about the picnic, so its answer mustn't drop the go at round 1.
+  second.click("Start over")
+  remove(first, "1: Zoë's picnic & pie #2")
+  second.click(css("dialog button", text: "Start over"))
+  for tab in [first, second] {
+    expect_one_miss_in_round_1(tab)
+    tab.reload()
+    expect shelf_of(tab).is_empty()
+  }
+
+  second.visit(link)
+  expect_round(second, "Zoë's picnic & pie #2", "0 throws")
+}
+
+test "many shared rounds with the widest titles fit every screen, with the chosen one in sight" {
+  set_time_limit(5m)
+  tab = open_at("/")
+  tab.resize(320, 568)
+  for number in 0..8 {
+    design = Design { ..first_draft.design, title: "W".repeat(39) + "{number}" }
+    tab.visit(link_to(design, [Aim { angle: 15, speed: 99 }]))
+  }
+
+  chosen = tab.bounding_box(css(".shelf li:has([aria-current=step])"))
+  expect 0.0 <= chosen.x and chosen.x + chosen.width <= 320.0
+  for (width, height) in screens {
+    tab.resize(width, height)
+    expect not tab.overflows_horizontally(css("html, h2"))
+  }
+}
