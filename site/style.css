@@ -64,7 +64,7 @@ html, body { background: var(--night) }
   white-space: nowrap;
 }
 
-.shelf { display: flex; gap: 10px; min-width: 0; margin: -3px; padding: 3px; overflow-x: auto; outline: none; list-style: none; scrollbar-width: thin }
+.shelf { display: flex; flex-wrap: nowrap; gap: 10px; min-width: 0; margin: -3px; padding: 3px; overflow-x: auto; outline: none; list-style: none; scrollbar-width: thin }
 .shelf li { display: flex; flex: none; align-items: center; margin: 0 }
 .shelf .ghost { color: var(--faint) }
 .shelf bdi { max-width: min(24em, 100vw - 170px); overflow: hidden; text-overflow: ellipsis }
@@ -126,7 +126,7 @@ main {
 .reading { grid-area: 1 / 2 / 2 / 4; justify-self: end; font-size: 1.05rem; font-weight: 700; font-variant-numeric: tabular-nums }
 .dial input { width: 100%; min-width: 0 }
 .dial button { border-color: var(--edge); background: var(--night) }
-.go { min-height: 44px; font-size: 1.05rem; font-weight: 700 }
+.go { min-height: 44px; padding: 0 6px; font-size: 1.05rem; font-weight: 700; line-height: 1.1; white-space: normal }
 .go[aria-disabled="true"] { opacity: 0.5 }
 
 /* What came of a throw */

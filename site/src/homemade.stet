@@ -15,11 +15,11 @@ pub view Homemade() {
       "Make a round"
     </button>
     if not game.shared_rounds.is_empty() {
-      <ol class="shelf" aria-label="Shared rounds" tabindex="-1">
+      <ul class="shelf" aria-label="Shared rounds" tabindex="-1">
         for index, design in game.shared_rounds key index {
           <SharedRound number={index + 1} design={design}/>
         }
-      </ol>
+      </ul>
     }
   </nav>
 }

@@ -98,5 +98,6 @@ test "many shared rounds with the widest titles fit every screen, with the chose
   for (width, height) in screens {
     tab.resize(width, height)
     expect not tab.overflows_horizontally(css("html, h2"))
+    expect tab.bounding_box(css(".shelf")).height < 60.0
   }
 }

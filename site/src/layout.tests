@@ -1,6 +1,6 @@
 // Where things are on the page, on screens of every shape.
 import test_tabs { BrowserTab, css, wait }
-import ./helpers { leave_unfinished, open_round, readings, screens, throw_at_once }
+import ./helpers { get_link, leave_unfinished, open_round, readings, screens, throw_at_once }
 
 with test_tabs
 
@@ -69,9 +69,25 @@ test "no part of the page overlaps another or runs off the side, on any screen" 
   // This makes the total of stars two digits wide.
   leave_unfinished(tab, [11])
   throw_at_once(tab, -79, 91)
+  expect_no_overlaps(tab)
+}
+
+test "nor does any once a trial or a shared round is done" {
+  set_time_limit(5m)
+  tab = open_round(name: "Make a round")
+  tab.click("Try it")
+  throw_at_once(tab, 15, 99)
+  _ = get_link(tab)
+  expect_no_overlaps(tab)
+  tab.click("Shared round 1: My round")
+  throw_at_once(tab, 15, 99)
+  expect_no_overlaps(tab)
+}
+
+fn expect_no_overlaps(tab: BrowserTab) {
   for (width, height) in screens {
     tab.resize(width, height)
-    expect not tab.overflows_horizontally(css("html"))
+    expect not tab.overflows_horizontally(css("html, .launcher"))
     for boxes in [tab.bounding_boxes(css(parts)), tab.bounding_boxes(css(finer_parts))] {
       for index, box in boxes {
         expect boxes[..index].filter(earlier => earlier.overlaps(box)).is_empty()
