@@ -2,27 +2,27 @@
 import test_tabs { BrowserTab, TestColor, css }
 import ../helpers { colors_in }
 
-// The digits from 0 to 5, each seven cells wide and nine high. No flight has over four contacts.
+// The digits from 0 to 9, each seven cells wide and nine high.
 const shapes: List<Text> = [
-  "..###.. .####.. .#####. .#####. ....##. .######",
-  ".##.##. #####.. ######. ####### ...###. .##....",
-  "##...## ..###.. ....### .....## ..####. .##....",
-  "##...## ..###.. ....### ....### ..#.##. .#####.",
-  "##...## ..###.. ...###. ..####. .##.##. ....###",
-  "##...## ..###.. ..###.. ....### ##..##. .....##",
-  "##...## ..###.. .###... .....## ####### .....##",
-  ".##.##. ..###.. ####### #...### ....##. #...###",
-  "..###.. ####### ####### ######. ....##. ######.",
+  "..###.. .####.. .#####. .#####. ....##. .###### ..####. ####### .#####. ..###..",
+  ".##.##. #####.. ######. ####### ...###. .##.... .##.... ####### ##...## .##.##.",
+  "##...## ..###.. ....### .....## ..####. .##.... ##..... ....##. ##...## ##...##",
+  "##...## ..###.. ....### ....### ..#.##. .#####. ######. ....##. .##.##. ##...##",
+  "##...## ..###.. ...###. ..####. .##.##. ....### ###.### ...###. .#####. ###.###",
+  "##...## ..###.. ..###.. ....### ##..##. .....## ##...## ...##.. ##...## .######",
+  "##...## ..###.. .###... .....## ####### .....## ##...## ..###.. ##...## .....##",
+  ".##.##. ..###.. ####### #...### ....##. #...### .##.##. ..##... ###.### ....##.",
+  "..###.. ####### ####### ######. ....##. ######. ..###.. .###... .#####. .####..",
 ]
 
 fn is_ink(color: TestColor) -> Bool { min(color.r, min(color.g, color.b)) > 190 }
 
-// The white points in a square that's `side` meters across, as a column and a row from 0 to 15.
-fn ink_around(tab: BrowserTab, view: Str, x: F64, y: F64, side: F64) -> List<(Int, Int)> {
+// The white points in a box that's `side` meters high, as a column and a row from 0 to 15.
+fn ink_around(tab: BrowserTab, view: Str, x: F64, y: F64, side: F64, aspect: F64) -> List<(Int, Int)> {
   cell = side / 16.0
   grid = List.filled_by(256, index => (index % 16, index / 16))
   places =
-    grid.map(((column, row)) => (x + (F64(column) - 7.5) * cell, y + (F64(row) - 7.5) * cell))
+    grid.map(((column, row)) => (x + (F64(column) - 7.5) * cell * aspect, y + (F64(row) - 7.5) * cell))
   var ink = List<(Int, Int)>()
   for index, color in colors_in(tab, view, places) {
     if is_ink(color) { ink.push(grid[index]) }
@@ -52,11 +52,17 @@ fn mismatches(ink: [(Int, Int)], digit: Int) -> Int {
 }
 
 // The digit whose middle is at a place, given in meters right of and below the axle.
-pub fn digit_at(tab: BrowserTab, view: Str, x: F64, y: F64, side: F64 = 0.8) -> Int? {
-  ink = ink_around(tab, view, x, y, side)
+pub fn digit_at(tab: BrowserTab, view: Str, x: F64, y: F64, side: F64 = 0.8, aspect: F64 = 1.0) -> Int? {
+  ink = ink_around(tab, view, x, y, side, aspect)
   if not (20 <= ink.size <= 128) { return none }
-  scores = List.filled_by(6, digit => mismatches(ink, digit))
+  scores = List.filled_by(10, digit => mismatches(ink, digit))
   scores.find_min_by(score => score)
+}
+
+// A number's two digits are narrowed, and stand to each side of its middle.
+pub fn two_digits_at(tab: BrowserTab, view: Str, x: F64, y: F64, side: F64) -> Int? {
+  tens = try digit_at(tab, view, x - 0.3 * side, y, side: side, aspect: 0.6)
+  10 * tens + try digit_at(tab, view, x + 0.3 * side, y, side: side, aspect: 0.6)
 }
 
 // How high the digit in such a square is, in CSS pixels. It's measured a little short, if anything.

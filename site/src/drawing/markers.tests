@@ -1,15 +1,19 @@
 // These read the numbers off both pictures, at places worked out by hand in meters from the axle.
 import random
 import test_tabs { BrowserTab, css, wait }
-import ../helpers { colors_in, is_like, is_painted, open_round, screens, throw_at_once, wind_to }
+import ../helpers {
+  colors_in, is_like, is_painted, open_draft, open_round, screens, store_draft, throw_at_once,
+  wind_to,
+}
 import ../rules/aim { Aim }
 import ../rules/design { Design, Lunch }
+import ../rules/draft { Draft }
 import ../rules/faults { faults_of }
 import ../rules/resident { Person }
-import ../rules/samples { soup_for }
+import ../rules/samples { queue, skim, soup_for }
 import ../rules/line { Viewpoint }
 import ../rules/rounds { rounds }
-import ./digits { digit_at, digit_height }
+import ./digits { digit_at, digit_height, two_digits_at }
 
 with test_tabs
 
@@ -248,5 +252,61 @@ test "twelve numbers are packed into a small picture, and stay put as the flight
     expect markers.size == 12
     expect lay_out_markers(Camera { ..camera, seconds: 8.0 }, flight, radius)
       == markers[..flight.contacts_by(8.0).size]
+  }
+}
+
+fn throw_past_queue(width: Int, height: Int) -> BrowserTab {
+  tab = open_draft()
+  store_draft(tab, Draft { design: queue, throws: [none, none, none, none] })
+  tab.click("Try it")
+  tab.set_frame_rate(2)
+  tab.resize(width, height, pixel_ratio: 3.0)
+  throw_at_once(tab, -90, 75)
+  wait(600ms)
+  tab
+}
+
+test "both pictures show a flight's ten numbers whole and apart, at least eight pixels high" {
+  set_time_limit(10m)
+  (width, height) = each((1360, 800), (390, 800), (320, 568))
+  tab = throw_past_queue(width, height)
+  expect tab.texts(css(".inside .contacts li")) == [
+    "1 Too fast for Mina, at 7.5 m/s 0.69 s",
+    "2 Passed Odile, who didn't order it 1.56 s",
+    "3 Passed Priya, who didn't order it 2.44 s",
+    "4 Passed Wen, who didn't order it 3.31 s",
+    "5 Passed you, who didn't order it 10.29 s",
+    "6 Too fast for Mina, at 7.5 m/s 11.16 s",
+    "7 Passed Odile, who didn't order it 12.04 s",
+    "8 Passed Priya, who didn't order it 12.91 s",
+    "9 Passed Wen, who didn't order it 13.78 s",
+    "10 Still adrift, and fetched back 20.00 s",
+  ]
+
+  round = queue.round([])
+  flight = Flight(round, round.orders[0], skim)
+  for viewpoint in Viewpoint.all {
+    view = viewpoint.name
+    radius = badge_radius(tab.bounding_box(css(".{view} canvas")).width)
+    markers = lay_out_markers(Camera { viewpoint, phase: 0.0, seconds: 20.0 }, flight, radius)
+      else panic("no room")
+    for index, marker in markers {
+      (x, y, side) = (marker.badge.x, marker.badge.y, radius / 0.9)
+      found = if index < 9 {
+        digit_at(tab, view, x, y, side: side)
+      } else {
+        two_digits_at(tab, view, x, y, side)
+      }
+
+      expect found == index + 1 and digit_height(tab, view, x, y, side) >= 8.0
+
+      // Its white rim is whole, so neither a digit nor another number runs over it.
+      rim = List.filled_by(
+        12,
+        step => marker.badge + Vector { x: 0.93 * radius }.turned(F64(step) * 0.5236),
+      )
+      expect colors_in(tab, view, rim.map(at => (at.x, at.y)))
+        .all(color => is_like(color, (255, 255, 255)))
+    }
   }
 }
