@@ -54,3 +54,11 @@ test "on a phone, both views and the Throw button fit on the screen together" {
     expect top < box.y and box.y + box.height - top <= 640.0
   }
 }
+
+test "the help covers the dotted arc, and making, sharing and removing a round" {
+  tab = open_tab("/")
+  tab.click("How to play")
+  for words in ["thin dotted arc", "Make a round", "Try it", "Share", "Opening a link", "Remove"] {
+    expect tab.has_text(css(".help"), words)
+  }
+}

@@ -25,6 +25,20 @@ pub view Help(on.close) {
       ". Throw to the right, and the parcel soon runs into the floor. Throw to the left, and you "
       "cancel some of that speed, so it floats."
     </p>
+    <h3>"Make your own round"</h3>
+    <p>
+      "“Make a round” opens your draft. Add up to four lunches, and up to six trees and spokes. Drag "
+      "them in the inside view, or pick one and set its figures. If things clash, the page says which."
+    </p>
+    <p>
+      "“Try it” plays the draft. Each lunch that you deliver is ticked, for as long as that throw "
+      "would still deliver it. Once they're all ticked, “Share” gives you a link to send."
+    </p>
+    <h3>"Shared rounds"</h3>
+    <p>
+      "Opening a link adds its round to the row under the twelve. It keeps its own go and stars, "
+      "which don't count toward the 36, and its hints come from its maker's throws. “Remove” drops it."
+    </p>
     <h3>"Keys"</h3>
     <shortcuts.Sheet commands={keys.commands}/>
     <footer><button class="primary" on.click={on.close()}>"Back to lunch"</button></footer>
