@@ -13,6 +13,8 @@ import ./keys
 import ./links
 import ./outcome
 import ./replay
+import ./rules/goes { Goes }
+import ./rules/progress { Progress }
 import ./rules/rounds { rounds }
 import ./sharing
 import ./sound
@@ -22,6 +24,10 @@ with sound.Speaker = sound.BrowserSpeaker {}
 
 // Every note goes through the one function that heeds the sound button.
 claim never uses sound.Speaker except [sound.play]
+
+// The twelve's stars and goes change only through the function that no homemade round can reach.
+claim never uses Progress.record except [game.save_among_twelve]
+claim never uses Goes.keep except [game.save_among_twelve]
 
 view Page() {
   var is_help_open = false

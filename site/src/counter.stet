@@ -15,7 +15,9 @@ pub view Counter() {
       if game.round_index is some(index) {
         <p class="eyebrow">"Round {index + 1} of {rounds.size}"</p>
       } else {
-        <p class="eyebrow">if game.is_trying { "Trying your draft" } else { "Shared round" }</p>
+        <p class="eyebrow">
+          if game.is_trying { "Trying your draft" } else { "Shared round" }
+        </p>
       }
       <h2>{game.shift.round.title}</h2>
       <p>{game.shift.round.story}</p>

@@ -26,7 +26,8 @@ live goes = storage.slot("goes", Goes {}, from_text: read_goes)
 live shelf = storage.slot("shelf", Shelf {}, from_text: read_shelf)
 pub live shared_rounds = @shelf.value.rounds.keys()
 
-// Stars and ticks are saved as a parcel leaves the player's hands, but mustn't give its landing away.
+// Stars and ticks are saved as a parcel leaves the player's hands, but mustn't give its landing
+// away.
 var progress_before_throw = Progress {}
 pub live progress = if @is_in_air { @progress_before_throw } else { @saved.value }
 pub live total_stars = @progress.total(rounds)
@@ -69,7 +70,12 @@ pub live round_name: Text = match @shift.round.origin {
 fn go_before_reload() -> Shift? {
   name = try Storage.get(:session, "round")
   if name == draft_name { return Shift(workshop.draft.trial()) }
-  go = if index_of(name) is some(index) { saved_go(index) } else { try @shelf.value.resume(try json.try_decode<Design>(name)) }
+  go = if index_of(name) is some(index) {
+    saved_go(index)
+  } else {
+    try @shelf.value.resume(try json.try_decode<Design>(name))
+  }
+
   if go.landed.is_empty() { none } else { go }
 }
 
@@ -163,7 +169,9 @@ pub fn choose_round(index: Int) {
 pub fn shelve(challenge: Challenge) { @shelf.change(it => it.add(challenge)) }
 
 pub fn choose_shared(design: Design) {
-  if @shift.round.origin != :shared(design) and @shelf.value.resume(design) is some(go) { take_up(go) }
+  if @shift.round.origin != :shared(design) and @shelf.value.resume(design) is some(go) {
+    take_up(go)
+  }
 }
 
 pub action remove_shared(design: Design) {
@@ -300,13 +308,20 @@ fn throw() {
 // Only a change to a go saves it, so a tab that merely leaves a round can't undo another's throws.
 fn save(go: Shift) {
   match go.round.origin {
-    :twelve => {
-      if go.is_complete() { @saved.change(it => it.record(go.round.title, go.stars())) }
-      @goes.change(it => it.keep(go))
-    }
+    :twelve => save_among_twelve(go)
     :shared(_) => @shelf.change(it => it.keep(go))
-    :draft => if go.landed.last() is some(latest) { workshop.note_throw(latest.lunch, latest.flight.aim) }
+    :draft => if go.landed.last() is some(latest) {
+      workshop.note_throw(latest.lunch, latest.flight.aim)
+    }
   }
+}
+
+// The twelve's stars and goes are filed by title, which a homemade round may share.
+pub fn save_among_twelve(go: Shift) {
+  proved require go.round.origin == :twelve
+
+  if go.is_complete() { @saved.change(it => it.record(go.round.title, go.stars())) }
+  @goes.change(it => it.keep(go))
 }
 
 fn land() {

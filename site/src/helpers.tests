@@ -1,6 +1,6 @@
 // Steps that the page tests share.
-import test_tabs { BrowserTab, TestColor, css, open_blank_tab, wait }
 import json
+import test_tabs { BrowserTab, TestColor, css, open_blank_tab, wait }
 import ./rules/aim { Aim }
 import ./rules/challenge { seal }
 import ./rules/design { Design }
@@ -165,7 +165,8 @@ pub fn make_picnic(tab: BrowserTab) {
 pub fn get_link(tab: BrowserTab) -> Text {
   tab.click("Share")
   link = tab.value("Link")
-  expect tab.copied() == link and tab.is_visible("It's been copied, and added to your shared rounds.")
+  expect tab.copied() == link
+    and tab.is_visible("It's been copied, and added to your shared rounds.")
   tab.click("Done")
   (site, fragment) = link.cut('#')
   expect site.starts_with("http") and site.ends_with("/")

@@ -18,11 +18,19 @@ const shapes: List<Text> = [
 fn is_ink(color: TestColor) -> Bool { min(color.r, min(color.g, color.b)) > 190 }
 
 // The white points in a box that's `side` meters high, as a column and a row from 0 to 15.
-fn ink_around(tab: BrowserTab, view: Str, x: F64, y: F64, side: F64, aspect: F64) -> List<(Int, Int)> {
+fn ink_around(
+  tab: BrowserTab,
+  view: Str,
+  x: F64,
+  y: F64,
+  side: F64,
+  aspect: F64,
+) -> List<(Int, Int)> {
   cell = side / 16.0
   grid = List.filled_by(256, index => (index % 16, index / 16))
-  places =
-    grid.map(((column, row)) => (x + (F64(column) - 7.5) * cell * aspect, y + (F64(row) - 7.5) * cell))
+  places = grid.map(
+    ((column, row)) => (x + (F64(column) - 7.5) * cell * aspect, y + (F64(row) - 7.5) * cell)
+  )
   var ink = List<(Int, Int)>()
   for index, color in colors_in(tab, view, places) {
     if is_ink(color) { ink.push(grid[index]) }
@@ -52,7 +60,14 @@ fn mismatches(ink: [(Int, Int)], digit: Int) -> Int {
 }
 
 // The digit whose middle is at a place, given in meters right of and below the axle.
-pub fn digit_at(tab: BrowserTab, view: Str, x: F64, y: F64, side: F64 = 0.8, aspect: F64 = 1.0) -> Int? {
+pub fn digit_at(
+  tab: BrowserTab,
+  view: Str,
+  x: F64,
+  y: F64,
+  side: F64 = 0.8,
+  aspect: F64 = 1.0,
+) -> Int? {
   ink = ink_around(tab, view, x, y, side, aspect)
   if not (20 <= ink.size <= 128) { return none }
   scores = List.filled_by(10, digit => mismatches(ink, digit))

@@ -68,6 +68,14 @@ fn arrange(camera: Camera, flight: Flight, radius: F64, arrangement: Arrangement
 
   var markers = List<Marker>()
   for index, contact in flight.contacts {
+    invariant markers.size == index
+    invariant every at, marker in markers { identical(marker.place, places[at]) }
+    invariant every later in 0..markers.size {
+      every earlier in 0..later {
+        markers[earlier].badge.distance_to(markers[later].badge) >= 2.0 * radius
+      }
+    }
+
     invariant every marker in markers {
       marker.badge.length() + radius <= picture_size / 2.0
         and every other in places { other.distance_to(marker.badge) > elbow_room * radius }

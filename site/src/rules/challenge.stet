@@ -3,7 +3,9 @@ import codec
 import crc
 import json
 import ./draft { Draft }
-import ./round { Round }
+import ./flight { Flight, is_caught_alike }
+import ./round { Order, Round }
+import ./shift { Shift }
 
 // Only a challenge can go in a link or among the shared rounds.
 pub type Challenge { pub readonly draft: Draft }
@@ -24,6 +26,64 @@ pub fn Challenge.fragment(self) -> Text { seal(json.encode(@draft)) }
 
 pub fn Challenge.from_fragment(fragment: Str) -> Challenge? {
   Challenge.of(try json.try_decode<Draft>(try unseal(fragment)))
+}
+
+// A link opens as the very challenge that it was written from.
+pub proof fn link_reads_back(challenge: Challenge) {
+  claim identical(Challenge.from_fragment(challenge.fragment()), some(challenge))
+}
+
+// The friend's round is the one that the maker tried, but for its hints and its words.
+pub proof fn is_as_tried(challenge: Challenge) {
+  spec shared = challenge.round()
+  spec tried = challenge.draft.trial()
+  claim shared.title == tried.title and identical(shared.fixtures, tried.fixtures)
+  claim shared.orders.size == tried.orders.size
+  claim every lunch in 0..shared.orders.size {
+    identical(Order { ..shared.orders[lunch], solution: none }, tried.orders[lunch])
+  }
+}
+
+// In the friend's round, each lunch has a hint, and that throw delivers it.
+pub proof fn hint_delivers(challenge: Challenge, lunch: Int) {
+  spec round = challenge.round()
+
+  require 0 <= lunch < round.orders.size
+
+  claim is_solved(round, lunch)
+
+  is_as_tried(challenge)
+  spec tried = challenge.draft.trial()
+  prove challenge.draft.is_ticked(lunch)
+  if challenge.draft.throws[lunch] is some(aim) {
+    prove round.orders[lunch].solution == aim
+    prove identical(round.solids(), tried.solids())
+    is_caught_alike(
+      Flight(round, round.orders[lunch], aim),
+      Flight(tried, tried.orders[lunch], aim),
+    )
+  }
+}
+
+spec fn is_solved(round: Round, lunch: Int) -> Bool {
+  round.orders[lunch].solution is some(aim) and Flight(round, round.orders[lunch], aim).is_caught()
+}
+
+// So the round can be finished, by making those throws in turn. The page has no need to call this.
+pub fn Challenge.follow_hints(self) -> Shift {
+  claim result.is_complete() and identical(result.round, @round())
+
+  round = @round()
+  var shift = Shift(round)
+  for lunch, order in round.orders {
+    invariant identical(shift.round, round) and shift.in_air is none
+    invariant every earlier in 0..lunch { shift.is_delivered(earlier) }
+
+    proof hint_delivers(self, lunch)
+    if order.solution is some(aim) and shift.throw(lunch, aim) { shift.land() }
+  }
+
+  shift
 }
 
 const prefix = "round="

@@ -9,6 +9,7 @@ const picnic_draft = Draft { design: picnic, throws: picnic_throws }
 fn picnic_challenge() -> Challenge { Challenge.of(picnic_draft) else panic("the picnic is ready") }
 
 expect Challenge.of(first_draft) is none
+expect picnic_challenge().follow_hints().stars() == 3
 
 test "a link carries any title exactly, in characters that need no escape" (title: Text) {
   draft = Draft { ..picnic_draft, design: Design { ..picnic, title } }

@@ -21,8 +21,7 @@ pub fn faults_of(design: Design) -> List<Fault> {
   claim result.is_empty() == (1 <= design.title.char_count() <= 40 and has_room(design.round([])))
 
   round = design.round([])
-  var found = crowding(round.residents())
-  for resident in round.residents() { found += blocking(resident, round.fixtures) }
+  var found = crowding(round.residents()) + blocking(round.residents(), round.fixtures)
   if round.orders.any(order => order.lamp is some(lamp) and is_too_near(lamp)) {
     found.push(:lamp_too_near)
   }
@@ -32,41 +31,64 @@ pub fn faults_of(design: Design) -> List<Fault> {
 }
 
 spec fn has_room(round: Round) -> Bool {
-  every one in round.residents() {
-    every other in round.residents() {
-      if Int(one.person) < Int(other.person) {
-        one.hands(:inside, 0.0).distance_to(other.hands(:inside, 0.0)) >= 3.0 - 1e-9
-      }
-    }
-      and every fixture in round.fixtures {
-        every solid in fixture.solids() { solid.clearance(one.hands(:inside, 0.0)) >= 0.75 - 1e-9 }
-      }
-  }
+  every one in round.residents() { is_apart_from(one, round.residents()) }
+    and every one in round.residents() { is_clear_of(one, round.fixtures) }
     and every order in round.orders {
       if order.lamp is some(lamp) { thrower.hands(:inside, 0.0).distance_to(lamp) > 6.0 + 1e-9 }
     }
 }
 
+// Each pair is measured once, from the one who comes first.
+spec fn is_apart_from(one: Resident, others: [Resident]) -> Bool {
+  every other in others {
+    if Int(one.person) < Int(other.person) {
+      one.hands(:inside, 0.0).distance_to(other.hands(:inside, 0.0)) >= 3.0 - 1e-9
+    }
+  }
+}
+
+spec fn is_clear_of(one: Resident, fixtures: [Fixture]) -> Bool {
+  every fixture in fixtures {
+    every solid in fixture.solids() { solid.clearance(one.hands(:inside, 0.0)) >= 0.75 - 1e-9 }
+  }
+}
+
 fn hands_of(resident: Resident) -> Vector { resident.hands(:inside, 0.0) }
 
 fn crowding(residents: [Resident]) -> List<Fault> {
+  claim result.is_empty() == every one in residents { is_apart_from(one, residents) }
+
   var found = List<Fault>()
-  for one in residents {
-    for other in residents {
-      is_apart = hands_of(one).distance_to(hands_of(other)) >= room_from_people - hair
-      if Int(one.person) < Int(other.person) and not is_apart {
-        found.push(:crowded(other.person, one.person))
-      }
-    }
+  for done, one in residents {
+    invariant found.is_empty()
+      == every earlier in residents[..done] { is_apart_from(earlier, residents) }
+
+    found += residents
+      .filter(other => Int(one.person) < Int(other.person) and not are_apart(one, other))
+      .map(other => Fault.crowded(other.person, one.person))
   }
 
   found
 }
 
-fn blocking(resident: Resident, fixtures: [Fixture]) -> List<Fault> {
-  fixtures
-    .filter(fixture => not is_clear(hands_of(resident), fixture))
-    .map(fixture => Fault.blocked(resident.person, fixture))
+fn are_apart(one: Resident, other: Resident) -> Bool {
+  hands_of(one).distance_to(hands_of(other)) >= room_from_people - hair
+}
+
+fn blocking(residents: [Resident], fixtures: [Fixture]) -> List<Fault> {
+  claim result.is_empty() == every one in residents { is_clear_of(one, fixtures) }
+
+  var found = List<Fault>()
+  for done, one in residents {
+    invariant found.is_empty()
+      == every earlier in residents[..done] { is_clear_of(earlier, fixtures) }
+
+    found += fixtures
+      .filter(fixture => not is_clear(hands_of(one), fixture))
+      .map(fixture => Fault.blocked(one.person, fixture))
+  }
+
+  found
 }
 
 fn is_clear(hands: Vector, fixture: Fixture) -> Bool {

@@ -72,6 +72,22 @@ pub proof fn too_fast_is_over_her_limit(flight: Flight, contact: Contact) {
   }
 }
 
+// Whether a parcel is caught depends only on its line, the obstacles, its owner and its lamp.
+pub proof fn is_caught_alike(one: Flight, other: Flight) {
+  require identical(one.course.line, other.course.line)
+  require identical(one.course.solids, other.course.solids)
+  require identical(one.course.order.recipient, other.course.order.recipient)
+  require identical(one.course.order.lamp, other.course.order.lamp)
+
+  claim one.is_caught() == other.is_caught()
+
+  prove every tick in 0..=last_tick { one.course.is_warm(tick) == other.course.is_warm(tick) }
+  prove every tick in 0..=last_tick {
+    one.course.is_catchable(tick) == other.course.is_catchable(tick)
+      and (one.course.obstacle(tick) is none) == (other.course.obstacle(tick) is none)
+  }
+}
+
 pub fn Flight.is_caught(self) -> Bool { @ending == :caught }
 
 pub fn Flight.duration(self) -> F64 { seconds_at(@end) }

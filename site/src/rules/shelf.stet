@@ -65,6 +65,20 @@ pub fn Shelf.resume(self, design: Design) -> Shift? {
   go_from(design.round(kept.hints), kept.go)
 }
 
+// Coming back to a shared round finds the very go that was left, as it does for one of the twelve.
+pub proof fn comes_back(shelf: Shelf, design: Design, shift: Shift) {
+  require shelf.rounds.get(design) is some(kept)
+    and identical(shift.round, design.round(kept.hints))
+
+  spec left = if shift.settled().is_complete() { Shift(shift.round) } else { shift.settled() }
+  claim identical(after_keeping(shelf, shift).resume(design), some(left))
+}
+
+fn after_keeping(take shelf: Shelf, shift: Shift) -> Shelf {
+  shelf.keep(shift)
+  shelf
+}
+
 data UnreadKept { hints: List<Aim?>, stars: Stars, go: json.RawJson }
 UnreadKept is Json
 
