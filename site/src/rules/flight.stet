@@ -82,10 +82,6 @@ pub proof fn is_caught_alike(one: Flight, other: Flight) {
   claim one.is_caught() == other.is_caught()
 
   prove every tick in 0..=last_tick { one.course.is_warm(tick) == other.course.is_warm(tick) }
-  prove every tick in 0..=last_tick {
-    one.course.is_catchable(tick) == other.course.is_catchable(tick)
-      and (one.course.obstacle(tick) is none) == (other.course.obstacle(tick) is none)
-  }
 }
 
 pub fn Flight.is_caught(self) -> Bool { @ending == :caught }
