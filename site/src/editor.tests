@@ -152,3 +152,11 @@ test "no part of a full draft overlaps another or runs off the side, on any scre
     }
   }
 }
+
+test "random clicking in a full draft breaks nothing" {
+  set_time_limit(5m)
+  tab = open_draft()
+  fill_draft(tab)
+  tab.set_frame_rate(2)
+  tab.run_random_steps(80)
+}

@@ -172,19 +172,18 @@ fn honeycomb(radius: F64, place: Vector) -> List<Vector> {
   spots
 }
 
-// `width` is the picture's, in CSS pixels. Numbers that can't all fit in a tiny one shrink.
-pub fn draw_markers(pen: Pen, camera: Camera, flight: Flight, width: F64) {
-  var radius = badge_radius(width)
+// The markers and their radius, which is less than `wanted` only if they couldn't all fit.
+fn fit_markers(camera: Camera, flight: Flight, wanted: F64) -> (List<Marker>, F64) {
+  var radius = wanted
   loop {
-    if lay_out_markers(camera, flight, radius) is some(markers) {
-      return draw_laid_out(pen, markers, radius)
-    }
-
+    if lay_out_markers(camera, flight, radius) is some(markers) { return (markers, radius) }
     radius *= 0.95
   }
 }
 
-fn draw_laid_out(pen: Pen, markers: [Marker], radius: F64) {
+// `width` is the picture's, in CSS pixels.
+pub fn draw_markers(pen: Pen, camera: Camera, flight: Flight, width: F64) {
+  (markers, radius) = fit_markers(camera, flight, badge_radius(width))
   growth = radius / usual_radius
 
   // The stems go first, so that none crosses a number.

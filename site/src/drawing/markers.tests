@@ -255,6 +255,15 @@ test "twelve numbers are packed into a small picture, and stay put as the flight
   }
 }
 
+test "numbers that are too large for the picture shrink, and none is left out" {
+  round = queue.round([])
+  flight = Flight(round, round.orders[0], skim)
+  camera = Camera { viewpoint: :outside, phase: 0.0, seconds: 20.0 }
+  (markers, radius) = fit_markers(camera, flight, 8.0)
+  expect markers.size == 10 and largest_radius < radius < 8.0
+  expect fit_markers(camera, flight, largest_radius).1 == largest_radius
+}
+
 fn throw_past_queue(width: Int, height: Int) -> BrowserTab {
   tab = open_draft()
   store_draft(tab, Draft { design: queue, throws: [none, none, none, none] })
