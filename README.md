@@ -7,7 +7,7 @@ rounds take you past trees, spokes and the hub, and the last four ask for a loop
 Pick a lunch, drag in the inside view or use the sliders, and press **Throw**. The arrow keys aim and
 T throws. The replay bar skips, replays, scrubs and slows a flight. After each miss the
 dotted preview reaches further, and after three there's a hint. Stars and half-done rounds are
-kept in your browser.
+kept in your browser. You can also make a round of your own, and send it to a friend as a link.
 
     stet run --watch    # serves it at http://127.0.0.1:8080
     stet prove          # proves the claims
@@ -30,8 +30,8 @@ A lunch is delivered once in each go at a round, and each round keeps its unfini
 - **Start over** drops this round's unfinished go, and no other. It asks first if a lunch has been
   delivered. It's disabled before the first throw and while a parcel is in the air, and once the round is
   done, **Play it again** takes its place.
-- A reload opens the round that the tab was in, if its go has a throw and is unfinished. Otherwise it
-  opens the first round that has no stars, or else round 1, and so does a new tab.
+- A reload opens the round that the tab was in, shared or not, if its go has a throw and is unfinished.
+  Otherwise it opens the first of the twelve that has no stars, or else round 1, and so does a new tab.
 - **Two tabs don't follow each other's throws.** Where both play one round, the go that changed last is
   kept, and the other tab's throws in it are lost. Neither loses stars, or a go at another round.
 - A saved go that can't be read starts afresh, and costs no stars. If the browser won't save, the page says
@@ -48,7 +48,8 @@ view, and drag it or set its figures. Places are in whole degrees, and other fig
   lunch has your usual place and limit, and a heat lamp 2.0 to 10.0 m up.
 - There are up to six trees and spokes. A crown's middle is 1.0 to 4.0 m up, and its radius is 0.5 to 2.0 m.
   A spoke's opening is at least 2.0 m long, between 0.4 and 11.0 m up, so one end pushes the other along.
-- A figure that's typed outside its range becomes the nearest one that's allowed.
+- A typed figure counts at Enter, or on leaving its field. One that's out of range becomes the nearest
+  that's allowed. Dragging moves a thing round the ring, and raises or lowers a lamp, a crown or a tower.
 - Everyone's hands are at least 3 m from anyone else's, and 0.75 m from any tree, spoke or tower. The lamp
   is more than 6 m from yours. While things clash, or the title won't do, the page says so, and the draft
   can't be tried or shared. Obstacles may overlap each other and the lamp.
@@ -79,9 +80,9 @@ speeds and the obstacles' shapes as given, and figures such as the 1.4 m and the
 says what reaches the screen.
 
 Those formulas and figures are only tested, but on every throw that a player can make: all 27,331 aims, with each
-lunch of each round. A separate model stays inside the station, adds up centrifugal and Coriolis forces,
-and has its own shapes and figures. It has to give the same whole list of contacts, to the hundredth of a
-second.
+lunch of the twelve rounds, and on a sample of throws in generated homemade rounds. A separate model stays
+inside the station, adds up centrifugal and Coriolis forces, and has its own shapes and figures. It has to
+give the same whole list of contacts, to the hundredth of a second.
 
 **A neighbor catches a parcel only if it comes within reach slowly enough relative to her.**
 
@@ -117,17 +118,50 @@ with no view in mind, and one function draws both pictures from that record.
   its one ending, which is last. It's in order of time, and each pass gives the true reason why it wasn't
   a catch.
 - Proved: the speed recorded for "Too fast" is the slowest of that pass, once the lunch is warm. It's
-  over her limit, given that nobody is in a round twice, which is tested.
+  over her limit, given that nobody is in a round twice, which is tested for the twelve and checked
+  whenever a homemade round is changed or read.
 - Proved: playback has always reached just the contacts up to its time, and at the end all of them.
 - Proved: from either viewpoint, the marks that are laid out are those same contacts, numbered in order
   from 1, each where the parcel then was.
 - Checked whenever they're laid out: each number is wholly inside its picture, and covers no other number
   and no contact's place. It's proved that a layout which fails this is never returned, and only tested
-  that there's always room: for every throw, at the largest size, the smallest and a small phone's.
+  that there's room without shrinking them: for every throw in the twelve, at the largest size, the
+  smallest and a small phone's, and for slow throws in random homemade rounds, down to 146 pixels.
+  The most contacts that a search has found in one flight is twelve.
 - Only tested: that both lists put the contacts into the right words, and that both pictures paint the
   trail and the marks. Tests read the digits back from both on sixteen sizes of screen, and check that
-  each is at least eight CSS pixels high and has a stem to its place. They need the system's font
-  to be DejaVu Sans: with Liberation Sans they take a 3 for a 0, and fail.
+  each is at least eight CSS pixels high and has a stem to its place. They read a flight's ten numbers
+  on three of those screens. They need the system's font to be DejaVu Sans: with Liberation Sans they
+  take a 3 for a 0, and fail.
+
+**Every round that can be shared, or opened from a link, can be finished.**
+
+- Proved: a lunch is ticked exactly when its remembered throw is caught in the draft as it stands. A throw
+  replaces the remembered one exactly when it delivers that lunch.
+- Proved: a draft is free of faults exactly when its title has 1 to 40 characters, and hands, fixtures and
+  the lamp keep their distances, give or take a nanometer for rounding.
+- Proved: a link is written, read or added to the shared rounds only for a draft with no faults and every
+  lunch ticked. Each hint of that round delivers its lunch, and throwing them in turn finishes it.
+- Checked whenever a draft or a link is read: each figure's range, and the counts of lunches and things.
+- Only tested: that the buttons are enabled when they should be, which clash the page names, and that a
+  damaged link is refused. A link has a checksum, and tests cut one short, and change or drop a letter, at
+  every position.
+
+**My friend gets exactly the round that I made.**
+
+- Proved: a link's text reads back as the very draft that it was written from. That round has the same
+  title, lunches, people, lamp and obstacles as the one that its maker tried.
+- Only tested: that the same throw then has the same list of contacts, that figures and drags go into the
+  draft and come out in meters as they should, and that the link survives the clipboard and the address bar.
+
+**Making, opening, playing or removing a round never changes another round's stars or go.**
+
+- Proved: the twelve's stars and goes are recorded by one function, which is never given a homemade round.
+- Proved: adding, playing or removing a shared round changes no other. Adding one that's there changes
+  nothing, its stars are the best that it has earned, and its go comes back as it was left.
+- Only tested: that the page uses these rules as it should, and that the shared rounds are saved and read
+  back. Two tabs make, open, play and remove rounds that have the twelve's titles, at random, and have to
+  agree with the plain account.
 
 It's also tested that every lunch can be delivered, by playing the whole game, that a verdict says how
 near a miss came, that each miss lengthens the preview, and that a catch throws confetti. On sixteen sizes
@@ -158,22 +192,28 @@ browser's speaker. None hears the other contacts' notes, or what the browser mak
 - Three stars take at most three throws a lunch, and two take at most six. Every round is open from the
   start. Only a round's best stars are kept, and they never go down.
 - The preview starts as a sixth of the flight, or 0.8 s if that's more, and five misses show all of it.
-- Once every round has stars, finishing any round shows the ending.
+- Once all twelve rounds have stars, finishing any of them shows the ending.
 - On an upright phone, the two views share one list of contacts. Both still number them. Where contacts
-  happen close together, their numbers stand in a row, or swing to the side.
+  happen close together, their numbers stand in a row, or swing to the side. If that leaves one without
+  room, they're all packed closely, each as near to its contact as it can be.
 - The numbers don't shrink with a small picture, so their digits stay at least eight CSS pixels high.
-  They give way only in a picture under 120 pixels wide, where four of them wouldn't fit.
+  They give way only in a picture under 120 pixels wide, where four of them wouldn't fit, or if a
+  flight's numbers can't all be packed in, which no test has seen in one of 146 pixels or more.
 - With reduced motion, the station turns only during a flight, and there's no confetti.
 
 ## The code
 
 - site/src/rules/ has the physics, the rounds and the claims, with no vars or views. Start with line.stet,
   flight.stet, shift.stet and goes.stet. listing.stet says what a list of contacts has to hold, and
-  model.tests is the separate model.
+  model.tests is the separate model. For homemade rounds, read design.stet, draft.stet, challenge.stet and
+  shelf.stet. A link holds a `Draft` as JSON, so links that have been sent depend on that type's shape.
 - site/src/drawing/ paints a `Scene` on a 2D canvas, from either viewpoint.
-- site/src/game.stet has the state of play. The files beside it have the views, words, keys and sounds.
+- site/src/game.stet has the state of play, and workshop.stet has the draft. The files beside them have
+  the views, words, keys and sounds.
 
-The page uses Stet's look, icons, dialog, shortcuts and tooltips. It leaves out tabs, since their arrow
-keys would leave a round where here they aim; extra/data_table, since the contacts are a short list
-that mustn't be sorted; extra/zoomable, since dragging the picture aims; and toasts, since a verdict has
-to stay while the next throw is lined up.
+The page uses Stet's look, icons, dialog, shortcuts and tooltips, and a toast for a link that's refused.
+It leaves out tabs, since their arrow keys would leave a round where here they aim; extra/data_table,
+since the contacts are a short list that mustn't be sorted; extra/zoomable and extra/gestures, since
+dragging aims or moves one thing, and never the picture; and widgets/range_slider, since a spoke's opening
+is typed, and has a least length. A verdict isn't a toast, since it has to stay while the next throw is
+lined up.
