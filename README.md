@@ -156,7 +156,8 @@ with no view in mind, and one function draws both pictures from that record.
 
 **Making, opening, playing or removing a round never changes another round's stars or go.**
 
-- Proved: the twelve's stars and goes are recorded by one function, which is never given a homemade round.
+- Proved: the two methods that record the twelve's stars and goes are called from one function alone, and
+  that is never given a homemade round. That nothing else writes to them is only tested.
 - Proved: adding, playing or removing a shared round changes no other. Adding one that's there changes
   nothing, its stars are the best that it has earned, and its go comes back as it was left.
 - Only tested: that the page uses these rules as it should, and that the shared rounds are saved and read

@@ -65,6 +65,7 @@ pub fn from_tenths(tenths: Int) -> F64 { F64(tenths) / 10.0 }
 
 // `solutions` has a throw for each lunch that's to have a hint.
 pub fn Design.round(self, solutions: [Aim?]) -> Round {
+  claim result.origin == :shared(self)
   claim result.title == @title and result.orders.size == @lunches.size
 
   Round {

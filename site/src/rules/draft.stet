@@ -30,6 +30,8 @@ pub const first_draft = Draft {
 
 // The round as its maker tries it, with the whole flight previewed and no hints.
 pub fn Draft.trial(self) -> Round {
+  claim result.origin == :draft
+
   Round {
     ..@design.round([]),
     origin: :draft,
