@@ -62,7 +62,7 @@ test "the page says which things clash" {
   set_time_limit(3m)
   tab = open_draft()
   set_place(tab, 13)
-  expect faults(tab) == ["Mina clashes with you. Hands have to be 3 m apart."]
+  expect faults(tab) == ["Mina clashes with you. Hands have to be 3 meters apart."]
   set_place(tab, 14)
   expect faults(tab).is_empty()
 
@@ -72,7 +72,7 @@ test "the page says which things clash" {
   set_figure(tab, "Open to", "11.0")
   set_place(tab, 50)
   expect faults(tab)
-    == ["Mina clashes with the spoke at 50° right. Hands have to be 0.75 m clear of it."]
+    == ["Mina clashes with the spoke at 50° right. Hands have to be 0.75 meters clear of it."]
   set_place(tab, 51)
   expect faults(tab).is_empty()
 
@@ -80,7 +80,8 @@ test "the page says which things clash" {
   tab.type("Owner", "You")
   set_figure(tab, "Lamp place", "0")
   set_figure(tab, "Lamp height", "7.5")
-  expect faults(tab) == ["The lamp clashes with you. It has to be more than 6 m from your hands."]
+  expect faults(tab)
+    == ["The lamp clashes with you. It has to be more than 6 meters from your hands."]
   set_figure(tab, "Lamp height", "7.6")
   expect faults(tab).is_empty()
 

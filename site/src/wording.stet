@@ -129,10 +129,9 @@ pub fn piece(part: Piece) -> Text {
 pub fn fault(found: Fault) -> Text {
   match found {
     :bad_title => "The title needs 1 to {longest_title} characters."
-    :crowded(one, other) =>
-      "{clashes(one)} with {name(other)}. Hands have to be {room_from_people.to_fixed(0)} m apart."
-    :blocked(person, fixture) => "{clashes(person)} with {fixture_name(fixture)}. Hands have to be {room_from_obstacles} m clear of it."
-    :lamp_too_near => "The lamp clashes with you. It has to be more than {room_from_lamp.to_fixed(0)} m from your hands."
+    :crowded(one, other) => "{clashes(one)} with {name(other)}. Hands have to be {room_from_people.to_fixed(0)} meters apart."
+    :blocked(person, fixture) => "{clashes(person)} with {fixture_name(fixture)}. Hands have to be {room_from_obstacles} meters clear of it."
+    :lamp_too_near => "The lamp clashes with you. It has to be more than {room_from_lamp.to_fixed(0)} meters from your hands."
   }
 }
 
