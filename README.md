@@ -57,9 +57,21 @@ view, and drag it or set its figures. Places are in whole degrees, and other fig
   The draft remembers the latest throw that delivered each lunch, even if its dish or owner changes. A
   lunch is ticked exactly when that throw would deliver it in the draft as it now stands.
 - **Share** needs every lunch ticked. It shows and copies a link that holds the round and those throws,
-  and adds the round to your shared rounds. Later changes to the draft affect neither.
+  and adds the round to your shared rounds. Later changes to the draft don't affect the link.
 - A tab that's making or trying the draft reloads to the draft. If another tab changes the draft while
   you're trying it, you go back to it.
+
+**Sharing again** replaces the version that you last shared, without asking, if the draft has exactly that
+version's title and that version is among your shared rounds. Otherwise the round is just added.
+
+- The earlier version leaves with its go and stars, and any tab that's in it goes to the twelve. The new
+  one takes its place in the order, and starts afresh. If it's already in the list, it stays where it is,
+  with its own go, stars and hints. The message then says that it replaces your earlier version.
+- Sharing an unchanged draft again leaves the list as it is.
+- The browser remembers the one version that was last shared, through reloads and between tabs. Only Share
+  changes which that is, so if you remove it and then open its link, it can still be replaced. Rounds that
+  were shared before the page kept track don't count.
+- Opening a link replaces nothing, and a link to an earlier version still opens that version.
 
 **Opening a link** adds its round to the shared rounds that the browser keeps, and chooses it. The link
 then leaves the address bar, so a reload doesn't open it again.
@@ -72,6 +84,8 @@ then leaves the address bar, so a reload doesn't open it again.
 - **Remove** asks first, and drops that round with its go and stars. Any tab that's in it goes to the twelve.
 - A link that's damaged, breaks a rule above, or has a throw that doesn't deliver, gets a message and
   changes nothing.
+- The shared rounds stay in one row with **Make a round**, which scrolls sideways if there are many. A
+  title is shortened there if need be, so that its round fits with its **Remove**.
 
 ## The rules it keeps
 
