@@ -10,7 +10,13 @@ import ./shift { Shift, Stars }
 pub data Kept { hints: List<Aim?>, stars: Stars = 0, go: List<Throw> = [] }
 
 // A round is known by its whole design, and not by its title or its maker's throws.
-pub data Shelf { rounds: Map<Design, Kept> = Map() }
+pub data Shelf {
+  rounds: Map<Design, Kept> = Map(),
+
+  // The version that was last shared from the draft, which may since have been removed.
+  last_shared: Design? = none,
+}
+
 pub Shelf is Json { is_saved = true }
 
 pub fn Shelf.add(edit self, challenge: Challenge) {
@@ -36,6 +42,22 @@ pub fn Shelf.remove(edit self, design: Design) {
   }
 
   @rounds.retain((each, _) => each != design)
+}
+
+// Adds the draft's round, and returns true if that replaces the version that was last shared.
+pub fn Shelf.share(edit self, challenge: Challenge) -> Bool {
+  design = challenge.draft.design
+  earlier = @last_shared else design
+  is_replacing = earlier != design and earlier.title == design.title and @rounds.has(earlier)
+  is_new = not @rounds.has(design)
+  @add(challenge)
+  if is_replacing {
+    // A new round is last, so swap_remove moves it into the earlier version's place.
+    if is_new { @rounds.swap_remove(earlier) } else { @remove(earlier) }
+  }
+
+  @last_shared = design
+  is_replacing
 }
 
 pub fn Shelf.stars(self, design: Design) -> Stars { @rounds.get(design)?.stars else 0 }
@@ -82,13 +104,14 @@ fn after_keeping(take shelf: Shelf, shift: Shift) -> Shelf {
 data UnreadKept { hints: List<Aim?>, stars: Stars, go: json.RawJson }
 UnreadKept is Json
 
-data UnreadShelf { rounds: List<(json.RawJson, json.RawJson)> }
+data UnreadShelf { rounds: List<(json.RawJson, json.RawJson)>, last_shared: json.RawJson? = none }
 UnreadShelf is Json
 
 // Reads each round and each go by itself, so that one that's damaged costs nothing else.
 pub fn read_shelf(text: Str) -> Shelf? {
   unread = try json.try_decode<UnreadShelf>(text)
   var shelf = Shelf {}
+  if unread.last_shared is some(raw) { shelf.last_shared = json.try_decode<Design>(raw.text()) }
   for (raw_design, raw_kept) in unread.rounds {
     design = json.try_decode<Design>(raw_design.text()) else continue
     kept = json.try_decode<UnreadKept>(raw_kept.text()) else continue

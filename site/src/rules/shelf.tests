@@ -1,5 +1,5 @@
 import ./draft { Draft, first_draft }
-import ./samples { fumble, picnic, picnic_throws }
+import ./samples { fumble, picnic, picnic_throws, soup_for }
 
 const lob = Aim { angle: 15, speed: 99 }
 const soup = first_draft.design
@@ -66,4 +66,95 @@ test "a damaged go costs no stars, and a damaged round costs no other" {
   shelf.remove(picnic)
   expect read_shelf(text.replace("zora", "nobody")) == shelf
   expect read_shelf("nonsense") is none
+}
+
+// The lob delivers the soup at any of these limits.
+fn version(limit: Int, title: Str = "My round") -> Design {
+  Design { title, lunches: [soup_for(:mina, 45, limit: limit)] }
+}
+
+fn Shelf.share_soup(edit self, design: Design) -> Bool { @share(challenge_of(design, [lob])) }
+
+test "a new version takes the earlier one's place, and none of its stars, go or hints" {
+  var shelf = Shelf {}
+  expect not shelf.share_soup(soup)
+  shelf.add(challenge_of(picnic, picnic_throws))
+  shelf.add(challenge_of(retitled, [lob]))
+  shelf.play(soup, [lob])
+  shelf.play(soup, [fumble])
+  expect shelf.share(challenge_of(version(110), [lob.nudged(1, 0)]))
+  expect shelf.rounds.keys() == [version(110), picnic, retitled]
+  expect shelf.rounds.get(version(110)) == Kept { hints: [lob.nudged(1, 0)] }
+}
+
+test "a version that's already there keeps its place and stars, and the earlier one just leaves" {
+  var shelf = Shelf {}
+  expect not shelf.share_soup(version(110))
+  for design in [version(130), soup, retitled] { shelf.add(challenge_of(design, [lob])) }
+  shelf.play(soup, [lob])
+  expect shelf.share_soup(soup)
+  expect shelf.rounds.keys() == [version(130), soup, retitled] and shelf.stars(soup) == 3
+}
+
+test "only the very same title replaces a version" {
+  var shelf = Shelf {}
+  other = version(110, title: each("my round", "My round ", "My  round", "My roun"))
+  expect not shelf.share_soup(soup) and not shelf.share_soup(other)
+  expect shelf.rounds.keys() == [soup, other]
+}
+
+test "a version that's removed, and then opened from its link, is still the one last shared" {
+  var shelf = Shelf {}
+  expect not shelf.share_soup(soup)
+  shelf.remove(soup)
+  shelf.add(challenge_of(soup, [lob]))
+  expect shelf.share_soup(version(110)) and shelf.rounds.keys() == [version(110)]
+}
+
+test "the version last shared is read back, and if it's damaged that costs no round" {
+  var shelf = three_rounds()
+  expect not shelf.share_soup(soup)
+  text = json.encode(shelf)
+  expect read_shelf(text) == shelf and shelf.last_shared == soup
+  expect read_shelf(text.replace(`"last_shared":{"title"`, `"last_shared":{"tilte"`))
+    == three_rounds()
+}
+
+type Step = share | open | remove
+type Version = Int where 0 <= it < 6
+
+// The account numbers the versions. The even ones have one title, and the odd ones another.
+test "sharing, opening and removing in any order agrees with a plain list" (
+  steps: List<(Step, Version)>,
+) {
+  designs = List.filled_by(6, number => version(100 + number, title: "Title {number % 2}"))
+  var shelf = Shelf {}, listed = List<Int>(), last: Int? = none
+  for (step, number) in steps {
+    match step {
+      :share => {
+        var is_replaced = false
+        if last is some(earlier) and earlier % 2 == number % 2 and earlier != number {
+          if listed.find(earlier) is some(place) {
+            if listed.has(number) { _ = listed.remove(place) } else { listed[place] = number }
+            is_replaced = true
+          }
+        }
+
+        if not listed.has(number) { listed.push(number) }
+        last = number
+        expect shelf.share_soup(designs[number]) == is_replaced
+      }
+      :open => {
+        if not listed.has(number) { listed.push(number) }
+        shelf.add(challenge_of(designs[number], [lob]))
+      }
+      :remove => {
+        listed.retain(other => other != number)
+        shelf.remove(designs[number])
+      }
+    }
+
+    shelf = read_shelf(json.encode(shelf)) else panic("a saved shelf reads back")
+    expect shelf.rounds.keys() == listed.map(at => designs[at])
+  }
 }
