@@ -168,6 +168,9 @@ pub fn choose_round(index: Int) {
 
 pub fn shelve(challenge: Challenge) { @shelf.change(it => it.add(challenge)) }
 
+// Returns true if it replaces the version that was last shared.
+pub fn shelve_own(challenge: Challenge) -> Bool { @shelf.change(it => it.share(challenge)) }
+
 pub fn choose_shared(design: Design) {
   if @shift.round.origin != :shared(design) and @shelf.value.resume(design) is some(go) {
     take_up(go)

@@ -161,12 +161,14 @@ pub fn make_picnic(tab: BrowserTab) {
   set_figure(tab, "Crown radius", "1.0")
 }
 
+pub const added = "It's been copied, and added to your shared rounds."
+pub const replaced = "It's been copied, and replaces your earlier version."
+
 // Presses Share, and gives the address of the link that's shown and copied.
-pub fn get_link(tab: BrowserTab) -> Text {
+pub fn get_link(tab: BrowserTab, message: Str = added) -> Text {
   tab.click("Share")
   link = tab.value("Link")
-  expect tab.copied() == link
-    and tab.is_visible("It's been copied, and added to your shared rounds.")
+  expect tab.copied() == link and tab.texts(css(".link-dialog [role=status]")) == [message]
   tab.click("Done")
   (site, fragment) = link.cut('#')
   expect site.starts_with("http") and site.ends_with("/")

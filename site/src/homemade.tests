@@ -1,7 +1,7 @@
 import test_tabs { BrowserTab, css }
 import ./helpers {
-  expect_round, get_link, link_to, open_at, open_draft, screens, set_figure, set_place, shelf_of,
-  throw_at_once,
+  expect_round, get_link, link_to, open_at, open_draft, replaced, screens, set_figure, set_place,
+  shelf_of, throw_at_once,
 }
 import ./rules/aim { Aim }
 import ./rules/draft { first_draft }
@@ -20,7 +20,7 @@ fn share_two_next_doors() -> (Text, Text) {
   set_figure(maker, "Limit", "13.0")
   maker.click("Try it")
   throw_at_once(maker, 0, 112)
-  (first, get_link(maker))
+  (first, get_link(maker, message: replaced))
 }
 
 fn remove(tab: BrowserTab, round: Str, answer: Str = "Remove") {

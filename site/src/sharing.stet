@@ -9,6 +9,9 @@ import ./workshop
 var link: Text? = none
 var is_copied: Bool? = none
 
+// Whether that link's round replaced an earlier version.
+var has_replaced = false
+
 pub view ShareButton() {
   live is_ready = workshop.faults.is_empty() and game.ticks.all(is_ticked => is_ticked)
 
@@ -17,7 +20,7 @@ pub view ShareButton() {
 
 fn share() {
   challenge = Challenge.of(workshop.draft) else return
-  game.shelve(challenge)
+  @has_replaced = game.shelve_own(challenge)
   @link = "{window.origin}/#{challenge.fragment()}"
   copy_link()
 }
@@ -37,6 +40,7 @@ pub view LinkDialog() {
       <label>"Link" <textarea readonly rows="4" value={link}></textarea></label>
       <p role="status">
         match @is_copied {
+          some(true) if @has_replaced => "It's been copied, and replaces your earlier version."
           some(true) => "It's been copied, and added to your shared rounds."
           some(false) => "This browser wouldn't copy it, so select it and copy it yourself."
           none => "Copying…"
