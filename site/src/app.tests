@@ -62,3 +62,9 @@ test "the help covers the dotted arc, and making, sharing and removing a round" 
     expect tab.has_text(css(".help"), words)
   }
 }
+
+test "the help says that sharing again replaces the earlier version" {
+  tab = open_tab("/")
+  tab.click("How to play")
+  expect tab.has_text(css(".help"), "Sharing again replaces the version that you last shared")
+}

@@ -34,6 +34,11 @@ pub view Help(on.close) {
       "“Try it” plays the draft. Each lunch that you deliver is ticked, for as long as that throw "
       "would still deliver it. Once they're all ticked, “Share” gives you a link to send."
     </p>
+    <p>
+      "Sharing again replaces the version that you last shared, along with its go and stars, if the "
+      "title is exactly the same. To keep both, change the title first. A link that you've sent "
+      "still opens the version that it was made from."
+    </p>
     <h3>"Shared rounds"</h3>
     <p>
       "Opening a link adds its round to the row under the twelve. It keeps its own go and stars, "
