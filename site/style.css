@@ -65,9 +65,10 @@ html, body { background: var(--night) }
 }
 
 .shelf { display: flex; flex-wrap: nowrap; gap: 10px; min-width: 0; margin: -3px; padding: 3px; overflow-x: auto; outline: none; list-style: none; scrollbar-width: thin }
-.shelf li { display: flex; flex: none; align-items: center; margin: 0 }
-.shelf .ghost { color: var(--faint) }
-.shelf bdi { max-width: min(24em, 100vw - 170px); overflow: hidden; text-overflow: ellipsis }
+.shelf li { display: flex; flex: none; align-items: center; max-width: 100%; margin: 0 }
+.shelf .plain { flex: initial; min-width: 0 }
+.shelf .ghost { flex: none; color: var(--faint) }
+.shelf bdi { max-width: 24em; overflow: hidden; text-overflow: ellipsis }
 
 .rounds button:hover, .homemade .plain:hover { background: var(--panel) }
 .rounds [aria-current="step"], .homemade .plain[aria-current="step"] { border-color: var(--gold); background: var(--panel); color: var(--ink) }
@@ -343,7 +344,13 @@ main {
       / minmax(0, 1fr) minmax(0, 1fr);
   }
 
-  .homemade { flex-wrap: wrap; gap: 4px 12px; margin: -4px 0 6px; font-size: 0.8rem }
+  .homemade { gap: 8px; margin: -4px 0 6px; font-size: 0.8rem }
+  .shelf { gap: 4px }
+  .shelf .ghost { padding-inline: 6px }
+
+  /* A phone shows no scroll bar, so the edge of the next round has to show that there are more. */
+  .shelf li:not(:only-child) { max-width: calc(100% - 16px) }
+
   .contents .orders { grid-template-columns: repeat(2, minmax(0, 1fr)) }
   .inspector { padding: 6px 8px 8px }
   .fields { grid-template-columns: repeat(auto-fill, minmax(112px, 1fr)); gap: 4px 6px; font-size: 0.8rem }

@@ -99,5 +99,43 @@ test "many shared rounds with the widest titles fit every screen, with the chose
     tab.resize(width, height)
     expect not tab.overflows_horizontally(css("html, h2"))
     expect tab.bounding_box(css(".shelf")).height < 60.0
+    tab.click("Shared round 1: {"W".repeat(39)}0")
+    expect_beside_make_a_round(tab, F64(width))
+    tab.click("Shared round 8: {"W".repeat(39)}7")
+    expect_beside_make_a_round(tab, F64(width))
   }
+}
+
+// The chosen round and its Remove are wholly in sight, and level with Make a round.
+fn expect_beside_make_a_round(tab: BrowserTab, width: F64) {
+  make = tab.bounding_box("Make a round")
+  boxes = tab.bounding_boxes(css(".shelf li:has([aria-current=step]) button"))
+  expect boxes.size == 2
+  for box in boxes {
+    expect make.x + make.width <= box.x and box.x + box.width <= width
+    expect (box.y + box.height / 2.0 - (make.y + make.height / 2.0)).abs() < 1.0
+  }
+}
+
+test "on a phone, a link with a long title opens in one row, with all of Throw on the screen" {
+  set_time_limit(3m)
+  title = "Zoë's picnic & pie #2"
+  maker = open_draft()
+  maker.type("Title", title)
+  maker.click("Try it")
+  throw_at_once(maker, 15, 99)
+
+  friend = open_at("/", browser: "friend")
+  friend.resize(390, 800)
+  for link in [get_link(maker), link_to(picnic, picnic_throws)] {
+    friend.visit(link)
+    expect_beside_make_a_round(friend, 390.0)
+    expect friend.texts(css("h2")) == [title] and not friend.overflows_horizontally(css("html, h2"))
+    button = friend.bounding_box(css("#throw"))
+    expect friend.bounding_box(css("h1")).y >= 0.0 and button.y + button.height <= 800.0
+  }
+
+  // The row shows that there's another round before the chosen one.
+  first = friend.bounding_box("Remove shared round 1: {title}")
+  expect first.x + first.width >= friend.bounding_box(css(".shelf")).x + 10.0
 }
