@@ -21,6 +21,7 @@ pub Shelf is Json { is_saved = true }
 
 pub fn Shelf.add(edit self, challenge: Challenge) {
   spec design = challenge.draft.design
+  claim @last_shared == old @last_shared
   claim if old @rounds.has(design) {
     identical(self, old self)
   } else {
@@ -37,6 +38,7 @@ pub fn Shelf.add(edit self, challenge: Challenge) {
 
 pub fn Shelf.remove(edit self, design: Design) {
   claim not @rounds.has(design)
+  claim @last_shared == old @last_shared
   claim every other: Design {
     if other != design { @rounds.get(other) == old @rounds.get(other) }
   }
@@ -46,6 +48,37 @@ pub fn Shelf.remove(edit self, design: Design) {
 
 // Adds the draft's round, and returns true if that replaces the version that was last shared.
 pub fn Shelf.share(edit self, challenge: Challenge) -> Bool {
+  spec shared = challenge.draft.design
+  spec last = old @last_shared
+  spec before = old @rounds.keys()
+  claim @last_shared == shared
+  claim result
+    == (last is some(version)
+      and version != shared
+      and version.title == shared.title
+      and old @rounds.has(version))
+
+  // The round is listed exactly once. It starts afresh, unless it was already there.
+  claim @rounds.keys().count(each => each == shared) == 1
+  claim @rounds.get(shared)
+    == ((old @rounds.get(shared)) else Kept { hints: challenge.draft.throws, stars: 0, go: [] })
+
+  // No round is lost or changed, but for a version that's replaced.
+  claim every other: Design {
+    if result and last == other {
+      not @rounds.has(other)
+    } else if other != shared {
+      @rounds.get(other) == old @rounds.get(other)
+    }
+  }
+
+  claim @rounds.keys() == match (result, old @rounds.has(shared)) {
+    (true, false) => before.map(each => if last == each { shared } else { each })
+    (true, true) => before.filter(each => last != each)
+    (false, false) => before + [shared]
+    (false, true) => before
+  }
+
   design = challenge.draft.design
   earlier = @last_shared else design
   is_replacing = earlier != design and earlier.title == design.title and @rounds.has(earlier)
@@ -65,6 +98,7 @@ pub fn Shelf.stars(self, design: Design) -> Stars { @rounds.get(design)?.stars e
 // As with one of the twelve, a parcel that's in the air counts as landed, and a finished go leaves
 // only its stars. A round that has been removed isn't brought back.
 pub fn Shelf.keep(edit self, shift: Shift) {
+  claim @last_shared == old @last_shared
   claim every design: Design {
     if shift.round.origin == :shared(design) and old @rounds.has(design) {
       @stars(design) == max(old @stars(design), shift.settled().stars())
