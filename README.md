@@ -168,7 +168,25 @@ with no view in mind, and one function draws both pictures from that record.
 - Only tested: that the same throw then has the same list of contacts, that figures and drags go into the
   draft and come out in meters as they should, and that the link survives the clipboard and the address bar.
 
-**Making, opening, playing or removing a round never changes another round's stars or go.**
+**After Share, the round that I've just shared is in my list exactly once.**
+
+- Proved: it's listed once, and is remembered as the version last shared. It starts afresh, unless it was
+  already there. Adding, playing or removing a shared round doesn't change which version is remembered.
+- Proved: the earlier version leaves exactly when it's in the list, differs from the new one, and has the
+  same title. A round that's new to the list takes its place, or else goes last. Every other round keeps
+  its order, go, stars and hints.
+- Only tested: that the button uses this rule, which message it shows, and that the version last shared is
+  remembered through reloads and between tabs. Sharing, opening and removing in any order, with a save
+  after each, have to agree with a plain list.
+
+**A link that I've sent still opens the version that it was made from.**
+
+- Proved: a link reads back as its draft from its own text alone, as above, whatever has been shared since.
+- Only tested: that the page opens the link of a version that has been replaced, for its maker and for a
+  friend, who then have both versions.
+
+**Making, opening, playing or removing a round never changes another round's stars or go.** Only sharing
+again does, by dropping the version that it replaces.
 
 - Proved: the two methods that record the twelve's stars and goes are called from one function alone, and
   that is never given a homemade round. That nothing else writes to them is only tested.
@@ -181,7 +199,8 @@ with no view in mind, and one function draws both pictures from that record.
 It's also tested that every lunch can be delivered, by playing the whole game, that a verdict says how
 near a miss came, that each miss lengthens the preview, and that a catch throws confetti. On sixteen sizes
 of screen, tests check that both views fit with Throw, that no parts overlap, and that the controls for a
-throw stay still during a round.
+throw stay still during a round. They check too that the chosen shared round and its Remove stay beside
+Make a round.
 
 **With the sound off, no note plays.** It's proved that one function alone asks the speaker for notes, and
 only while the sound is on. Tests listen for the notes of a throw and a catch, through a stand-in for the
