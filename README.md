@@ -89,14 +89,21 @@ then leaves the address bar, so a reload doesn't open it again.
 
 ## The rules it keeps
 
-The proofs look at a flight every hundredth of a second. They take the formulas for positions, distances,
-speeds and the obstacles' shapes as given, and figures such as the 1.4 m and the twenty seconds. None
-says what reaches the screen.
+Each rule below says which part of it is proved. All of the proofs share three limits:
 
-Those formulas and figures are only tested, but on every throw that a player can make: all 27,331 aims, with each
-lunch of the twelve rounds, and on a sample of throws in generated homemade rounds. A separate model stays
-inside the station, adds up centrifugal and Coriolis forces, and has its own shapes and figures. It has to
-give the same whole list of contacts, to the hundredth of a second.
+- **They don't cover the screen or the controls.** What's drawn and written, and what a button, key or
+  field does, is only tested.
+- **They don't cover saving, or a second tab.** Saving is only tested, with tabs that take turns. If two
+  tabs save at the same moment, as when two links are opened at once, one's change can be lost. So can
+  throws and deliveries, if two tabs play the same round.
+- **They take the physics as given:** the formulas for positions, distances and speeds, the obstacles'
+  shapes, and figures such as the 1.4 m and the twenty seconds. They look at a flight every hundredth of a
+  second, in the computer's arithmetic, where a speed that's exactly at a limit can come out just over it.
+
+The physics is tested against a separate model, which works from inside the station with centrifugal and
+Coriolis forces, and has its own shapes and figures. The two have to list the same contacts, to the
+hundredth of a second. That's tried for all 27,331 aims with each lunch of the twelve rounds, and for a
+sample of throws in generated homemade rounds.
 
 **A neighbor catches a parcel only if it comes within reach slowly enough relative to her.**
 
@@ -115,8 +122,8 @@ give the same whole list of contacts, to the hundredth of a second.
 - Proved: in one go at a round, no lunch is caught twice, and a delivered lunch stays delivered. Each
   throw is judged by its own aim and order, among that round's people and obstacles. A throw is refused
   exactly when that lunch is delivered, there's no such lunch, or a parcel is in the air.
-- Proved: a go that's kept and then taken up again is the very go that was left, with its last parcel
-  landed, or a new one if that finished it. So no throw or delivery is lost or added. Keeping one round's
+- Proved: when you come back to a round, its go has just the throws and deliveries that you left, and a
+  parcel that was in the air has landed. If that finished the go, a new one starts. Keeping one round's
   go changes no other's.
 - Proved: a round earns stars exactly when all of its lunches are delivered, and as many as the limits
   below say. Recording them keeps the better result, and changes no other round's.
@@ -131,22 +138,23 @@ with no view in mind, and one function draws both pictures from that record.
 - Proved: a flight's list has each pass once, the lunch's warming if there was one, and nothing else but
   its one ending, which is last. It's in order of time, and each pass gives the true reason why it wasn't
   a catch.
-- Proved: the speed recorded for "Too fast" is the slowest of that pass, once the lunch is warm. It's
-  over her limit, given that nobody is in a round twice, which is tested for the twelve and checked
-  whenever a homemade round is changed or read.
-- Proved: playback has always reached just the contacts up to its time, and at the end all of them.
-- Proved: from either viewpoint, the marks that are laid out are those same contacts, numbered in order
-  from 1, each where the parcel then was.
-- Checked whenever they're laid out: each number is wholly inside its picture, and covers no other number
-  and no contact's place. It's proved that a layout which fails this is never returned, and only tested
-  that there's room without shrinking them: for every throw in the twelve, at the largest size, the
-  smallest and a small phone's, and for slow throws in random homemade rounds, down to 146 pixels.
-  The most contacts that a search has found in one flight is twelve.
-- Only tested: that both lists put the contacts into the right words, and that both pictures paint the
-  trail and the marks. Tests read the digits back from both on sixteen sizes of screen, and check that
-  each is at least eight CSS pixels high and has a stem to its place. They read a flight's ten numbers
-  on three of those screens. They need the system's font to be DejaVu Sans: with Liberation Sans they
-  take a 3 for a 0, and fail.
+- Proved: the speed for "Too fast" is the slowest of that pass, once the lunch is warm. Before it's
+  rounded for the screen, it's over her limit. That relies on nobody being in a round twice, which is
+  tested for the twelve, and checked whenever a homemade round is changed or read.
+- Proved: at any moment of a flight or a replay, the list has just the contacts so far, and at the end it
+  has all of them.
+- Proved: in either view, the marks are those same contacts, numbered in order from 1, each where the
+  parcel then was.
+- Checked whenever the marks are placed: each number is wholly inside its picture, and covers no other
+  number and no contact's place. If they don't fit, they shrink until they do.
+- Only tested: that they needn't shrink. That's tried for every throw in the twelve, at three sizes of
+  picture, and for slow throws in random homemade rounds, in pictures down to 146 pixels wide. The most
+  contacts that a search has found in one flight is twelve.
+- Only tested: that both lists put the contacts into the right words and round their speeds up, and that
+  both pictures paint the trail and the marks. Tests read the digits back from both on sixteen sizes of
+  screen, and check that each is at least eight CSS pixels high and has a stem to its place. They read a
+  flight's ten numbers on three of those screens. They need the system's font to be DejaVu Sans: with
+  Liberation Sans they take a 3 for a 0, and fail.
 
 **Every round that can be shared, or opened from a link, can be finished.**
 
@@ -155,7 +163,8 @@ with no view in mind, and one function draws both pictures from that record.
 - Proved: a draft is free of faults exactly when its title has 1 to 40 characters, and hands, fixtures and
   the lamp keep their distances, give or take a nanometer for rounding.
 - Proved: a link is written, read or added to the shared rounds only for a draft with no faults and every
-  lunch ticked. Each hint of that round delivers its lunch, and throwing them in turn finishes it.
+  lunch ticked. Each of the maker's throws delivers its lunch in the friend's round, and making them in
+  turn finishes it. That a hint describes such a throw, by its angle and a range of speeds, is only tested.
 - Checked whenever a draft or a link is read: each figure's range, and the counts of lunches and things.
 - Only tested: that the buttons are enabled when they should be, which clash the page names, and that a
   damaged link is refused. A link has a checksum, and tests cut one short, and change or drop a letter, at
@@ -188,8 +197,8 @@ with no view in mind, and one function draws both pictures from that record.
 **Making, opening, playing or removing a round never changes another round's stars or go.** Only sharing
 again does, by dropping the version that it replaces.
 
-- Proved: the two methods that record the twelve's stars and goes are called from one function alone, and
-  that is never given a homemade round. That nothing else writes to them is only tested.
+- Proved: the code that records the twelve's stars and goes is never given a homemade round, even one with
+  the same title. That no other code changes them is only tested.
 - Proved: adding, playing or removing a shared round changes no other. Adding one that's there changes
   nothing, its stars are the best that it has earned, and its go comes back as it was left.
 - Only tested: that the page uses these rules as it should, and that the shared rounds are saved and read
@@ -198,13 +207,15 @@ again does, by dropping the version that it replaces.
 
 It's also tested that every lunch can be delivered, by playing the whole game, that a verdict says how
 near a miss came, that each miss lengthens the preview, and that a catch throws confetti. On sixteen sizes
-of screen, tests check that both views fit with Throw, that no parts overlap, and that the controls for a
-throw stay still during a round. They check too that the chosen shared round and its Remove stay beside
-Make a round.
+of screen, tests check that both views and Throw fit on it together once you've scrolled to them, that no
+parts overlap, and that the controls for a throw stay still during a round. They check too that the chosen
+shared round and its Remove stay beside Make a round. None of these layout tests uses a touch screen, where
+the controls are larger.
 
-**With the sound off, no note plays.** It's proved that one function alone asks the speaker for notes, and
-only while the sound is on. Tests listen for the notes of a throw and a catch, through a stand-in for the
-browser's speaker. None hears the other contacts' notes, or what the browser makes of them.
+**With the sound off, no note plays.** It's proved that the game's sound player is asked for notes only
+while the sound is on. Nothing checks that all sound goes through that player. Tests listen for the notes of
+a throw and a catch, through a stand-in for it. None hears the other contacts' notes, or the browser's own
+output.
 
 ## Its other rules
 
