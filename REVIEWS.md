@@ -67,3 +67,49 @@ I saw each of these. They may be wanted, but each can cost a player something.
 - **That can drop a friend's round too,** if it's identical to the one that you last shared. Finish a
   friend's unchanged "My round", share your own unchanged draft, change the limit and share again. The
   friend's round and your three stars in it are gone.
+
+## 2027-01-09, a second review, at 19d4e7b
+
+The code is the same as above, so those four bugs and five questions still stand. This time I played the
+build from `stet release`, in Chromium, with a mouse, keys and an emulated touch screen. No real phone or
+other browser was tried.
+
+These behaved as they should:
+
+- 2,712 throws in 339 random homemade rounds, against a model that I wrote for this. Both views had its
+  contacts, speeds and times. No proved rule failed on the page.
+- Stars, goes and shared rounds that were saved by the two releases before this one. A tab that's still on
+  the last release spoils nothing, and says that it can't save.
+- A tab that comes back from the back-forward cache, or from being frozen, after another has saved.
+- Storage that's blocked outright, copying a link over plain HTTP, and a list of 500 shared rounds.
+- Links with a query, a text fragment or deeply nested JSON, and a title that's typed by an input method.
+- A drag that ends outside the picture, a held Enter, a double tap on Next round, and about 1,100 random
+  clicks, drags, keys and reloads.
+
+### Bug
+
+**5. Once you've scrolled down to the contacts, the controls jump from under your finger.** The next tap
+can then wreck the aim, or spend a throw. On a phone, the contacts can't be read without scrolling.
+
+- Input: on a touch screen of 390 by 800, with nothing saved, throw round 1's soup as it's first aimed, at
+  42° left and 8.4 m/s. Swipe to the foot of the page, to read "Hit the floor". Tap Angle's + twice in the
+  same spot, half a second apart.
+- Right: 40° left and 8.4 m/s, which is what you get if the page is scrolled only 100 pixels. README.md
+  says that "the controls for a throw stay still during a round".
+- Seen: at the first tap, everything moves 62 pixels down the screen. The second lands in the inside view,
+  and the aim becomes 90° left and 7.1 m/s. Two taps on Speed's + give 41° left and 8.5 m/s, since the
+  second lands on Angle's. After a flight with four contacts, the jump is 146 pixels.
+- It can cost a throw. At 667 by 375, throw round 12's salad at 79° left and 9.1 m/s, and swipe down to its
+  four contacts. Tap Replay, and then the same spot to pause. The page has moved 109 pixels, so that tap
+  presses Throw. The go has "2 throws so far", also after a reload, and they count toward its stars.
+- The page also jumps at 412 by 915 and at 768 by 1024. With a mouse at 1366 by 650, it moves 22 pixels
+  after round 1's miss, and the second click on Speed's + does nothing.
+
+### For the owner to decide
+
+- **A decimal comma gives the largest figure, with no message.** In an English Chromium, typing 9,5 as a
+  Limit and pressing Enter sets 16.0 m/s, and 0,8 as a Crown radius sets 2.0 m. The browser drops the comma.
+- **On a phone that's 320 pixels wide, two or more shared rounds are hard to tell apart.** A title gets 34
+  pixels, so "Zoë's picnic & pie #2" reads "Zo…". The ticket allows shortening, but doesn't say how far.
+- **T doesn't throw with a Russian keyboard layout,** where that key types "е". I sent that key through
+  Chromium's debugging protocol. The Throw button still works.
