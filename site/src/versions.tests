@@ -151,6 +151,54 @@ test "a tab that's playing the earlier version leaves it, and the new one starts
   expect shelf_of(player) == ["> My round 0"]
 }
 
+test "a version that has stars stays, and the one that's added after it can be replaced" {
+  set_time_limit(3m)
+  tab = open_ticked_draft()
+  _ = get_link(tab)
+  tab.click("Shared round 1: My round")
+  throw_at_once(tab, 15, 99)
+  share_at(tab, "11.0", added)
+  expect shelf_of(tab) == ["My round 3", "My round 0"]
+  expect versions_in(tab) == ["My round: 12.0 m/s", "My round: 11.0 m/s"]
+  share_at(tab, "10.0", replaced)
+  for _ in 0..2 {
+    expect shelf_of(tab) == ["My round 3", "My round 0"]
+    expect versions_in(tab) == ["My round: 12.0 m/s", "My round: 10.0 m/s"]
+    tab.reload()
+  }
+}
+
+test "a version that another tab has a throw in stays, and so does that tab" {
+  set_time_limit(3m)
+  maker = open_ticked_draft()
+  player = open_at(get_link(maker))
+  player.click("Throw")
+
+  // A throw counts even while it's in the air.
+  is_in_air = each(false, true)
+  if not is_in_air { player.click("Skip") }
+  share_at(maker, "11.0", added)
+  if is_in_air { player.click("Skip") }
+  expect versions_in(maker) == ["My round: 12.0 m/s", "My round: 11.0 m/s"]
+  for _ in 0..2 {
+    expect_round(player, "My round", "1 throw")
+    expect shelf_of(player) == ["> My round 0", "My round 0"]
+    expect order_notes(player) == ["Catches up to 12.0 m/s"]
+    player.reload()
+  }
+}
+
+test "a version whose go was started over is replaced" {
+  set_time_limit(3m)
+  tab = open_ticked_draft()
+  _ = get_link(tab)
+  tab.click("Shared round 1: My round")
+  throw_at_once(tab, -42, 84)
+  tab.click("Start over")
+  share_at(tab, "11.0", replaced)
+  expect versions_in(tab) == ["My round: 11.0 m/s"]
+}
+
 test "if the browser won't save, sharing again still replaces the earlier version" {
   set_time_limit(3m)
   tab = open_ticked_draft()
