@@ -23,7 +23,7 @@ const first_aim = Aim { angle: -42, speed: 84 }
 
 live saved = storage.slot("progress", Progress {})
 live goes = storage.slot("goes", Goes {}, from_text: read_goes)
-live shelf = storage.slot("shelf", Shelf {}, from_text: read_shelf)
+live shelf = storage.slot("shelf", Shelf(), from_text: read_shelf)
 pub live shared_rounds = @shelf.value.rounds.keys()
 
 // Stars and ticks are saved as a parcel leaves the player's hands, but mustn't give its landing
@@ -33,7 +33,7 @@ pub live progress = if @is_in_air { @progress_before_throw } else { @saved.value
 pub live total_stars = @progress.total(rounds)
 var ticks_before_throw = List<Bool>()
 pub live ticks = if @is_in_air { @ticks_before_throw } else { workshop.ticks }
-var shelf_before_throw = Shelf {}
+var shelf_before_throw = Shelf()
 
 pub fn shared_stars(design: Design) -> Stars {
   if @is_in_air { @shelf_before_throw.stars(design) } else { @shelf.value.stars(design) }

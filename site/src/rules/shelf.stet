@@ -10,14 +10,25 @@ import ./shift { Shift, Stars }
 pub data Kept { hints: List<Aim?>, stars: Stars = 0, go: List<Throw> = [] }
 
 // A round is known by its whole design, and not by its title or its maker's throws.
-pub data Shelf {
-  rounds: Map<Design, Kept> = Map(),
+pub type Shelf {
+  pub readonly rounds: Map<Design, Kept> = Map(),
 
   // The version that was last shared from the draft, which may since have been removed.
-  last_shared: Design? = none,
+  pub readonly last_shared: Design? = none,
 }
+  // Only playing or removing a round can cost it anything, and those two touch no other.
+  claim every method except [keep, remove] { costs_nothing(old self, self) }
 
 pub Shelf is Json { is_saved = true }
+
+pub fn Shelf.new() -> Shelf { Shelf {} }
+
+// Every round that had stars or a throw is still there, just as it was.
+spec fn costs_nothing(before: Shelf, after: Shelf) -> Bool {
+  every design, kept in before.rounds {
+    if kept.stars > 0 or kept.go.size > 0 { after.rounds.get(design) == kept }
+  }
+}
 
 pub fn Shelf.add(edit self, challenge: Challenge) {
   spec design = challenge.draft.design
