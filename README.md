@@ -62,11 +62,14 @@ view, and drag it or set its figures. Places are in whole degrees, and other fig
   you're trying it, you go back to it.
 
 **Sharing again** replaces the version that you last shared, without asking, if the draft has exactly that
-version's title and that version is among your shared rounds. Otherwise the round is just added.
+version's title and that version is among your shared rounds, unplayed. Otherwise the round is just added,
+and the earlier version keeps its place, stars and go. Either way, it becomes the version last shared.
 
-- The earlier version leaves with its go and stars, and any tab that's in it goes to the twelve. The new
-  one takes its place in the order, and starts afresh. If it's already in the list, it stays where it is,
-  with its own go, stars and hints. The message then says that it replaces your earlier version.
+- A version is unplayed if it has no stars and no throw in an unfinished go, whichever tab played it. A go
+  that was started over has none.
+- A version that's replaced leaves the list, and any tab that's in it goes to the twelve. The new one takes
+  its place in the order, and starts afresh. If it's already in the list, it stays where it is, with its
+  own go, stars and hints. The message then says that it replaces your earlier version.
 - Sharing an unchanged draft again leaves the list as it is.
 - The browser remembers the one version that was last shared, through reloads and between tabs. Only Share
   changes which that is, so if you remove it and then open its link, it can still be replaced. Rounds that
@@ -181,12 +184,12 @@ with no view in mind, and one function draws both pictures from that record.
 
 - Proved: it's listed once, and is remembered as the version last shared. It starts afresh, unless it was
   already there. Adding, playing or removing a shared round doesn't change which version is remembered.
-- Proved: the earlier version leaves exactly when it's in the list, differs from the new one, and has the
-  same title. A round that's new to the list takes its place, or else goes last. Every other round keeps
-  its order, go, stars and hints.
+- Proved: the earlier version leaves exactly when it's in the list, differs from the new one, has the
+  same title, and has no stars and no saved throw. A round that's new to the list takes its place, or else
+  goes last. Every other round keeps its order, go, stars and hints.
 - Only tested: that the button uses this rule, which message it shows, and that the version last shared is
-  remembered through reloads and between tabs. Sharing, opening and removing in any order, with a save
-  after each, have to agree with a plain list.
+  remembered through reloads and between tabs. Sharing, opening, playing and removing in any order, with a
+  save after each, have to agree with a plain list.
 
 **A link that I've sent still opens the version that it was made from.**
 
@@ -194,11 +197,12 @@ with no view in mind, and one function draws both pictures from that record.
 - Only tested: that the page opens the link of a version that has been replaced, for its maker and for a
   friend, who then have both versions.
 
-**Making, opening, playing or removing a round never changes another round's stars or go.** Only sharing
-again does, by dropping the version that it replaces.
+**Making, sharing, opening, playing or removing a round never changes another round's stars or go.**
 
 - Proved: the code that records the twelve's stars and goes is never given a homemade round, even one with
   the same title. That no other code changes them is only tested.
+- Proved: a shared round that has stars or a throw stays just as it is, whatever is done to the list, unless
+  that's playing or removing it.
 - Proved: adding, playing or removing a shared round changes no other. Adding one that's there changes
   nothing, its stars are the best that it has earned, and its go comes back as it was left.
 - Only tested: that the page uses these rules as it should, and that the shared rounds are saved and read

@@ -63,8 +63,9 @@ test "the help covers the dotted arc, and making, sharing and removing a round" 
   }
 }
 
-test "the help says that sharing again replaces the earlier version" {
+test "the help says that sharing again replaces only an unplayed version" {
   tab = open_tab("/")
   tab.click("How to play")
   expect tab.has_text(css(".help"), "Sharing again replaces the version that you last shared")
+  expect tab.has_text(css(".help"), "has no stars and no throw in an unfinished go")
 }

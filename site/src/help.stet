@@ -35,9 +35,9 @@ pub view Help(on.close) {
       "would still deliver it. Once they're all ticked, “Share” gives you a link to send."
     </p>
     <p>
-      "Sharing again replaces the version that you last shared, along with its go and stars, if the "
-      "title is exactly the same. To keep both, change the title first. A link that you've sent "
-      "still opens the version that it was made from."
+      "Sharing again replaces the version that you last shared, if the title is exactly the same and "
+      "that version has no stars and no throw in an unfinished go. Otherwise you keep both. A link "
+      "that you've sent still opens the version that it was made from."
     </p>
     <h3>"Shared rounds"</h3>
     <p>

@@ -1,4 +1,4 @@
-// Sharing a draft again, which replaces the version that was last shared.
+// Sharing a draft again, which replaces the version that was last shared if that's unplayed.
 import test_tabs { BrowserTab, css }
 import ./helpers {
   added, expect_round, get_link, link_to, open_at, open_draft, order_notes, replaced, set_figure,
@@ -137,13 +137,11 @@ test "a round that was shared before versions were remembered is kept, with its 
   expect versions_in(tab) == ["My round: 12.0 m/s", "My round: 10.0 m/s"]
 }
 
-test "a tab that's playing the earlier version leaves it, and the new one starts afresh" {
+test "a tab that's in the earlier version, with no throw yet, leaves it when it's replaced" {
   set_time_limit(3m)
   maker = open_ticked_draft()
   player = open_at(get_link(maker))
-  throw_at_once(player, 15, 99)
-  player.click("Play it again")
-  player.click("Throw")
+  expect_round(player, "My round", "0 throws")
   share_at(maker, "11.0", replaced)
   expect_round(player, "Next door", "0 throws")
   player.click("Shared round 1: My round")

@@ -67,14 +67,16 @@ pub fn Shelf.share(edit self, challenge: Challenge) -> Bool {
     == (last is some(version)
       and version != shared
       and version.title == shared.title
-      and old @rounds.has(version))
+      and old @rounds.get(version) is some(kept)
+      and kept.stars == 0
+      and kept.go.size == 0)
 
   // The round is listed exactly once. It starts afresh, unless it was already there.
   claim @rounds.keys().count(each => each == shared) == 1
   claim @rounds.get(shared)
     == ((old @rounds.get(shared)) else Kept { hints: challenge.draft.throws, stars: 0, go: [] })
 
-  // No round is lost or changed, but for a version that's replaced.
+  // No round is lost or changed, but for an unplayed version that's replaced.
   claim every other: Design {
     if result and last == other {
       not @rounds.has(other)
@@ -92,7 +94,8 @@ pub fn Shelf.share(edit self, challenge: Challenge) -> Bool {
 
   design = challenge.draft.design
   earlier = @last_shared else design
-  is_replacing = earlier != design and earlier.title == design.title and @rounds.has(earlier)
+  is_unplayed = @rounds.get(earlier) is some(kept) and kept.stars == 0 and kept.go.is_empty()
+  is_replacing = earlier != design and earlier.title == design.title and is_unplayed
   is_new = not @rounds.has(design)
   @add(challenge)
   if is_replacing {

@@ -75,13 +75,11 @@ fn version(limit: Int, title: Str = "My round") -> Design {
 
 fn Shelf.share_soup(edit self, design: Design) -> Bool { @share(challenge_of(design, [lob])) }
 
-test "a new version takes the earlier one's place, and none of its stars, go or hints" {
+test "a new version takes the earlier one's place, and not its hints" {
   var shelf = Shelf {}
   expect not shelf.share_soup(soup)
   shelf.add(challenge_of(picnic, picnic_throws))
   shelf.add(challenge_of(retitled, [lob]))
-  shelf.play(soup, [lob])
-  shelf.play(soup, [fumble])
   expect shelf.share(challenge_of(version(110), [lob.nudged(1, 0)]))
   expect shelf.rounds.keys() == [version(110), picnic, retitled]
   expect shelf.rounds.get(version(110)) == Kept { hints: [lob.nudged(1, 0)] }
@@ -94,6 +92,16 @@ test "a version that's already there keeps its place and stars, and the earlier 
   shelf.play(soup, [lob])
   expect shelf.share_soup(soup)
   expect shelf.rounds.keys() == [version(130), soup, retitled] and shelf.stars(soup) == 3
+}
+
+test "a version with stars or a throw stays as it is, and the new one goes last" {
+  var shelf = three_rounds()
+  expect not shelf.share_soup(soup)
+  shelf.play(soup, [each(lob, fumble)])
+  played = copy shelf.rounds.values()
+  expect not shelf.share_soup(version(110)) and shelf.last_shared == version(110)
+  expect shelf.rounds.keys() == [soup, picnic, retitled, version(110)]
+  expect shelf.rounds.values() == played + [Kept { hints: [lob] }]
 }
 
 test "only the very same title replaces a version" {
@@ -120,21 +128,24 @@ test "the version last shared is read back, and if it's damaged that costs no ro
     == three_rounds()
 }
 
-type Step = share | open | remove
+type Step = share | open | remove | win | miss | start_over
 type Version = Int where 0 <= it < 6
 
 // The account numbers the versions. The even ones have one title, and the odd ones another.
-test "sharing, opening and removing in any order agrees with a plain list" (
+test "sharing, opening, playing and removing in any order agrees with a plain list" (
   steps: List<(Step, Version)>,
 ) {
   designs = List.filled_by(6, number => version(100 + number, title: "Title {number % 2}"))
   var shelf = Shelf {}, listed = List<Int>(), last: Int? = none
+  var has_stars = [false; 6], throws = [0; 6]
   for (step, number) in steps {
     match step {
       :share => {
         var is_replaced = false
         if last is some(earlier) and earlier % 2 == number % 2 and earlier != number {
-          if listed.find(earlier) is some(place) {
+          if listed.find(earlier) is some(place)
+              and not has_stars[earlier]
+              and throws[earlier] == 0 {
             if listed.has(number) { _ = listed.remove(place) } else { listed[place] = number }
             is_replaced = true
           }
@@ -150,11 +161,29 @@ test "sharing, opening and removing in any order agrees with a plain list" (
       }
       :remove => {
         listed.retain(other => other != number)
+        has_stars[number] = false
+        throws[number] = 0
         shelf.remove(designs[number])
+      }
+      _ if not listed.has(number) => continue
+      :win => {
+        has_stars[number] = true
+        throws[number] = 0
+        shelf.play(designs[number], [lob])
+      }
+      :miss => {
+        throws[number] += 1
+        shelf.play(designs[number], [fumble])
+      }
+      :start_over => {
+        throws[number] = 0
+        shelf.keep(Shift(designs[number].round([lob])))
       }
     }
 
     shelf = read_shelf(json.encode(shelf)) else panic("a saved shelf reads back")
     expect shelf.rounds.keys() == listed.map(at => designs[at])
+    expect shelf.rounds.values().map(kept => (kept.stars > 0, kept.go.size))
+      == listed.map(at => (has_stars[at], throws[at]))
   }
 }
