@@ -48,8 +48,9 @@ view, and drag it or set its figures. Places are in whole degrees, and other fig
   lunch has your usual place and limit, and a heat lamp 2.0 to 10.0 m up.
 - There are up to six trees and spokes. A crown's middle is 1.0 to 4.0 m up, and its radius is 0.5 to 2.0 m.
   A spoke's opening is at least 2.0 m long, between 0.4 and 11.0 m up, so one end pushes the other along.
-- A typed figure counts at Enter, or on leaving its field. One that's out of range becomes the nearest
-  that's allowed. Dragging moves a thing round the ring, and raises or lowers a lamp, a crown or a tower.
+- A typed figure counts at Enter, or on leaving its field in any way, even by leaving the page. It goes to
+  the thing that it was typed for, and one that's out of range becomes the nearest that's allowed.
+- Dragging moves a thing round the ring, and raises or lowers a lamp, a crown or a tower.
 - Everyone's hands are at least 3 m from anyone else's, and 0.75 m from any tree, spoke or tower. The lamp
   is more than 6 m from yours. While things clash, or the title won't do, the page says so, and the draft
   can't be tried or shared. Obstacles may overlap each other and the lamp.
@@ -179,6 +180,7 @@ with no view in mind, and one function draws both pictures from that record.
   title, lunches, people, lamp and obstacles as the one that its maker tried.
 - Only tested: that the same throw then has the same list of contacts, that figures and drags go into the
   draft and come out in meters as they should, and that the link survives the clipboard and the address bar.
+  Thirteen ways of leaving a field, by finger, mouse or key, have to give the same draft as Enter does.
 
 **After Share, the round that I've just shared is in my list exactly once.**
 

@@ -1,4 +1,5 @@
 // The figures of the piece that's picked in the draft.
+import browser
 import icons { Icon }
 import ./rules/design {
   Bearing, Lamp, Lunch, Neighbor, Owner, Span, Spoke, Tree, crown_heights, crown_radii, from_tenths,
@@ -9,6 +10,21 @@ import ./rules/resident { Person }
 import ./rules/round { Dish }
 import ./wording
 import ./workshop
+
+// Makes a figure that's being typed count. A field that's removed while it has the focus reports
+// nothing, and only a click or a key is sure to have moved the focus first.
+pub fn leave_field() {
+  field = document.query_selector(".fields input:focus")?.as<HTMLElement>() else return
+  field.blur()
+  await next_draw()
+}
+
+task leave_field_with_page {
+  loop {
+    await Window.wait_for(["visibilitychange", "pagehide"])
+    await leave_field()
+  }
+}
 
 pub view Inspector() {
   piece = workshop.picked

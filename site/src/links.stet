@@ -2,6 +2,7 @@
 import router
 import widgets/toasts
 import ./game
+import ./inspector
 import ./rules/challenge { Challenge }
 
 task open_link {
@@ -9,6 +10,8 @@ task open_link {
 
   fragment = router.fragment()
   if fragment.is_empty() { return }
+
+  await inspector.leave_field()
 
   // If it stayed in the address, each reload would choose its round again, even once it's removed.
   router.replace("/")

@@ -7,6 +7,7 @@ import ./drawing/markers { marker_color }
 import ./drawing/pen { Pen }
 import ./drawing/scene { draw_scene }
 import ./game
+import ./inspector
 import ./prose { Prose }
 import ./rules/aim { Aim }
 import ./rules/course { seconds_at }
@@ -56,7 +57,9 @@ fn start_drag(event: PointerEvent) {
   if event.button != 0 or @drag is not none { return }
   from = place_of(event)
   if game.is_making {
-    workshop.pick(piece_at(workshop.pieces, workshop.picked_index, from) else return)
+    pressed = piece_at(workshop.pieces, workshop.picked_index, from) else return
+    await inspector.leave_field()
+    workshop.pick(pressed)
   }
 
   held: Held = if game.is_making { :piece(workshop.picked) } else { :aim(game.aim) }
@@ -100,7 +103,7 @@ pub view Picture(viewpoint: Viewpoint) {
       role="img"
       aria-label="The station, {caption(viewpoint)}"
       on.mount={await paint(element, viewpoint)}
-      on.pointerdown={if viewpoint == :inside { start_drag(event) }}
+      on.pointerdown={if viewpoint == :inside { await start_drag(event) }}
       on.pointermove={follow_drag(event)}
       on.pointerup={end_drag(event)}
       on.pointercancel={cancel_drag(event)}
