@@ -47,6 +47,11 @@ pub fn shelf_of(tab: BrowserTab) -> List<Text> {
   rows
 }
 
+pub fn remove(tab: BrowserTab, round: Str, answer: Str = "Remove") {
+  tab.click("Remove shared round {round}")
+  tab.click(css("dialog button", text: answer))
+}
+
 pub fn expect_round(tab: BrowserTab, title: Str, throws: Str) {
   expect tab.texts(css("h2")) == [title]
   expect tab.texts(css(".tally")).map(tally => tally.cut('.').0) == ["{throws} so far"]

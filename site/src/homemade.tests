@@ -1,7 +1,7 @@
 import test_tabs { BrowserTab, css }
 import ./helpers {
-  expect_round, get_link, link_to, open_at, open_draft, replaced, screens, set_figure, set_place,
-  shelf_of, throw_at_once,
+  expect_round, get_link, link_to, open_at, open_draft, remove, replaced, screens, set_figure,
+  set_place, shelf_of, throw_at_once,
 }
 import ./rules/aim { Aim }
 import ./rules/draft { first_draft }
@@ -21,11 +21,6 @@ fn share_two_next_doors() -> (Text, Text) {
   maker.click("Try it")
   throw_at_once(maker, 0, 112)
   (first, get_link(maker, message: replaced))
-}
-
-fn remove(tab: BrowserTab, round: Str, answer: Str = "Remove") {
-  tab.click("Remove shared round {round}")
-  tab.click(css("dialog button", text: answer))
 }
 
 fn expect_one_miss_in_round_1(tab: BrowserTab) {

@@ -1,6 +1,8 @@
 // Tabs that act at the same moment, so that none has heard what the others saved.
-import test_tabs { BrowserTab, css }
-import ./helpers { expect_round, link_to, open_at, shelf_of, throw_at_once }
+import test_tabs { BrowserTab }
+import ./helpers {
+  expect_round, get_link, link_to, open_at, remove, replaced, set_figure, shelf_of, throw_at_once,
+}
 import ./rules/aim { Aim }
 import ./rules/design { Design }
 import ./rules/draft { first_draft }
@@ -58,15 +60,73 @@ test "five links that are opened at once are each listed once, and one that's re
   expect shelf_of(newcomer).sorted() == ["A 0", "B 0", "C 0", "D 0", "E 0", "Won 3"]
   place = shelf_of(newcomer).find("C 0") else panic("it's listed")
   newcomer.close()
-  at_once(tabs, index => if index == 0 {
-    first.click("Remove shared round {place + 1}: C")
-    first.click(css("dialog button", text: "Remove"))
-  })
-
+  at_once(tabs, index => if index == 0 { remove(first, "{place + 1}: C") })
   expect_round(tabs[3], "Next door", "0 throws")
   expect_round(tabs[4], "D", "0 throws")
   for tab in tabs {
     tab.reload()
     expect shelf_of(tab).sorted() == ["A 0", "B 0", "D 0", "E 0", "Won 3"]
   }
+}
+
+// Everything that a press can do to the shared rounds.
+type Press = miss | win | start_over | remove_played | remove_unplayed | share
+
+test "links that are opened just as another tab saves lose nothing, and cost it nothing" {
+  set_time_limit(5m)
+  press = Press.all[each(0..Press.all.size)]
+  presser = open_at(link("Won"))
+  throw_at_once(presser, 15, 99)
+  presser.click("Make a round")
+  presser.click("Try it")
+  throw_at_once(presser, 15, 99)
+  _ = get_link(presser)
+  presser.visit(link("Begun"))
+  throw_at_once(presser, 90, 10)
+  presser.visit(link("Unplayed"))
+  presser.click("Shared round 3: Begun")
+
+  // One link is opened twice, and one is for a round that's already there. The press is heard
+  // after some of them, and before others.
+  titles = ["A", "B", "Begun", "A", "Won"]
+  tabs = List.filled_by(5, i => if i == 2 { presser } else { open_beside(presser, "{i}") })
+  at_once(tabs, index => if index != 2 {
+    tabs[index].visit(link(titles[index]))
+  } else {
+    match press {
+      :miss => throw_at_once(presser, 90, 10)
+      :win => throw_at_once(presser, 15, 99)
+      :start_over => presser.click("Start over")
+      :remove_played => remove(presser, "3: Begun")
+      :remove_unplayed => remove(presser, "4: Unplayed")
+      :share => {
+        presser.click("Make a round")
+        set_figure(presser, "Limit", "11.0")
+        _ = get_link(presser, message: replaced)
+      }
+    }
+  })
+
+  for index in [0, 1, 3, 4] { expect_round(tabs[index], titles[index], "0 throws") }
+  var earlier: List<Text> = ["Won 3", "My round 0"]
+  if press != :remove_played {
+    earlier.push(if press == :win { "Begun 3" } else { "Begun 0" })
+  }
+
+  if press != :remove_unplayed { earlier.push("Unplayed 0") }
+  tab = tabs[0]
+  tab.reload()
+  expect [earlier + ["A 0", "B 0"], earlier + ["B 0", "A 0"]].has(shelf_of(tab))
+
+  tab.click("Shared round 2: My round")
+  expect tab.is_visible("Catches up to {if press == :share { 11 } else { 12 }}.0 m/s")
+  if press == :remove_played { return }
+  tab.click("Shared round 3: Begun")
+  throws = match press {
+    :miss => "2 throws"
+    :win | :start_over => "0 throws"
+    else => "1 throw"
+  }
+
+  expect_round(tab, "Begun", throws)
 }
