@@ -85,6 +85,7 @@ then leaves the address bar, so a reload doesn't open it again.
   button leads to the first of the twelve that has no stars, or else round 1.
 - Two shared rounds are the same if their titles, lunches, trees and spokes are, in the same order. The
   maker's throws don't count. Opening or sharing one again keeps its go, stars and hints.
+- Links that are opened at the same moment are each listed once, in any order, with each tab in its own.
 - **Remove** asks first, and drops that round with its go and stars. Any tab that's in it goes to the twelve.
 - A link that's damaged, breaks a rule above, or has a throw that doesn't deliver, gets a message and
   changes nothing.
@@ -97,9 +98,9 @@ Each rule below says which part of it is proved. All of the proofs share three l
 
 - **They don't cover the screen or the controls.** What's drawn and written, and what a button, key or
   field does, is only tested.
-- **They don't cover saving, or a second tab.** Saving is only tested, with tabs that take turns. If two
-  tabs save at the same moment, as when two links are opened at once, one's change can be lost. So can
-  throws and deliveries, if two tabs play the same round.
+- **They don't cover saving, or a second tab.** Saving is only tested. Links can be opened at any moment,
+  but it relies on a person pressing in one tab at a time: of two presses in two tabs within a few
+  milliseconds, one's change can be lost. So can throws and deliveries, if two tabs play the same round.
 - **They take the physics as given:** the formulas for positions, distances and speeds, the obstacles'
   shapes, and figures such as the 1.4 m and the twenty seconds. They look at a flight every hundredth of a
   second, in the computer's arithmetic, where a speed that's exactly at a limit can come out just over it.
@@ -211,6 +212,13 @@ with no view in mind, and one function draws both pictures from that record.
   back. Two tabs make, open, play and remove rounds that have the twelve's titles, at random, and have to
   agree with the plain account.
 
+**A round that I've opened stays in my list until I remove it, or replace it unplayed by sharing again.**
+
+- Proved: adding or playing a round drops none, removing one drops no other, and Share drops only an
+  unplayed version, as above.
+- Only tested: that it's saved, whatever other tabs are doing. Tabs that haven't heard of each other's
+  saves open links while another throws, wins, starts over, removes or shares, and nothing may be lost.
+
 It's also tested that every lunch can be delivered, by playing the whole game, that a verdict says how
 near a miss came, that each miss lengthens the preview, and that a catch throws confetti. On sixteen sizes
 of screen, tests check that both views and Throw fit on it together once you've scrolled to them, that no
@@ -259,8 +267,8 @@ output.
   model.tests is the separate model. For homemade rounds, read design.stet, draft.stet, challenge.stet and
   shelf.stet. A link holds a `Draft` as JSON, so links that have been sent depend on that type's shape.
 - site/src/drawing/ paints a `Scene` on a 2D canvas, from either viewpoint.
-- site/src/game.stet has the state of play, and workshop.stet has the draft. The files beside them have
-  the views, words, keys and sounds.
+- site/src/game.stet has the state of play, workshop.stet has the draft, and shelving.stet saves the shared
+  rounds. The files beside them have the views, words, keys and sounds.
 
 The page uses Stet's look, icons, dialog, shortcuts and tooltips, and a toast for a link that's refused.
 It leaves out tabs, since their arrow keys would leave a round where here they aim; extra/data_table,

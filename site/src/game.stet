@@ -12,9 +12,10 @@ import ./rules/guide { Guide }
 import ./rules/playback { Playback }
 import ./rules/progress { Progress }
 import ./rules/rounds { rounds }
-import ./rules/shelf { Shelf, read_shelf }
+import ./rules/shelf { Shelf }
 import ./rules/shift { Shift, Stars }
 import ./rules/station { spin }
+import ./shelving
 import ./sound
 import ./workshop
 
@@ -23,8 +24,7 @@ const first_aim = Aim { angle: -42, speed: 84 }
 
 live saved = storage.slot("progress", Progress {})
 live goes = storage.slot("goes", Goes {}, from_text: read_goes)
-live shelf = storage.slot("shelf", Shelf(), from_text: read_shelf)
-pub live shared_rounds = @shelf.value.rounds.keys()
+pub live shared_rounds = shelving.listed.rounds.keys()
 
 // Stars and ticks are saved as a parcel leaves the player's hands, but mustn't give its landing
 // away.
@@ -36,7 +36,7 @@ pub live ticks = if @is_in_air { @ticks_before_throw } else { workshop.ticks }
 var shelf_before_throw = Shelf()
 
 pub fn shared_stars(design: Design) -> Stars {
-  if @is_in_air { @shelf_before_throw.stars(design) } else { @shelf.value.stars(design) }
+  if @is_in_air { @shelf_before_throw.stars(design) } else { shelving.listed.stars(design) }
 }
 
 pub var shift = go_before_reload() else first_unfinished_go()
@@ -73,7 +73,7 @@ fn go_before_reload() -> Shift? {
   go = if index_of(name) is some(index) {
     saved_go(index)
   } else {
-    try @shelf.value.resume(try json.try_decode<Design>(name))
+    try shelving.listed.resume(try json.try_decode<Design>(name))
   }
 
   if go.landed.is_empty() { none } else { go }
@@ -166,13 +166,11 @@ pub fn choose_round(index: Int) {
   if @round_index != index { take_up(saved_go(index)) }
 }
 
-pub fn shelve(challenge: Challenge) { @shelf.change(it => it.add(challenge)) }
-
 // Returns true if it replaces the version that was last shared.
-pub fn shelve_own(challenge: Challenge) -> Bool { @shelf.change(it => it.share(challenge)) }
+pub fn shelve_own(challenge: Challenge) -> Bool { shelving.change(it => it.share(challenge)) }
 
 pub fn choose_shared(design: Design) {
-  if @shift.round.origin != :shared(design) and @shelf.value.resume(design) is some(go) {
+  if @shift.round.origin != :shared(design) and shelving.listed.resume(design) is some(go) {
     take_up(go)
   }
 }
@@ -187,12 +185,12 @@ pub action remove_shared(design: Design) {
     decline: "Keep it",
     is_destructive: true,
   )
-  if is_agreed { @shelf.change(it => it.remove(design)) }
+  if is_agreed { shelving.change(it => it.remove(design)) }
 }
 
 // This tab or another may remove the round that's being played.
 task leave_removed_round {
-  run while @shift.round.origin is :shared(design) and not @shelf.value.rounds.has(design)
+  run while @shift.round.origin is :shared(design) and not shelving.listed.rounds.has(design)
 
   take_up(first_unfinished_go())
 }
@@ -303,7 +301,7 @@ fn throw() {
   @afterglow = 0.0
   @progress_before_throw = @saved.value
   @ticks_before_throw = workshop.ticks
-  @shelf_before_throw = @shelf.value
+  @shelf_before_throw = shelving.listed
   save(@shift.settled())
   sound.play_throw()
 }
@@ -312,7 +310,7 @@ fn throw() {
 fn save(go: Shift) {
   match go.round.origin {
     :twelve => save_among_twelve(go)
-    :shared(_) => @shelf.change(it => it.keep(go))
+    :shared(_) => shelving.change(it => it.keep(go))
     :draft => if go.landed.last() is some(latest) {
       workshop.note_throw(latest.lunch, latest.flight.aim)
     }

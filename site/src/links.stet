@@ -4,6 +4,7 @@ import widgets/toasts
 import ./game
 import ./inspector
 import ./rules/challenge { Challenge }
+import ./shelving
 
 task open_link {
   restart on router.fragment()
@@ -17,7 +18,7 @@ task open_link {
   router.replace("/")
   if Challenge.from_fragment(fragment) is some(challenge) {
     refuse.stop()
-    game.shelve(challenge)
+    shelving.add(challenge)
     game.choose_shared(challenge.draft.design)
   } else {
     refuse()

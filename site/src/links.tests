@@ -2,7 +2,7 @@ import json
 import test_tabs { BrowserTab, css, wait }
 import ./helpers {
   aim_at, expect_round, is_painted, leave_unfinished, link_to, minas_color, open_at, open_round,
-  order_notes, shelf_of, throw_and_wait, throw_at_once,
+  order_notes, remove, shelf_of, throw_and_wait, throw_at_once,
 }
 import ./rules/aim { Aim }
 import ./rules/challenge { seal }
@@ -128,4 +128,35 @@ test "a link that's opened while Start over is asking withdraws the question, an
   expect_round(tab, "My round", "1 throw")
   tab.click("Round 12: Rush hour")
   expect_round(tab, "Rush hour", "1 throw")
+}
+
+test "links keep the order that they were opened in, before and after one is played" {
+  set_time_limit(3m)
+  tab = open_at("/")
+  titles = List.filled_by(12, number => "Round {12 - number}")
+  for title in titles {
+    tab.visit(link_to(Design { ..first_draft.design, title }, [lob]))
+  }
+
+  expect tab.texts(css(".shelf bdi")) == titles
+  throw_at_once(tab, 90, 10)
+  tab.visit(soup_link)
+  tab.reload()
+  expect tab.texts(css(".shelf bdi")) == titles + ["My round"]
+}
+
+test "if the browser stops saving, links still open, and a round that was saved isn't lost" {
+  set_time_limit(3m)
+  tab = open_at(soup_link)
+  tab.visit(link_to(Design { ..first_draft.design, title: "Unwanted" }, [lob]))
+  tab.set_storage_full(true)
+  tab.visit(picnic_link)
+  throw_at_once(tab, 90, 10)
+  remove(tab, "2: Unwanted")
+  tab.visit(soup_link)
+  expect shelf_of(tab) == ["> My round 0", "Zoë's picnic & pie #2 0"]
+  tab.click("Shared round 2: Zoë's picnic & pie #2")
+  expect_round(tab, "Zoë's picnic & pie #2", "1 throw")
+  tab.reload()
+  expect shelf_of(tab) == ["My round 0"]
 }
