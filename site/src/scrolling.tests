@@ -1,6 +1,11 @@
 // The controls stay where they are on the screen, however far the page has been scrolled.
 import test_tabs { BoundingBox, BrowserTab, css, wait }
-import ./helpers { expect_round, open_round, readings, throw_at_once }
+import ./helpers {
+  aim_at, expect_round, leave_unfinished, link_to, open_at, open_round, readings, remove, screens,
+  throw_at_once,
+}
+import ./rules/design { Design }
+import ./rules/samples { picnic, picnic_throws }
 
 with test_tabs
 
@@ -55,4 +60,59 @@ test "on a phone that's on its side, a second tap on Replay pauses it, and doesn
   expect_round(tab, "Rush hour", "1 throw")
   tab.reload()
   expect_round(tab, "Rush hour", "1 throw")
+}
+
+const controls =
+  css(".ticket, .inside canvas, .launcher :is(button, input), .replay :is(button, input)")
+
+fn expect_still(tab: BrowserTab, steps: fn()) {
+  places = tab.bounding_boxes(controls)
+  always(() => tab.bounding_boxes(controls) == places, steps)
+}
+
+// These use keys, since a test's click first scrolls to its target.
+test "no control moves on the screen during a round, on any screen, however far it's scrolled" {
+  set_time_limit(10m)
+  (width, height) = screens[each(0..screens.size)]
+  tab = open_round(has_touch: each(false, true))
+
+  // Finishing round 12 then makes the total of stars a digit wider.
+  leave_unfinished(tab, [11, 10, 9])
+  tab.click("Round 12: Rush hour")
+  tab.resize(width, height)
+
+  // The first throw has four contacts. Replaying, aiming, taking a lunch and throwing all clear
+  // them.
+  aim_at(tab, -79, 91)
+  expect_still(tab, () => for key in ["t", "r"] { tab.press(key) })
+  for keys in ["r r", "right left", "l l l l", "t r"] {
+    tab.type("Time since the throw", "924")
+    tab.focus("Throw")
+    scroll_to_foot(tab)
+    expect tab.count(css(".inside .contacts li")) == 4
+    expect_still(tab, () => for key in keys.split(' ') { tab.press(key) })
+  }
+
+  for (angle, speed) in [(-90, 61), (-22, 99), (-61, 130), (-45, 77)] {
+    aim_at(tab, angle, speed)
+    scroll_to_foot(tab)
+    expect_still(tab, () => for key in ["t", "r"] { tab.press(key) })
+  }
+
+  scroll_to_foot(tab)
+  expect_still(tab, () => tab.press("r"))
+  expect tab.texts(css(".total")) == ["★ 12 / 36"]
+}
+
+test "nor does any when another tab adds or removes a shared round" {
+  set_time_limit(3m)
+  (tab, other) = (open_round(has_touch: true), open_at("/"))
+  tab.resize(390, 800)
+  scroll(tab, each(0.0, 5000.0))
+  expect_still(tab, () => other.visit(link_to(Design { ..picnic, title: "Other" }, picnic_throws)))
+
+  tab.visit(link_to(picnic, picnic_throws))
+  scroll_to_foot(tab)
+  expect_still(tab, () => remove(other, "1: Other"))
+  expect tab.texts(css(".shelf bdi")) == [picnic.title]
 }
