@@ -219,12 +219,17 @@ with no view in mind, and one function draws both pictures from that record.
 - Only tested: that it's saved, whatever other tabs are doing. Tabs that haven't heard of each other's
   saves open links while another throws, wins, starts over, removes or shares, and nothing may be lost.
 
+**The controls for a throw stay still on the screen during a round, unless I scroll.**
+
+- Only tested: that the lunches, the inside view, the dials, Throw and the replay bar don't move as round 12
+  is played from the foot of the page. That's tried on sixteen sizes of screen, with a touch screen and
+  without, and on a phone while another tab adds and removes shared rounds.
+
 It's also tested that every lunch can be delivered, by playing the whole game, that a verdict says how
 near a miss came, that each miss lengthens the preview, and that a catch throws confetti. On sixteen sizes
 of screen, tests check that both views and Throw fit on it together once you've scrolled to them, that no
-parts overlap, and that the controls for a throw stay still during a round. They check too that the chosen
-shared round and its Remove stay beside Make a round. None of these layout tests uses a touch screen, where
-the controls are larger.
+parts overlap, and that the chosen shared round and its Remove stay beside Make a round. Those tests don't
+use a touch screen, where the controls are larger.
 
 **With the sound off, no note plays.** It's proved that the game's sound player is asked for notes only
 while the sound is on. Nothing checks that all sound goes through that player. Tests listen for the notes of
@@ -252,6 +257,8 @@ output.
   start. Only a round's best stars are kept, and they never go down.
 - The preview starts as a sixth of the flight, or 0.8 s if that's more, and five misses show all of it.
 - Once all twelve rounds have stars, finishing any of them shows the ending.
+- Nothing that grows or shrinks during a round is above a control, so on a phone the verdict comes after
+  the replay bar. Contacts that are cleared leave a blank until you scroll up or change rounds.
 - On an upright phone, the two views share one list of contacts. Both still number them. Where contacts
   happen close together, their numbers stand in a row, or swing to the side. If that leaves one without
   room, they're all packed closely, each as near to its contact as it can be.

@@ -21,6 +21,11 @@
 }
 
 html, body { background: var(--night) }
+
+/* As the contacts come and go, neither a scroll bar nor the browser's own scrolling may move the controls. */
+html { scrollbar-gutter: stable }
+main:not(.making) { overflow-anchor: none }
+
 .unbroken, .reading { white-space: nowrap }
 
 /* In a low window the page narrows, so that the pictures and a few contacts fit without scrolling. */
@@ -48,7 +53,8 @@ html, body { background: var(--night) }
   text-align: center;
 }
 
-.homemade { display: flex; gap: 12px; align-items: start; margin-bottom: 10px }
+/* Its height is fixed, since another tab may add a round while this one is being played. */
+.homemade { display: flex; gap: 12px; align-items: start; height: 30px; margin-bottom: 10px }
 
 .homemade .plain {
   display: flex;
@@ -65,7 +71,7 @@ html, body { background: var(--night) }
 }
 
 .shelf { display: flex; flex-wrap: nowrap; gap: 10px; min-width: 0; margin: -3px; padding: 3px; overflow-x: auto; outline: none; list-style: none; scrollbar-width: thin }
-.shelf li { display: flex; flex: none; align-items: center; max-width: 100%; margin: 0 }
+.shelf li { display: flex; flex: none; align-items: center; max-width: 100%; height: 30px; margin: 0 }
 .shelf .plain { flex: initial; min-width: 0 }
 .shelf .ghost { flex: none; color: var(--faint) }
 .shelf bdi { max-width: 24em; overflow: hidden; text-overflow: ellipsis }
@@ -230,8 +236,8 @@ main {
 .help .shortcuts { margin-top: 8px }
 .link-dialog textarea { max-height: 7rem; border-color: var(--edge); background: var(--night); font-size: 0.8rem; word-break: break-all; user-select: all }
 
-/* On a tablet, the counter's parts go above and below the pictures. The lists of contacts come last,
-   since they'd push the controls about as they grow. */
+/* On a tablet, the counter's parts go above and below the pictures. The outcome and the lists of
+   contacts are above no control, here or on a phone, since they'd push it about as they grow. */
 @media (max-width: 999px) {
   .masthead { flex-wrap: wrap; column-gap: 6px }
   .masthead h1 { flex: 1 }
@@ -244,7 +250,7 @@ main {
       "inside-title outside-title"
       "inside outside"
       "launcher outcome"
-      "replay replay"
+      "replay outcome" 1fr
       "inside-notes outside-notes"
       "inside-notes arc"
       / minmax(0, 1fr) minmax(0, 1fr);
@@ -268,6 +274,8 @@ main {
   .orders { grid-area: orders; grid-template-columns: repeat(auto-fit, minmax(160px, 1fr)) }
   .launcher { grid-area: launcher }
   .outcome { grid-area: outcome }
+  .replay { flex-wrap: wrap; row-gap: 6px }
+  .replay label { flex-basis: 100%; padding: 0 6px 4px }
 
   .inside h3 { grid-area: inside-title }
   .outside h3 { grid-area: outside-title }
@@ -309,6 +317,7 @@ main {
   .things { grid-template-columns: repeat(auto-fill, minmax(140px, 1fr)) }
 
   .picture h3 small { display: none }
+  .replay label { flex-basis: auto; padding: 0 }
 }
 
 /* On an upright phone, the outside view sits beside the controls, so that both views show during a throw. */
@@ -326,8 +335,8 @@ main {
       "orders orders"
       "inside inside"
       "launcher outside"
-      "outcome outcome"
       "replay replay"
+      "outcome outcome"
       "contacts contacts"
       "arc arc"
       / minmax(0, 1fr) minmax(0, 1fr);
@@ -372,6 +381,9 @@ main {
   .launcher { gap: 4px; align-self: stretch; padding: 8px }
   .dial { gap: 0 4px }
   .reading { font-size: 0.95rem }
-  .replay { flex-wrap: wrap; row-gap: 6px }
-  .replay label { flex-basis: 100%; padding: 0 6px 4px }
+}
+
+/* With a mouse, a long row of shared rounds has a scroll bar under it. */
+@media (pointer: fine) {
+  .homemade { margin-bottom: 14px }
 }

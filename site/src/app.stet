@@ -5,6 +5,7 @@ import widgets/toasts
 import widgets/tooltips
 import ./counter
 import ./editor
+import ./fitting
 import ./game
 import ./help
 import ./homemade
@@ -32,7 +33,7 @@ claim never uses Goes.keep except [game.save_among_twelve]
 view Page() {
   var is_help_open = false
 
-  <div class="page dark" on.keydown={keys.press(event)}>
+  <div class="page dark" style.min-height="{fitting.least_height}px" on.keydown={keys.press(event)}>
     <header class="masthead">
       <h1>"Catch on the Ring"</h1>
       <RoundPicker/>

@@ -16,7 +16,7 @@ pub view Homemade() {
     </button>
     if not game.shared_rounds.is_empty() {
       <ul class="shelf" aria-label="Shared rounds" tabindex="-1">
-        for index, design in game.shared_rounds key index {
+        for index, design in game.shared_rounds key design {
           <SharedRound number={index + 1} design={design}/>
         }
       </ul>
