@@ -23,7 +23,7 @@
 html, body { background: var(--night) }
 
 /* As the contacts come and go, neither a scroll bar nor the browser's own scrolling may move the controls. */
-html { scrollbar-gutter: stable }
+html { overflow-y: scroll }
 main:not(.making) { overflow-anchor: none }
 
 .unbroken, .reading { white-space: nowrap }
