@@ -1,8 +1,9 @@
 // A round opens with both views and Throw on a phone's screen.
 import test_tabs { BrowserTab, css }
-import ./helpers { link_to, open_at }
+import ./helpers { link_to, open_at, scroll_to_foot, throw_at_once }
 import ./rules/aim { Aim }
-import ./rules/design { Design }
+import ./rules/design { Design, Lunch }
+import ./rules/rounds { rounds }
 import ./rules/samples { soup_for }
 
 with test_tabs
@@ -46,4 +47,59 @@ test "a link with four lunches and a long title fits a touch screen, and so do r
     tab.tap(round)
     expect_all_in_sight(tab)
   }
+}
+
+// The controls are as large as in a window that has room to spare, and no picture is smaller than
+// those whose digits are tested.
+fn expect_fit(tab: BrowserTab) {
+  expect_all_in_sight(tab)
+  expect not tab.overflows_horizontally(css("html, h2"))
+  expect tab.bounding_boxes(css("canvas")).all(box => box.width >= 146.0)
+  controls = css(".ticket, .launcher :is(button, input)")
+  sizes = tab.bounding_boxes(controls).map(box => (box.width, box.height))
+  tab.resize(390, 1200)
+  expect tab.bounding_boxes(controls).map(box => (box.width, box.height)) == sizes
+  expect tab.bounding_box(css(".inside canvas")).width == 370.0
+  tab.resize(390, 800)
+}
+
+test "each of the twelve fits, with a touch screen or without" {
+  set_time_limit(3m)
+  tab = open_phone(each(false, true))
+  for index, round in rounds {
+    tab.click("Round {index + 1}: {round.title}")
+    expect_fit(tab)
+  }
+}
+
+// Wide letters, words that take a line each, and the widest character of all.
+const titles: List<Text> = [
+  "I",
+  "W".repeat(40),
+  "{"W".repeat(9)} ".repeat(4),
+  "🥐".repeat(40),
+  "﷽".repeat(40),
+  "﷽﷽﷽ ".repeat(10),
+]
+
+test "so does a shared round, whatever its title and lunches" {
+  set_time_limit(3m)
+  tab = open_phone(each(false, true))
+  lunches = banquet.lunches.map(lunch => Lunch { ..lunch, dish: :sandwich })
+  for title in titles {
+    for count in 1..=4 {
+      tab.visit(link_to(Design { title, lunches: lunches[..count] }, banquet_throws[..count]))
+      expect tab.count(css(".ticket")) == count
+      expect_fit(tab)
+    }
+  }
+}
+
+test "so does a round that's reached from the foot of the page" {
+  set_time_limit(3m)
+  tab = open_phone(each(false, true))
+  throw_at_once(tab, 15, 99)
+  scroll_to_foot(tab)
+  tab.click("Next round")
+  expect_fit(tab)
 }

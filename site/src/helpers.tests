@@ -91,6 +91,13 @@ pub fn wind_to(tab: BrowserTab, tick: Int) {
   wait(400ms)
 }
 
+pub fn scroll(tab: BrowserTab, pixels: F64) {
+  tab.scroll_by(css("main"), 0.0, pixels)
+  wait(500ms)
+}
+
+pub fn scroll_to_foot(tab: BrowserTab) { scroll(tab, 5000.0) }
+
 pub fn readings(tab: BrowserTab) -> List<Text> { tab.texts(css(".reading")) }
 
 pub fn order_notes(tab: BrowserTab) -> List<Text> { tab.texts(css(".ticket small")) }

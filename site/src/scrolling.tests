@@ -2,19 +2,12 @@
 import test_tabs { BoundingBox, BrowserTab, css, wait }
 import ./helpers {
   aim_at, expect_round, leave_unfinished, link_to, open_at, open_round, readings, remove, screens,
-  throw_at_once,
+  scroll, scroll_to_foot, throw_at_once,
 }
 import ./rules/design { Design }
 import ./rules/samples { picnic, picnic_throws }
 
 with test_tabs
-
-fn scroll(tab: BrowserTab, pixels: F64) {
-  tab.scroll_by(css("main"), 0.0, pixels)
-  wait(500ms)
-}
-
-fn scroll_to_foot(tab: BrowserTab) { scroll(tab, 5000.0) }
 
 // Presses twice, half a second apart, on the spot of the screen where a button is at first.
 fn press_twice(tab: BrowserTab, button: BoundingBox, has_touch: Bool) {
