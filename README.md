@@ -229,7 +229,9 @@ It's also tested that every lunch can be delivered, by playing the whole game, t
 near a miss came, that each miss lengthens the preview, and that a catch throws confetti. On sixteen sizes
 of screen, tests check that both views and Throw fit on it together once you've scrolled to them, that no
 parts overlap, and that the chosen shared round and its Remove stay beside Make a round. Those tests don't
-use a touch screen, where the controls are larger.
+use a touch screen, where the controls are larger. At 390 by 800, with a touch screen and without, tests
+check that both views and Throw are in sight as a round opens, with the controls at full size. They try the
+twelve, and one to four lunches under the widest titles.
 
 **With the sound off, no note plays.** It's proved that the game's sound player is asked for notes only
 while the sound is on. Nothing checks that all sound goes through that player. Tests listen for the notes of
@@ -262,6 +264,9 @@ output.
 - On an upright phone, the two views share one list of contacts. Both still number them. Where contacts
   happen close together, their numbers stand in a row, or swing to the side. If that leaves one without
   room, they're all packed closely, each as near to its contact as it can be.
+- On a phone that's up to 480 pixels wide and at least 750 high, a round opens with both views and Throw
+  on the screen. The inside view shrinks as far as that takes, down to 146 pixels, and the page goes back to
+  the top if that view had been scrolled out of sight. On an upright phone, a title gets four lines at most.
 - The numbers don't shrink with a small picture, so their digits stay at least eight CSS pixels high.
   They give way only in a picture under 120 pixels wide, where four of them wouldn't fit, or if a
   flight's numbers can't all be packed in, which no test has seen in one of 146 pixels or more.

@@ -378,6 +378,10 @@ main {
   .outside canvas { padding-top: 16px; box-sizing: content-box; border-radius: 14px; background: #0c1230 }
   .inside .contacts { grid-area: contacts; margin: 0 }
 
+  /* The inside view shrinks to keep Throw on the screen. fitting.stet measures what's around it. */
+  .inside canvas { justify-self: center; width: clamp(146px, 100svh - var(--height-taken) - 4px, 100%) }
+  hgroup h2 { display: -webkit-box; overflow: hidden; -webkit-box-orient: vertical; -webkit-line-clamp: 4 }
+
   .launcher { gap: 4px; align-self: stretch; padding: 8px }
   .dial { gap: 0 4px }
   .reading { font-size: 0.95rem }

@@ -49,7 +49,7 @@ view Page() {
       </button>
     </header>
     <homemade.Homemade/>
-    <main class.making={game.is_making}>
+    <main class.making={game.is_making} style.--height-taken="{fitting.height_taken}px">
       if game.is_making { <editor.Editor/> } else { <counter.Counter/> }
       <stage.Picture viewpoint={:inside}/>
       <stage.Picture viewpoint={:outside}/>

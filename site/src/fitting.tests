@@ -72,14 +72,14 @@ test "each of the twelve fits, with a touch screen or without" {
   }
 }
 
-// Wide letters, words that take a line each, and the widest character of all.
+// Wide letters, the widest characters of all, and words that take a line each.
 const titles: List<Text> = [
   "I",
   "W".repeat(40),
   "{"W".repeat(9)} ".repeat(4),
   "🥐".repeat(40),
   "﷽".repeat(40),
-  "﷽﷽﷽ ".repeat(10),
+  "{"‱".repeat(7)} ".repeat(5),
 ]
 
 test "so does a shared round, whatever its title and lunches" {
