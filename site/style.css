@@ -387,7 +387,7 @@ main {
   .reading { font-size: 0.95rem }
 }
 
-/* With a mouse, a long row of shared rounds has a scroll bar under it. */
-@media (pointer: fine) {
+/* Except on a touch screen, a long row of shared rounds has a scroll bar under it. */
+@media not (pointer: coarse) {
   .homemade { margin-bottom: 14px }
 }
