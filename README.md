@@ -204,8 +204,7 @@ with no view in mind, and one function draws both pictures from that record.
 
 - Proved: the code that records the twelve's stars and goes is never given a homemade round, even one with
   the same title. That no other code changes them is only tested.
-- Proved: a shared round that has stars or a throw stays just as it is, whatever is done to the list, unless
-  that's playing or removing it.
+- Proved: sharing or adding a round leaves every shared round that has stars or a saved throw just as it was.
 - Proved: adding, playing or removing a shared round changes no other. Adding one that's there changes
   nothing, its stars are the best that it has earned, and its go comes back as it was left.
 - Only tested: that the page uses these rules as it should, and that the shared rounds are saved and read
@@ -251,7 +250,7 @@ output.
 - Each lunch has one owner, and nobody else will catch it.
 - A flight is judged every hundredth of a second.
 - "Relative to her" is the speed that she sees, as the station and her skateboard carry and turn her.
-  Speeds are shown rounded up, so one that's over a limit never reads as equal to it.
+  Speeds are shown rounded up, so one that's over a limit by more than rounding never reads as equal to it.
 - Juno stops 14 seconds after the throw, about 2.6 m short of the spoke. From 14.00 s on she stands
   there, and a parcel's speed relative to her is as for anyone who stands.
 - Your own lunch has to pass through a heat lamp, so a little toss doesn't count as a loop.
@@ -271,6 +270,13 @@ output.
   They give way only in a picture under 120 pixels wide, where four of them wouldn't fit, or if a
   flight's numbers can't all be packed in, which no test has seen in one of 146 pixels or more.
 - With reduced motion, the station turns only during a flight, and there's no confetti.
+
+## Known limits
+
+- Rounding may refuse a speed that's exactly at her limit. The verdict is then "Too fast!", with the same
+  figure for the speed and the limit.
+- A decimal comma works only where the browser's language uses one. Elsewhere the browser may drop it, so
+  that 9,5 is read as 95, and becomes the largest figure that's allowed.
 
 ## The code
 
