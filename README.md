@@ -64,7 +64,8 @@ view, and drag it or set its figures. Places are in whole degrees, and other fig
 
 **Sharing again** replaces the version that you last shared, without asking, if the draft has exactly that
 version's title and that version is among your shared rounds, unplayed. Otherwise the round is just added,
-and the earlier version keeps its place, stars and go. Either way, it becomes the version last shared.
+and the earlier version keeps its place, stars and go. Either way, the new one is then the version
+last shared.
 
 - A version is unplayed if it has no stars and no throw in an unfinished go, whichever tab played it. A go
   that was started over has none.
@@ -98,9 +99,10 @@ Each rule below says which part of it is proved. All of the proofs share three l
 
 - **They don't cover the screen or the controls.** What's drawn and written, and what a button, key or
   field does, is only tested.
-- **They don't cover saving, or a second tab.** Saving is only tested. Links can be opened at any moment,
-  but it relies on a person pressing in one tab at a time: of two presses in two tabs within a few
-  milliseconds, one's change can be lost. So can throws and deliveries, if two tabs play the same round.
+- **They don't cover saving, or a second tab.** Saving is only tested. A link can be opened at any moment.
+  Every other save follows a press, and relies on a person pressing in one tab at a time: of two presses in
+  two tabs within a few milliseconds, one's change can be lost. So can throws and deliveries, if two tabs
+  play the same round.
 - **They take the physics as given:** the formulas for positions, distances and speeds, the obstacles'
   shapes, and figures such as the 1.4 m and the twenty seconds. They look at a flight every hundredth of a
   second, in the computer's arithmetic, where a speed that's exactly at a limit can come out just over it.
@@ -215,8 +217,8 @@ with no view in mind, and one function draws both pictures from that record.
 
 - Proved: adding or playing a round drops none, removing one drops no other, and Share drops only an
   unplayed version, as above.
-- Only tested: that it's saved, whatever other tabs are doing. Tabs that haven't heard of each other's
-  saves open links while another throws, wins, starts over, removes or shares, and nothing may be lost.
+- Only tested: that it's saved, even if other tabs save at that moment. Tabs that haven't heard of each
+  other's saves open links while another throws, wins, starts over, removes or shares, and lose nothing.
 
 **The controls for a throw stay still on the screen during a round, unless I scroll.**
 
