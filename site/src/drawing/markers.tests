@@ -17,11 +17,12 @@ import ./digits { digit_at, digit_height, two_digits_at }
 
 with test_tabs
 
-// The fine screen makes the numbers large enough to read.
+// The fine screen makes the numbers large enough to read. The phone is tall enough for its inside
+// view to be the full 370 pixels wide.
 fn open_sharp(name: Str, is_phone: Bool = false) -> BrowserTab {
   tab = open_round(name: name)
   if is_phone {
-    tab.resize(390, 800, pixel_ratio: 4.0)
+    tab.resize(390, 900, pixel_ratio: 4.0)
   } else {
     tab.resize(1360, 800, pixel_ratio: 2.0)
   }
@@ -133,8 +134,8 @@ fn has_stem(tab: BrowserTab, view: Str, marker: Marker) -> Bool {
 }
 
 // Throws the salad that has four contacts, and reads and measures each number where it's laid out.
-fn expect_four_readable_numbers(width: Int, height: Int) {
-  tab = open_round(name: "Round 12: Rush hour")
+fn expect_four_readable_numbers(width: Int, height: Int, has_touch: Bool = false) {
+  tab = open_round(name: "Round 12: Rush hour", has_touch: has_touch)
   tab.set_frame_rate(2)
   tab.resize(width, height, pixel_ratio: 3.0)
   throw_at_once(tab, -79, 91)
@@ -157,7 +158,7 @@ fn expect_four_readable_numbers(width: Int, height: Int) {
 test "on an upright phone, both pictures' digits are at least eight pixels high" {
   set_time_limit(3m)
   (width, height) = each((390, 800), (320, 568))
-  expect_four_readable_numbers(width, height)
+  expect_four_readable_numbers(width, height, has_touch: each(false, true))
 }
 
 test "on every screen, both pictures' digits are at least eight pixels high" {
