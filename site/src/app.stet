@@ -22,6 +22,7 @@ import ./sound
 import ./stage
 
 with sound.Speaker = sound.BrowserSpeaker {}
+with sharing.Copier = sharing.BrowserCopier {}
 
 // Every note goes through the one function that heeds the sound button.
 claim never uses sound.Speaker except [sound.play]

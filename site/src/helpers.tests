@@ -136,6 +136,15 @@ pub fn open_draft(has_touch: Bool = false) -> BrowserTab {
   open_round(name: "Make a round", has_touch: has_touch)
 }
 
+// A new draft, whose soup has been delivered once.
+pub fn open_ticked_draft() -> BrowserTab {
+  tab = open_draft()
+  tab.click("Try it")
+  throw_at_once(tab, 15, 99)
+  tab.click("Back to the draft")
+  tab
+}
+
 // Puts a whole draft in place, as another tab would.
 pub fn store_draft(tab: BrowserTab, draft: Draft) { tab.store(:local, "draft", json.encode(draft)) }
 

@@ -70,6 +70,23 @@ test "a hint is offered after three misses with one lunch" {
   expect not tab.is_visible("Ask for a hint")
 }
 
+test "a hint gives the angle, and the whole speeds on each side of one that delivers" {
+  set_time_limit(120s)
+  (round, lunch, hint) = each(
+    ("Round 7: The lookout", "Fish pie for Zora", "Aim 31° left, at between 9 and 10 m/s."),
+    (
+      "Round 2: Against the spin",
+      "Sandwich for Mina",
+      "Aim straight up, at between 11 and 12 m/s.",
+    ),
+  )
+  tab = open_round(name: round)
+  tab.click(css(".ticket strong", text: lunch))
+  for _ in 0..3 { throw_at_once(tab, 90, 10) }
+  tab.click("Ask for a hint")
+  expect tab.texts(css(".hint p")) == [hint]
+}
+
 test "the whole game can be played through" {
   set_time_limit(120s)
   tab = open_round()

@@ -59,6 +59,20 @@ test "slow motion takes three times as long" {
   expect order_notes(tab) == ["Delivered"] and tab.texts(css(".clock")) == ["1.10 s"]
 }
 
+test "slow motion stays on from round to round and in a trial, but not through a reload" {
+  set_time_limit(120s)
+  tab = open_round()
+  tab.click("Slow motion")
+  tab.click("Round 2: Against the spin")
+  expect tab.is_checked("Slow motion")
+  tab.click("Make a round")
+  tab.click("Try it")
+  expect tab.is_checked("Slow motion")
+  tab.click("Round 1: Next door")
+  tab.reload()
+  expect not tab.is_checked("Slow motion")
+}
+
 test "after the aim has changed, a replay starts from the throw, and delivers nothing" {
   tab = open_round()
   throw_and_wait(tab, -30, 80, time: 4s)

@@ -29,7 +29,24 @@ action copy_link() {
   restart if running
 
   @is_copied = none
-  @is_copied = await Clipboard.write(@link else return)
+  match await Copier.write(@link else return) {
+    :copied => @is_copied = true
+    :refused | :timed_out | :malformed => @is_copied = false
+    :canceled => {}
+  }
+}
+
+// A test's browser always copies, so tests put a clipboard that refuses in its place.
+pub port Copier {
+  write(text: Str) within forever -> copied | refused
+}
+
+pub data BrowserCopier {}
+
+pub BrowserCopier is Copier {
+  fn write(self, text: Str) -> Copier.write {
+    if await Clipboard.write(text) { :copied } else { :refused }
+  }
 }
 
 pub view LinkDialog() {

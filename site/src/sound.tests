@@ -1,5 +1,5 @@
-import test_tabs { wait }
-import ./helpers { open_round, order_notes, throw_and_wait }
+import test_tabs { css, wait }
+import ./helpers { open_round, order_notes, throw_and_wait, throw_at_once }
 
 type Listener { heard: List<List<F64>> = [] }
 
@@ -22,4 +22,34 @@ test "with the sound off, no note plays for a throw or a catch, and with it on, 
     expect Speaker.heard == if is_on { [[330.0, 494.0], [523.0, 659.0, 784.0, 1047.0]] } else { [] }
     tab.click("Play it again")
   }
+}
+
+const throw_notes: List<F64> = [330.0, 494.0]
+const floor_notes: List<F64> = [147.0, 110.0]
+
+// The salad passes Zora, passes you, is too fast for Odile, and hits the floor.
+const contact_notes: List<List<F64>> = [[440.0], [440.0], [466.0, 349.0], floor_notes]
+
+test "each contact has its notes, in a flight and in its replay, but only with the sound on" {
+  set_time_limit(3m)
+  is_on = each(true, false)
+  tab = open_round(name: "Round 12: Rush hour")
+  if not is_on { tab.click("Turn sound off") }
+  throw_and_wait(tab, -79, 91, time: 10s)
+  flight_notes: List<List<F64>> = [throw_notes] + contact_notes
+  expect Speaker.heard == if is_on { flight_notes } else { [] }
+  expect tab.count(css(".inside .contacts li")) == 4
+  tab.click("Replay")
+  wait(10s)
+  expect Speaker.heard == if is_on { flight_notes + contact_notes } else { [] }
+}
+
+test "a flight that's skipped has only the notes of its throw and its ending" {
+  is_on = each(true, false)
+  tab = open_round(name: "Round 12: Rush hour")
+  if not is_on { tab.click("Turn sound off") }
+  throw_at_once(tab, -79, 91)
+  wait(1s)
+  expect Speaker.heard == if is_on { [throw_notes, floor_notes] } else { [] }
+  expect tab.count(css(".inside .contacts li")) == 4
 }

@@ -1,7 +1,7 @@
 import test_tabs { BrowserTab, css, wait }
 import ./helpers {
-  aim_at, is_painted, make_picnic, minas_color, open_draft, order_notes, set_figure, set_place,
-  throw_and_wait, throw_at_once,
+  aim_at, is_painted, make_picnic, minas_color, open_draft, open_ticked_draft, order_notes,
+  set_figure, set_place, throw_and_wait, throw_at_once,
 }
 
 with test_tabs
@@ -54,6 +54,25 @@ test "each lunch has its own tick, and Try it starts a new go" {
   tab.click("Try it")
   expect order_notes(tab) == ["Catches up to 11.0 m/s", "Via lamp, up to 11.0 m/s"]
   expect tab.texts(css(".tally")) == ["0 throws so far."] and ticks(tab) == 1
+}
+
+test "another dish or neighbor keeps a lunch's figures and its tick, but your own needs a lamp" {
+  set_time_limit(3m)
+  tab = open_ticked_draft()
+  tab.type("Dish", "Salad")
+  tab.type("Owner", "Juno")
+  expect tab.texts(css(".ticket:has(.tick) strong")) == ["Salad for Juno"]
+  expect ["Place", "Side", "Limit"].map(name => tab.value(name)) == ["45", "right", "12.0"]
+
+  // Juno doesn't skate in a homemade round.
+  tab.click("Try it")
+  throw_at_once(tab, 15, 99)
+  expect contacts(tab) == ["1 Caught by Juno, at 9.4 m/s 1.10 s"]
+
+  tab.click("Back to the draft")
+  tab.type("Owner", "You")
+  expect ["Lamp place", "Side", "Lamp height"].map(name => tab.value(name)) == ["20", "left", "8.0"]
+  expect ticks(tab) == 0 and tab.is_disabled("Share")
 }
 
 test "a tick waits for the landing, and counts even if the page is reloaded first" {

@@ -1,7 +1,7 @@
 // Sharing a draft again, which replaces the version that was last shared if that's unplayed.
 import test_tabs { BrowserTab, css }
 import ./helpers {
-  added, expect_round, get_link, link_to, open_at, open_draft, order_notes, replaced, set_figure,
+  added, expect_round, get_link, link_to, open_at, open_draft, open_ticked_draft, order_notes, replaced, set_figure,
   set_place, shelf_of, throw_at_once,
 }
 import ./rules/aim { Aim }
@@ -9,14 +9,6 @@ import ./rules/design { Design }
 import ./rules/samples { soup_for }
 
 with test_tabs
-
-fn open_ticked_draft() -> BrowserTab {
-  tab = open_draft()
-  tab.click("Try it")
-  throw_at_once(tab, 15, 99)
-  tab.click("Back to the draft")
-  tab
-}
 
 // Chooses each shared round in turn, and reads its title and the limit on its card.
 fn versions_in(tab: BrowserTab) -> List<Text> {
