@@ -133,15 +133,15 @@ main {
 .reading { grid-area: 1 / 2 / 2 / 4; justify-self: end; font-size: 1.05rem; font-weight: 700; font-variant-numeric: tabular-nums }
 .dial input { width: 100%; min-width: 0 }
 .dial button { border-color: var(--edge); background: var(--night) }
-.go { min-height: 44px; padding: 0 6px; font-size: 1.05rem; font-weight: 700; line-height: 1.1; white-space: normal }
-.go[aria-disabled="true"] { opacity: 0.5 }
+.throw { min-height: 44px; padding: 0 6px; font-size: 1.05rem; font-weight: 700; line-height: 1.1; white-space: normal }
+.throw[aria-disabled="true"] { opacity: 0.5 }
 
 /* What came of a throw */
 
 .verdict { padding: 0 2px }
 .verdict strong { font-size: 1.1rem }
 .verdict p { margin: 0; color: var(--faint) }
-.good { color: #6ee7a0 }
+.throwod { color: #6ee7a0 }
 .bad { color: #ff9c94 }
 
 .contacts { display: grid; gap: 5px; margin: 10px 0 0; padding: 0 4px; list-style: none }

@@ -19,11 +19,11 @@ pub view Counter() {
           if game.is_trying { "Trying your draft" } else { "Shared round" }
         </p>
       }
-      <h2>{game.shift.round.title}</h2>
-      <p>{game.shift.round.story}</p>
+      <h2>{game.go.round.title}</h2>
+      <p>{game.go.round.story}</p>
     </hgroup>
     <div class="orders" role="group" aria-label="Lunches">
-      for lunch, order in game.shift.round.orders key lunch {
+      for lunch, order in game.go.round.orders key lunch {
         <Ticket lunch={lunch} order={order}/>
       }
     </div>
@@ -33,7 +33,7 @@ pub view Counter() {
 }
 
 view Ticket(lunch: Int, order: Order) {
-  live is_delivered = game.shift.is_delivered(lunch)
+  live is_delivered = game.go.is_delivered(lunch)
 
   <button
     class="plain ticket"

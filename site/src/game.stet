@@ -13,7 +13,7 @@ import ./rules/playback { Playback }
 import ./rules/progress { Progress }
 import ./rules/rounds { rounds }
 import ./rules/shelf { Shelf }
-import ./rules/shift { Shift, Stars }
+import ./rules/go { Go, Stars }
 import ./rules/station { spin }
 import ./shelving
 import ./sound
@@ -39,44 +39,44 @@ pub fn shared_stars(design: Design) -> Stars {
   if @is_in_air { @shelf_before_throw.stars(design) } else { shelving.listed.stars(design) }
 }
 
-pub var shift = go_before_reload() else first_unfinished_go()
+pub var go = go_before_reload() else go_at_first_without_stars()
 
 // While the draft is being made, the go is an empty one at it, and nothing can be thrown.
 pub var is_making = Storage.get(:session, "round") == draft_name
 
 // The round's position among the twelve, if it's one of them.
-pub live round_index: Int? = if @shift.round.origin == :twelve {
-  index_of(@shift.round.title)
+pub live round_index: Int? = if @go.round.origin == :twelve {
+  index_of(@go.round.title)
 } else {
   none
 }
 
 fn index_of(title: Str) -> Int? { rounds.find_where(round => round.title == title) }
 
-fn saved_go(index: Int) -> Shift { @goes.value.resume(rounds[index]) }
+fn saved_go(index: Int) -> Go { @goes.value.resume(rounds[index]) }
 
-fn first_unfinished_go() -> Shift { saved_go(@saved.value.first_unfinished(rounds) else 0) }
+fn go_at_first_without_stars() -> Go { saved_go(@saved.value.first_without_stars(rounds) else 0) }
 
 const draft_name = "draft"
 
 // What a tab remembers of the round that it's in. Only one of the twelve goes by its title.
-pub live round_name: Text = match @shift.round.origin {
-  :twelve => @shift.round.title
+pub live round_name: Text = match @go.round.origin {
+  :twelve => @go.round.title
   :draft => draft_name
   :shared(design) => json.encode(design)
 }
 
 // The go at the round that this tab was in, if that's the draft, or has a throw and is unfinished.
-fn go_before_reload() -> Shift? {
+fn go_before_reload() -> Go? {
   name = try Storage.get(:session, "round")
-  if name == draft_name { return Shift(workshop.draft.trial()) }
-  go = if index_of(name) is some(index) {
+  if name == draft_name { return Go(workshop.draft.trial()) }
+  resumed = if index_of(name) is some(index) {
     saved_go(index)
   } else {
     try shelving.listed.resume(try json.try_decode<Design>(name))
   }
 
-  if go.landed.is_empty() { none } else { go }
+  if resumed.landed.is_empty() { none } else { resumed }
 }
 
 task remember_round {
@@ -89,15 +89,15 @@ task remember_round {
 pub live next_round: Int? = if @round_index is some(index) and index + 1 < rounds.size {
   index + 1
 } else {
-  @progress.first_unfinished(rounds)
+  @progress.first_without_stars(rounds)
 }
 
 // The lunch that the next throw is for.
-pub var lunch = latest_lunch(@shift)
-pub var aim = latest_aim(@shift)
+pub var lunch = latest_lunch(@go)
+pub var aim = latest_aim(@go)
 
 // The latest attempt. The views show it until the player starts to aim again.
-pub var playback = latest_playback(@shift, 0.0)
+pub var playback = latest_playback(@go, 0.0)
 var is_aiming = true
 pub var is_slow = false
 
@@ -108,15 +108,15 @@ var afterglow = 0.0
 var phase = 0.0
 
 pub live shown: Playback? = if @is_aiming { none } else { @playback }
-pub live is_in_air = @shift.in_air is not none
-live guide = Guide(@shift, @lunch, @aim)
+pub live is_in_air = @go.in_air is not none
+live guide = Guide(@go, @lunch, @aim)
 
 // The views follow the parcel that's in the air, and otherwise can replay only the latest throw.
-tested claim if @shift.in_air is some(flying) { @shown?.attempt == flying }
-tested claim if not @is_in_air { @playback?.attempt == @shift.landed.last() }
+tested claim if @go.in_air is some(flying) { @shown?.attempt == flying }
+tested claim if not @is_in_air { @playback?.attempt == @go.landed.last() }
 
 // The lunch in hand is still to be delivered, as long as any is.
-tested claim @shift.is_complete() or not @shift.is_delivered(@lunch)
+tested claim @go.is_complete() or not @go.is_delivered(@lunch)
 
 pub live scene = if @is_making {
   making_scene()
@@ -139,11 +139,11 @@ fn making_scene() -> Scene {
 
 fn aiming_scene() -> Scene {
   Scene {
-    round: @shift.round,
+    round: @go.round,
     phase: @phase,
     seconds: 0.0,
     lunch: @lunch,
-    fed: @shift.delivered(),
+    fed: @go.delivered(),
     guide: @guide,
   }
 }
@@ -152,11 +152,11 @@ fn aiming_scene() -> Scene {
 fn flight_scene(shown: Playback) -> Scene {
   thrown = shown.attempt.lunch
   Scene {
-    round: @shift.round,
+    round: @go.round,
     phase: shown.phase,
     seconds: shown.seconds,
     lunch: thrown,
-    fed: @shift.delivered().filter(each => each != thrown or shown.is_over()),
+    fed: @go.delivered().filter(each => each != thrown or shown.is_over()),
     flight: shown.attempt.flight,
     afterglow: @afterglow,
   }
@@ -170,7 +170,7 @@ pub fn choose_round(index: Int) {
 pub fn shelve_own(challenge: Challenge) -> Bool { shelving.change(it => it.share(challenge)) }
 
 pub fn choose_shared(design: Design) {
-  if @shift.round.origin != :shared(design) and shelving.listed.resume(design) is some(go) {
+  if @go.round.origin != :shared(design) and shelving.listed.resume(design) is some(go) {
     take_up(go)
   }
 }
@@ -190,39 +190,39 @@ pub action remove_shared(design: Design) {
 
 // This tab or another may remove the round that's being played.
 task leave_removed_round {
-  run while @shift.round.origin is :shared(design) and not shelving.listed.rounds.has(design)
+  run while @go.round.origin is :shared(design) and not shelving.listed.rounds.has(design)
 
-  take_up(first_unfinished_go())
+  take_up(go_at_first_without_stars())
 }
 
 pub fn make_round() {
-  take_up(Shift(workshop.draft.trial()))
+  take_up(Go(workshop.draft.trial()))
   @is_making = true
 }
 
 pub fn try_draft() {
-  if workshop.faults.is_empty() { take_up(Shift(workshop.draft.trial())) }
+  if workshop.faults.is_empty() { take_up(Go(workshop.draft.trial())) }
 }
 
-pub live is_trying = @shift.round.origin == :draft and not @is_making
+pub live is_trying = @go.round.origin == :draft and not @is_making
 
 // Another tab may change the draft, and what's tried has to be what would be shared.
 task leave_outdated_trial {
-  run while @is_trying and @shift.round != workshop.draft.trial()
+  run while @is_trying and @go.round != workshop.draft.trial()
 
   make_round()
 }
 
 // The finished go was dropped at its last throw, so whatever is saved now is another tab's.
-pub fn play_again() { take_up(Shift(@shift.round)) }
+pub fn play_again() { take_up(Go(@go.round)) }
 
-pub live can_start_over = not @is_in_air and not @shift.landed.is_empty()
+pub live can_start_over = not @is_in_air and not @go.landed.is_empty()
 
 pub action start_over() {
   skip if running
 
-  if not @shift.delivered().is_empty() {
-    asked_about = copy @shift.round
+  if not @go.delivered().is_empty() {
+    asked_about = copy @go.round
     is_agreed = await dialog.confirm(
       "Start this round over?",
       detail: "The lunches that you've delivered go back on order. Your stars stay.",
@@ -232,44 +232,44 @@ pub action start_over() {
     )
 
     // Another tab may have moved this one out of the round while the question was up.
-    if not is_agreed or @shift.round != asked_about { return }
+    if not is_agreed or @go.round != asked_about { return }
   }
 
-  take_up(Shift(@shift.round))
-  save(@shift)
+  take_up(Go(@go.round))
+  save(@go)
 }
 
-fn take_up(take go: Shift) {
+fn take_up(take go: Go) {
   @phase = current_turn()
-  @shift = go
+  @go = go
   @is_making = false
-  @lunch = latest_lunch(@shift)
-  @aim = latest_aim(@shift)
-  @playback = latest_playback(@shift, @phase)
+  @lunch = latest_lunch(@go)
+  @aim = latest_aim(@go)
+  @playback = latest_playback(@go, @phase)
   @is_aiming = true
 }
 
 // The lunch of a go's latest throw, unless that delivered it.
-fn latest_lunch(go: Shift) -> Int {
+fn latest_lunch(go: Go) -> Int {
   latest = go.landed.last() else return 0
   if latest.flight.is_caught() { go.next_lunch() else latest.lunch } else { latest.lunch }
 }
 
-fn latest_aim(go: Shift) -> Aim { go.landed.last()?.flight.aim else first_aim }
+fn latest_aim(go: Go) -> Aim { go.landed.last()?.flight.aim else first_aim }
 
-fn latest_playback(go: Shift, turn: F64) -> Playback? { Playback(try go.landed.last(), turn) }
+fn latest_playback(go: Go, turn: F64) -> Playback? { Playback(try go.landed.last(), turn) }
 
 pub fn choose_lunch(chosen: Int) {
-  if @shift.is_delivered(chosen) { return }
+  if @go.is_delivered(chosen) { return }
   @lunch = chosen
   resume_aiming()
 }
 
 pub fn choose_next_lunch() {
-  count = @shift.round.orders.size
+  count = @go.round.orders.size
   for step in 1..=count {
     candidate = (@lunch + step) % count
-    if not @shift.is_delivered(candidate) { return choose_lunch(candidate) }
+    if not @go.is_delivered(candidate) { return choose_lunch(candidate) }
   }
 }
 
@@ -280,7 +280,7 @@ pub fn set_aim(chosen: Aim) {
 
 // A parcel that's in the air stays on show until it lands, and so does the throw that ends a round.
 fn resume_aiming() {
-  if @is_in_air or @shift.is_complete() { return }
+  if @is_in_air or @go.is_complete() { return }
   @phase = current_turn()
   @is_aiming = true
 }
@@ -289,25 +289,25 @@ fn current_turn() -> F64 { @scene.phase + spin * @scene.seconds }
 
 // What the main button does.
 pub fn throw_or_move_on() {
-  if not @shift.is_complete() { return throw() }
+  if not @go.is_complete() { return throw() }
   if @is_trying { make_round() } else { take_up(saved_go(@next_round else 0)) }
 }
 
 fn throw() {
-  if not @shift.throw(@lunch, @aim) { return }
-  attempt = @shift.in_air else panic("a throw left nothing in the air")
+  if not @go.throw(@lunch, @aim) { return }
+  attempt = @go.in_air else panic("a throw left nothing in the air")
   @playback = Playback(attempt, current_turn())
   @is_aiming = false
   @afterglow = 0.0
   @progress_before_throw = @saved.value
   @ticks_before_throw = workshop.ticks
   @shelf_before_throw = shelving.listed
-  save(@shift.settled())
+  save(@go.settled())
   sound.play_throw()
 }
 
 // Only a change to a go saves it, so a tab that merely leaves a round can't undo another's throws.
-fn save(go: Shift) {
+fn save(go: Go) {
   match go.round.origin {
     :twelve => save_among_twelve(go)
     :shared(_) => shelving.change(it => it.keep(go))
@@ -318,7 +318,7 @@ fn save(go: Shift) {
 }
 
 // The twelve's stars and goes are filed by title, which a homemade round may share.
-pub fn save_among_twelve(go: Shift) {
+pub fn save_among_twelve(go: Go) {
   proved require go.round.origin == :twelve
 
   if go.is_complete() { @saved.change(it => it.record(go.round.title, go.stars())) }
@@ -326,13 +326,13 @@ pub fn save_among_twelve(go: Shift) {
 }
 
 fn land() {
-  @shift.land()
-  if @shift.is_delivered(@lunch) { @lunch = @shift.next_lunch() else @lunch }
+  @go.land()
+  if @go.is_delivered(@lunch) { @lunch = @go.next_lunch() else @lunch }
 }
 
 // Skips to the landing of a parcel that's in the air. Otherwise it plays or pauses the replay.
 pub fn skip_or_replay() {
-  if @shift.in_air is some(flying) {
+  if @go.in_air is some(flying) {
     seek(flying.flight.end)
     sound.play_contact(:ended(flying.flight.ending))
     land()

@@ -58,10 +58,10 @@ pub fn expect_round(tab: BrowserTab, title: Str, throws: Str) {
 }
 
 // Saves one star in every round but these, and opens the first of them.
-pub fn leave_unfinished(tab: BrowserTab, unfinished: [Int]) {
+pub fn star_all_but(tab: BrowserTab, unstarred: [Int]) {
   var entries = List<Text>()
   for index, round in rounds {
-    if not unfinished.has(index) { entries.push("\"{round.title}\": 1") }
+    if not unstarred.has(index) { entries.push("\"{round.title}\": 1") }
   }
 
   tab.store(:local, "progress", "\{\"best\": \{{entries.join(", ")}}}")

@@ -8,7 +8,7 @@ pub view Homemade() {
   <nav class="homemade" aria-label="Homemade rounds">
     <button
       class="plain"
-      aria-current={if game.shift.round.origin == :draft { "step" } else { "false" }}
+      aria-current={if game.go.round.origin == :draft { "step" } else { "false" }}
       on.click={game.make_round()}
     >
       <Icon name={icons.pencil_ruler}/>
@@ -25,7 +25,7 @@ pub view Homemade() {
 }
 
 view SharedRound(number: Int, design: Design) {
-  live is_current = game.shift.round.origin == :shared(design)
+  live is_current = game.go.round.origin == :shared(design)
 
   // A long list scrolls sideways.
   task come_into_view {

@@ -28,8 +28,8 @@ pub view Launcher() {
     />
 
     // It's never disabled outright, which would take the keyboard's focus away at every throw.
-    <button id="throw" class="primary go" aria-disabled={game.is_in_air} on.click={press(event)}>
-      if not game.shift.is_complete() {
+    <button id="throw" class="primary throw" aria-disabled={game.is_in_air} on.click={press(event)}>
+      if not game.go.is_complete() {
         "Throw"
       } else if game.is_trying {
         "Back to the draft"

@@ -1,6 +1,6 @@
 // Where things are on the page, on screens of every shape.
 import test_tabs { BrowserTab, css, wait }
-import ./helpers { get_link, leave_unfinished, open_round, readings, screens, throw_at_once }
+import ./helpers { get_link, star_all_but, open_round, readings, screens, throw_at_once }
 
 with test_tabs
 
@@ -67,7 +67,7 @@ test "no part of the page overlaps another or runs off the side, on any screen" 
   tab = open_round()
 
   // This makes the total of stars two digits wide.
-  leave_unfinished(tab, [11])
+  star_all_but(tab, [11])
   throw_at_once(tab, -79, 91)
   expect_no_overlaps(tab)
 }

@@ -1,7 +1,7 @@
 import json
 import test_tabs { BrowserTab, css, wait }
 import ./helpers {
-  aim_at, expect_round, is_painted, leave_unfinished, link_to, minas_color, open_at, open_round,
+  aim_at, expect_round, is_painted, star_all_but, link_to, minas_color, open_at, open_round,
   order_notes, remove, shelf_of, throw_and_wait, throw_at_once,
 }
 import ./rules/aim { Aim }
@@ -71,7 +71,7 @@ test "a shared round never brings the ending, even with one of the twelve's titl
   set_time_limit(3m)
   tab = open_round()
   is_game_done = each(false, true)
-  leave_unfinished(tab, if is_game_done { List<Int>() } else { [2] })
+  star_all_but(tab, if is_game_done { List<Int>() } else { [2] })
   tab.visit(link_to(Design { ..first_draft.design, title: "Gently does it" }, [lob]))
   throw_at_once(tab, 15, 99)
   expect tab.count(css(".result")) == 1 and tab.count(css(".finale")) == 0

@@ -2,14 +2,14 @@
 import ./game
 import ./prose { Prose }
 import ./rules/rounds { rounds }
-import ./rules/shift { Stars }
+import ./rules/go { Stars }
 import ./trial
 import ./wording
 
 pub view Outcome() {
   <div class="outcome">
     <div class="verdict" role="status"><Verdict/></div>
-    if game.shift.is_complete() { <Result/> } else { <Tally/> }
+    if game.go.is_complete() { <Result/> } else { <Tally/> }
     if game.is_trying {
       <trial.Actions/>
       <trial.Checklist/>
@@ -20,7 +20,7 @@ pub view Outcome() {
 view Verdict() {
   if game.is_in_air {
     <strong>"In the air…"</strong>
-  } else if game.shift.landed.last() is some(attempt) {
+  } else if game.go.landed.last() is some(attempt) {
     (headline, detail) = wording.verdict(attempt.flight)
     <strong class={if attempt.flight.is_caught() { "good" } else { "bad" }}>
       {headline}
@@ -34,14 +34,14 @@ view Verdict() {
 view Tally() {
   <div class="standing">
     <p class="tally">
-      "{game.shift.landed.size.with_noun("throw", "throws")} so far."
-      if not game.is_trying { " Three stars for {game.shift.par()} or fewer." }
+      "{game.go.landed.size.with_noun("throw", "throws")} so far."
+      if not game.is_trying { " Three stars for {game.go.par()} or fewer." }
     </p>
     <button class="small" disabled={not game.can_start_over} on.click={game.start_over()}>
       "Start over"
     </button>
   </div>
-  if game.shift.hint(game.lunch) is some(aim) {
+  if game.go.hint(game.lunch) is some(aim) {
     <details class="hint" key={(game.round_name, game.lunch)}>
       <summary>"Ask for a hint"</summary>
       <p><Prose text={wording.hint(aim)}/></p>
@@ -51,10 +51,10 @@ view Tally() {
 
 view Result() {
   <div class="result">
-    if not game.is_trying { <StarRow stars={game.shift.stars()}/> }
-    <p>"Round done in {game.shift.landed.size.with_noun("throw", "throws")}."</p>
+    if not game.is_trying { <StarRow stars={game.go.stars()}/> }
+    <p>"Round done in {game.go.landed.size.with_noun("throw", "throws")}."</p>
     <button class="small" on.click={game.play_again()}>"Play it again"</button>
-    if game.round_index is not none and game.progress.first_unfinished(rounds) is none {
+    if game.round_index is not none and game.progress.first_without_stars(rounds) is none {
       <p class="finale">
         "The whole ring has had lunch! You have {game.total_stars} of {3 * rounds.size} stars."
       </p>

@@ -1,5 +1,5 @@
 import test_tabs { BrowserTab, css, open_tab }
-import ./helpers { leave_unfinished, open_round, order_notes, throw_at_once }
+import ./helpers { star_all_but, open_round, order_notes, throw_at_once }
 import ./rules/samples { solution_of }
 
 with test_tabs
@@ -122,7 +122,7 @@ fn finish_round(tab: BrowserTab, index: Int) {
 
 test "finishing a round that was skipped can finish the game" {
   tab = open_tab("/")
-  leave_unfinished(tab, [2])
+  star_all_but(tab, [2])
   finish_round(tab, 2)
   expect tab.texts(css(".finale")) == ["The whole ring has had lunch! You have 14 of 36 stars."]
 }
@@ -132,7 +132,7 @@ test "the ending comes when every round has stars and not before, whichever is l
   last = each(0..12)
   other = (last + 5) % 12
   tab = open_tab("/")
-  leave_unfinished(tab, [last, other])
+  star_all_but(tab, [last, other])
   for index in [other, last] {
     tab.click("Round {index + 1}: {rounds[index].title}")
     finish_round(tab, index)

@@ -1,7 +1,7 @@
 // The controls stay where they are on the screen, however far the page has been scrolled.
 import test_tabs { BoundingBox, BrowserTab, css, wait }
 import ./helpers {
-  aim_at, expect_round, leave_unfinished, link_to, open_at, open_round, readings, remove, screens,
+  aim_at, expect_round, star_all_but, link_to, open_at, open_round, readings, remove, screens,
   scroll, scroll_to_foot, throw_at_once,
 }
 import ./rules/design { Design }
@@ -70,7 +70,7 @@ test "no control moves on the screen during a round, on any screen, however far 
   tab = open_round(has_touch: each(false, true))
 
   // Finishing round 12 then makes the total of stars a digit wider.
-  leave_unfinished(tab, [11, 10, 9])
+  star_all_but(tab, [11, 10, 9])
   tab.click("Round 12: Rush hour")
   tab.resize(width, height)
 

@@ -19,7 +19,7 @@ pub view Actions() {
       <button class="primary" disabled={not workshop.faults.is_empty()} on.click={game.try_draft()}>
         "Try it"
       </button>
-    } else if not game.shift.is_complete() {
+    } else if not game.go.is_complete() {
       <button on.click={game.make_round()}>"Back to the draft"</button>
     }
     <sharing.ShareButton/>
@@ -29,7 +29,7 @@ pub view Actions() {
 
 pub view Checklist() {
   <ul class="checklist" aria-label="Ticks">
-    for lunch, order in game.shift.round.orders key lunch {
+    for lunch, order in game.go.round.orders key lunch {
       <li><span class="box"><Tick lunch={lunch}/></span>{wording.order_title(order)}</li>
     }
   </ul>

@@ -1,8 +1,8 @@
 // Sharing a draft again, which replaces the version that was last shared if that's unplayed.
 import test_tabs { BrowserTab, css }
 import ./helpers {
-  added, expect_round, get_link, link_to, open_at, open_draft, open_ticked_draft, order_notes, replaced, set_figure,
-  set_place, shelf_of, throw_at_once,
+  added, expect_round, get_link, link_to, open_at, open_draft, open_ticked_draft, order_notes,
+  replaced, set_figure, set_place, shelf_of, throw_at_once,
 }
 import ./rules/aim { Aim }
 import ./rules/design { Design }

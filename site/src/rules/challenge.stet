@@ -5,7 +5,7 @@ import json
 import ./draft { Draft }
 import ./flight { Flight, is_caught_alike }
 import ./round { Order, Round }
-import ./shift { Shift }
+import ./go { Go }
 
 // Only a challenge can go in a link or among the shared rounds.
 pub type Challenge { pub readonly draft: Draft }
@@ -70,20 +70,20 @@ spec fn is_solved(round: Round, lunch: Int) -> Bool {
 }
 
 // So the round can be finished, by making those throws in turn. The page has no need to call this.
-pub fn Challenge.follow_hints(self) -> Shift {
+pub fn Challenge.follow_hints(self) -> Go {
   claim result.is_complete() and identical(result.round, @round())
 
   round = @round()
-  var shift = Shift(round)
+  var go = Go(round)
   for lunch, order in round.orders {
-    invariant identical(shift.round, round) and shift.in_air is none
-    invariant every earlier in 0..lunch { shift.is_delivered(earlier) }
+    invariant identical(go.round, round) and go.in_air is none
+    invariant every earlier in 0..lunch { go.is_delivered(earlier) }
 
     proof hint_delivers(self, lunch)
-    if order.solution is some(aim) and shift.throw(lunch, aim) { shift.land() }
+    if order.solution is some(aim) and go.throw(lunch, aim) { go.land() }
   }
 
-  shift
+  go
 }
 
 const prefix = "round="

@@ -4,7 +4,7 @@ import json { Json }
 import ./aim { Aim }
 import ./flight { Flight }
 import ./round { Round }
-import ./shift { Shift }
+import ./go { Go }
 
 pub data Throw { lunch: Int, aim: Aim }
 pub Throw is Json
@@ -14,55 +14,52 @@ pub data Goes { throws: Map<Text, List<Throw>> = Map() }
 pub Goes is Json { is_saved = true }
 
 // A parcel that's in the air counts as landed. A finished go ends here, so it isn't kept.
-pub fn Goes.keep(edit self, shift: Shift) {
+pub fn Goes.keep(edit self, go: Go) {
   claim every other: Text {
-    if other != shift.round.title { @throws.get(other) == old @throws.get(other) }
+    if other != go.round.title { @throws.get(other) == old @throws.get(other) }
   }
 
-  settled = shift.settled()
+  settled = go.settled()
   if settled.is_complete() {
-    _ = @throws.swap_remove(shift.round.title)
+    _ = @throws.swap_remove(go.round.title)
   } else {
-    @throws[shift.round.title] = throws_of(settled)
+    @throws[go.round.title] = throws_of(settled)
   }
 }
 
 // A go that's missing, or that `keep` couldn't have saved, starts afresh.
-pub fn Goes.resume(self, round: Round) -> Shift {
+pub fn Goes.resume(self, round: Round) -> Go {
   claim identical(result.round, round) and result.in_air is none
   claim result.landed.is_empty() or not result.is_complete()
 
-  throws = @throws.get(round.title) else return Shift(round)
+  throws = @throws.get(round.title) else return Go(round)
   go_from(round, throws)
 }
 
 // The go that these throws make, or a new one if they finish it or couldn't have been made.
-pub fn go_from(round: Round, throws: [Throw]) -> Shift {
-  shift = throw_again(round, throws) else return Shift(round)
-  if shift.is_complete() { Shift(round) } else { shift }
+pub fn go_from(round: Round, throws: [Throw]) -> Go {
+  go = throw_again(round, throws) else return Go(round)
+  if go.is_complete() { Go(round) } else { go }
 }
 
 // Coming back to a round finds the very go that was left, with its last parcel landed, or a new one
 // if that finished it.
-pub proof fn comes_back(goes: Goes, shift: Shift) {
-  spec found = after_keeping(goes, shift).resume(shift.round)
-  claim identical(
-    found,
-    if shift.settled().is_complete() { Shift(shift.round) } else { shift.settled() },
-  )
+pub proof fn comes_back(goes: Goes, go: Go) {
+  spec found = after_keeping(goes, go).resume(go.round)
+  claim identical(found, if go.settled().is_complete() { Go(go.round) } else { go.settled() })
 }
 
-fn after_keeping(take goes: Goes, shift: Shift) -> Goes {
-  goes.keep(shift)
+fn after_keeping(take goes: Goes, go: Go) -> Goes {
+  goes.keep(go)
   goes
 }
 
-pub fn throws_of(shift: Shift) -> List<Throw> {
-  shift.landed.map(attempt => Throw { lunch: attempt.lunch, aim: attempt.flight.aim })
+pub fn throws_of(go: Go) -> List<Throw> {
+  go.landed.map(attempt => Throw { lunch: attempt.lunch, aim: attempt.flight.aim })
 }
 
-fn throw_again(round: Round, throws: [Throw]) -> Shift? {
-  claim every left: Shift {
+fn throw_again(round: Round, throws: [Throw]) -> Go? {
+  claim every left: Go {
     if identical(left.round, round) and left.in_air is none and throws_of(left) == throws {
       result is some(found) and identical(found, left)
     }
@@ -70,20 +67,20 @@ fn throw_again(round: Round, throws: [Throw]) -> Shift? {
 
   claim if result is some(found) { identical(found.round, round) and found.in_air is none }
 
-  var shift = Shift(round)
+  var go = Go(round)
   for done, throw in throws {
-    invariant identical(shift.round, round) and shift.in_air is none
-    invariant every left: Shift {
+    invariant identical(go.round, round) and go.in_air is none
+    invariant every left: Go {
       if identical(left.round, round) and throws_of(left) == throws {
-        identical(shift.landed[..], left.landed[..done])
+        identical(go.landed[..], left.landed[..done])
       }
     }
 
-    if not shift.throw(throw.lunch, throw.aim) { return none }
-    shift.land()
+    if not go.throw(throw.lunch, throw.aim) { return none }
+    go.land()
   }
 
-  shift
+  go
 }
 
 data UnreadGoes { throws: Map<Text, json.RawJson> }

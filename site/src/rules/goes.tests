@@ -9,20 +9,20 @@ const rush_hour = rounds[11]
 test "a go comes back from its saved text as it was left, unless it's finished" (
   steps: List<Step>,
 ) {
-  var shift = Shift(rush_hour), goes = Goes {}
+  var go = Go(rush_hour), goes = Goes {}
   for step in steps {
     match step {
-      :throw_well(lunch) => _ = shift.throw(lunch, solution_of(rush_hour.orders[lunch]))
-      :throw_anyhow(lunch, aim) => _ = shift.throw(lunch, aim)
-      :land => shift.land()
+      :throw_well(lunch) => _ = go.throw(lunch, solution_of(rush_hour.orders[lunch]))
+      :throw_anyhow(lunch, aim) => _ = go.throw(lunch, aim)
+      :land => go.land()
     }
 
-    goes.keep(shift)
+    goes.keep(go)
   }
 
-  shift.land()
+  go.land()
   expect read_goes(json.encode(goes)) == goes
-  expect goes.resume(rush_hour) == if shift.is_complete() { Shift(rush_hour) } else { shift }
+  expect goes.resume(rush_hour) == if go.is_complete() { Go(rush_hour) } else { go }
 }
 
 const miss = `{"lunch": 0, "aim": {"angle": 90, "speed": 10}}`
@@ -40,7 +40,7 @@ test "a go that can't be read or couldn't have been played starts afresh, and co
   )
   text = "\{\"throws\": \{\"{rounds[index].title}\": {damaged}, \"Go long\": [{miss}]}}"
   goes = read_goes(text) else panic("the text is JSON")
-  expect goes.resume(rounds[index]) == Shift(rounds[index])
+  expect goes.resume(rounds[index]) == Go(rounds[index])
   expect throws_of(goes.resume(rounds[7])) == [Throw { lunch: 0, aim: fumble }]
 }
 

@@ -1,7 +1,7 @@
 // The help that a player gets while aiming. It grows with each miss, so nobody stays stuck.
 import ./aim { Aim }
 import ./flight { Flight }
-import ./shift { Shift }
+import ./go { Go }
 
 const first_share = 1.0 / 6.0
 const shortest_preview = 0.8
@@ -17,11 +17,11 @@ pub data Guide {
   misses: List<Flight>,
 }
 
-pub fn Guide.new(shift: Shift, lunch: Int, aim: Aim) -> Guide {
-  flight = Flight(shift.round, shift.round.orders[lunch], aim)
-  misses = shift.misses(lunch).map(attempt => attempt.flight)
+pub fn Guide.new(go: Go, lunch: Int, aim: Aim) -> Guide {
+  flight = Flight(go.round, go.round.orders[lunch], aim)
+  misses = go.misses(lunch).map(attempt => attempt.flight)
   whole = flight.duration()
-  seconds = if shift.round.is_lesson { whole } else { preview_seconds(whole, misses.size) }
+  seconds = if go.round.is_lesson { whole } else { preview_seconds(whole, misses.size) }
   Guide { flight, seconds, misses: misses[max(misses.size - misses_remembered, 0)..] }
 }
 

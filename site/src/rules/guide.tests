@@ -1,14 +1,14 @@
 import ./rounds { rounds }
 import ./samples { fumble, order_for, round_of, skim }
 
-fn after_misses(count: Int) -> Shift {
-  var shift = Shift(round_of([order_for(:mina, -90.0, 8.0), order_for(:wen, 90.0, 8.0)]))
+fn after_misses(count: Int) -> Go {
+  var go = Go(round_of([order_for(:mina, -90.0, 8.0), order_for(:wen, 90.0, 8.0)]))
   for miss in 0..count {
-    _ = shift.throw(0, fumble.nudged(-miss, 0))
-    shift.land()
+    _ = go.throw(0, fumble.nudged(-miss, 0))
+    go.land()
   }
 
-  shift
+  go
 }
 
 test "the preview grows by equal steps with each miss, up to the whole flight" {
@@ -29,26 +29,26 @@ test "the last three misses are kept, and only for the lunch that they were with
 
 test "the first miss lengthens the preview of a short flight too" {
   // The skim reaches Odile after 1.13 s.
-  var shift = Shift(round_of([order_for(:odile, -45.0, 8.0)]))
-  expect Guide(shift, 0, skim).seconds == 0.8
-  _ = shift.throw(0, fumble)
-  shift.land()
-  expect Guide(shift, 0, skim).seconds > 0.8
+  var go = Go(round_of([order_for(:odile, -45.0, 8.0)]))
+  expect Guide(go, 0, skim).seconds == 0.8
+  _ = go.throw(0, fumble)
+  go.land()
+  expect Guide(go, 0, skim).seconds > 0.8
 }
 
 type RoundIndex = Int where 0 <= it < 12
 
 test "each miss shows more of any flight, and five show all of it" (index: RoundIndex, aim: Aim) {
   for lunch in 0..rounds[index].orders.size {
-    var shift = Shift(rounds[index]), shown = 0.0
+    var go = Go(rounds[index]), shown = 0.0
     for misses in 0..=6 {
-      guide = Guide(shift, lunch, aim)
+      guide = Guide(go, lunch, aim)
       whole = guide.flight.duration()
       expect guide.seconds == whole or (misses < 5 and shown < guide.seconds < whole)
       expect guide.seconds >= shown
       shown = guide.seconds
-      expect shift.throw(lunch, fumble)
-      shift.land()
+      expect go.throw(lunch, fumble)
+      go.land()
     }
   }
 }

@@ -1,7 +1,7 @@
 // The one clock that both views read while they show an attempt.
 import ./contact { Contact }
 import ./course { seconds_at, ticks_a_second }
-import ./shift { Attempt }
+import ./go { Attempt }
 
 pub type Playback {
   pub readonly attempt: Attempt,

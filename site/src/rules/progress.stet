@@ -1,9 +1,9 @@
-// What's kept between visits.
+// The best stars that the player has earned in each of the twelve rounds.
 import json { Json }
 import ./round { Round }
-import ./shift { Stars }
+import ./go { Stars }
 
-// The best result in each round, by its title.
+// Each round goes by its title. A shared round's stars are on the shelf instead.
 pub data Progress { best: Map<Text, Stars> = Map() }
 pub Progress is Json
 
@@ -23,6 +23,6 @@ pub fn Progress.total(self, rounds: [Round]) -> Int {
   rounds.sum(round => Int(@stars(round.title)))
 }
 
-pub fn Progress.first_unfinished(self, rounds: [Round]) -> Int? {
+pub fn Progress.first_without_stars(self, rounds: [Round]) -> Int? {
   rounds.find_where(round => @stars(round.title) == 0)
 }

@@ -5,9 +5,11 @@ import ./aim { Aim }
 import ./challenge { Challenge }
 import ./design { Design }
 import ./goes { Throw, go_from, throws_of }
-import ./shift { Shift, Stars }
+import ./go { Go, Stars }
 
-pub data Kept { hints: List<Aim?>, stars: Stars = 0, go: List<Throw> = [] }
+// `throws` are those of the round's unfinished go.
+pub data Kept { hints: List<Aim?>, stars: Stars = 0, throws: List<Throw> = [] }
+pub Kept is Json { throws as "go" }
 
 // A round is known by its whole design, and not by its title or its maker's throws.
 pub type Shelf {
@@ -26,7 +28,7 @@ pub fn Shelf.new() -> Shelf { Shelf {} }
 // Every round that had stars or a throw is still there, just as it was.
 spec fn costs_nothing(before: Shelf, after: Shelf) -> Bool {
   every design, kept in before.rounds {
-    if kept.stars > 0 or kept.go.size > 0 { after.rounds.get(design) == kept }
+    if kept.stars > 0 or kept.throws.size > 0 { after.rounds.get(design) == kept }
   }
 }
 
@@ -36,7 +38,7 @@ pub fn Shelf.add(edit self, challenge: Challenge) {
   claim if old @rounds.has(design) {
     identical(self, old self)
   } else {
-    @rounds.get(design) == Kept { hints: challenge.draft.throws, stars: 0, go: [] }
+    @rounds.get(design) == Kept { hints: challenge.draft.throws, stars: 0, throws: [] }
   }
 
   claim every other: Design {
@@ -69,12 +71,12 @@ pub fn Shelf.share(edit self, challenge: Challenge) -> Bool {
       and version.title == shared.title
       and old @rounds.get(version) is some(kept)
       and kept.stars == 0
-      and kept.go.size == 0)
+      and kept.throws.size == 0)
 
   // The round is listed exactly once. It starts afresh, unless it was already there.
   claim @rounds.keys().count(each => each == shared) == 1
   claim @rounds.get(shared)
-    == ((old @rounds.get(shared)) else Kept { hints: challenge.draft.throws, stars: 0, go: [] })
+    == ((old @rounds.get(shared)) else Kept { hints: challenge.draft.throws, stars: 0, throws: [] })
 
   // No round is lost or changed, but for an unplayed version that's replaced.
   claim every other: Design {
@@ -94,7 +96,7 @@ pub fn Shelf.share(edit self, challenge: Challenge) -> Bool {
 
   design = challenge.draft.design
   earlier = @last_shared else design
-  is_unplayed = @rounds.get(earlier) is some(kept) and kept.stars == 0 and kept.go.is_empty()
+  is_unplayed = @rounds.get(earlier) is some(kept) and kept.stars == 0 and kept.throws.is_empty()
   is_replacing = earlier != design and earlier.title == design.title and is_unplayed
   is_new = not @rounds.has(design)
   @add(challenge)
@@ -111,46 +113,45 @@ pub fn Shelf.stars(self, design: Design) -> Stars { @rounds.get(design)?.stars e
 
 // As with one of the twelve, a parcel that's in the air counts as landed, and a finished go leaves
 // only its stars. A round that has been removed isn't brought back.
-pub fn Shelf.keep(edit self, shift: Shift) {
+pub fn Shelf.keep(edit self, go: Go) {
   claim @last_shared == old @last_shared
   claim every design: Design {
-    if shift.round.origin == :shared(design) and old @rounds.has(design) {
-      @stars(design) == max(old @stars(design), shift.settled().stars())
+    if go.round.origin == :shared(design) and old @rounds.has(design) {
+      @stars(design) == max(old @stars(design), go.settled().stars())
         and @rounds.get(design)?.hints == old @rounds.get(design)?.hints
     } else {
       @rounds.get(design) == old @rounds.get(design)
     }
   }
 
-  :shared(design) = shift.round.origin else return
-  settled = shift.settled()
+  :shared(design) = go.round.origin else return
+  settled = go.settled()
   if edit @rounds.get(design) is some(kept) {
     kept.stars = max(kept.stars, settled.stars())
-    kept.go = if settled.is_complete() { [] } else { throws_of(settled) }
+    kept.throws = if settled.is_complete() { [] } else { throws_of(settled) }
   }
 }
 
-pub fn Shelf.resume(self, design: Design) -> Shift? {
+pub fn Shelf.resume(self, design: Design) -> Go? {
   kept = try @rounds.get(design)
-  go_from(design.round(kept.hints), kept.go)
+  go_from(design.round(kept.hints), kept.throws)
 }
 
 // Coming back to a shared round finds the very go that was left, as it does for one of the twelve.
-pub proof fn comes_back(shelf: Shelf, design: Design, shift: Shift) {
-  require shelf.rounds.get(design) is some(kept)
-    and identical(shift.round, design.round(kept.hints))
+pub proof fn comes_back(shelf: Shelf, design: Design, go: Go) {
+  require shelf.rounds.get(design) is some(kept) and identical(go.round, design.round(kept.hints))
 
-  spec left = if shift.settled().is_complete() { Shift(shift.round) } else { shift.settled() }
-  claim identical(after_keeping(shelf, shift).resume(design), some(left))
+  spec left = if go.settled().is_complete() { Go(go.round) } else { go.settled() }
+  claim identical(after_keeping(shelf, go).resume(design), some(left))
 }
 
-fn after_keeping(take shelf: Shelf, shift: Shift) -> Shelf {
-  shelf.keep(shift)
+fn after_keeping(take shelf: Shelf, go: Go) -> Shelf {
+  shelf.keep(go)
   shelf
 }
 
-data UnreadKept { hints: List<Aim?>, stars: Stars, go: json.RawJson }
-UnreadKept is Json
+data UnreadKept { hints: List<Aim?>, stars: Stars, throws: json.RawJson }
+UnreadKept is Json { throws as "go" }
 
 data UnreadShelf { rounds: List<(json.RawJson, json.RawJson)>, last_shared: json.RawJson? = none }
 UnreadShelf is Json
@@ -163,8 +164,8 @@ pub fn read_shelf(text: Str) -> Shelf? {
   for (raw_design, raw_kept) in unread.rounds {
     design = json.try_decode<Design>(raw_design.text()) else continue
     kept = json.try_decode<UnreadKept>(raw_kept.text()) else continue
-    go = json.try_decode<List<Throw>>(kept.go.text()) else []
-    shelf.rounds[design] = Kept { hints: kept.hints, stars: kept.stars, go }
+    throws = json.try_decode<List<Throw>>(kept.throws.text()) else []
+    shelf.rounds[design] = Kept { hints: kept.hints, stars: kept.stars, throws }
   }
 
   shelf

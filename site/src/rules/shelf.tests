@@ -18,13 +18,13 @@ fn three_rounds() -> Shelf {
 }
 
 fn Shelf.play(edit self, design: Design, aims: [Aim]) {
-  var shift = @resume(design) else panic("the round is on the shelf")
+  var go = @resume(design) else panic("the round is on the shelf")
   for aim in aims {
-    shift.land()
-    expect shift.throw(0, aim)
+    go.land()
+    expect go.throw(0, aim)
   }
 
-  @keep(shift)
+  @keep(go)
 }
 
 test "a round that's added again, even with other throws, keeps its go, stars and hints" {
@@ -35,23 +35,23 @@ test "a round that's added again, even with other throws, keeps its go, stars an
   shelf.add(challenge_of(soup, [lob.nudged(1, 0)]))
   expect shelf == before
   expect shelf.rounds.get(soup)
-    == Kept { hints: [lob], stars: 3, go: [Throw { lunch: 0, aim: fumble }] }
+    == Kept { hints: [lob], stars: 3, throws: [Throw { lunch: 0, aim: fumble }] }
 }
 
 test "a round keeps its best stars, and no other gets them" {
   var shelf = three_rounds()
   for (misses, best) in [(6, 1), (3, 2), (6, 2)] {
     shelf.play(soup, List.filled(misses, fumble) + [lob])
-    expect shelf.rounds.values().map(kept => (Int(kept.stars), kept.go.size))
+    expect shelf.rounds.values().map(kept => (Int(kept.stars), kept.throws.size))
       == [(best, 0), (0, 0), (0, 0)]
   }
 }
 
 test "removing a round leaves the others in order, and a late throw doesn't bring it back" {
-  var shelf = three_rounds(), shift = three_rounds().resume(soup) else panic("it was added")
+  var shelf = three_rounds(), go = three_rounds().resume(soup) else panic("it was added")
   shelf.remove(soup)
-  expect shift.throw(0, lob)
-  shelf.keep(shift)
+  expect go.throw(0, lob)
+  shelf.keep(go)
   expect shelf.rounds.keys() == [picnic, retitled] and shelf.resume(soup) is none
 }
 
@@ -177,13 +177,13 @@ test "sharing, opening, playing and removing in any order agrees with a plain li
       }
       :start_over => {
         throws[number] = 0
-        shelf.keep(Shift(designs[number].round([lob])))
+        shelf.keep(Go(designs[number].round([lob])))
       }
     }
 
     shelf = read_shelf(json.encode(shelf)) else panic("a saved shelf reads back")
     expect shelf.rounds.keys() == listed.map(at => designs[at])
-    expect shelf.rounds.values().map(kept => (kept.stars > 0, kept.go.size))
+    expect shelf.rounds.values().map(kept => (kept.stars > 0, kept.throws.size))
       == listed.map(at => (has_stars[at], throws[at]))
   }
 }

@@ -10,7 +10,7 @@ pub data Attempt { lunch: Int, flight: Flight }
 pub type Stars = Int where 0 <= it <= 3
 
 // Deliveries aren't stored. A lunch is delivered if one of the landed attempts was a catch of it.
-pub type Shift {
+pub type Go {
   pub readonly round: Round,
   pub readonly landed: List<Attempt>,
   pub readonly in_air: Attempt?,
@@ -35,30 +35,30 @@ spec fn Attempt.is_for(self, round: Round) -> Bool {
 
 fn Attempt.delivers(self, lunch: Int) -> Bool { @lunch == lunch and @flight.is_caught() }
 
-pub fn Shift.new(take round: Round) -> Shift { Shift { round, landed: [], in_air: none } }
+pub fn Go.new(take round: Round) -> Go { Go { round, landed: [], in_air: none } }
 
-pub fn Shift.is_delivered(self, lunch: Int) -> Bool {
+pub fn Go.is_delivered(self, lunch: Int) -> Bool {
   claim result
     == any attempt in @landed { attempt.lunch == lunch and attempt.flight.ending == :caught }
 
   @landed.any(attempt => attempt.delivers(lunch))
 }
 
-pub fn Shift.delivered(self) -> List<Int> {
+pub fn Go.delivered(self) -> List<Int> {
   claim every lunch: Int { result.has(lunch) == @is_delivered(lunch) }
 
   @landed.filter(attempt => attempt.flight.is_caught()).map(attempt => attempt.lunch)
 }
 
-pub fn Shift.can_throw(self, lunch: Int) -> Bool {
+pub fn Go.can_throw(self, lunch: Int) -> Bool {
   @in_air is none and 0 <= lunch < @round.orders.size and not @is_delivered(lunch)
 }
 
 // Returns false, and changes nothing, if that lunch can't be thrown now.
-pub fn Shift.throw(edit self, lunch: Int, aim: Aim) -> Bool {
+pub fn Go.throw(edit self, lunch: Int, aim: Aim) -> Bool {
   claim result
     == (old @in_air is none and 0 <= lunch < @round.orders.size and not old @is_delivered(lunch))
-  claim identical(self, Shift { ..old self, in_air: @in_air })
+  claim identical(self, Go { ..old self, in_air: @in_air })
   claim if not result { identical(self, old self) }
   claim if result {
     @in_air is some(flying)
@@ -73,7 +73,7 @@ pub fn Shift.throw(edit self, lunch: Int, aim: Aim) -> Bool {
 }
 
 // Counts the throw that's in the air, if there is one.
-pub fn Shift.land(edit self) {
+pub fn Go.land(edit self) {
   claim @in_air is none and identical(@round, old @round)
   claim every lunch: Int {
     if old @is_delivered(lunch) { @is_delivered(lunch) }
@@ -89,7 +89,7 @@ pub fn Shift.land(edit self) {
 }
 
 // The go as it will be once the parcel that's in the air has landed.
-pub fn Shift.settled(self) -> Shift {
+pub fn Go.settled(self) -> Go {
   claim result.in_air is none and identical(result.round, @round)
   claim identical(result.landed, if @in_air is some(flying) { @landed + [flying] } else { @landed })
 
@@ -99,7 +99,7 @@ pub fn Shift.settled(self) -> Shift {
 }
 
 // The first lunch that's still to be delivered.
-pub fn Shift.next_lunch(self) -> Int? {
+pub fn Go.next_lunch(self) -> Int? {
   claim if result is some(lunch) { 0 <= lunch < @round.orders.size and not @is_delivered(lunch) }
   claim (result is none) == every lunch in 0..@round.orders.size { @is_delivered(lunch) }
 
@@ -110,25 +110,25 @@ pub fn Shift.next_lunch(self) -> Int? {
   none
 }
 
-pub fn Shift.is_complete(self) -> Bool {
+pub fn Go.is_complete(self) -> Bool {
   claim result == every lunch in 0..@round.orders.size { @is_delivered(lunch) }
 
   @next_lunch() is none
 }
 
-pub fn Shift.misses(self, lunch: Int) -> List<Attempt> {
+pub fn Go.misses(self, lunch: Int) -> List<Attempt> {
   @landed.filter(attempt => attempt.lunch == lunch and not attempt.flight.is_caught())
 }
 
 // A throw that works, once this lunch has been missed three times.
-pub fn Shift.hint(self, lunch: Int) -> Aim? {
+pub fn Go.hint(self, lunch: Int) -> Aim? {
   if @misses(lunch).size >= 3 { @round.orders[lunch].solution } else { none }
 }
 
 // The most throws that earn three stars. Twice as many earn two.
-pub fn Shift.par(self) -> Int { 3 * @round.orders.size }
+pub fn Go.par(self) -> Int { 3 * @round.orders.size }
 
-pub fn Shift.stars(self) -> Stars {
+pub fn Go.stars(self) -> Stars {
   claim (result > 0) == @is_complete()
   claim (result == 3) == (@is_complete() and @landed.size <= 3 * @round.orders.size)
   claim (result >= 2) == (@is_complete() and @landed.size <= 6 * @round.orders.size)
