@@ -343,9 +343,9 @@ pub fn skip_or_replay() {
   }
 }
 
-pub fn seek(tick: Int) {
+pub fn seek(instant: Int) {
   if edit @playback is some(playback) {
-    playback.seek(tick)
+    playback.seek(instant)
     @is_aiming = false
   }
 }

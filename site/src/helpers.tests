@@ -86,8 +86,8 @@ pub fn throw_at_once(tab: BrowserTab, angle: Int, speed: Int) {
   tab.click("Skip")
 }
 
-pub fn wind_to(tab: BrowserTab, tick: Int) {
-  tab.type("Time since the throw", "{tick}")
+pub fn wind_to(tab: BrowserTab, instant: Int) {
+  tab.type("Time since the throw", "{instant}")
   wait(400ms)
 }
 

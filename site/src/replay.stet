@@ -25,7 +25,7 @@ pub view ReplayBar() {
       aria-valuetext={wording.time(game.shown?.seconds else 0.0)}
       min="0"
       max={game.playback?.attempt.flight.end else 1}
-      value={game.shown?.tick() else 0}
+      value={game.shown?.instant() else 0}
       disabled={game.playback is none or game.is_in_air}
       on.input={game.seek(value)}
     />

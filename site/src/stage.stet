@@ -130,7 +130,7 @@ view Contacts(shown: Playback) {
           "{index + 1}"
         </span>
         <span class="what"><Prose text={wording.event(shown.attempt.flight, contact.event)}/></span>
-        <span class="when">{wording.time(seconds_at(contact.tick))}</span>
+        <span class="when">{wording.time(seconds_at(contact.instant))}</span>
       </li>
     }
   </ol>

@@ -63,7 +63,7 @@ fn arrange(camera: Camera, flight: Flight, radius: F64, arrangement: Arrangement
   }
 
   places = flight.contacts.map(
-    contact => place_parcel(camera, flight.course.line, seconds_at(contact.tick))
+    contact => place_parcel(camera, flight.course.line, seconds_at(contact.instant))
   )
 
   var markers = List<Marker>()
@@ -110,7 +110,7 @@ spec fn are_in_sight(markers: [Marker], radius: F64) -> Bool {
 
 spec fn is_marker_of(marker: Marker, camera: Camera, flight: Flight, index: Int) -> Bool {
   contact = flight.contacts.get(index) else return false
-  position = flight.course.line.position(camera.viewpoint, seconds_at(contact.tick))
+  position = flight.course.line.position(camera.viewpoint, seconds_at(contact.instant))
   marker.number == index + 1
     and identical(marker.event, contact.event)
     and identical(marker.place, camera.place(position))

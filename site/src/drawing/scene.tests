@@ -30,8 +30,8 @@ test "from 14 seconds on, both views show Juno standing short of the spoke" {
   // She stops at 70.82 degrees. Her arrow, 2.1 m ahead of her, shows until then.
   wind_to(tab, 1399)
   expect is_painted(tab, "inside", 11.84, 6.3, junos_color)
-  for (tick, x, y) in [(1400, -2.70, -12.61), (1700, -11.67, 5.50), (2000, 8.01, 10.11)] {
-    wind_to(tab, tick)
+  for (instant, x, y) in [(1400, -2.70, -12.61), (1700, -11.67, 5.50), (2000, 8.01, 10.11)] {
+    wind_to(tab, instant)
     expect is_painted(tab, "inside", 12.18, 4.24, junos_color)
     expect is_painted(tab, "outside", x, y, junos_color)
     expect not is_painted(tab, "inside", 11.84, 6.3, junos_color)

@@ -35,7 +35,7 @@ pub fn draw_trail(pen: Pen, camera: Camera, flight: Flight) {
 pub fn draw_flying_parcel(pen: Pen, camera: Camera, flight: Flight) {
   center = place_parcel(camera, flight.course.line, camera.seconds)
   owner = flight.course.order.recipient.person
-  if flight.course.warmed_at is some(tick) and seconds_at(tick) <= camera.seconds {
+  if flight.course.warmed_at is some(instant) and seconds_at(instant) <= camera.seconds {
     pen.disc(center, 0.85, "rgb(255 140 40 / 0.45)")
   }
 

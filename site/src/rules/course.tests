@@ -2,13 +2,13 @@ import ./fixture { Fixture }
 import ./samples { fumble, order_for, round_of, skim }
 import ./station { spot }
 
-fn finish(order: Order, aim: Aim, fixtures: List<Fixture> = []) -> (Tick, Ending) {
+fn finish(order: Order, aim: Aim, fixtures: List<Fixture> = []) -> (Instant, Ending) {
   Course(round_of([order], fixtures: fixtures), order, aim).finish()
 }
 
 const mina = order_for(:mina, -90.0, 8.0)
 
-test "a parcel is caught at the first tick that it's within reach" {
+test "a parcel is caught at the first instant that it's within reach" {
   // Her reach covers 6.42 degrees of its circle, and (90 - 6.42) / 34.377 is 2.431.
   expect finish(mina, skim) == (244, :caught)
 }

@@ -14,6 +14,6 @@ test "a design's round has its people, their towers, the lamp and the obstacles,
 
 test "a skim past four neighbors has ten contacts" {
   round = queue.round([])
-  expect Flight(round, round.orders[0], skim).contacts.map(contact => contact.tick)
+  expect Flight(round, round.orders[0], skim).contacts.map(contact => contact.instant)
     == [69, 156, 244, 331, 1029, 1116, 1204, 1291, 1378, 2000]
 }

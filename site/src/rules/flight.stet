@@ -2,7 +2,7 @@
 // nothing of which view is asking, so they can't disagree about what happened.
 import ./aim { Aim }
 import ./contact { Contact, contacts_before }
-import ./course { Course, Ending, Tick, last_tick, seconds_at }
+import ./course { Course, Ending, Instant, last_instant, seconds_at }
 import ./listing { has_happened, lists_each_pass_once, lists_warming_once }
 import ./resident { reach }
 import ./round { Order, Round }
@@ -10,7 +10,7 @@ import ./round { Order, Round }
 pub type Flight {
   pub readonly aim: Aim,
   pub readonly course: Course,
-  pub readonly end: Tick,
+  pub readonly end: Instant,
   pub readonly ending: Ending,
   pub readonly contacts: List<Contact>,
 }
@@ -23,20 +23,20 @@ pub type Flight {
   // A cold lunch isn't caught.
   claim if @ending == :caught { @course.is_warm(@end) }
   // It never flies on through an obstacle, or past a catch that she could have made.
-  claim every tick in 0..@end {
-    @course.obstacle(tick) is none and not @course.is_catchable(tick)
+  claim every instant in 0..@end {
+    @course.obstacle(instant) is none and not @course.is_catchable(instant)
   }
   // It ends in a crash only if it's touching that obstacle, and adrift only when time is up.
   claim match @ending {
     :caught => @course.obstacle(@end) is none
     :hit(obstacle) => @course.obstacle(@end) == obstacle
     :adrift =>
-      @end == last_tick and @course.obstacle(@end) is none and not @course.is_catchable(@end)
+      @end == last_instant and @course.obstacle(@end) is none and not @course.is_catchable(@end)
   }
   // The contacts are in order of time, and the ending is the last of them and no other.
-  claim every i in 1..@contacts.size { @contacts[i - 1].tick <= @contacts[i].tick }
+  claim every i in 1..@contacts.size { @contacts[i - 1].instant <= @contacts[i].instant }
   claim @contacts.last() is some(last)
-    and last.tick == @end
+    and last.instant == @end
     and last.event is :ended(ending)
     and ending == @ending
   claim every i in 0..@contacts.size - 1 { @contacts[i].event is not :ended(_) }
@@ -53,7 +53,7 @@ pub fn Flight.new(round: Round, order: Order, aim: Aim) -> Flight {
   course = Course(round, order, aim)
   (end, ending) = course.finish()
   var contacts = contacts_before(course, end, ending)
-  contacts.push(Contact { tick: end, event: :ended(ending) })
+  contacts.push(Contact { instant: end, event: :ended(ending) })
   Flight { aim, course, end, ending, contacts }
 }
 
@@ -81,7 +81,9 @@ pub proof fn is_caught_alike(one: Flight, other: Flight) {
 
   claim one.is_caught() == other.is_caught()
 
-  prove every tick in 0..=last_tick { one.course.is_warm(tick) == other.course.is_warm(tick) }
+  prove every instant in 0..=last_instant {
+    one.course.is_warm(instant) == other.course.is_warm(instant)
+  }
 }
 
 pub fn Flight.is_caught(self) -> Bool { @ending == :caught }
@@ -91,9 +93,9 @@ pub fn Flight.duration(self) -> F64 { seconds_at(@end) }
 // The contacts that have happened this long after the throw. None is skipped or out of turn.
 pub fn Flight.contacts_by(self, seconds: F64) -> List<Contact> {
   claim result.size <= @contacts.size and identical(result[..], @contacts[..result.size])
-  claim every contact in result { not (seconds_at(contact.tick) > seconds) }
-  claim result.size == @contacts.size or seconds_at(@contacts[result.size].tick) > seconds
+  claim every contact in result { not (seconds_at(contact.instant) > seconds) }
+  claim result.size == @contacts.size or seconds_at(@contacts[result.size].instant) > seconds
 
-  count = @contacts.find_where(contact => seconds_at(contact.tick) > seconds) else @contacts.size
+  count = @contacts.find_where(contact => seconds_at(contact.instant) > seconds) else @contacts.size
   @contacts[..count]
 }

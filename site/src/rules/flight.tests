@@ -8,8 +8,8 @@ import ./station { spot }
 fn history(contacts: [Contact]) -> List<(Int, Event)> {
   contacts.map(contact => match contact.event {
     :passed(person, :too_fast(speed)) =>
-      (contact.tick, :passed(person, :too_fast(speed.round_to(3))))
-    else => (contact.tick, contact.event)
+      (contact.instant, :passed(person, :too_fast(speed.round_to(3))))
+    else => (contact.instant, contact.event)
   })
 }
 
@@ -53,7 +53,8 @@ test "leaving the thrower's hands isn't a contact" {
 }
 
 test "a parcel that slows down enough while it's in her reach is simply caught" {
-  // This toss comes within her reach at tick 50, at 4.16 m/s, and is under 3.95 m/s from tick 60.
+  // This toss comes within her reach at instant 50, at 4.16 m/s, and is under 3.95 m/s from
+  // instant 60.
   high = Resident { person: :wen, bearing: 12.0, height: 2.5, catch_limit: 3.95 }
   order = Order { ..mina, recipient: high }
   flight = Flight(round_of([order]), order, Aim { angle: 0, speed: 60 })

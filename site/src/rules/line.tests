@@ -6,9 +6,9 @@ const hands = Vector { y: 12.5 }
 test "the inside view is the curve that a resident's own physics predicts" (aim: Aim) {
   line = Line.thrown(hands, aim)
   var body = model.launch(hands, aim)
-  for tick in 1..=600 {
+  for instant in 1..=600 {
     body.advance()
-    expect line.position(:inside, F64(tick) / 100.0).distance_to(body.position) < 1e-6
+    expect line.position(:inside, F64(instant) / 100.0).distance_to(body.position) < 1e-6
   }
 }
 

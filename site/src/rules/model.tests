@@ -33,7 +33,7 @@ fn Body.pushed(self, guess: Body, seconds: F64) -> Body {
 }
 
 // Moves on by a hundredth of a second. The forces are linear, so these four ever better guesses
-// make a Runge-Kutta step, which is close enough to agree with the game to the very tick.
+// make a Runge-Kutta step, which is close enough to agree with the game to the very instant.
 pub fn Body.advance(edit self) {
   var guess = self
   for part in [4.0, 3.0, 2.0, 1.0] { guess = @pushed(guess, 0.01 / part) }
@@ -42,19 +42,19 @@ pub fn Body.advance(edit self) {
 
 fn gap(a: Vector, b: Vector) -> F64 { (a.x - b.x).hypot(a.y - b.y) }
 
-// A skater stops 14 seconds after the throw, and stands from that very tick on.
-const stopping_tick = 1400
+// A skater stops 14 seconds after the throw, and stands from that very instant on.
+const stopping_instant = 1400
 
-fn is_in_reach(resident: Resident, body: Body, tick: Int) -> Bool {
-  meters_skated = resident.pace * F64(min(tick, stopping_tick)) * 0.01
+fn is_in_reach(resident: Resident, body: Body, instant: Int) -> Bool {
+  meters_skated = resident.pace * F64(min(instant, stopping_instant)) * 0.01
   angle = resident.bearing.to_radians() + meters_skated / 14.0
   hands = Vector { x: angle.sin(), y: angle.cos() } * (12.5 - resident.height)
   gap(body.position, hands) <= 1.4
 }
 
 // A skater sees the parcel's speed over the floor, less her own at the parcel's height.
-fn speed_seen_by(resident: Resident, body: Body, tick: Int) -> F64 {
-  pace = if tick < stopping_tick { resident.pace } else { 0.0 }
+fn speed_seen_by(resident: Resident, body: Body, instant: Int) -> F64 {
+  pace = if instant < stopping_instant { resident.pace } else { 0.0 }
   (at, velocity) = (body.position, body.velocity)
   radius = at.x.hypot(at.y)
   along = (velocity.x * at.y - velocity.y * at.x) / radius
@@ -97,11 +97,11 @@ fn obstacle_touching(place: Vector, fixtures: [Fixture]) -> Obstacle? {
 // A pass that's still going on has its place in the list of contacts.
 type Log { contacts: List<Contact> = [], passes: Map<Person, Int> = Map() }
 
-// Adds one tick of a pass, which is listed at its first tick and with its slowest speed.
-fn Log.note_pass(edit self, tick: Int, person: Person, refusal: Refusal) {
+// Adds one instant of a pass, which is listed at its first instant and with its slowest speed.
+fn Log.note_pass(edit self, instant: Int, person: Person, refusal: Refusal) {
   if not @passes.has(person) {
     @passes[person] = @contacts.size
-    @contacts.push(Contact { tick, event: :passed(person, refusal) })
+    @contacts.push(Contact { instant, event: :passed(person, refusal) })
   }
 
   edit event = @contacts[@passes[person]].event
@@ -117,36 +117,36 @@ pub fn contacts_of(round: Round, order: Order, aim: Aim) -> List<Contact> {
   owner = order.recipient
   var body = launch(Vector { y: 12.5 }, aim), log = Log {}
   var is_warm = order.lamp is none, has_left_you = false
-  for tick in 1..=2000 {
+  for instant in 1..=2000 {
     body.advance()
-    has_left_you = has_left_you or not is_in_reach(you, body, tick)
+    has_left_you = has_left_you or not is_in_reach(you, body, instant)
     if not is_warm and order.lamp is some(lamp) and gap(body.position, lamp) <= 1.5 {
       is_warm = true
-      log.contacts.push(Contact { tick, event: :warmed })
+      log.contacts.push(Contact { instant, event: :warmed })
     }
 
     if obstacle_touching(body.position, round.fixtures) is some(obstacle) {
-      return log.contacts + [Contact { tick, event: :ended(:hit(obstacle)) }]
+      return log.contacts + [Contact { instant, event: :ended(:hit(obstacle)) }]
     }
 
-    speed = speed_seen_by(owner, body, tick)
-    if is_warm and is_in_reach(owner, body, tick) and speed <= owner.catch_limit {
+    speed = speed_seen_by(owner, body, instant)
+    if is_warm and is_in_reach(owner, body, instant) and speed <= owner.catch_limit {
       if log.passes.get(owner.person) is some(approach) { log.contacts.remove(approach) }
-      return log.contacts + [Contact { tick, event: :ended(:caught) }]
+      return log.contacts + [Contact { instant, event: :ended(:caught) }]
     }
 
-    if tick == 2000 { break }
+    if instant == 2000 { break }
     for resident in everyone {
       person = resident.person
-      if not is_in_reach(resident, body, tick) or (person == :you and not has_left_you) {
+      if not is_in_reach(resident, body, instant) or (person == :you and not has_left_you) {
         _ = log.passes.swap_remove(person)
       } else if person != owner.person {
-        log.note_pass(tick, person, :not_hers)
+        log.note_pass(instant, person, :not_hers)
       } else {
-        log.note_pass(tick, person, if is_warm { :too_fast(speed) } else { :cold })
+        log.note_pass(instant, person, if is_warm { :too_fast(speed) } else { :cold })
       }
     }
   }
 
-  log.contacts + [Contact { tick: 2000, event: :ended(:adrift) }]
+  log.contacts + [Contact { instant: 2000, event: :ended(:adrift) }]
 }

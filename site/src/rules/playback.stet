@@ -1,6 +1,6 @@
 // The one clock that both views read while they show an attempt.
 import ./contact { Contact }
-import ./course { seconds_at, ticks_a_second }
+import ./course { seconds_at, instants_a_second }
 import ./go { Attempt }
 
 pub type Playback {
@@ -42,8 +42,8 @@ pub fn Playback.advance(edit self, seconds: F64) -> List<Contact> {
   @contacts()[earlier..]
 }
 
-pub fn Playback.seek(edit self, tick: Int) {
-  @seconds = seconds_at(tick.clamp(0, @attempt.flight.end))
+pub fn Playback.seek(edit self, instant: Int) {
+  @seconds = seconds_at(instant.clamp(0, @attempt.flight.end))
   @is_playing = false
 }
 
@@ -53,6 +53,6 @@ pub fn Playback.toggle(edit self) {
   @is_playing = not @is_playing
 }
 
-pub fn Playback.tick(self) -> Int {
-  (@seconds * F64(ticks_a_second)).round().to_int_clamped(0, @attempt.flight.end)
+pub fn Playback.instant(self) -> Int {
+  (@seconds * F64(instants_a_second)).round().to_int_clamped(0, @attempt.flight.end)
 }

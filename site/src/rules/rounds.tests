@@ -1,5 +1,5 @@
 import ./contact { Contact }
-import ./course { last_tick, seconds_at }
+import ./course { last_instant, seconds_at }
 import ./design { Design }
 import ./faults { faults_of }
 import ./flight { Flight }
@@ -36,8 +36,8 @@ const elbow_room = 0.75
 
 test "nobody is ever in an obstacle or in anyone else, however long a flight lasts" {
   for round in rounds {
-    for tick in 0..=last_tick {
-      places = round.residents().map(resident => resident.hands(:inside, seconds_at(tick)))
+    for instant in 0..=last_instant {
+      places = round.residents().map(resident => resident.hands(:inside, seconds_at(instant)))
       for index, place in places {
         expect round.solids().filter(solid => solid.clearance(place) < elbow_room) == []
         expect places[..index].all(other => other.distance_to(place) > 2.0 * elbow_room)
@@ -49,7 +49,7 @@ test "nobody is ever in an obstacle or in anyone else, however long a flight las
 test "a parcel that comes back past the thrower is listed, whether or not they have a lunch" {
   for round in [rounds[0], rounds[11]] {
     flight = Flight(round, round.orders[0], Aim { angle: -38, speed: 69 })
-    expect flight.contacts.map(contact => (contact.tick, contact.event))
+    expect flight.contacts.map(contact => (contact.instant, contact.event))
       == [(322, :passed(:you, :not_hers)), (361, :ended(:hit(:floor)))]
   }
 }
@@ -61,7 +61,7 @@ test "a lunch that goes through the lamp twice is warmed once" {
   expect [14.33, 14.34].map(
     time => flight.course.line.position(:inside, time).distance_to(lamp) <= 1.5
   ) == [false, true]
-  expect flight.contacts.map(contact => (contact.tick, contact.event))
+  expect flight.contacts.map(contact => (contact.instant, contact.event))
     == [(468, :warmed), (1923, :ended(:caught))]
 }
 
@@ -71,7 +71,7 @@ const speed_margin = 1e-6
 fn is_same_contact(real: Contact, modeled: Contact) -> Bool {
   if real.event is :passed(person, :too_fast(speed))
       and modeled.event is :passed(modeled_person, :too_fast(modeled_speed)) {
-    return real.tick == modeled.tick
+    return real.instant == modeled.instant
       and person == modeled_person
       and speed.is_near(modeled_speed, speed_margin)
   }
@@ -81,7 +81,7 @@ fn is_same_contact(real: Contact, modeled: Contact) -> Bool {
 
 fn expect_model_to_agree(round: Round, order: Order, aim: Aim) {
   (real, modeled) = (Flight(round, order, aim).contacts, model.contacts_of(round, order, aim))
-  expect real.map(contact => contact.tick) == modeled.map(contact => contact.tick)
+  expect real.map(contact => contact.instant) == modeled.map(contact => contact.instant)
   for index, contact in real { expect is_same_contact(contact, modeled[index]) }
 }
 

@@ -39,6 +39,6 @@ fn slowest_refusal(flight: Flight) -> F64? {
 
 fn least_over(first: Int, last: Int, measure: fn(F64) -> F64) -> F64 {
   var least = F64.infinity()
-  for tick in first..=last { least = min(least, measure(seconds_at(tick))) }
+  for instant in first..=last { least = min(least, measure(seconds_at(instant))) }
   least
 }
