@@ -40,7 +40,7 @@ pub view Editor() {
 }
 
 view LunchCard(lunch: Int) {
-  order = workshop.draft.trial().orders.get(lunch) else return
+  order = workshop.round.orders.get(lunch) else return
 
   <button
     class="plain ticket"

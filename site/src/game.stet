@@ -69,7 +69,7 @@ pub live round_name: Text = match @go.round.origin {
 // The go at the round that this tab was in, if that's the draft, or has a throw and is unfinished.
 fn go_before_reload() -> Go? {
   name = try Storage.get(:session, "round")
-  if name == draft_name { return Go(workshop.draft.trial()) }
+  if name == draft_name { return Go(workshop.round) }
   resumed = if index_of(name) is some(index) {
     saved_go(index)
   } else {
@@ -128,7 +128,7 @@ pub live scene = if @is_making {
 
 fn making_scene() -> Scene {
   Scene {
-    round: workshop.draft.trial(),
+    round: workshop.round,
     phase: @phase,
     seconds: 0.0,
     lunch: 0,
@@ -196,19 +196,19 @@ task leave_removed_round {
 }
 
 pub fn make_round() {
-  take_up(Go(workshop.draft.trial()))
+  take_up(Go(workshop.round))
   @is_making = true
 }
 
 pub fn try_draft() {
-  if workshop.faults.is_empty() { take_up(Go(workshop.draft.trial())) }
+  if workshop.faults.is_empty() { take_up(Go(workshop.round)) }
 }
 
 pub live is_trying = @go.round.origin == :draft and not @is_making
 
 // Another tab may change the draft, and what's tried has to be what would be shared.
 task leave_outdated_trial {
-  run while @is_trying and @go.round != workshop.draft.trial()
+  run while @is_trying and @go.round != workshop.round
 
   make_round()
 }

@@ -21,7 +21,7 @@ const homemade = [
   Draft { design: Design { ..picnic, title: "Rush hour" }, throws: picnic_throws },
 ]
 
-const every_round = rounds + homemade.map(draft => draft.design.round(draft.throws))
+const every_round = rounds + homemade.map(draft => draft.design.shared_round(draft.throws))
 
 data Go { throws: Int = 0, delivered: List<Int> = [], aim: Aim = Aim { angle: -42, speed: 84 } }
 

@@ -6,6 +6,7 @@ import ./rules/faults { faults_of }
 
 live saved = storage.slot("draft", first_draft)
 pub live draft = @saved.value
+pub live round = @draft.design.trial()
 pub live faults = faults_of(@draft.design)
 pub live ticks = List.filled_by(@draft.throws.size, lunch => @draft.is_ticked(lunch))
 pub live pieces = @draft.pieces()

@@ -224,7 +224,7 @@ test "a homemade round's numbers have room at full size, in the smallest picture
   for _ in 0..100 {
     design = crowd(edit chance)
     if not faults_of(design).is_empty() { continue }
-    round = design.round([])
+    round = design.trial()
     for angle in -90..=-82 {
       for speed in 70..=84 {
         flight = Flight(round, round.orders[0], Aim { angle, speed })
@@ -244,7 +244,7 @@ test "twelve numbers are packed into a small picture, and stay put as the flight
   lunches = [(Person.mina, 159), (:odile, -21), (:priya, -145), (:wen, 14)].map(
     ((person, bearing)) => soup_for(person, bearing, limit: 20)
   )
-  round = Design { title: "Crowd", lunches }.round([])
+  round = Design { title: "Crowd", lunches }.trial()
   flight = Flight(round, round.orders[0], Aim { angle: -88, speed: 81 })
   radius = badge_radius(F64(width))
   for viewpoint in Viewpoint.all {
@@ -257,7 +257,7 @@ test "twelve numbers are packed into a small picture, and stay put as the flight
 }
 
 test "numbers that are too large for the picture shrink, and none is left out" {
-  round = queue.round([])
+  round = queue.trial()
   flight = Flight(round, round.orders[0], skim)
   camera = Camera { viewpoint: :outside, phase: 0.0, seconds: 20.0 }
   (markers, radius) = fit_markers(camera, flight, 8.0)
@@ -293,7 +293,7 @@ test "both pictures show a flight's ten numbers whole and apart, at least eight 
     "10 Still adrift, and fetched back 20.00 s",
   ]
 
-  round = queue.round([])
+  round = queue.trial()
   flight = Flight(round, round.orders[0], skim)
   for viewpoint in Viewpoint.all {
     view = viewpoint.name

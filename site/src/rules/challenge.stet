@@ -19,7 +19,7 @@ pub fn Challenge.of(take draft: Draft) -> Challenge? {
   if draft.is_ready() { Challenge { draft } } else { none }
 }
 
-pub fn Challenge.round(self) -> Round { @draft.design.round(@draft.throws) }
+pub fn Challenge.round(self) -> Round { @draft.design.shared_round(@draft.throws) }
 
 // What goes after the link's "#", which a browser sends to no server.
 pub fn Challenge.fragment(self) -> Text { seal(json.encode(@draft)) }
@@ -36,7 +36,7 @@ pub proof fn link_reads_back(challenge: Challenge) {
 // The friend's round is the one that the maker tried, but for its hints and its words.
 pub proof fn is_as_tried(challenge: Challenge) {
   spec shared = challenge.round()
-  spec tried = challenge.draft.trial()
+  spec tried = challenge.draft.design.trial()
   claim shared.title == tried.title and identical(shared.fixtures, tried.fixtures)
   claim shared.orders.size == tried.orders.size
   claim every lunch in 0..shared.orders.size {
@@ -53,7 +53,7 @@ pub proof fn hint_delivers(challenge: Challenge, lunch: Int) {
   claim is_solved(round, lunch)
 
   is_as_tried(challenge)
-  spec tried = challenge.draft.trial()
+  spec tried = challenge.draft.design.trial()
   prove challenge.draft.is_ticked(lunch)
   if challenge.draft.throws[lunch] is some(aim) {
     prove round.orders[lunch].solution == aim

@@ -21,7 +21,7 @@ test "a link carries any title exactly, in characters that need no escape" (titl
 
 test "a friend's throw has the contacts that it has for the maker" (aim: Aim) {
   opened = Challenge.from_fragment(picnic_challenge().fragment()) else panic("the link is sound")
-  (tried, shared) = (picnic_draft.trial(), opened.round())
+  (tried, shared) = (picnic_draft.design.trial(), opened.round())
   for lunch in 0..2 {
     expect Flight(shared, shared.orders[lunch], aim).contacts
       == Flight(tried, tried.orders[lunch], aim).contacts

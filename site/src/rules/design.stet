@@ -63,8 +63,23 @@ pub fn Lunch.person(self) -> Person {
 
 pub fn from_tenths(tenths: Int) -> F64 { F64(tenths) / 10.0 }
 
-// `solutions` has a throw for each lunch that's to have a hint.
-pub fn Design.round(self, solutions: [Aim?]) -> Round {
+// The round as its maker tries it. It promises nothing, so even a design with faults has one.
+pub fn Design.trial(self) -> Round {
+  claim result.origin == :draft
+  claim result.title == @title and result.orders.size == @lunches.size
+
+  Round {
+    origin: :draft,
+    title: @title,
+    story: "Deliver each lunch once, and then you can share it.",
+    orders: @orders([]),
+    fixtures: @fixtures(),
+    previews_whole_flight: true,
+  }
+}
+
+// The round as it's played once it's shared. `hints` has its maker's throw for each lunch.
+pub fn Design.shared_round(self, hints: [Aim?]) -> Round {
   claim result.origin == :shared(self)
   claim result.title == @title and result.orders.size == @lunches.size
 
@@ -72,9 +87,17 @@ pub fn Design.round(self, solutions: [Aim?]) -> Round {
     origin: :shared(self),
     title: @title,
     story: "A homemade round. Its maker has delivered every lunch, so it can be done.",
-    orders: List.filled_by(@lunches.size, i => @lunches[i].order(solutions.get(i) else none)),
-    fixtures: @lunches.filter_map(lunch => lunch.tower()) + @things.map(thing => thing.fixture()),
+    orders: @orders(hints),
+    fixtures: @fixtures(),
   }
+}
+
+fn Design.orders(self, solutions: [Aim?]) -> List<Order> {
+  List.filled_by(@lunches.size, i => @lunches[i].order(solutions.get(i) else none))
+}
+
+fn Design.fixtures(self) -> List<Fixture> {
+  @lunches.filter_map(lunch => lunch.tower()) + @things.map(thing => thing.fixture())
 }
 
 fn Lunch.order(self, solution: Aim?) -> Order {

@@ -8,7 +8,7 @@ import ./design {
 import ./faults { faults_of }
 import ./flight { Flight }
 import ./resident { Person }
-import ./round { Dish, Round }
+import ./round { Dish }
 
 pub data Draft { design: Design, throws: List<Aim?> } where throws.size == design.lunches.size
 pub Draft is Json
@@ -28,20 +28,8 @@ pub const first_draft = Draft {
   throws: [none],
 }
 
-// The round as its maker tries it, with the whole flight previewed and no hints.
-pub fn Draft.trial(self) -> Round {
-  claim result.origin == :draft
-
-  Round {
-    ..@design.round([]),
-    origin: :draft,
-    story: "Deliver each lunch once, and then you can share it.",
-    is_lesson: true,
-  }
-}
-
 pub fn Draft.is_delivered_by(self, lunch: Int, aim: Aim) -> Bool {
-  round = @trial()
+  round = @design.trial()
   order = round.orders.get(lunch) else return false
   Flight(round, order, aim).is_caught()
 }
@@ -51,7 +39,7 @@ pub fn Draft.is_ticked(self, lunch: Int) -> Bool {
   claim result
     == (0 <= lunch < @throws.size
       and @throws[lunch] is some(aim)
-      and Flight(@trial(), @trial().orders[lunch], aim).ending == :caught)
+      and Flight(@design.trial(), @design.trial().orders[lunch], aim).ending == :caught)
 
   @throws.get(lunch) is some(some(aim)) and @is_delivered_by(lunch, aim)
 }

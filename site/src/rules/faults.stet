@@ -18,9 +18,9 @@ const hair = 1e-9
 pub type Fault = bad_title | crowded(Person, Person) | blocked(Person, Fixture) | lamp_too_near
 
 pub fn faults_of(design: Design) -> List<Fault> {
-  claim result.is_empty() == (1 <= design.title.char_count() <= 40 and has_room(design.round([])))
+  claim result.is_empty() == (1 <= design.title.char_count() <= 40 and has_room(design.trial()))
 
-  round = design.round([])
+  round = design.trial()
   var found = crowding(round.residents()) + blocking(round.residents(), round.fixtures)
   if round.orders.any(order => order.lamp is some(lamp) and is_too_near(lamp)) {
     found.push(:lamp_too_near)

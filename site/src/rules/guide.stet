@@ -21,7 +21,7 @@ pub fn Guide.new(go: Go, lunch: Int, aim: Aim) -> Guide {
   flight = Flight(go.round, go.round.orders[lunch], aim)
   misses = go.misses(lunch).map(attempt => attempt.flight)
   whole = flight.duration()
-  seconds = if go.round.is_lesson { whole } else { preview_seconds(whole, misses.size) }
+  seconds = if go.round.previews_whole_flight { whole } else { preview_seconds(whole, misses.size) }
   Guide { flight, seconds, misses: misses[max(misses.size - misses_remembered, 0)..] }
 }
 

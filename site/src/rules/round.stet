@@ -46,8 +46,8 @@ pub data Round {
   orders: List<Order>,
   fixtures: List<Fixture> = [],
 
-  // In a lesson, the player sees the whole flight while aiming.
-  is_lesson: Bool = false,
+  // Round 1 and every trial show the whole flight while it's aimed, without waiting for misses.
+  previews_whole_flight: Bool = false,
 }
 
 // Everyone throws from the same place, on the floor at the bottom of the inside view.

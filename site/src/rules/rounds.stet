@@ -11,7 +11,7 @@ pub const rounds: List<Round> = [
     story: "Lob the soup into Mina's circle. Just this once, the dots show the whole flight.",
     orders: [lunch(:soup, Resident { person: :mina, bearing: 45.0, catch_limit: 12.0 }, 15, 99)],
     fixtures: [:tree(-100.0, 3.2, 1.5), :tree(140.0, 2.6, 1.3)],
-    is_lesson: true,
+    previews_whole_flight: true,
   },
   Round {
     title: "Against the spin",

@@ -97,7 +97,7 @@ test "so does a near thing" (index: RoundIndex, degrees: Offset, tenths: Offset)
 
 test "so does any throw in a homemade round" (design: Design, aim: Aim) {
   if not faults_of(Design { ..design, title: "Sample" }).is_empty() { return }
-  round = design.round([])
+  round = design.trial()
   for order in round.orders {
     for each_aim in [aim, skim] { expect_model_to_agree(round, order, each_aim) }
   }

@@ -134,12 +134,13 @@ pub fn Shelf.keep(edit self, go: Go) {
 
 pub fn Shelf.resume(self, design: Design) -> Go? {
   kept = try @rounds.get(design)
-  go_from(design.round(kept.hints), kept.throws)
+  go_from(design.shared_round(kept.hints), kept.throws)
 }
 
 // Coming back to a shared round finds the very go that was left, as it does for one of the twelve.
 pub proof fn comes_back(shelf: Shelf, design: Design, go: Go) {
-  require shelf.rounds.get(design) is some(kept) and identical(go.round, design.round(kept.hints))
+  require shelf.rounds.get(design) is some(kept)
+    and identical(go.round, design.shared_round(kept.hints))
 
   spec left = if go.settled().is_complete() { Go(go.round) } else { go.settled() }
   claim identical(after_keeping(shelf, go).resume(design), some(left))

@@ -177,7 +177,7 @@ test "sharing, opening, playing and removing in any order agrees with a plain li
       }
       :start_over => {
         throws[number] = 0
-        shelf.keep(Go(designs[number].round([lob])))
+        shelf.keep(Go(designs[number].shared_round([lob])))
       }
     }
 
