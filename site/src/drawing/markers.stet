@@ -27,6 +27,14 @@ const largest_radius = 3.0
 // A disc's middle keeps this many radii from every contact's place, so that its dot shows.
 const elbow_room = 1.3
 
+// The meters from a contact's place to the rim of its disc, at the nearest. A disc of the usual
+// size then has its middle 2 m off, which clears both the parcel and its catcher.
+const shortest_stem = 1.28
+
+// The meters between discs that stand side by side. If they just touched, rounding could make one
+// seem to overlap the next, and its spot would be passed over.
+const disc_gap = 0.06
+
 // The discs' radius, in a picture that's this many CSS pixels wide.
 fn badge_radius(width: F64) -> F64 {
   least_type = least_type_pixels / width * picture_size
@@ -144,6 +152,9 @@ fn is_tangled(place: Vector, spot: Vector, radius: F64, other: Marker) -> Bool {
       or spot.distance_to_segment(other.place, other.badge) < radius)
 }
 
+// From the middle of one disc to the middle of the one beside it.
+fn spacing(radius: F64) -> F64 { 2.0 * radius + disc_gap }
+
 // In degrees.
 const swings = [30.0, -30.0, 60.0, -60.0, 90.0, -90.0, 120.0, -120.0, 150.0, -150.0, 180.0]
 
@@ -152,7 +163,7 @@ const swings = [30.0, -30.0, 60.0, -60.0, 90.0, -90.0, 120.0, -120.0, 150.0, -15
 // same spot make a row, as when a parcel hangs still in space, and otherwise swing to the side.
 fn spots_near(place: Vector, radius: F64) -> List<Vector> {
   away = place * ((if place.length() < 5.0 { 1.0 } else { -1.0 }) / place.length())
-  distances = List.filled_by(4, step => 1.28 + radius + F64(step) * (2.0 * radius + 0.06))
+  distances = List.filled_by(4, step => shortest_stem + radius + F64(step) * spacing(radius))
   row = distances.map(distance => place + away * distance)
   row + row.flat_map(spot => swings.map(swing => place + (spot - place).turned(swing.to_radians())))
 }
@@ -160,7 +171,7 @@ fn spots_near(place: Vector, radius: F64) -> List<Vector> {
 // Spots that cover the picture as closely as discs can stand. One row runs from the axle through
 // `place`, so a picture has the same room however it has turned.
 fn honeycomb(radius: F64, place: Vector) -> List<Vector> {
-  pitch = 2.0 * radius + 0.06
+  pitch = spacing(radius)
   along = place * (pitch / place.length())
   aslant = along.turned(60.0.to_radians())
   count = (picture_size / 2.0 / pitch).ceil().to_int_clamped(0, 100)

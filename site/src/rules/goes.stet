@@ -4,7 +4,7 @@ import json { Json }
 import ./aim { Aim }
 import ./flight { Flight }
 import ./round { Round }
-import ./go { Go }
+import ./go { Go, Stars }
 
 pub data Throw { lunch: Int, aim: Aim }
 pub Throw is Json
@@ -13,18 +13,24 @@ pub Throw is Json
 pub data Goes { throws: Map<Text, List<Throw>> = Map() }
 pub Goes is Json { is_saved = true }
 
-// A parcel that's in the air counts as landed. A finished go ends here, so it isn't kept.
 pub fn Goes.keep(edit self, go: Go) {
   claim every other: Text {
     if other != go.round.title { @throws.get(other) == old @throws.get(other) }
   }
 
-  settled = go.settled()
-  if settled.is_complete() {
-    _ = @throws.swap_remove(go.round.title)
-  } else {
-    @throws[go.round.title] = throws_of(settled)
+  match remains_of(go) {
+    :unfinished(throws) => @throws[go.round.title] = throws
+    :finished(_) => _ = @throws.swap_remove(go.round.title)
   }
+}
+
+// What there is to save of a go. One that's finished ends here, and leaves only its stars.
+pub type Remains = unfinished(List<Throw>) | finished(Stars)
+
+// A parcel that's in the air counts as landed.
+pub fn remains_of(go: Go) -> Remains {
+  settled = go.settled()
+  if settled.is_complete() { :finished(settled.stars()) } else { :unfinished(throws_of(settled)) }
 }
 
 // A go that's missing, or that `keep` couldn't have saved, starts afresh.
@@ -54,7 +60,7 @@ fn after_keeping(take goes: Goes, go: Go) -> Goes {
   goes
 }
 
-pub fn throws_of(go: Go) -> List<Throw> {
+fn throws_of(go: Go) -> List<Throw> {
   go.landed.map(attempt => Throw { lunch: attempt.lunch, aim: attempt.flight.aim })
 }
 

@@ -22,6 +22,7 @@ pub fn Playback.contacts(self) -> List<Contact> {
   claim identical(result, @attempt.flight.contacts_by(@seconds))
   claim if @is_over() { identical(result, @attempt.flight.contacts) }
 
+  prove every contact in @attempt.flight.contacts { contact.instant <= @attempt.flight.end }
   @attempt.flight.contacts_by(@seconds)
 }
 

@@ -11,7 +11,6 @@ pub fn Progress.stars(self, title: Str) -> Stars { @best.get(title) else 0 }
 
 pub fn Progress.record(edit self, title: Str, earned: Stars) {
   claim @stars(title) == max(old @stars(title), earned)
-  claim every other, stars in old @best { @stars(other) >= stars }
   claim every other: Text {
     if other != title { @stars(other) == old @stars(other) }
   }

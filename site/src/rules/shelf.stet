@@ -4,7 +4,7 @@ import json { Json }
 import ./aim { Aim }
 import ./challenge { Challenge }
 import ./design { Design }
-import ./goes { Throw, go_from, throws_of }
+import ./goes { Throw, go_from, remains_of }
 import ./go { Go, Stars }
 
 // `throws` are those of the round's unfinished go.
@@ -111,8 +111,7 @@ pub fn Shelf.share(edit self, challenge: Challenge) -> Bool {
 
 pub fn Shelf.stars(self, design: Design) -> Stars { @rounds.get(design)?.stars else 0 }
 
-// As with one of the twelve, a parcel that's in the air counts as landed, and a finished go leaves
-// only its stars. A round that has been removed isn't brought back.
+// A round that has been removed isn't brought back.
 pub fn Shelf.keep(edit self, go: Go) {
   claim @last_shared == old @last_shared
   claim every design: Design {
@@ -125,10 +124,14 @@ pub fn Shelf.keep(edit self, go: Go) {
   }
 
   :shared(design) = go.round.origin else return
-  settled = go.settled()
   if edit @rounds.get(design) is some(kept) {
-    kept.stars = max(kept.stars, settled.stars())
-    kept.throws = if settled.is_complete() { [] } else { throws_of(settled) }
+    match remains_of(go) {
+      :unfinished(throws) => kept.throws = throws
+      :finished(stars) => {
+        kept.stars = max(kept.stars, stars)
+        kept.throws = []
+      }
+    }
   }
 }
 
