@@ -14,9 +14,11 @@ import ./keys
 import ./links
 import ./outcome
 import ./replay
+import ./results
 import ./rules/goes { Goes }
 import ./rules/progress { Progress }
 import ./rules/rounds { rounds }
+import ./saving
 import ./sharing
 import ./sound
 import ./stage
@@ -28,8 +30,8 @@ with sharing.Copier = sharing.BrowserCopier {}
 claim never uses sound.Speaker except [sound.play]
 
 // The twelve's stars and goes change only through the function that no homemade round can reach.
-claim never uses Progress.record except [game.save_among_twelve]
-claim never uses Goes.keep except [game.save_among_twelve]
+claim never uses Progress.record except [saving.save_among_twelve]
+claim never uses Goes.keep except [saving.save_among_twelve]
 
 view Page() {
   var is_help_open = false
@@ -38,7 +40,7 @@ view Page() {
     <header class="masthead">
       <h1>"Catch on the Ring"</h1>
       <RoundPicker/>
-      <p class="total">"★ {game.total_stars} / {3 * rounds.size}"</p>
+      <p class="total">"★ {results.total_stars} / {3 * rounds.size}"</p>
       <SoundButton/>
       <button
         class="icon ghost"
@@ -75,7 +77,7 @@ view RoundPicker() {
         on.click={game.choose_round(index)}
       >
         <span class="number">"{index + 1}"</span>
-        <outcome.StarRow stars={game.progress.stars(round.title)}/>
+        <outcome.StarRow stars={results.progress.stars(round.title)}/>
       </button>
     }
   </nav>

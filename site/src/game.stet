@@ -1,20 +1,17 @@
 // The state of play, and everything that changes it.
 import json
 import math { tau }
-import storage
 import widgets/dialog
 import ./drawing/scene { Scene }
 import ./rules/aim { Aim }
-import ./rules/challenge { Challenge }
 import ./rules/design { Design }
-import ./rules/goes { Goes, read_goes }
 import ./rules/guide { Guide }
 import ./rules/playback { Playback }
-import ./rules/progress { Progress }
 import ./rules/rounds { rounds }
-import ./rules/shelf { Shelf }
-import ./rules/go { Go, Stars }
+import ./rules/go { Go }
 import ./rules/station { spin }
+import ./results
+import ./saving
 import ./shelving
 import ./sound
 import ./workshop
@@ -22,24 +19,7 @@ import ./workshop
 // This draws a loop, and delivers nothing.
 const first_aim = Aim { angle: -42, speed: 84 }
 
-live saved = storage.slot("progress", Progress {})
-live goes = storage.slot("goes", Goes {}, from_text: read_goes)
-pub live shared_rounds = shelving.listed.rounds.keys()
-
-// Stars and ticks are saved as a parcel leaves the player's hands, but mustn't give its landing
-// away.
-var progress_before_throw = Progress {}
-pub live progress = if @is_in_air { @progress_before_throw } else { @saved.value }
-pub live total_stars = @progress.total(rounds)
-var ticks_before_throw = List<Bool>()
-pub live ticks = if @is_in_air { @ticks_before_throw } else { workshop.ticks }
-var shelf_before_throw = Shelf()
-
-pub fn shared_stars(design: Design) -> Stars {
-  if @is_in_air { @shelf_before_throw.stars(design) } else { shelving.listed.stars(design) }
-}
-
-pub var go = go_before_reload() else go_at_first_without_stars()
+pub var go = go_before_reload() else saving.resume_first_without_stars()
 
 // While the draft is being made, the go is an empty one at it, and nothing can be thrown.
 pub var is_making = Storage.get(:session, "round") == draft_name
@@ -52,10 +32,6 @@ pub live round_index: Int? = if @go.round.origin == :twelve {
 }
 
 fn index_of(title: Str) -> Int? { rounds.find_where(round => round.title == title) }
-
-fn saved_go(index: Int) -> Go { @goes.value.resume(rounds[index]) }
-
-fn go_at_first_without_stars() -> Go { saved_go(@saved.value.first_without_stars(rounds) else 0) }
 
 const draft_name = "draft"
 
@@ -71,7 +47,7 @@ fn go_before_reload() -> Go? {
   name = try Storage.get(:session, "round")
   if name == draft_name { return Go(workshop.round) }
   resumed = if index_of(name) is some(index) {
-    saved_go(index)
+    saving.resume(index)
   } else {
     try shelving.listed.resume(try json.try_decode<Design>(name))
   }
@@ -89,7 +65,7 @@ task remember_round {
 pub live next_round: Int? = if @round_index is some(index) and index + 1 < rounds.size {
   index + 1
 } else {
-  @progress.first_without_stars(rounds)
+  results.progress.first_without_stars(rounds)
 }
 
 // The lunch that the next throw is for.
@@ -163,11 +139,8 @@ fn flight_scene(shown: Playback) -> Scene {
 }
 
 pub fn choose_round(index: Int) {
-  if @round_index != index { take_up(saved_go(index)) }
+  if @round_index != index { take_up(saving.resume(index)) }
 }
-
-// Returns true if it replaces the version that was last shared.
-pub fn shelve_own(challenge: Challenge) -> Bool { shelving.change(it => it.share(challenge)) }
 
 pub fn choose_shared(design: Design) {
   if @go.round.origin != :shared(design) and shelving.listed.resume(design) is some(go) {
@@ -192,7 +165,7 @@ pub action remove_shared(design: Design) {
 task leave_removed_round {
   run while @go.round.origin is :shared(design) and not shelving.listed.rounds.has(design)
 
-  take_up(go_at_first_without_stars())
+  take_up(saving.resume_first_without_stars())
 }
 
 pub fn make_round() {
@@ -236,7 +209,7 @@ pub action start_over() {
   }
 
   take_up(Go(@go.round))
-  save(@go)
+  saving.save(@go)
 }
 
 fn take_up(take go: Go) {
@@ -290,7 +263,7 @@ fn current_turn() -> F64 { @scene.phase + spin * @scene.seconds }
 // What the main button does.
 pub fn throw_or_move_on() {
   if not @go.is_complete() { return throw() }
-  if @is_trying { make_round() } else { take_up(saved_go(@next_round else 0)) }
+  if @is_trying { make_round() } else { take_up(saving.resume(@next_round else 0)) }
 }
 
 fn throw() {
@@ -299,30 +272,9 @@ fn throw() {
   @playback = Playback(attempt, current_turn())
   @is_aiming = false
   @afterglow = 0.0
-  @progress_before_throw = @saved.value
-  @ticks_before_throw = workshop.ticks
-  @shelf_before_throw = shelving.listed
-  save(@go.settled())
+  results.hold_back()
+  saving.save(@go.settled())
   sound.play_throw()
-}
-
-// Only a change to a go saves it, so a tab that merely leaves a round can't undo another's throws.
-fn save(go: Go) {
-  match go.round.origin {
-    :twelve => save_among_twelve(go)
-    :shared(_) => shelving.change(it => it.keep(go))
-    :draft => if go.landed.last() is some(latest) {
-      workshop.note_throw(latest.lunch, latest.flight.aim)
-    }
-  }
-}
-
-// The twelve's stars and goes are filed by title, which a homemade round may share.
-pub fn save_among_twelve(go: Go) {
-  proved require go.round.origin == :twelve
-
-  if go.is_complete() { @saved.change(it => it.record(go.round.title, go.stars())) }
-  @goes.change(it => it.keep(go))
 }
 
 fn land() {

@@ -2,7 +2,9 @@
 import icons { Icon }
 import ./game
 import ./outcome
+import ./results
 import ./rules/design { Design }
+import ./shelving
 
 pub view Homemade() {
   <nav class="homemade" aria-label="Homemade rounds">
@@ -14,9 +16,9 @@ pub view Homemade() {
       <Icon name={icons.pencil_ruler}/>
       "Make a round"
     </button>
-    if not game.shared_rounds.is_empty() {
+    if not shelving.designs.is_empty() {
       <ul class="shelf" aria-label="Shared rounds" tabindex="-1">
-        for index, design in game.shared_rounds key design {
+        for index, design in shelving.designs key design {
           <SharedRound number={index + 1} design={design}/>
         }
       </ul>
@@ -42,7 +44,7 @@ view SharedRound(number: Int, design: Design) {
       on.click={game.choose_shared(design)}
     >
       <bdi>{design.title}</bdi>
-      <outcome.StarRow stars={game.shared_stars(design)}/>
+      <outcome.StarRow stars={results.shared_stars(design)}/>
     </button>
     <button
       class="small ghost"

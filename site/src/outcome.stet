@@ -1,6 +1,7 @@
 // What the page says after a throw, and at the end of a round.
 import ./game
 import ./prose { Prose }
+import ./results
 import ./rules/rounds { rounds }
 import ./rules/go { Stars }
 import ./trial
@@ -54,9 +55,9 @@ view Result() {
     if not game.is_trying { <StarRow stars={game.go.stars()}/> }
     <p>"Round done in {game.go.landed.size.with_noun("throw", "throws")}."</p>
     <button class="small" on.click={game.play_again()}>"Play it again"</button>
-    if game.round_index is not none and game.progress.first_without_stars(rounds) is none {
+    if game.round_index is not none and results.progress.first_without_stars(rounds) is none {
       <p class="finale">
-        "The whole ring has had lunch! You have {game.total_stars} of {3 * rounds.size} stars."
+        "The whole ring has had lunch! You have {results.total_stars} of {3 * rounds.size} stars."
       </p>
     }
   </div>

@@ -1,8 +1,9 @@
 // The Share button, and the link that it gives.
 import browser
 import widgets/dialog
-import ./game
+import ./results
 import ./rules/challenge { Challenge }
+import ./shelving
 import ./workshop
 
 // The link that's on show, and whether the browser copied it, once it has said.
@@ -13,14 +14,14 @@ var is_copied: Bool? = none
 var has_replaced = false
 
 pub view ShareButton() {
-  live is_ready = workshop.faults.is_empty() and game.ticks.all(is_ticked => is_ticked)
+  live is_ready = workshop.faults.is_empty() and results.ticks.all(is_ticked => is_ticked)
 
   <button disabled={not @is_ready} on.click={share()}>"Share"</button>
 }
 
 fn share() {
   challenge = Challenge.of(workshop.draft) else return
-  @has_replaced = game.shelve_own(challenge)
+  @has_replaced = shelving.change(it => it.share(challenge))
   @link = "{window.origin}/#{challenge.fragment()}"
   copy_link()
 }

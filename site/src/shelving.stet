@@ -16,6 +16,7 @@ var notes = read_notes(Map())
 live other_tabs = storage.watch(prefix, on.outside_change: read_again())
 
 pub live listed = with_notes(@saved.value, @notes)
+pub live designs = @listed.rounds.keys()
 
 fn with_notes(take list: Shelf, opened: Map<Text, Challenge>) -> Shelf {
   for _, challenge in opened { list.add(challenge) }

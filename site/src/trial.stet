@@ -1,18 +1,19 @@
 // How near the draft is to being shared, while it's made and while it's tried.
 import icons { Icon }
 import ./game
+import ./results
 import ./sharing
 import ./wording
 import ./workshop
 
 pub view Tick(lunch: Int) {
-  if game.ticks.get(lunch) == true {
+  if results.ticks.get(lunch) == true {
     <span class="tick" role="img" aria-label="Ticked"><Icon name={icons.check}/></span>
   }
 }
 
 pub view Actions() {
-  live ticked = game.ticks.count(is_ticked => is_ticked)
+  live ticked = results.ticks.count(is_ticked => is_ticked)
 
   <div class="actions">
     if game.is_making {
@@ -24,7 +25,7 @@ pub view Actions() {
     }
     <sharing.ShareButton/>
   </div>
-  <p class="progress">{wording.ticks(@ticked, game.ticks.size)}</p>
+  <p class="progress">{wording.ticks(@ticked, results.ticks.size)}</p>
 }
 
 pub view Checklist() {
