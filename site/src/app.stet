@@ -3,6 +3,7 @@ import icons { Icon }
 import widgets/dialog
 import widgets/toasts
 import widgets/tooltips
+import ./choosing
 import ./counter
 import ./editor
 import ./fitting
@@ -35,6 +36,7 @@ claim never uses Goes.keep except [saving.save_among_twelve]
 
 view Page() {
   var is_help_open = false
+  live is_making = game.activity == :making
 
   <div class="page dark" style.min-height="{fitting.least_height}px" on.keydown={keys.press(event)}>
     <header class="masthead">
@@ -52,11 +54,11 @@ view Page() {
       </button>
     </header>
     <homemade.Homemade/>
-    <main class.making={game.is_making} style.--height-taken="{fitting.height_taken}px">
-      if game.is_making { <editor.Editor/> } else { <counter.Counter/> }
+    <main class.making={@is_making} style.--height-taken="{fitting.height_taken}px">
+      if @is_making { <editor.Editor/> } else { <counter.Counter/> }
       <stage.Picture viewpoint={:inside}/>
       <stage.Picture viewpoint={:outside}/>
-      if game.is_making { <inspector.Inspector/> } else { <replay.ReplayBar/> }
+      if @is_making { <inspector.Inspector/> } else { <replay.ReplayBar/> }
     </main>
     <tooltips.Tooltips/>
     <toasts.ToastList/>
@@ -73,8 +75,8 @@ view RoundPicker() {
         class="plain"
         aria-label="Round {index + 1}: {round.title}"
         data-tip={round.title}
-        aria-current={if game.round_index == index { "step" } else { "false" }}
-        on.click={game.choose_round(index)}
+        aria-current={if game.activity == :playing_twelve(index) { "step" } else { "false" }}
+        on.click={choosing.choose_round(index)}
       >
         <span class="number">"{index + 1}"</span>
         <outcome.StarRow stars={results.progress.stars(round.title)}/>

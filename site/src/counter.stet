@@ -12,13 +12,13 @@ import ./wording
 pub view Counter() {
   <div class="counter">
     <hgroup class="briefing">
-      if game.round_index is some(index) {
-        <p class="eyebrow">"Round {index + 1} of {rounds.size}"</p>
-      } else {
-        <p class="eyebrow">
-          if game.is_trying { "Trying your draft" } else { "Shared round" }
-        </p>
-      }
+      <p class="eyebrow">
+        match game.activity {
+          :playing_twelve(index) => "Round {index + 1} of {rounds.size}"
+          :playing_shared(_) => "Shared round"
+          :making | :trying => "Trying your draft"
+        }
+      </p>
       <h2>{game.go.round.title}</h2>
       <p>{game.go.round.story}</p>
     </hgroup>

@@ -9,7 +9,7 @@ fn box_of(selector: Str) -> page.Rect { page.rect(selector) else panic("{selecto
 pub var least_height = 0.0
 
 task follow_window {
-  restart on game.round_name, game.is_making
+  restart on game.activity
 
   @least_height = 0.0
   loop {
@@ -28,7 +28,7 @@ const tall_phone = "(max-width: 480px) and (min-height: 750px)"
 pub var height_taken = 0.0
 
 task fit_inside_view {
-  restart on game.round_name, game.is_making
+  restart on game.activity
 
   await next_draw()
   if is_fitted() and box_of(".inside canvas").y < 0.0 { Window.scroll("html", 0, 0) }
@@ -38,7 +38,9 @@ task fit_inside_view {
   }
 }
 
-fn is_fitted() -> Bool { not game.is_making and Window.matches_media(tall_phone) }
+fn is_fitted() -> Bool {
+  game.activity != :making and Window.matches_media(tall_phone)
+}
 
 fn measure_rest() -> F64 {
   launcher = box_of(".launcher")

@@ -1,71 +1,35 @@
 // The state of play, and everything that changes it.
-import json
 import math { tau }
-import widgets/dialog
 import ./drawing/scene { Scene }
+import ./reloading
 import ./rules/aim { Aim }
 import ./rules/design { Design }
 import ./rules/guide { Guide }
 import ./rules/playback { Playback }
-import ./rules/rounds { rounds }
+import ./rules/rounds { index_of }
 import ./rules/go { Go }
 import ./rules/station { spin }
 import ./results
 import ./saving
-import ./shelving
 import ./sound
 import ./workshop
 
 // This draws a loop, and delivers nothing.
 const first_aim = Aim { angle: -42, speed: 84 }
 
-pub var go = go_before_reload() else saving.resume_first_without_stars()
+pub var go = reloading.opening_go()
 
-// While the draft is being made, the go is an empty one at it, and nothing can be thrown.
-pub var is_making = Storage.get(:session, "round") == draft_name
+// The draft is either being made or being tried. A reload always goes back to making it.
+var is_making = @go.round.origin == :draft
 
-// The round's position among the twelve, if it's one of them.
-pub live round_index: Int? = if @go.round.origin == :twelve {
-  index_of(@go.round.title)
-} else {
-  none
-}
+// What this tab is doing. While the draft is being made, the go is an empty one at it, and nothing
+// can be thrown. One of the twelve goes by its position among them.
+pub type Activity = making | trying | playing_twelve(Int) | playing_shared(Design)
 
-fn index_of(title: Str) -> Int? { rounds.find_where(round => round.title == title) }
-
-const draft_name = "draft"
-
-// What a tab remembers of the round that it's in. Only one of the twelve goes by its title.
-pub live round_name: Text = match @go.round.origin {
-  :twelve => @go.round.title
-  :draft => draft_name
-  :shared(design) => json.encode(design)
-}
-
-// The go at the round that this tab was in, if that's the draft, or has a throw and is unfinished.
-fn go_before_reload() -> Go? {
-  name = try Storage.get(:session, "round")
-  if name == draft_name { return Go(workshop.round) }
-  resumed = if index_of(name) is some(index) {
-    saving.resume(index)
-  } else {
-    try shelving.listed.resume(try json.try_decode<Design>(name))
-  }
-
-  if resumed.landed.is_empty() { none } else { resumed }
-}
-
-task remember_round {
-  restart on @round_name
-
-  _ = Storage.set(:session, "round", @round_name)
-}
-
-// After the last round, or a shared one, comes any that was skipped.
-pub live next_round: Int? = if @round_index is some(index) and index + 1 < rounds.size {
-  index + 1
-} else {
-  results.progress.first_without_stars(rounds)
+pub live activity: Activity = match @go.round.origin {
+  :draft => if @is_making { :making } else { :trying }
+  :twelve => :playing_twelve(index_of(@go.round.title) else panic("it's one of the twelve"))
+  :shared(design) => :playing_shared(design)
 }
 
 // The lunch that the next throw is for.
@@ -94,7 +58,7 @@ tested claim if not @is_in_air { @playback?.attempt == @go.landed.last() }
 // The lunch in hand is still to be delivered, as long as any is.
 tested claim @go.is_complete() or not @go.is_delivered(@lunch)
 
-pub live scene = if @is_making {
+pub live scene = if @activity == :making {
   making_scene()
 } else if @shown is some(shown) {
   flight_scene(shown)
@@ -138,84 +102,10 @@ fn flight_scene(shown: Playback) -> Scene {
   }
 }
 
-pub fn choose_round(index: Int) {
-  if @round_index != index { take_up(saving.resume(index)) }
-}
-
-pub fn choose_shared(design: Design) {
-  if @go.round.origin != :shared(design) and shelving.listed.resume(design) is some(go) {
-    take_up(go)
-  }
-}
-
-pub action remove_shared(design: Design) {
-  skip if running
-
-  is_agreed = await dialog.confirm(
-    "Remove “{design.title}”?",
-    detail: "Its stars and any unfinished go are dropped too. Its link will still open it afresh.",
-    accept: "Remove",
-    decline: "Keep it",
-    is_destructive: true,
-  )
-  if is_agreed { shelving.change(it => it.remove(design)) }
-}
-
-// This tab or another may remove the round that's being played.
-task leave_removed_round {
-  run while @go.round.origin is :shared(design) and not shelving.listed.rounds.has(design)
-
-  take_up(saving.resume_first_without_stars())
-}
-
-pub fn make_round() {
-  take_up(Go(workshop.round))
-  @is_making = true
-}
-
-pub fn try_draft() {
-  if workshop.faults.is_empty() { take_up(Go(workshop.round)) }
-}
-
-pub live is_trying = @go.round.origin == :draft and not @is_making
-
-// Another tab may change the draft, and what's tried has to be what would be shared.
-task leave_outdated_trial {
-  run while @is_trying and @go.round != workshop.round
-
-  make_round()
-}
-
-// The finished go was dropped at its last throw, so whatever is saved now is another tab's.
-pub fn play_again() { take_up(Go(@go.round)) }
-
-pub live can_start_over = not @is_in_air and not @go.landed.is_empty()
-
-pub action start_over() {
-  skip if running
-
-  if not @go.delivered().is_empty() {
-    asked_about = copy @go.round
-    is_agreed = await dialog.confirm(
-      "Start this round over?",
-      detail: "The lunches that you've delivered go back on order. Your stars stay.",
-      accept: "Start over",
-      decline: "Keep playing",
-      is_destructive: true,
-    )
-
-    // Another tab may have moved this one out of the round while the question was up.
-    if not is_agreed or @go.round != asked_about { return }
-  }
-
-  take_up(Go(@go.round))
-  saving.save(@go)
-}
-
-fn take_up(take go: Go) {
+pub fn take_up(take go: Go, to_make: Bool = false) {
   @phase = current_turn()
   @go = go
-  @is_making = false
+  @is_making = to_make
   @lunch = latest_lunch(@go)
   @aim = latest_aim(@go)
   @playback = latest_playback(@go, @phase)
@@ -260,13 +150,7 @@ fn resume_aiming() {
 
 fn current_turn() -> F64 { @scene.phase + spin * @scene.seconds }
 
-// What the main button does.
-pub fn throw_or_move_on() {
-  if not @go.is_complete() { return throw() }
-  if @is_trying { make_round() } else { take_up(saving.resume(@next_round else 0)) }
-}
-
-fn throw() {
+pub fn throw() {
   if not @go.throw(@lunch, @aim) { return }
   attempt = @go.in_air else panic("a throw left nothing in the air")
   @playback = Playback(attempt, current_turn())

@@ -1,4 +1,5 @@
 import ./rules/flight { Flight }
+import ./rules/rounds { rounds }
 
 test "no lunch is delivered by a throw that hasn't been aimed" {
   for round in rounds {

@@ -1,5 +1,6 @@
 // The row under the twelve, which leads to the draft and to the shared rounds.
 import icons { Icon }
+import ./choosing
 import ./game
 import ./outcome
 import ./results
@@ -10,8 +11,8 @@ pub view Homemade() {
   <nav class="homemade" aria-label="Homemade rounds">
     <button
       class="plain"
-      aria-current={if game.go.round.origin == :draft { "step" } else { "false" }}
-      on.click={game.make_round()}
+      aria-current={if game.activity is :making | :trying { "step" } else { "false" }}
+      on.click={choosing.make_round()}
     >
       <Icon name={icons.pencil_ruler}/>
       "Make a round"
@@ -27,7 +28,7 @@ pub view Homemade() {
 }
 
 view SharedRound(number: Int, design: Design) {
-  live is_current = game.go.round.origin == :shared(design)
+  live is_current = game.activity == :playing_shared(design)
 
   // A long list scrolls sideways.
   task come_into_view {
@@ -41,7 +42,7 @@ view SharedRound(number: Int, design: Design) {
       class="plain"
       aria-label="Shared round {number}: {design.title}"
       aria-current={if @is_current { "step" } else { "false" }}
-      on.click={game.choose_shared(design)}
+      on.click={choosing.choose_shared(design)}
     >
       <bdi>{design.title}</bdi>
       <outcome.StarRow stars={results.shared_stars(design)}/>
@@ -49,7 +50,7 @@ view SharedRound(number: Int, design: Design) {
     <button
       class="small ghost"
       aria-label="Remove shared round {number}: {design.title}"
-      on.click={game.remove_shared(design)}
+      on.click={choosing.remove_shared(design)}
     >
       "Remove"
     </button>

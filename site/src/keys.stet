@@ -1,5 +1,6 @@
 // The keyboard. Space and Enter are left to whichever button has the focus.
 import widgets/shortcuts { Command }
+import ./choosing
 import ./game
 
 pub type Action = nudge(degrees: Int, tenths: Int) | throw | next_lunch | replay
@@ -17,7 +18,7 @@ pub const commands: List<Command<Action>> = [
 var listener = shortcuts.Listener()
 
 pub fn press(event: KeyEvent) {
-  if game.is_making { return }
+  if game.activity == :making { return }
   if event.key.starts_with("Arrow") and is_on_slider() { return }
   chosen = @listener.press(event, commands) else return
   match chosen {
@@ -25,7 +26,7 @@ pub fn press(event: KeyEvent) {
 
     // A key that's held down would otherwise waste throws.
     _ if event.repeat => return
-    :throw => game.throw_or_move_on()
+    :throw => choosing.throw_or_move_on()
     :next_lunch => game.choose_next_lunch()
     :replay => game.skip_or_replay()
   }

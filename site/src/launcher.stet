@@ -1,5 +1,6 @@
 // The controls for a throw.
 import icons { Icon }
+import ./choosing
 import ./game
 import ./rules/aim { highest_speed, lowest_speed, widest_angle }
 import ./wording
@@ -29,16 +30,12 @@ pub view Launcher() {
 
     // It's never disabled outright, which would take the keyboard's focus away at every throw.
     <button id="throw" class="primary throw" aria-disabled={game.is_in_air} on.click={press(event)}>
-      if not game.go.is_complete() {
-        "Throw"
-      } else if game.is_trying {
-        "Back to the draft"
-      } else if game.round_index is none {
-        "Back to the twelve"
-      } else if game.next_round is not none {
-        "Next round"
-      } else {
-        "Back to round 1"
+      match game.activity {
+        _ if not game.go.is_complete() => "Throw"
+        :making | :trying => "Back to the draft"
+        :playing_shared(_) => "Back to the twelve"
+        :playing_twelve(_) if choosing.next_round is none => "Back to round 1"
+        :playing_twelve(_) => "Next round"
       }
     </button>
   </div>
@@ -46,7 +43,7 @@ pub view Launcher() {
 
 // The second half of a double click on "Next round" would otherwise waste a throw.
 fn press(event: PointerEvent) {
-  if event.click_count <= 1 { game.throw_or_move_on() }
+  if event.click_count <= 1 { choosing.throw_or_move_on() }
 }
 
 // A slider, with a button at each end for single steps. `on.turn` is sent the size of the change.

@@ -1,7 +1,7 @@
 // Opens the round in a link.
 import router
 import widgets/toasts
-import ./game
+import ./choosing
 import ./inspector
 import ./rules/challenge { Challenge }
 import ./shelving
@@ -19,7 +19,7 @@ task open_link {
   if Challenge.from_fragment(fragment) is some(challenge) {
     refuse.stop()
     shelving.add(challenge)
-    game.choose_shared(challenge.draft.design)
+    choosing.choose_shared(challenge.draft.design)
   } else {
     refuse()
   }

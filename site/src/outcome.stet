@@ -1,4 +1,5 @@
 // What the page says after a throw, and at the end of a round.
+import ./choosing
 import ./game
 import ./prose { Prose }
 import ./results
@@ -11,7 +12,7 @@ pub view Outcome() {
   <div class="outcome">
     <div class="verdict" role="status"><Verdict/></div>
     if game.go.is_complete() { <Result/> } else { <Tally/> }
-    if game.is_trying {
+    if game.activity == :trying {
       <trial.Actions/>
       <trial.Checklist/>
     }
@@ -36,14 +37,14 @@ view Tally() {
   <div class="standing">
     <p class="tally">
       "{game.go.landed.size.with_noun("throw", "throws")} so far."
-      if not game.is_trying { " Three stars for {game.go.par()} or fewer." }
+      if game.activity != :trying { " Three stars for {game.go.par()} or fewer." }
     </p>
-    <button class="small" disabled={not game.can_start_over} on.click={game.start_over()}>
+    <button class="small" disabled={not choosing.can_start_over} on.click={choosing.start_over()}>
       "Start over"
     </button>
   </div>
   if game.go.hint(game.lunch) is some(aim) {
-    <details class="hint" key={(game.round_name, game.lunch)}>
+    <details class="hint" key={(game.activity, game.lunch)}>
       <summary>"Ask for a hint"</summary>
       <p><Prose text={wording.hint(aim)}/></p>
     </details>
@@ -52,10 +53,11 @@ view Tally() {
 
 view Result() {
   <div class="result">
-    if not game.is_trying { <StarRow stars={game.go.stars()}/> }
+    if game.activity != :trying { <StarRow stars={game.go.stars()}/> }
     <p>"Round done in {game.go.landed.size.with_noun("throw", "throws")}."</p>
-    <button class="small" on.click={game.play_again()}>"Play it again"</button>
-    if game.round_index is not none and results.progress.first_without_stars(rounds) is none {
+    <button class="small" on.click={choosing.play_again()}>"Play it again"</button>
+    if game.activity is :playing_twelve(_)
+        and results.progress.first_without_stars(rounds) is none {
       <p class="finale">
         "The whole ring has had lunch! You have {results.total_stars} of {3 * rounds.size} stars."
       </p>

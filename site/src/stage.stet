@@ -56,13 +56,13 @@ fn place_of(event: PointerEvent) -> Vector {
 fn start_drag(event: PointerEvent) {
   if event.button != 0 or @drag is not none { return }
   from = place_of(event)
-  if game.is_making {
+  if game.activity == :making {
     pressed = piece_at(workshop.pieces, workshop.picked_index, from) else return
     await inspector.leave_field()
     workshop.pick(pressed)
   }
 
-  held: Held = if game.is_making { :piece(workshop.picked) } else { :aim(game.aim) }
+  held: Held = if game.activity == :making { :piece(workshop.picked) } else { :aim(game.aim) }
   @drag = Drag { pointer: event.id, held, from }
   follow_drag(event)
 }
@@ -116,7 +116,7 @@ pub view Picture(viewpoint: Viewpoint) {
       }
     } else {
       <p class="legend">
-        {if game.is_making { making_legend(viewpoint) } else { legend(viewpoint) }}
+        {if game.activity == :making { making_legend(viewpoint) } else { legend(viewpoint) }}
       </p>
     }
   </section>

@@ -1,5 +1,6 @@
 // How near the draft is to being shared, while it's made and while it's tried.
 import icons { Icon }
+import ./choosing
 import ./game
 import ./results
 import ./sharing
@@ -16,12 +17,16 @@ pub view Actions() {
   live ticked = results.ticks.count(is_ticked => is_ticked)
 
   <div class="actions">
-    if game.is_making {
-      <button class="primary" disabled={not workshop.faults.is_empty()} on.click={game.try_draft()}>
+    if game.activity == :making {
+      <button
+        class="primary"
+        disabled={not workshop.faults.is_empty()}
+        on.click={choosing.try_draft()}
+      >
         "Try it"
       </button>
     } else if not game.go.is_complete() {
-      <button on.click={game.make_round()}>"Back to the draft"</button>
+      <button on.click={choosing.make_round()}>"Back to the draft"</button>
     }
     <sharing.ShareButton/>
   </div>

@@ -122,6 +122,8 @@ pub const rounds: List<Round> = [
   },
 ]
 
+pub fn index_of(title: Str) -> Int? { rounds.find_where(round => round.title == title) }
+
 // The last two numbers are the angle and the speed of a throw that works.
 fn lunch(dish: Dish, recipient: Resident, angle: Int, speed: Int) -> Order {
   Order { dish, recipient, solution: Aim { angle, speed } }

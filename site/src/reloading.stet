@@ -1,0 +1,40 @@
+// Remembers which round this tab is in, so that a reload can come back to it.
+import json
+import ./game
+import ./rules/design { Design }
+import ./rules/go { Go }
+import ./rules/rounds { index_of }
+import ./saving
+import ./shelving
+import ./workshop
+
+const round_key = "round"
+const draft_name = "draft"
+
+// Only one of the twelve goes by its title, since a homemade round may have any.
+live round_name: Text = match game.activity {
+  :making | :trying => draft_name
+  :playing_twelve(_) => game.go.round.title
+  :playing_shared(design) => json.encode(design)
+}
+
+task remember_round {
+  restart on @round_name
+
+  _ = Storage.set(:session, round_key, @round_name)
+}
+
+pub fn opening_go() -> Go { go_before_reload() else saving.resume_first_without_stars() }
+
+// The go at the round that this tab was in, if that's the draft, or has a throw and is unfinished.
+fn go_before_reload() -> Go? {
+  name = try Storage.get(:session, round_key)
+  if name == draft_name { return Go(workshop.round) }
+  go = if index_of(name) is some(index) {
+    saving.resume(index)
+  } else {
+    try shelving.listed.resume(try json.try_decode<Design>(name))
+  }
+
+  if go.landed.is_empty() { none } else { go }
+}
