@@ -1,6 +1,7 @@
 // The keyboard. Space and Enter are left to whichever button has the focus.
 import widgets/shortcuts { Command }
 import ./choosing
+import ./clock
 import ./game
 
 pub type Action = nudge(degrees: Int, tenths: Int) | throw | next_lunch | replay
@@ -28,7 +29,7 @@ pub fn press(event: KeyEvent) {
     _ if event.repeat => return
     :throw => choosing.throw_or_move_on()
     :next_lunch => game.choose_next_lunch()
-    :replay => game.skip_or_replay()
+    :replay => clock.skip_or_replay()
   }
 }
 

@@ -1,8 +1,8 @@
 // Remembers which round this tab is in, so that a reload can come back to it.
 import json
-import ./game
 import ./rules/design { Design }
 import ./rules/go { Go }
+import ./rules/round { Round }
 import ./rules/rounds { index_of }
 import ./saving
 import ./shelving
@@ -12,19 +12,18 @@ const round_key = "round"
 const draft_name = "draft"
 
 // Only one of the twelve goes by its title, since a homemade round may have any.
-live round_name: Text = match game.activity {
-  :making | :trying => draft_name
-  :playing_twelve(_) => game.go.round.title
-  :playing_shared(design) => json.encode(design)
+pub fn remember(round: Round) {
+  name: Text = match round.origin {
+    :twelve => round.title
+    :draft => draft_name
+    :shared(design) => json.encode(design)
+  }
+
+  _ = Storage.set(:session, round_key, name)
 }
 
-task remember_round {
-  restart on @round_name
-
-  _ = Storage.set(:session, round_key, @round_name)
-}
-
-pub fn opening_go() -> Go { go_before_reload() else saving.resume_first_without_stars() }
+// The go that the page opens with. It's worked out once, since that flies all of its throws.
+pub var opening_go = go_before_reload() else saving.resume_first_without_stars()
 
 // The go at the round that this tab was in, if that's the draft, or has a throw and is unfinished.
 fn go_before_reload() -> Go? {

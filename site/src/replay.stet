@@ -1,13 +1,14 @@
 // The bar that drives both pictures. It skips to the end of a flight or plays it again.
 import icons { Icon }
+import ./clock
 import ./game
 import ./wording
 
 pub view ReplayBar() {
-  live is_playing = game.shown?.is_playing == true
+  live is_playing = clock.shown?.is_playing == true
 
   <div class="replay">
-    <button disabled={game.playback is none} on.click={game.skip_or_replay()}>
+    <button disabled={clock.playback is none} on.click={clock.skip_or_replay()}>
       if game.is_in_air {
         <Icon name={icons.skip_forward}/>
         "Skip"
@@ -22,20 +23,20 @@ pub view ReplayBar() {
     <input
       type="range"
       aria-label="Time since the throw"
-      aria-valuetext={wording.time(game.shown?.seconds else 0.0)}
+      aria-valuetext={wording.time(clock.shown?.seconds else 0.0)}
       min="0"
-      max={game.playback?.attempt.flight.end else 1}
-      value={game.shown?.instant() else 0}
-      disabled={game.playback is none or game.is_in_air}
-      on.input={game.seek(value)}
+      max={clock.playback?.attempt.flight.end else 1}
+      value={clock.shown?.instant() else 0}
+      disabled={clock.playback is none or game.is_in_air}
+      on.input={clock.seek(value)}
     />
-    <span class="clock">{wording.time(game.shown?.seconds else 0.0)}</span>
+    <span class="clock">{wording.time(clock.shown?.seconds else 0.0)}</span>
     <label>
       <input
         type="checkbox"
         role="switch"
-        checked={game.is_slow}
-        on.change={game.set_slow(checked)}
+        checked={clock.is_slow}
+        on.change={clock.set_slow(checked)}
       />
       "Slow motion"
     </label>

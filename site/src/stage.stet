@@ -1,13 +1,13 @@
 // The two views of the station, side by side.
 import browser
+import ./clock
 import ./drawing/aiming { aim_for_point }
 import ./drawing/camera { picture_size, place_at }
 import ./drawing/handles { dragged, piece_at }
 import ./drawing/markers { marker_color }
-import ./drawing/pen { Pen }
-import ./drawing/scene { draw_scene }
 import ./game
 import ./inspector
+import ./painting
 import ./prose { Prose }
 import ./rules/aim { Aim }
 import ./rules/course { seconds_at }
@@ -102,14 +102,14 @@ pub view Picture(viewpoint: Viewpoint) {
     <canvas
       role="img"
       aria-label="The station, {caption(viewpoint)}"
-      on.mount={await paint(element, viewpoint)}
+      on.mount={await painting.paint(element, viewpoint)}
       on.pointerdown={if viewpoint == :inside { await start_drag(event) }}
       on.pointermove={follow_drag(event)}
       on.pointerup={end_drag(event)}
       on.pointercancel={cancel_drag(event)}
       on.lostpointercapture={end_drag(event)}
     ></canvas>
-    if game.shown is some(shown) {
+    if clock.shown is some(shown) {
       <Contacts shown={shown}/>
       if viewpoint == :outside {
         <p class="arc-note">{wording.arc(shown.attempt.flight.course.order.recipient.person)}</p>
@@ -134,19 +134,4 @@ view Contacts(shown: Playback) {
       </li>
     }
   </ol>
-}
-
-fn paint(canvas: HTMLCanvasElement, viewpoint: Viewpoint) {
-  context = canvas.get_context("2d") else return
-  loop {
-    width = F64(canvas.client_width)
-    pixels = (width * window.device_pixel_ratio).to_int_clamped(1, 2048)
-    if canvas.width != pixels or canvas.height != pixels {
-      canvas.width = pixels
-      canvas.height = pixels
-    }
-
-    draw_scene(Pen { context }, F64(pixels), width, game.scene, viewpoint)
-    _ = await Window.next_frame()
-  }
 }
