@@ -1,16 +1,13 @@
 // Takes the counter's place while a round is being made: its title, what's in it, and its faults.
 import icons { Icon }
-import ./counter { DishIcon }
-import ./drawing/people { color_of }
-import ./prose { Prose }
+import ./lunch_card { LunchCard }
+import ./results
 import ./rules/draft { Piece }
 import ./trial
 import ./wording
 import ./workshop
 
 pub view Editor() {
-  live lunches = workshop.draft.design.lunches.size
-
   <div class="counter">
     <div class="briefing">
       <h2 class="eyebrow">"Your draft"</h2>
@@ -21,7 +18,14 @@ pub view Editor() {
     </div>
     <div class="contents">
       <div class="orders" role="group" aria-label="Lunches">
-        for index in 0..@lunches { <LunchCard lunch={index}/> }
+        for lunch, order in workshop.round.orders key lunch {
+          <LunchCard
+            order={order}
+            is_chosen={lunch == workshop.picked_index}
+            is_ticked={results.is_ticked(lunch)}
+            on.choose={workshop.pick(lunch)}
+          />
+        }
       </div>
       <div class="things" role="group" aria-label="Trees and spokes">
         for index, piece in workshop.pieces key index {
@@ -37,23 +41,6 @@ pub view Editor() {
       </div>
     </div>
   </div>
-}
-
-view LunchCard(lunch: Int) {
-  order = workshop.round.orders.get(lunch) else return
-
-  <button
-    class="plain ticket"
-    aria-pressed={lunch == workshop.picked_index}
-    on.click={workshop.pick(lunch)}
-  >
-    <span class="dish" style.background-color={color_of(order.recipient.person)}>
-      <DishIcon dish={order.dish}/>
-      <trial.Tick lunch={lunch}/>
-    </span>
-    <strong>{wording.order_title(order)}</strong>
-    <small><Prose text={wording.order_terms(order)}/></small>
-  </button>
 }
 
 view ThingChip(index: Int, piece: Piece) {

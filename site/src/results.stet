@@ -29,6 +29,8 @@ pub live progress = @held?.progress else saving.progress
 pub live total_stars = @progress.total(rounds)
 pub live ticks = @held?.ticks else workshop.ticks
 
+pub fn is_ticked(lunch: Int) -> Bool { @ticks.get(lunch) == true }
+
 pub fn shared_stars(design: Design) -> Stars {
   @held?.shelf.stars(design) else shelving.listed.stars(design)
 }

@@ -1,17 +1,11 @@
 // How near the draft is to being shared, while it's made and while it's tried.
-import icons { Icon }
 import ./choosing
 import ./game
+import ./lunch_card { Tick }
 import ./results
 import ./sharing
 import ./wording
 import ./workshop
-
-pub view Tick(lunch: Int) {
-  if results.ticks.get(lunch) == true {
-    <span class="tick" role="img" aria-label="Ticked"><Icon name={icons.check}/></span>
-  }
-}
 
 pub view Actions() {
   live ticked = results.ticks.count(is_ticked => is_ticked)
@@ -36,7 +30,12 @@ pub view Actions() {
 pub view Checklist() {
   <ul class="checklist" aria-label="Ticks">
     for lunch, order in game.go.round.orders key lunch {
-      <li><span class="box"><Tick lunch={lunch}/></span>{wording.order_title(order)}</li>
+      <li>
+        <span class="box">
+          if results.is_ticked(lunch) { <Tick/> }
+        </span>
+        {wording.order_title(order)}
+      </li>
     }
   </ul>
 }
