@@ -141,7 +141,7 @@ main {
 .verdict { padding: 0 2px }
 .verdict strong { font-size: 1.1rem }
 .verdict p { margin: 0; color: var(--faint) }
-.throwod { color: #6ee7a0 }
+.good { color: #6ee7a0 }
 .bad { color: #ff9c94 }
 
 .contacts { display: grid; gap: 5px; margin: 10px 0 0; padding: 0 4px; list-style: none }
