@@ -22,14 +22,22 @@
 
 html, body { background: var(--night) }
 
-/* As the contacts come and go, neither a scroll bar nor the browser's own scrolling may move the controls. */
-html { overflow-y: scroll }
-main:not(.making) { overflow-anchor: none }
-
 .unbroken, .reading { white-space: nowrap }
 
 /* In a low window the page narrows, so that the pictures and a few contacts fit without scrolling. */
 .page { max-width: clamp(1040px, 200dvh - 150px, 1900px); margin: 0 auto; padding: 0 20px 20px }
+
+/* Buttons */
+
+/* A button is dark on a panel, and has a panel's color in the open. A main one keeps its own. */
+.dial button, .replay button, .inspector button { border-color: var(--edge); background: var(--night) }
+.outcome button, .additions button { border-color: var(--edge); background: var(--panel) }
+.actions .primary { border-color: transparent; background: var(--primary) }
+
+/* One of several to choose from has an outline, which is gold on the one that's chosen. */
+.rounds button, .homemade .plain, .ticket, .thing { border: 1px solid var(--edge); border-radius: var(--radius) }
+:is(.rounds button, .homemade .plain, .ticket, .thing):enabled:hover { background: var(--panel) }
+:is(.rounds button, .homemade .plain, .ticket, .thing):is([aria-current="step"], [aria-pressed="true"]) { border-color: var(--gold); background: var(--panel) }
 
 /* The top bar */
 
@@ -38,6 +46,9 @@ main:not(.making) { overflow-anchor: none }
 
 .rounds { display: flex; flex: 1; gap: 6px; min-width: 0 }
 
+.rounds button, .homemade .plain { color: var(--faint); font-weight: 600 }
+:is(.rounds button, .homemade .plain)[aria-current="step"] { color: var(--ink) }
+
 .rounds button {
   display: grid;
   flex: 0 1 46px;
@@ -45,16 +56,19 @@ main:not(.making) { overflow-anchor: none }
   gap: 1px;
   min-width: 0;
   height: 40px;
-  border: 1px solid var(--edge);
-  border-radius: var(--radius);
-  color: var(--faint);
-  font-weight: 600;
   line-height: 1.1;
   text-align: center;
 }
 
+/* The draft and the shared rounds */
+
 /* Its height is fixed, since another tab may add a round while this one is being played. */
-.homemade { display: flex; gap: 12px; align-items: start; height: 30px; margin-bottom: 10px }
+.homemade { display: flex; gap: 12px; align-items: start; height: 30px; margin-bottom: var(--scroll-bar-room, 10px) }
+
+/* Except on a touch screen, a long row of shared rounds has a scroll bar under it. */
+@media not (pointer: coarse) {
+  .homemade { --scroll-bar-room: 14px }
+}
 
 .homemade .plain {
   display: flex;
@@ -63,10 +77,6 @@ main:not(.making) { overflow-anchor: none }
   align-items: center;
   height: 30px;
   padding: 0 10px;
-  border: 1px solid var(--edge);
-  border-radius: var(--radius);
-  color: var(--faint);
-  font-weight: 600;
   white-space: nowrap;
 }
 
@@ -75,9 +85,6 @@ main:not(.making) { overflow-anchor: none }
 .shelf .plain { flex: initial; min-width: 0 }
 .shelf .ghost { flex: none; color: var(--faint) }
 .shelf bdi { max-width: 24em; overflow: hidden; text-overflow: ellipsis }
-
-.rounds button:hover, .homemade .plain:hover { background: var(--panel) }
-.rounds [aria-current="step"], .homemade .plain[aria-current="step"] { border-color: var(--gold); background: var(--panel); color: var(--ink) }
 
 /* The round, and its two pictures */
 
@@ -112,14 +119,11 @@ main {
   gap: 0 10px;
   align-items: center;
   padding: 6px 10px 6px 7px;
-  border: 1px solid var(--edge);
   border-radius: 12px;
   line-height: 1.25;
   text-align: left;
 }
 
-.ticket:enabled:hover, .ticket[aria-pressed="true"] { background: var(--panel) }
-.ticket[aria-pressed="true"] { border-color: var(--gold) }
 .ticket:disabled { border-style: dashed; opacity: 0.7 }
 .ticket small { grid-area: 2 / 2; color: var(--faint) }
 .ticket .spent { visibility: hidden }
@@ -132,7 +136,6 @@ main {
 .dial-name { grid-area: 1 / 1 / 2 / 3; color: var(--faint) }
 .reading { grid-area: 1 / 2 / 2 / 4; justify-self: end; font-size: 1.05rem; font-weight: 700; font-variant-numeric: tabular-nums }
 .dial input { width: 100%; min-width: 0 }
-.dial button { border-color: var(--edge); background: var(--night) }
 .throw { min-height: 44px; padding: 0 6px; font-size: 1.05rem; font-weight: 700; line-height: 1.1; white-space: normal }
 .throw[aria-disabled="true"] { opacity: 0.5 }
 
@@ -152,7 +155,7 @@ main {
 /* The replay bar */
 
 .replay { grid-area: replay; display: flex; gap: 12px; align-items: center; padding: 6px 12px 6px 6px; border-radius: 14px; background: var(--panel) }
-.replay button { flex: none; width: 100px; border-color: var(--edge); background: var(--night) }
+.replay button { flex: none; width: 100px }
 .replay [type="range"] { flex: 1; min-width: 0 }
 .replay label { flex: none; color: var(--faint) }
 .clock { flex: none; width: 3.6em; font-variant-numeric: tabular-nums }
@@ -176,7 +179,6 @@ main {
 .total { flex: none; margin: 0; color: var(--gold); font-weight: 700 }
 
 .result { display: grid; gap: 8px; justify-items: center; padding: 14px; border: 1px solid var(--gold); border-radius: 14px; text-align: center }
-.outcome button { border-color: var(--edge); background: var(--panel) }
 .result .stars { font-size: 2rem }
 .finale { color: var(--gold); font-weight: 700 }
 
@@ -198,14 +200,11 @@ main {
 .contents { display: grid; gap: 6px }
 .things { display: grid; grid-template-columns: repeat(2, minmax(0, 1fr)); gap: 6px }
 .things:empty { display: none }
-.thing { padding: 6px 4px; border: 1px solid var(--edge); border-radius: var(--radius); font-size: 0.85rem; text-align: center; white-space: nowrap }
-.thing:hover, .thing[aria-pressed="true"] { background: var(--panel) }
-.thing[aria-pressed="true"] { border-color: var(--gold) }
+.thing { padding: 6px 4px; font-size: 0.85rem; text-align: center; white-space: nowrap }
 .additions { display: flex; gap: 6px }
-.additions button { flex: 1; border-color: var(--edge); background: var(--panel) }
+.additions button { flex: 1 }
 .actions { display: flex; flex-wrap: wrap; gap: 6px }
 .actions button { flex: 1 0 auto }
-.actions .primary { border-color: transparent; background: var(--primary) }
 .progress { color: var(--faint); font-size: 0.85rem }
 .checklist { display: grid; gap: 4px; margin: 0; padding: 0; font-size: 0.85rem; list-style: none }
 .checklist li { display: flex; gap: 8px; align-items: center; margin: 0 }
@@ -218,7 +217,6 @@ main {
 .inspector { grid-area: inspector; padding: 8px 12px 12px; border-radius: 14px; background: var(--panel) }
 .inspector header { display: flex; align-items: center; justify-content: space-between; margin-bottom: 4px }
 .inspector h3 { margin: 0; font-size: 1rem }
-.inspector button { border-color: var(--edge); background: var(--night) }
 .fields { display: grid; grid-template-columns: repeat(auto-fill, minmax(126px, 1fr)); gap: 8px; align-items: end }
 .fields label { gap: 2px }
 .figure { display: grid; grid-template-columns: auto minmax(0, 1fr) auto; gap: 2px; align-items: center }
@@ -353,7 +351,7 @@ main {
       / minmax(0, 1fr) minmax(0, 1fr);
   }
 
-  .homemade { gap: 8px; margin: -4px 0 6px; font-size: 0.8rem }
+  .homemade { gap: 8px; margin: -4px 0 var(--scroll-bar-room, 6px); font-size: 0.8rem }
   .shelf { gap: 4px }
   .shelf .ghost { padding-inline: 6px }
 
@@ -378,16 +376,33 @@ main {
   .outside canvas { padding-top: 16px; box-sizing: content-box; border-radius: 14px; background: #0c1230 }
   .inside .contacts { grid-area: contacts; margin: 0 }
 
-  /* The inside view shrinks to keep Throw on the screen. fitting.stet measures what's around it. */
-  .inside canvas { justify-self: center; width: clamp(146px, 100svh - var(--height-taken) - 4px, 100%) }
-  hgroup h2 { display: -webkit-box; overflow: hidden; -webkit-box-orient: vertical; -webkit-line-clamp: 4 }
-
   .launcher { gap: 4px; align-self: stretch; padding: 8px }
   .dial { gap: 0 4px }
   .reading { font-size: 0.95rem }
 }
 
-/* Except on a touch screen, a long row of shared rounds has a scroll bar under it. */
-@media not (pointer: coarse) {
-  .homemade { margin-bottom: 14px }
+/* Steadying: as the contacts come and go, the controls stay still. steadying.stet sets the page's
+   least height, and these stop a scroll bar or the browser's own scrolling from moving them. */
+
+html { overflow-y: scroll }
+main:not(.making) { overflow-anchor: none }
+
+/* Fitting: on an upright phone, the inside view shrinks to keep Throw on the screen. fitting.stet
+   measures everything else down to Throw, as --height-taken. */
+
+@media (max-width: 599px) and (orientation: portrait) {
+  .inside canvas {
+    /* That's the outside view's width on a screen of 320 pixels, and the least at which the
+       contacts' numbers are tested. */
+    --least-width: 146px;
+
+    /* This keeps the controls' panel just clear of the foot of the screen. */
+    --room-below: 4px;
+
+    justify-self: center;
+    width: clamp(var(--least-width), 100svh - var(--height-taken) - var(--room-below), 100%);
+  }
+
+  /* A longer title would leave too little room even for the smallest view. */
+  hgroup h2 { display: -webkit-box; overflow: hidden; -webkit-box-orient: vertical; -webkit-line-clamp: 4 }
 }

@@ -23,6 +23,7 @@ import ./saving
 import ./sharing
 import ./sound
 import ./stage
+import ./steadying
 
 with sound.Speaker = sound.BrowserSpeaker {}
 with sharing.Copier = sharing.BrowserCopier {}
@@ -38,7 +39,11 @@ view Page() {
   var is_help_open = false
   live is_making = game.activity == :making
 
-  <div class="page dark" style.min-height="{fitting.least_height}px" on.keydown={keys.press(event)}>
+  <div
+    class="page dark"
+    style.min-height="{steadying.least_height}px"
+    on.keydown={keys.press(event)}
+  >
     <header class="masthead">
       <h1>"Catch on the Ring"</h1>
       <RoundPicker/>

@@ -1,24 +1,7 @@
-// The parts of the page's layout that CSS can't work out by itself.
+// Measures what's around the inside view, so that on a tall phone it can shrink until Throw is on
+// the screen. Its partners in style.css are under "Fitting".
 import page
 import ./game
-
-fn box_of(selector: Str) -> page.Rect { page.rect(selector) else panic("{selector} isn't drawn") }
-
-// How much of the page is above the foot of the window. If the page got any shorter, as it would
-// when the contacts are cleared, the browser would scroll it, and move the controls.
-pub var least_height = 0.0
-
-task follow_window {
-  restart on game.activity
-
-  @least_height = 0.0
-  loop {
-    await next_draw()
-    box = box_of(".page")
-    @least_height = min(box.height, F64(Window.size().1) - box.y)
-    await Window.wait_for(["scroll", "resize"])
-  }
-}
 
 // In a lower or a wider window, the inside view could get too small to aim in.
 const tall_phone = "(max-width: 480px) and (min-height: 750px)"
@@ -46,3 +29,5 @@ fn measure_rest() -> F64 {
   launcher = box_of(".launcher")
   launcher.y + launcher.height - box_of(".page").y - box_of(".inside canvas").height
 }
+
+fn box_of(selector: Str) -> page.Rect { page.rect(selector) else panic("{selector} isn't drawn") }
