@@ -1,7 +1,8 @@
 // Sharing in a browser that may refuse to copy the link.
 import test_tabs { css }
-import ./helpers { added, open_ticked_draft, shelf_of }
 import ./sharing { Copier }
+import ./testing/drafting { open_ticked_draft }
+import ./testing/linking { added, shelf_of }
 
 type GuardedClipboard { is_allowed: Bool = false, text: Text? = none }
 

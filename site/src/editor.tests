@@ -1,11 +1,12 @@
 import json
 import test_tabs { BrowserTab, css, wait }
-import ./helpers {
-  is_painted, make_picnic, minas_color, open_draft, readings, screens, set_figure, set_place,
-  throw_at_once,
-}
 import ./rules/draft { Draft }
 import ./rules/samples { picnic }
+import ./testing/colors { is_painted, minas_color }
+import ./testing/drafting { make_picnic, open_draft, set_figure, set_place }
+import ./testing/opening { screens }
+import ./testing/reading { readings }
+import ./testing/throwing { throw_at_once }
 
 with test_tabs
 

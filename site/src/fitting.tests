@@ -1,10 +1,13 @@
 // A round opens with both views and Throw on a phone's screen.
 import test_tabs { BrowserTab, css }
-import ./helpers { link_to, open_at, scroll_to_foot, throw_at_once }
 import ./rules/aim { Aim }
 import ./rules/design { Design, Lunch }
 import ./rules/rounds { rounds }
 import ./rules/samples { soup_for }
+import ./testing/gestures { scroll_to_foot }
+import ./testing/linking { link_to }
+import ./testing/opening { open_at }
+import ./testing/throwing { throw_at_once }
 
 with test_tabs
 

@@ -1,8 +1,9 @@
 // A go at a round lasts, wherever the player goes meanwhile.
 import test_tabs { BrowserTab, css, role, wait }
-import ./helpers {
-  aim_at, colors_in, expect_round, open_round, order_notes, readings, throw_and_wait, throw_at_once,
-}
+import ./testing/colors { colors_in }
+import ./testing/opening { open_round }
+import ./testing/reading { expect_round, order_notes, readings }
+import ./testing/throwing { aim_at, throw_and_wait, throw_at_once }
 
 with test_tabs
 

@@ -1,11 +1,12 @@
 import test_tabs { BrowserTab, css }
-import ./helpers {
-  expect_round, get_link, link_to, open_at, open_draft, remove, replaced, screens, set_figure,
-  set_place, shelf_of, throw_at_once,
-}
 import ./rules/aim { Aim }
 import ./rules/draft { first_draft }
 import ./rules/samples { picnic, picnic_throws }
+import ./testing/drafting { open_draft, set_figure, set_place }
+import ./testing/linking { get_link, link_to, remove, replaced, shelf_of }
+import ./testing/opening { open_at, screens }
+import ./testing/reading { expect_round }
+import ./testing/throwing { throw_at_once }
 
 with test_tabs
 

@@ -1,12 +1,15 @@
 // Figures that are typed without Enter, and count when their field is left.
 import json
 import test_tabs { BrowserTab, css }
-import ./helpers { link_to, open_draft, order_notes, pixels, set_place, store_draft }
 import ./rules/design { Design }
 import ./rules/draft { Draft }
 import ./rules/samples { picnic, picnic_throws }
 import ./rules/station { spot }
 import ./rules/vector { Vector }
+import ./testing/drafting { open_draft, set_place, store_draft }
+import ./testing/gestures { pixels }
+import ./testing/linking { link_to }
+import ./testing/reading { order_notes }
 
 with test_tabs
 

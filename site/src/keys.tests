@@ -1,5 +1,7 @@
 import test_tabs { css, role, wait }
-import ./helpers { aim_at, open_round, order_notes, readings }
+import ./testing/opening { open_round }
+import ./testing/reading { order_notes, readings }
+import ./testing/throwing { aim_at }
 
 with test_tabs
 

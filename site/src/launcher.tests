@@ -1,7 +1,8 @@
 import test_tabs { css, wait }
-import ./helpers {
-  aim_at, is_painted, minas_color, open_round, order_notes, readings, throw_and_wait,
-}
+import ./testing/colors { is_painted, minas_color }
+import ./testing/opening { open_round }
+import ./testing/reading { order_notes, readings }
+import ./testing/throwing { aim_at, throw_and_wait }
 
 with test_tabs
 

@@ -1,6 +1,9 @@
 // Where things are on the page, on screens of every shape.
 import test_tabs { BrowserTab, css, wait }
-import ./helpers { get_link, star_all_but, open_round, readings, screens, throw_at_once }
+import ./testing/linking { get_link }
+import ./testing/opening { open_round, screens, star_all_but }
+import ./testing/reading { readings }
+import ./testing/throwing { throw_at_once }
 
 with test_tabs
 

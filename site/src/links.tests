@@ -1,14 +1,15 @@
 import json
 import test_tabs { BrowserTab, css, wait }
-import ./helpers {
-  aim_at, expect_round, is_painted, star_all_but, link_to, minas_color, open_at, open_round,
-  order_notes, remove, shelf_of, throw_and_wait, throw_at_once,
-}
 import ./rules/aim { Aim }
 import ./rules/challenge { seal }
 import ./rules/design { Design }
 import ./rules/draft { Draft, first_draft }
 import ./rules/samples { picnic, picnic_throws }
+import ./testing/colors { is_painted, minas_color }
+import ./testing/linking { link_to, remove, shelf_of }
+import ./testing/opening { open_at, open_round, star_all_but }
+import ./testing/reading { expect_round, order_notes }
+import ./testing/throwing { aim_at, throw_and_wait, throw_at_once }
 
 with test_tabs
 

@@ -1,6 +1,8 @@
 import test_tabs { BrowserTab, css, open_tab }
-import ./helpers { star_all_but, open_round, order_notes, throw_at_once }
 import ./rules/samples { solution_of }
+import ./testing/opening { open_round, star_all_but }
+import ./testing/reading { order_notes }
+import ./testing/throwing { throw_at_once }
 
 with test_tabs
 

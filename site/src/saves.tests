@@ -1,12 +1,13 @@
 // What the browser has saved still opens, whichever release wrote it and whatever else is damaged.
 import test_tabs { css }
-import ./helpers {
-  expect_round, get_link, link_to, open_at, open_ticked_draft, order_notes, replaced, set_figure,
-  shelf_of, throw_at_once,
-}
 import ./rules/aim { Aim }
 import ./rules/design { Design }
 import ./rules/draft { first_draft }
+import ./testing/drafting { open_ticked_draft, set_figure }
+import ./testing/linking { get_link, link_to, replaced, shelf_of }
+import ./testing/opening { open_at }
+import ./testing/reading { expect_round, order_notes }
+import ./testing/throwing { throw_at_once }
 
 with test_tabs
 

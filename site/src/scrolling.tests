@@ -1,11 +1,12 @@
 // The controls stay where they are on the screen, however far the page has been scrolled.
 import test_tabs { BoundingBox, BrowserTab, css, wait }
-import ./helpers {
-  aim_at, expect_round, star_all_but, link_to, open_at, open_round, readings, remove, screens,
-  scroll, scroll_to_foot, throw_at_once,
-}
 import ./rules/design { Design }
 import ./rules/samples { picnic, picnic_throws }
+import ./testing/gestures { scroll, scroll_to_foot }
+import ./testing/linking { link_to, remove }
+import ./testing/opening { open_at, open_round, screens, star_all_but }
+import ./testing/reading { expect_round, readings }
+import ./testing/throwing { aim_at, throw_at_once }
 
 with test_tabs
 

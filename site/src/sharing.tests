@@ -1,8 +1,9 @@
 import test_tabs { BrowserTab, css }
-import ./helpers {
-  expect_round, get_link, make_picnic, open_at, open_draft, set_figure, set_place, shelf_of,
-  throw_and_wait, throw_at_once,
-}
+import ./testing/drafting { make_picnic, open_draft, set_figure, set_place }
+import ./testing/linking { get_link, shelf_of }
+import ./testing/opening { open_at }
+import ./testing/reading { expect_round }
+import ./testing/throwing { throw_and_wait, throw_at_once }
 
 with test_tabs
 

@@ -1,5 +1,7 @@
 import test_tabs { css, wait }
-import ./helpers { open_round, order_notes, throw_and_wait, throw_at_once }
+import ./testing/opening { open_round }
+import ./testing/reading { order_notes }
+import ./testing/throwing { throw_and_wait, throw_at_once }
 
 type Listener { heard: List<List<F64>> = [] }
 

@@ -1,7 +1,9 @@
 import test_tabs { BrowserTab, css, wait }
-import ./helpers {
-  aim_at, is_painted, minas_color, open_round, pixels, readings, throw_and_wait, throw_at_once,
-}
+import ./testing/colors { is_painted, minas_color }
+import ./testing/gestures { pixels }
+import ./testing/opening { open_round }
+import ./testing/reading { readings }
+import ./testing/throwing { aim_at, throw_and_wait, throw_at_once }
 
 with test_tabs
 

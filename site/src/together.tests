@@ -1,11 +1,13 @@
 // Tabs that act at the same moment, so that none has heard what the others saved.
 import test_tabs { BrowserTab }
-import ./helpers {
-  expect_round, get_link, link_to, open_at, remove, replaced, set_figure, shelf_of, throw_at_once,
-}
 import ./rules/aim { Aim }
 import ./rules/design { Design }
 import ./rules/draft { first_draft }
+import ./testing/drafting { set_figure }
+import ./testing/linking { get_link, link_to, remove, replaced, shelf_of }
+import ./testing/opening { open_at }
+import ./testing/reading { expect_round }
+import ./testing/throwing { throw_at_once }
 
 with test_tabs
 

@@ -1,8 +1,8 @@
 import test_tabs { BrowserTab, css, wait }
-import ./helpers {
-  aim_at, is_painted, make_picnic, minas_color, open_draft, open_ticked_draft, order_notes,
-  set_figure, set_place, throw_and_wait, throw_at_once,
-}
+import ./testing/colors { is_painted, minas_color }
+import ./testing/drafting { make_picnic, open_draft, open_ticked_draft, set_figure, set_place }
+import ./testing/reading { order_notes }
+import ./testing/throwing { aim_at, throw_and_wait, throw_at_once }
 
 with test_tabs
 

@@ -1,12 +1,13 @@
 // Sharing a draft again, which replaces the version that was last shared if that's unplayed.
 import test_tabs { BrowserTab, css }
-import ./helpers {
-  added, expect_round, get_link, link_to, open_at, open_draft, open_ticked_draft, order_notes,
-  replaced, set_figure, set_place, shelf_of, throw_at_once,
-}
 import ./rules/aim { Aim }
 import ./rules/design { Design }
 import ./rules/samples { soup_for }
+import ./testing/drafting { open_draft, open_ticked_draft, set_figure, set_place }
+import ./testing/linking { added, get_link, link_to, replaced, shelf_of }
+import ./testing/opening { open_at }
+import ./testing/reading { expect_round, order_notes }
+import ./testing/throwing { throw_at_once }
 
 with test_tabs
 

@@ -3,12 +3,15 @@
 // saved.
 import random
 import test_tabs { BrowserTab, css }
-import ./helpers { aim_at, link_to, open_round, order_notes, shelf_of, throw_at_once }
 import ./rules/aim { Aim }
 import ./rules/design { Design }
 import ./rules/draft { Draft, first_draft }
 import ./rules/rounds { rounds }
 import ./rules/samples { picnic, picnic_throws, solution_of }
+import ./testing/linking { link_to, shelf_of }
+import ./testing/opening { open_round }
+import ./testing/reading { order_notes }
+import ./testing/throwing { aim_at, throw_at_once }
 
 with test_tabs
 

@@ -1,5 +1,7 @@
 import test_tabs { BrowserTab, wait }
-import ../helpers { colors_in, is_like, open_round, throw_at_once }
+import ../testing/colors { colors_in, is_like }
+import ../testing/opening { open_round }
+import ../testing/throwing { throw_at_once }
 
 with test_tabs
 

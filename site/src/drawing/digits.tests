@@ -1,6 +1,6 @@
 // Reads a white digit off a picture. The font is the machine's own, so this compares coarse shapes.
 import test_tabs { BrowserTab, TestColor, css }
-import ../helpers { colors_in }
+import ../testing/colors { colors_in }
 
 // The digits from 0 to 9, each seven cells wide and nine high.
 const shapes: List<Text> = [

@@ -1,8 +1,9 @@
 // These drag pieces of the picnic, whose places are worked out by hand in meters from the axle.
 import test_tabs { BrowserTab, css }
-import ../helpers { open_draft, pixels, store_draft }
 import ../rules/draft { Draft }
 import ../rules/samples { picnic, picnic_throws }
+import ../testing/drafting { open_draft, store_draft }
+import ../testing/gestures { pixels }
 
 with test_tabs
 

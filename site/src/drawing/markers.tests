@@ -1,18 +1,18 @@
 // These read the numbers off both pictures, at places worked out by hand in meters from the axle.
 import random
 import test_tabs { BrowserTab, css, wait }
-import ../helpers {
-  colors_in, is_like, is_painted, open_draft, open_round, screens, store_draft, throw_at_once,
-  wind_to,
-}
 import ../rules/aim { Aim }
 import ../rules/design { Design, Lunch }
 import ../rules/draft { Draft }
 import ../rules/faults { faults_of }
-import ../rules/resident { Person }
-import ../rules/samples { queue, skim, soup_for }
 import ../rules/line { Viewpoint }
+import ../rules/resident { Person }
 import ../rules/rounds { rounds }
+import ../rules/samples { queue, skim, soup_for }
+import ../testing/colors { colors_in, is_like, is_painted }
+import ../testing/drafting { open_draft, store_draft }
+import ../testing/opening { open_round, screens }
+import ../testing/throwing { throw_at_once, wind_to }
 import ./digits { digit_at, digit_height, two_digits_at }
 
 with test_tabs

@@ -1,6 +1,8 @@
 // These read pixels back, at places worked out by hand in meters from the axle.
 import test_tabs { wait }
-import ../helpers { is_painted, minas_color, open_round, throw_and_wait, throw_at_once, wind_to }
+import ../testing/colors { is_painted, minas_color }
+import ../testing/opening { open_round }
+import ../testing/throwing { throw_and_wait, throw_at_once, wind_to }
 
 with test_tabs
 

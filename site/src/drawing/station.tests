@@ -1,10 +1,12 @@
 // Looks in both pictures of every round for everything that a parcel can meet. The places come from
 // the rounds' own figures, by a formula that the drawing code doesn't use.
 import test_tabs { BrowserTab, css, wait }
-import ../helpers { colors_in, is_like, open_round, throw_at_once }
 import ../rules/fixture { Fixture }
 import ../rules/resident { Person, Resident }
 import ../rules/rounds { rounds }
+import ../testing/colors { colors_in, is_like }
+import ../testing/opening { open_round }
+import ../testing/throwing { throw_at_once }
 
 with test_tabs
 
