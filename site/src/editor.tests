@@ -1,7 +1,7 @@
 import json
 import test_tabs { BrowserTab, css, wait }
 import ./rules/draft { Draft }
-import ./rules/samples { picnic }
+import ./rules/samples { fumble, picnic }
 import ./testing/colors { is_painted, minas_color }
 import ./testing/drafting { make_picnic, open_draft, set_figure, set_place }
 import ./testing/opening { screens }
@@ -133,7 +133,7 @@ test "a visit to the draft leaves a round's go as it was" {
   tab = open_draft()
   tab.type("Title", "Next door")
   tab.click("Round 1: Next door")
-  throw_at_once(tab, 90, 10)
+  throw_at_once(tab, fumble)
   tab.click("Make a round")
   tab.click("Round 1: Next door")
   expect tab.texts(css(".tally")) == ["1 throw so far. Three stars for 3 or fewer."]

@@ -3,7 +3,7 @@ import test_tabs { BrowserTab, css }
 import ./rules/aim { Aim }
 import ./rules/design { Design, Lunch }
 import ./rules/rounds { rounds }
-import ./rules/samples { soup_for }
+import ./rules/samples { lob, soup_for }
 import ./testing/gestures { scroll_to_foot }
 import ./testing/linking { link_to }
 import ./testing/opening { open_at }
@@ -34,7 +34,7 @@ const banquet = Design {
 }
 
 const banquet_throws: List<Aim?> = [
-  Aim { angle: 15, speed: 99 },
+  lob,
   Aim { angle: -90, speed: 60 },
   Aim { angle: -84, speed: 63 },
   Aim { angle: -90, speed: 60 },
@@ -101,7 +101,7 @@ test "so does a shared round, whatever its title and lunches" {
 test "so does a round that's reached from the foot of the page" {
   set_time_limit(3m)
   tab = open_phone(each(false, true))
-  throw_at_once(tab, 15, 99)
+  throw_at_once(tab, lob)
   scroll_to_foot(tab)
   tab.click("Next round")
   expect_fit(tab)

@@ -1,5 +1,7 @@
 // A go at a round lasts, wherever the player goes meanwhile.
 import test_tabs { BrowserTab, css, role, wait }
+import ./rules/aim { Aim }
+import ./rules/samples { fumble, lob, soft_salad, unaimed }
 import ./testing/colors { colors_in }
 import ./testing/opening { open_round }
 import ./testing/reading { expect_round, order_notes, readings }
@@ -27,7 +29,7 @@ fn expect_salad_delivered(tab: BrowserTab) {
 test "a delivery lasts through a click on its round, a visit to another, and a reload" {
   set_time_limit(120s)
   tab = open_round(name: rush_hour)
-  throw_at_once(tab, -90, 61)
+  throw_at_once(tab, soft_salad)
   tab.click(rush_hour)
   expect_salad_delivered(tab)
   tab.click(gently)
@@ -40,15 +42,15 @@ test "a delivery lasts through a click on its round, a visit to another, and a r
 test "after a reload, a go has its misses, its aim, its hint and its replay" {
   set_time_limit(120s)
   tab = open_round(name: gently)
-  for _ in 0..3 { throw_at_once(tab, -42, 84) }
-  aim_at(tab, 10, 20)
+  for _ in 0..3 { throw_at_once(tab, unaimed) }
+  aim_at(tab, Aim { angle: 10, speed: 20 })
   reload(tab)
   expect_round(tab, "Gently does it", "3 throws")
   expect tab.is_visible("Ask for a hint") and readings(tab) == ["42° left", "8.4 m/s"]
   tab.click("Replay")
   wait(5s)
   expect tab.texts(css(".contacts li")) == ["1 Hit the floor 3.87 s", "1 Hit the floor 3.87 s"]
-  throw_at_once(tab, -57, 53)
+  throw_at_once(tab, Aim { angle: -57, speed: 53 })
   expect tab.texts(css(".when")) == ["3.86 s", "3.86 s"]
   expect tab.is_visible("Round done in 4 throws.") and tab.count(css(".result .earned")) == 2
 }
@@ -60,10 +62,13 @@ test "a go comes back with the lunch last thrown, its gray trails and its longer
 
   // This line across the ring meets the misses' trails, and the later dots of the preview.
   line = List.filled_by(300, step => (0.05 * F64(step) - 5.0, 5.4))
-  aim_at(tab, -30, 80)
+  aim_at(tab, Aim { angle: -30, speed: 80 })
   wait(400ms)
   fresh = colors_in(tab, "inside", line)
-  for (angle, speed) in [(-45, 90), (-42, 84), (-30, 80)] { throw_at_once(tab, angle, speed) }
+  for aim in [Aim { angle: -45, speed: 90 }, unaimed, Aim { angle: -30, speed: 80 }] {
+    throw_at_once(tab, aim)
+  }
+
   tab.click(css(".ticket strong", text: "Sandwich for Mina"))
   wait(400ms)
   before = colors_in(tab, "inside", line)
@@ -79,7 +84,7 @@ test "asking for one round's hint doesn't give away another's" {
   tab = open_round()
   for round in [against_the_spin, gently] {
     tab.click(round)
-    for _ in 0..3 { throw_at_once(tab, 90, 10) }
+    for _ in 0..3 { throw_at_once(tab, fumble) }
   }
 
   tab.click("Ask for a hint")
@@ -91,8 +96,8 @@ test "asking for one round's hint doesn't give away another's" {
 test "a winning throw that's left in the air earns its stars, and ends the go" {
   set_time_limit(120s)
   tab = open_round(name: against_the_spin)
-  throw_at_once(tab, -85, 105)
-  throw_and_wait(tab, 0, 112, time: 500ms)
+  throw_at_once(tab, Aim { angle: -85, speed: 105 })
+  throw_and_wait(tab, Aim { angle: 0, speed: 112 }, time: 500ms)
   expect tab.is_visible("In the air…") and total(tab) == ["★ 0 / 36"]
   if each(true, false) { reload(tab) } else { tab.click("Round 1: Next door") }
   expect_round(tab, "Next door", "0 throws")
@@ -108,8 +113,8 @@ test "two tabs keep both their goes and the old stars, and nonsense costs only t
   first.store(:local, "progress", `{"best":{"Next door":3}}`)
   second = open_round(name: rush_hour)
   first.click(gently)
-  throw_at_once(first, -42, 84)
-  throw_at_once(second, -90, 61)
+  throw_at_once(first, unaimed)
+  throw_at_once(second, soft_salad)
   for tab in [first, second] { reload(tab) }
   expect_round(first, "Gently does it", "1 throw")
   expect_salad_delivered(second)
@@ -131,8 +136,8 @@ test "where two tabs play one round, a landing or a finished go doesn't undo a l
   set_time_limit(3m)
   first = open_round()
   second = open_round()
-  throw_and_wait(first, 15, 99, time: 200ms)
-  throw_at_once(second, 90, 10)
+  throw_and_wait(first, lob, time: 200ms)
+  throw_at_once(second, fumble)
   wait(2s)
   first.click("Play it again")
   reload(first)
@@ -144,9 +149,9 @@ test "a go still lasts from round to round when the browser has no room to save 
   set_time_limit(120s)
   tab = open_round(name: rush_hour)
   tab.set_storage_full(true)
-  throw_at_once(tab, -90, 61)
+  throw_at_once(tab, soft_salad)
   tab.click(gently)
-  throw_at_once(tab, -42, 84)
+  throw_at_once(tab, unaimed)
   tab.click(rush_hour)
   expect_salad_delivered(tab)
   expect tab.has_text(role(:alert), "Your changes couldn't be saved on this device.")
@@ -157,9 +162,9 @@ const start_over = css(".standing button", text: "Start over")
 test "Start over drops this round's go alone, and asks first only if a lunch has been delivered" {
   set_time_limit(3m)
   tab = open_round(name: gently)
-  throw_at_once(tab, -42, 84)
+  throw_at_once(tab, unaimed)
   tab.click(rush_hour)
-  throw_at_once(tab, -90, 61)
+  throw_at_once(tab, soft_salad)
 
   tab.click(start_over)
   expect tab.is_visible("Start this round over?")

@@ -1,7 +1,7 @@
 import test_tabs { BrowserTab, css }
 import ./rules/aim { Aim }
 import ./rules/draft { first_draft }
-import ./rules/samples { picnic, picnic_throws }
+import ./rules/samples { lob, picnic, picnic_throws, unaimed }
 import ./testing/drafting { open_draft, set_figure, set_place }
 import ./testing/linking { get_link, link_to, remove, replaced, shelf_of }
 import ./testing/opening { open_at, screens }
@@ -14,13 +14,13 @@ fn share_two_next_doors() -> (Text, Text) {
   maker = open_draft()
   maker.type("Title", "Next door")
   maker.click("Try it")
-  throw_at_once(maker, 15, 99)
+  throw_at_once(maker, lob)
   first = get_link(maker)
   maker.click("Back to the draft")
   set_place(maker, 60)
   set_figure(maker, "Limit", "13.0")
   maker.click("Try it")
-  throw_at_once(maker, 0, 112)
+  throw_at_once(maker, Aim { angle: 0, speed: 112 })
   (first, get_link(maker, message: replaced))
 }
 
@@ -33,10 +33,10 @@ test "three rounds with one title are kept apart, and removing one leaves the ot
   set_time_limit(5m)
   (first, second) = share_two_next_doors()
   tab = open_at("/", browser: "friend")
-  throw_at_once(tab, -42, 84)
+  throw_at_once(tab, unaimed)
   for link in [first, second] { tab.visit(link) }
   tab.click("Shared round 1: Next door")
-  throw_at_once(tab, 15, 99)
+  throw_at_once(tab, lob)
   tab.click("Shared round 2: Next door")
   expect_round(tab, "Next door", "0 throws")
   expect shelf_of(tab) == ["Next door 3", "> Next door 0"]
@@ -62,9 +62,9 @@ test "every tab leaves a round that's removed, and its go is gone" {
   set_time_limit(3m)
   link = link_to(picnic, picnic_throws)
   (first, second) = (open_at("/"), open_at("/"))
-  throw_at_once(first, -42, 84)
+  throw_at_once(first, unaimed)
   for tab in [first, second] { tab.visit(link) }
-  throw_at_once(second, -20, 115)
+  throw_at_once(second, Aim { angle: -20, speed: 115 })
 
   // This question is about the picnic, so its answer mustn't drop the go at round 1.
   second.click("Start over")
@@ -86,7 +86,7 @@ test "many shared rounds with the widest titles fit every screen, with the chose
   tab.resize(320, 568)
   for number in 0..8 {
     design = Design { ..first_draft.design, title: "W".repeat(39) + "{number}" }
-    tab.visit(link_to(design, [Aim { angle: 15, speed: 99 }]))
+    tab.visit(link_to(design, [lob]))
   }
 
   chosen = tab.bounding_box(css(".shelf li:has([aria-current=step])"))
@@ -119,7 +119,7 @@ test "on a phone, a link with a long title opens in one row, with all of Throw o
   maker = open_draft()
   maker.type("Title", title)
   maker.click("Try it")
-  throw_at_once(maker, 15, 99)
+  throw_at_once(maker, lob)
 
   friend = open_at("/", browser: "friend")
   friend.resize(390, 800)

@@ -1,4 +1,5 @@
 import test_tabs { css, role, wait }
+import ./rules/aim { Aim }
 import ./testing/opening { open_round }
 import ./testing/reading { order_notes, readings }
 import ./testing/throwing { aim_at }
@@ -16,13 +17,13 @@ test "the arrow keys aim, but a slider that has the focus keeps them" {
 test "a round can be played from the keyboard" {
   tab = open_round(name: "Round 2: Against the spin")
   tab.press("l")
-  aim_at(tab, 0, 112)
+  aim_at(tab, Aim { angle: 0, speed: 112 })
   tab.press("t")
   tab.press("r")
   expect order_notes(tab) == ["Catches up to 12.0 m/s", "Delivered"]
   tab.press("l")
   expect tab.texts(css("[aria-pressed=true] strong")) == ["Salad for Priya"]
-  aim_at(tab, -90, 95)
+  aim_at(tab, Aim { angle: -90, speed: 95 })
   for key in ["t", "r", "l", "t"] { tab.press(key) }
   expect tab.texts(css("h2")) == ["Gently does it"]
 }

@@ -1,4 +1,6 @@
 import test_tabs { css, wait }
+import ./rules/aim { Aim }
+import ./rules/samples { fumble, lob }
 import ./testing/colors { is_painted, minas_color }
 import ./testing/opening { open_round }
 import ./testing/reading { order_notes, readings }
@@ -14,9 +16,9 @@ test "the sliders and their buttons set the aim, and stop at its limits" {
   expect readings(tab) == ["43° left", "8.5 m/s"]
   tab.double_click("Throw harder")
   expect readings(tab) == ["43° left", "8.7 m/s"]
-  aim_at(tab, 0, 60)
+  aim_at(tab, Aim { angle: 0, speed: 60 })
   expect readings(tab) == ["straight up", "6.0 m/s"]
-  aim_at(tab, 90, 10)
+  aim_at(tab, fumble)
   tab.click("Aim further right")
   tab.click("Throw softer")
   expect readings(tab) == ["90° right", "1.0 m/s"]
@@ -24,7 +26,7 @@ test "the sliders and their buttons set the aim, and stop at its limits" {
 
 test "a lunch is delivered when it arrives, and the next one is picked up" {
   tab = open_round(name: "Round 2: Against the spin")
-  throw_and_wait(tab, -90, 95, time: 1800ms)
+  throw_and_wait(tab, Aim { angle: -90, speed: 95 }, time: 1800ms)
   expect order_notes(tab) == ["Catches up to 12.0 m/s", "Catches up to 13.0 m/s"]
   wait(1s)
   expect order_notes(tab) == ["Delivered", "Catches up to 13.0 m/s"]
@@ -34,8 +36,8 @@ test "a lunch is delivered when it arrives, and the next one is picked up" {
 
 test "changing the aim or the lunch in mid-flight doesn't change the flight" {
   tab = open_round(name: "Round 2: Against the spin")
-  throw_and_wait(tab, -90, 95, time: 400ms)
-  aim_at(tab, 40, 20)
+  throw_and_wait(tab, Aim { angle: -90, speed: 95 }, time: 400ms)
+  aim_at(tab, Aim { angle: 40, speed: 20 })
   tab.click(css(".ticket strong", text: "Sandwich for Mina"))
   tab.press_in(css("#throw"), "enter")
   wait(3s)
@@ -44,7 +46,7 @@ test "changing the aim or the lunch in mid-flight doesn't change the flight" {
 
 test "a parcel that's in the air when the round changes delivers nothing in the new round" {
   tab = open_round()
-  throw_and_wait(tab, 15, 99, time: 400ms)
+  throw_and_wait(tab, lob, time: 400ms)
   tab.click("Round 3: Gently does it")
   wait(2s)
   expect order_notes(tab) == ["Catches up to 6.5 m/s"]
@@ -52,7 +54,7 @@ test "a parcel that's in the air when the round changes delivers nothing in the 
 
 test "the trail is straight from outside, and is the same line turned with the floor from inside" {
   tab = open_round()
-  throw_and_wait(tab, -30, 80, time: 4s)
+  throw_and_wait(tab, Aim { angle: -30, speed: 80 }, time: 4s)
 
   // It leaves (0, 12.5) at (7.5 - 4, -6.93) m/s, and the station turns 0.3 radians between beads.
   for (x, y) in [(1.75, 9.04), (3.5, 5.57), (5.25, 2.11), (7.0, -1.36)] {
@@ -69,7 +71,7 @@ test "the trail is straight from outside, and is the same line turned with the f
 test "the winning throw stays on show, and a double click on Next round wastes no throw" {
   // The next round is laid out like this one, so the button stays under the pointer.
   tab = open_round(name: "Round 9: Boomerang")
-  throw_and_wait(tab, -38, 69, time: 4s)
+  throw_and_wait(tab, Aim { angle: -38, speed: 69 }, time: 4s)
   tab.click(css(".inside canvas"))
   expect tab.count(css(".inside .contacts li")) == 2
   tab.double_click("Next round")

@@ -1,5 +1,7 @@
 // Where things are on the page, on screens of every shape.
 import test_tabs { BrowserTab, css, wait }
+import ./rules/rounds { rounds }
+import ./rules/samples { four_contacts, lob, solution_of }
 import ./testing/linking { get_link }
 import ./testing/opening { open_round, screens, star_all_but }
 import ./testing/reading { readings }
@@ -26,9 +28,8 @@ test "nothing that's used to aim or throw moves during a round, on any screen" {
     () => places_of_controls(tab) == places,
     () => {
       // The first throw has four contacts, and the rest deliver every lunch.
-      for (angle, speed) in [(-79, 91), (-90, 61), (-22, 99), (-61, 130), (-45, 77)] {
-        throw_at_once(tab, angle, speed)
-      }
+      throw_at_once(tab, four_contacts)
+      for order in rounds[11].orders { throw_at_once(tab, solution_of(order)) }
     },
   )
 
@@ -41,7 +42,7 @@ test "on a tablet, a second tap on the speed's button doesn't throw" {
   tab.resize(820, 1100)
 
   // This throw has four contacts, whose list goes at the first tap.
-  throw_at_once(tab, -79, 91)
+  throw_at_once(tab, four_contacts)
   button = tab.bounding_box("Throw harder")
   for _ in 0..2 {
     tab.point_at(css("html"), button.x + button.width / 2.0, button.y + button.height / 2.0)
@@ -71,7 +72,7 @@ test "no part of the page overlaps another or runs off the side, on any screen" 
 
   // This makes the total of stars two digits wide.
   star_all_but(tab, [11])
-  throw_at_once(tab, -79, 91)
+  throw_at_once(tab, four_contacts)
   expect_no_overlaps(tab)
 }
 
@@ -79,11 +80,11 @@ test "nor does any once a trial or a shared round is done" {
   set_time_limit(5m)
   tab = open_round(name: "Make a round")
   tab.click("Try it")
-  throw_at_once(tab, 15, 99)
+  throw_at_once(tab, lob)
   _ = get_link(tab)
   expect_no_overlaps(tab)
   tab.click("Shared round 1: My round")
-  throw_at_once(tab, 15, 99)
+  throw_at_once(tab, lob)
   expect_no_overlaps(tab)
 }
 
@@ -127,7 +128,7 @@ test "both views and the Throw button fit together on every screen, with few lun
 test "no speed is split across lines, on any screen" {
   set_time_limit(5m)
   tab = open_round(name: "Round 12: Rush hour")
-  throw_at_once(tab, -79, 91)
+  throw_at_once(tab, four_contacts)
   expect tab.texts(css(".ticket .unbroken")) == ["7.0 m/s", "9.0 m/s", "14.0 m/s", "11.0 m/s"]
   expect tab.texts(css(".verdict .unbroken, .inside .unbroken"))
     == ["9.7 m/s", "7.0 m/s", "9.7 m/s"]

@@ -4,7 +4,7 @@ import ./rules/aim { Aim }
 import ./rules/challenge { seal }
 import ./rules/design { Design }
 import ./rules/draft { Draft, first_draft }
-import ./rules/samples { picnic, picnic_throws }
+import ./rules/samples { fumble, lob, picnic, picnic_throws, soft_salad, unaimed }
 import ./testing/colors { is_painted, minas_color }
 import ./testing/linking { link_to, remove, shelf_of }
 import ./testing/opening { open_at, open_round, star_all_but }
@@ -13,7 +13,6 @@ import ./testing/throwing { aim_at, throw_and_wait, throw_at_once }
 
 with test_tabs
 
-const lob = Aim { angle: 15, speed: 99 }
 const soup_link = link_to(first_draft.design, [lob])
 const picnic_link = link_to(picnic, picnic_throws)
 
@@ -24,12 +23,12 @@ test "a shared round has the usual preview, the maker's hint, and stars of its o
   expect shelf_of(tab) == ["> My round 0"] and tab.address() == "/"
 
   // These are the throw's places at 0.4 s and at 1.6 s.
-  aim_at(tab, -30, 80)
+  aim_at(tab, Aim { angle: -30, speed: 80 })
   wait(400ms)
   expect is_painted(tab, "inside", -0.95, 9.78, minas_color)
   expect not is_painted(tab, "inside", 2.05, 5.4, minas_color)
   for _ in 0..3 {
-    throw_at_once(tab, -42, 84)
+    throw_at_once(tab, unaimed)
     expect tab.texts(css(".inside .contacts li")) == ["1 Hit the floor 3.87 s"]
   }
 
@@ -37,7 +36,7 @@ test "a shared round has the usual preview, the maker's hint, and stars of its o
   tab.visit(link_to(first_draft.design, [lob.nudged(1, 0)]))
   tab.click("Ask for a hint")
   expect tab.texts(css(".hint p")) == ["Aim 15° right, at between 9 and 10 m/s."]
-  throw_and_wait(tab, 15, 99, time: 400ms)
+  throw_and_wait(tab, lob, time: 400ms)
   expect shelf_of(tab) == ["> My round 0"]
   wait(2s)
   expect tab.texts(css(".inside .contacts li")) == ["1 Caught by Mina, at 9.4 m/s 1.10 s"]
@@ -50,7 +49,7 @@ test "a shared round has the usual preview, the maker's hint, and stars of its o
 test "a shared round's go lasts through a reload, a visit to another round, and its link again" {
   set_time_limit(3m)
   var tab = open_at(picnic_link)
-  throw_at_once(tab, -20, 115)
+  throw_at_once(tab, Aim { angle: -20, speed: 115 })
   for way in 0..4 {
     match way {
       0 => tab.reload()
@@ -74,7 +73,7 @@ test "a shared round never brings the ending, even with one of the twelve's titl
   is_game_done = each(false, true)
   star_all_but(tab, if is_game_done { List<Int>() } else { [2] })
   tab.visit(link_to(Design { ..first_draft.design, title: "Gently does it" }, [lob]))
-  throw_at_once(tab, 15, 99)
+  throw_at_once(tab, lob)
   expect tab.count(css(".result")) == 1 and tab.count(css(".finale")) == 0
   expect tab.texts(css(".total")) == [if is_game_done { "★ 12 / 36" } else { "★ 11 / 36" }]
   tab.click("Back to the twelve")
@@ -119,9 +118,9 @@ test "a link that's cut off, can't be finished or breaks a rule gets a message, 
 test "a link that's opened while Start over is asking withdraws the question, and costs no go" {
   set_time_limit(3m)
   tab = open_at(soup_link)
-  throw_at_once(tab, 90, 10)
+  throw_at_once(tab, fumble)
   tab.click("Round 12: Rush hour")
-  throw_at_once(tab, -90, 61)
+  throw_at_once(tab, soft_salad)
   tab.click("Start over")
   expect tab.is_visible("Start this round over?")
   tab.visit(soup_link)
@@ -140,7 +139,7 @@ test "links keep the order that they were opened in, before and after one is pla
   }
 
   expect tab.texts(css(".shelf bdi")) == titles
-  throw_at_once(tab, 90, 10)
+  throw_at_once(tab, fumble)
   tab.visit(soup_link)
   tab.reload()
   expect tab.texts(css(".shelf bdi")) == titles + ["My round"]
@@ -152,7 +151,7 @@ test "if the browser stops saving, links still open, and a round that was saved 
   tab.visit(link_to(Design { ..first_draft.design, title: "Unwanted" }, [lob]))
   tab.set_storage_full(true)
   tab.visit(picnic_link)
-  throw_at_once(tab, 90, 10)
+  throw_at_once(tab, fumble)
   remove(tab, "2: Unwanted")
   tab.visit(soup_link)
   expect shelf_of(tab) == ["> My round 0", "Zoë's picnic & pie #2 0"]

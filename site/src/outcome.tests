@@ -1,5 +1,6 @@
 import test_tabs { BrowserTab, css, open_tab }
-import ./rules/samples { solution_of }
+import ./rules/aim { Aim }
+import ./rules/samples { fumble, lob, solution_of }
 import ./testing/opening { open_round, star_all_but }
 import ./testing/reading { order_notes }
 import ./testing/throwing { throw_at_once }
@@ -7,8 +8,12 @@ import ./testing/throwing { throw_at_once }
 with test_tabs
 
 fn finish_first_round(tab: BrowserTab, misses: Int) {
-  for _ in 0..misses { throw_at_once(tab, 90, 10) }
-  throw_at_once(tab, 15, 99)
+  for _ in 0..misses { throw_at_once(tab, fumble) }
+  throw_at_once(tab, lob)
+}
+
+fn finish_round(tab: BrowserTab, index: Int) {
+  for order in rounds[index].orders { throw_at_once(tab, solution_of(order)) }
 }
 
 fn stars_in(tab: BrowserTab, place: Str) -> Int { tab.count(css("{place} .earned")) }
@@ -35,7 +40,7 @@ test "fewer throws earn more stars, and the best result is kept" {
 
 test "a replay adds no throw, and half a round earns no stars" {
   tab = open_round(name: "Round 2: Against the spin")
-  throw_at_once(tab, -90, 95)
+  throw_at_once(tab, Aim { angle: -90, speed: 95 })
   tab.click("Replay")
   tab.type("Time since the throw", "220")
   expect tab.texts(css(".tally")) == ["1 throw so far. Three stars for 6 or fewer."]
@@ -47,7 +52,7 @@ test "two tabs keep each other's stars" {
   first = open_round()
   second = open_round(name: "Round 9: Boomerang")
   finish_first_round(first, 3)
-  throw_at_once(second, -38, 69)
+  throw_at_once(second, Aim { angle: -38, speed: 69 })
   first.reload()
   expect first.texts(css(".total")) == ["★ 5 / 36"]
 }
@@ -63,7 +68,7 @@ test "a hint is offered after three misses with one lunch" {
   tab = open_round(name: "Round 2: Against the spin")
   for _ in 0..3 {
     expect not tab.is_visible("Ask for a hint")
-    throw_at_once(tab, 90, 10)
+    throw_at_once(tab, fumble)
   }
 
   tab.click("Ask for a hint")
@@ -84,7 +89,7 @@ test "a hint gives the angle, and the whole speeds on each side of one that deli
   )
   tab = open_round(name: round)
   tab.click(css(".ticket strong", text: lunch))
-  for _ in 0..3 { throw_at_once(tab, 90, 10) }
+  for _ in 0..3 { throw_at_once(tab, fumble) }
   tab.click("Ask for a hint")
   expect tab.texts(css(".hint p")) == [hint]
 }
@@ -95,9 +100,7 @@ test "the whole game can be played through" {
   for index, round in rounds {
     if index > 0 { tab.click("Next round") }
     expect tab.texts(css("h2")) == [round.title] and tab.count(css(".finale")) == 0
-    for order in round.orders {
-      throw_at_once(tab, solution_of(order).angle, solution_of(order).speed)
-    }
+    finish_round(tab, index)
   }
 
   expect tab.texts(css(".finale")) == ["The whole ring has had lunch! You have 36 of 36 stars."]
@@ -107,19 +110,10 @@ test "the whole game can be played through" {
 
 test "after the last round, the game goes back to one that was skipped" {
   tab = open_round(name: "Round 12: Rush hour")
-  for order in rounds[11].orders {
-    throw_at_once(tab, solution_of(order).angle, solution_of(order).speed)
-  }
-
+  finish_round(tab, 11)
   expect tab.count(css(".finale")) == 0
   tab.click("Next round")
   expect tab.texts(css("h2")) == ["Next door"]
-}
-
-fn finish_round(tab: BrowserTab, index: Int) {
-  for order in rounds[index].orders {
-    throw_at_once(tab, solution_of(order).angle, solution_of(order).speed)
-  }
 }
 
 test "finishing a round that was skipped can finish the game" {

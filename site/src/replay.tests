@@ -1,4 +1,6 @@
 import test_tabs { css, wait }
+import ./rules/aim { Aim }
+import ./rules/samples { lob, skim }
 import ./testing/colors { is_painted, minas_color }
 import ./testing/opening { open_round }
 import ./testing/reading { order_notes }
@@ -13,7 +15,7 @@ test "there's nothing to replay before the first throw" {
 
 test "Skip lands the parcel at once" {
   tab = open_round(name: "Round 11: Stand still")
-  throw_and_wait(tab, -90, 75, time: 1s)
+  throw_and_wait(tab, skim, time: 1s)
   tab.click("Skip")
   expect order_notes(tab) == ["Delivered"]
   expect tab.texts(css(".clock")) == ["10.29 s"]
@@ -21,7 +23,7 @@ test "Skip lands the parcel at once" {
 
 test "a replay shows the catch again, and delivers nothing more" {
   tab = open_round(name: "Round 2: Against the spin")
-  throw_and_wait(tab, -90, 95)
+  throw_and_wait(tab, Aim { angle: -90, speed: 95 })
   tab.click("Replay")
   wait(1s)
   expect tab.count(css(".contacts li")) == 0
@@ -40,7 +42,7 @@ test "a replay shows the catch again, and delivers nothing more" {
 
 test "the slider winds both views back, even after the aim has changed" {
   tab = open_round()
-  throw_and_wait(tab, -30, 80, time: 4s)
+  throw_and_wait(tab, Aim { angle: -30, speed: 80 }, time: 4s)
   tab.click("Throw harder")
   tab.type("Time since the throw", "100")
   wait(400ms)
@@ -54,7 +56,7 @@ test "the slider winds both views back, even after the aim has changed" {
 test "slow motion takes three times as long" {
   tab = open_round()
   tab.click("Slow motion")
-  throw_and_wait(tab, 15, 99, time: 2800ms)
+  throw_and_wait(tab, lob, time: 2800ms)
   expect order_notes(tab) == ["Catches up to 12.0 m/s"]
   wait(1s)
   expect order_notes(tab) == ["Delivered"] and tab.texts(css(".clock")) == ["1.10 s"]
@@ -76,9 +78,9 @@ test "slow motion stays on from round to round and in a trial, but not through a
 
 test "after the aim has changed, a replay starts from the throw, and delivers nothing" {
   tab = open_round()
-  throw_and_wait(tab, -30, 80, time: 4s)
+  throw_and_wait(tab, Aim { angle: -30, speed: 80 }, time: 4s)
   wind_to(tab, 200)
-  aim_at(tab, 15, 99)
+  aim_at(tab, lob)
   tab.click("Replay")
   expect tab.texts(css(".clock")) == ["0.00 s"]
   wait(4s)

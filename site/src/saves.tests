@@ -3,6 +3,7 @@ import test_tabs { css }
 import ./rules/aim { Aim }
 import ./rules/design { Design }
 import ./rules/draft { first_draft }
+import ./rules/samples { fumble, lob, soft_salad }
 import ./testing/drafting { open_ticked_draft, set_figure }
 import ./testing/linking { get_link, link_to, replaced, shelf_of }
 import ./testing/opening { open_at }
@@ -16,7 +17,7 @@ test "a saved draft that makes no sense gives a new one, and costs no stars or s
   tab = open_ticked_draft()
   _ = get_link(tab)
   tab.click("Round 1: Next door")
-  throw_at_once(tab, 15, 99)
+  throw_at_once(tab, lob)
   tab.store(:local, "draft", "nonsense")
   tab.reload()
   tab.click("Make a round")
@@ -73,17 +74,13 @@ test "the same steps still save the very same keys and texts, so an earlier rele
   tab = open_ticked_draft()
   _ = get_link(tab)
   tab.click("Round 1: Next door")
-  throw_at_once(tab, 15, 99)
+  throw_at_once(tab, lob)
   tab.click("Round 12: Rush hour")
-  throw_at_once(tab, -90, 61)
+  throw_at_once(tab, soft_salad)
   tab.click("Turn sound off")
-  tab.visit(link_to(Design { ..first_draft.design, title: "Begun" }, [
-    Aim { angle: 15, speed: 99 },
-  ]))
-  throw_at_once(tab, 90, 10)
-  tab.visit(link_to(Design { ..first_draft.design, title: "Unplayed" }, [
-    Aim { angle: 15, speed: 99 },
-  ]))
+  tab.visit(link_to(Design { ..first_draft.design, title: "Begun" }, [lob]))
+  throw_at_once(tab, fumble)
+  tab.visit(link_to(Design { ..first_draft.design, title: "Unplayed" }, [lob]))
   expect tab.stored_keys(:local).size == earlier_save.size
   for (key, text) in earlier_save { expect tab.stored(:local, key) == text }
 }

@@ -1,7 +1,8 @@
 // The controls stay where they are on the screen, however far the page has been scrolled.
 import test_tabs { BoundingBox, BrowserTab, css, wait }
 import ./rules/design { Design }
-import ./rules/samples { picnic, picnic_throws }
+import ./rules/rounds { rounds }
+import ./rules/samples { four_contacts, picnic, picnic_throws, solution_of, unaimed }
 import ./testing/gestures { scroll, scroll_to_foot }
 import ./testing/linking { link_to, remove }
 import ./testing/opening { open_at, open_round, screens, star_all_but }
@@ -33,7 +34,7 @@ test "at the foot of the page, two presses in one spot turn the aim by two degre
   (width, height, has_touch) = each((390, 800, true), (412, 915, true), (1366, 650, false))
   tab = open_round(has_touch: has_touch)
   tab.resize(width, height)
-  throw_at_once(tab, -42, 84)
+  throw_at_once(tab, unaimed)
   scroll_to_foot(tab)
   expect tab.bounding_box(css("html")).y < -20.0
   button = tab.bounding_box("Aim further right")
@@ -46,7 +47,7 @@ test "on a phone that's on its side, a second tap on Replay pauses it, and doesn
   set_time_limit(3m)
   tab = open_round(name: "Round 12: Rush hour", has_touch: true)
   tab.resize(667, 375)
-  throw_at_once(tab, -79, 91)
+  throw_at_once(tab, four_contacts)
   scroll_to_foot(tab)
   scroll(tab, -20.0)
   press_twice(tab, tab.bounding_box("Replay"), true)
@@ -77,7 +78,7 @@ test "no control moves on the screen during a round, on any screen, however far 
 
   // The first throw has four contacts. Replaying, aiming, taking a lunch and throwing all clear
   // them.
-  aim_at(tab, -79, 91)
+  aim_at(tab, four_contacts)
   expect_still(tab, () => for key in ["t", "r"] { tab.press(key) })
   for keys in ["r r", "right left", "l l l l", "t r"] {
     tab.type("Time since the throw", "924")
@@ -87,8 +88,8 @@ test "no control moves on the screen during a round, on any screen, however far 
     expect_still(tab, () => for key in keys.split(' ') { tab.press(key) })
   }
 
-  for (angle, speed) in [(-90, 61), (-22, 99), (-61, 130), (-45, 77)] {
-    aim_at(tab, angle, speed)
+  for order in rounds[11].orders {
+    aim_at(tab, solution_of(order))
     scroll_to_foot(tab)
     expect_still(tab, () => for key in ["t", "r"] { tab.press(key) })
   }

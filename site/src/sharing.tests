@@ -1,4 +1,6 @@
 import test_tabs { BrowserTab, css }
+import ./rules/aim { Aim }
+import ./rules/samples { lob }
 import ./testing/drafting { make_picnic, open_draft, set_figure, set_place }
 import ./testing/linking { get_link, shelf_of }
 import ./testing/opening { open_at }
@@ -14,7 +16,7 @@ test "Share needs every lunch ticked and nothing clashing, and its link outlasts
   maker = open_draft()
   expect maker.is_disabled("Share")
   maker.click("Try it")
-  throw_and_wait(maker, 15, 99, time: 400ms)
+  throw_and_wait(maker, lob, time: 400ms)
   expect maker.is_disabled("Share")
   maker.reload()
   maker.set_frame_rate(5)
@@ -40,18 +42,18 @@ test "Share needs every lunch ticked and nothing clashing, and its link outlasts
   for tab in [maker, open_at(address, browser: "friend")] {
     expect_round(tab, "My round", "0 throws")
     expect tab.texts(css(".ticket small")) == ["Catches up to 12.0 m/s"]
-    throw_at_once(tab, 15, 99)
+    throw_at_once(tab, lob)
     expect contacts(tab) == ["1 Caught by Mina, at 9.4 m/s 1.10 s"]
   }
 }
 
 fn throw_pie(tab: BrowserTab) {
-  throw_at_once(tab, -20, 115)
+  throw_at_once(tab, Aim { angle: -20, speed: 115 })
   expect contacts(tab) == ["1 Caught by Zora, at 10.1 m/s 1.69 s"]
 }
 
 fn throw_pizza(tab: BrowserTab) {
-  throw_at_once(tab, -44, 75)
+  throw_at_once(tab, Aim { angle: -44, speed: 75 })
   expect contacts(tab) == ["1 Warmed by the lamp 1.01 s", "2 Caught by you, at 6.9 m/s 3.72 s"]
 }
 

@@ -1,4 +1,5 @@
 import test_tabs { css, wait }
+import ./rules/samples { four_contacts, lob }
 import ./testing/opening { open_round }
 import ./testing/reading { order_notes }
 import ./testing/throwing { throw_and_wait, throw_at_once }
@@ -16,7 +17,7 @@ test "with the sound off, no note plays for a throw or a catch, and with it on, 
   tab = open_round()
   for is_on in [false, true] {
     tab.click(if is_on { "Turn sound on" } else { "Turn sound off" })
-    throw_and_wait(tab, 15, 99, time: 400ms)
+    throw_and_wait(tab, lob, time: 400ms)
     expect Speaker.heard == if is_on { [[330.0, 494.0]] } else { [] }
     if is_skipped { tab.click("Skip") }
     wait(2s)
@@ -37,7 +38,7 @@ test "each contact has its notes, in a flight and in its replay, but only with t
   is_on = each(true, false)
   tab = open_round(name: "Round 12: Rush hour")
   if not is_on { tab.click("Turn sound off") }
-  throw_and_wait(tab, -79, 91, time: 10s)
+  throw_and_wait(tab, four_contacts, time: 10s)
   flight_notes: List<List<F64>> = [throw_notes] + contact_notes
   expect Speaker.heard == if is_on { flight_notes } else { [] }
   expect tab.count(css(".inside .contacts li")) == 4
@@ -50,7 +51,7 @@ test "a flight that's skipped has only the notes of its throw and its ending" {
   is_on = each(true, false)
   tab = open_round(name: "Round 12: Rush hour")
   if not is_on { tab.click("Turn sound off") }
-  throw_at_once(tab, -79, 91)
+  throw_at_once(tab, four_contacts)
   wait(1s)
   expect Speaker.heard == if is_on { [throw_notes, floor_notes] } else { [] }
   expect tab.count(css(".inside .contacts li")) == 4

@@ -1,4 +1,6 @@
 import test_tabs { BrowserTab, css, wait }
+import ./rules/aim { Aim }
+import ./rules/samples { fumble, skim }
 import ./testing/colors { is_painted, minas_color }
 import ./testing/gestures { pixels }
 import ./testing/opening { open_round }
@@ -26,7 +28,7 @@ test "both views list each contact as it happens" {
 
   // The parcel hangs still. Odile reaches it at (65 - 6.42) / 34.377 s, and the spoke and the
   // parcel together cover 2.98 degrees, so the spoke hits it at (100 - 2.98) / 34.377 s.
-  throw_and_wait(tab, -90, 75, time: 1s)
+  throw_and_wait(tab, skim, time: 1s)
   expect contacts(tab).is_empty()
   wait(1200ms)
   expect contacts(tab) == ["Passed Odile, who didn't order it"]
@@ -46,10 +48,10 @@ test "a parcel within reach but too fast isn't caught, and a slower one is" {
   tab = open_round(name: "Round 8: Go long")
 
   // Juno skates left at 4 m/s, which is 3.57 m/s at the height of her hands.
-  throw_and_wait(tab, -90, 75, time: 4s)
+  throw_and_wait(tab, skim, time: 4s)
   expect contacts(tab) == ["Caught by Juno, at 4.0 m/s"]
   tab.click("Play it again")
-  throw_and_wait(tab, -85, 100, time: 5s)
+  throw_and_wait(tab, Aim { angle: -85, speed: 100 }, time: 5s)
   expect contacts(tab) == ["Too fast for Juno, at 6.4 m/s", "Hit the floor"]
   expect tab.texts(css(".verdict strong")) == ["Too fast!"]
   expect tab.texts(css(".ticket small")) == ["Catches up to 4.5 m/s"]
@@ -57,20 +59,20 @@ test "a parcel within reach but too fast isn't caught, and a slower one is" {
 
 test "Juno stops short of the spoke, and a parcel then meets her as it does anyone who stands" {
   tab = open_round(name: "Round 8: Go long")
-  throw_at_once(tab, -86, 81)
+  throw_at_once(tab, Aim { angle: -86, speed: 81 })
   expect contacts(tab) == ["Still adrift, and fetched back"]
   expect tab.texts(css(".inside li .when")) == ["20.00 s"]
-  throw_at_once(tab, -85, 83)
+  throw_at_once(tab, Aim { angle: -85, speed: 83 })
   expect contacts(tab) == ["Too fast for Juno, at 8.3 m/s", "Hit a spoke"]
   expect tab.texts(css(".inside li .when")) == ["16.19 s", "16.57 s"]
-  throw_at_once(tab, -90, 72)
+  throw_at_once(tab, Aim { angle: -90, speed: 72 })
   expect contacts(tab) == ["Caught by Juno, at 3.7 m/s"]
   expect tab.texts(css(".inside li .when")) == ["3.23 s"]
 }
 
 test "the verdict waits for the landing, and stays while the next throw is aimed" {
   tab = open_round()
-  throw_and_wait(tab, 0, 40, time: 600ms)
+  throw_and_wait(tab, Aim { angle: 0, speed: 40 }, time: 600ms)
   expect tab.texts(css(".verdict strong")) == ["In the air…"]
   wait(2s)
   tab.click("Throw harder")
@@ -109,21 +111,21 @@ test "the dots show only the start of the flight, until enough throws have misse
   tab.click(css(".ticket strong", text: "Sandwich for Mina"))
 
   // This throw is at (3.5, -6.93) m/s, and these are its places at 0.4 s and at 1.6 s.
-  aim_at(tab, -30, 80)
+  aim_at(tab, Aim { angle: -30, speed: 80 })
   wait(400ms)
   expect is_painted(tab, "outside", 1.4, 9.73, minas_color)
   expect is_painted(tab, "inside", -0.95, 9.78, minas_color)
   expect not is_painted(tab, "outside", 5.6, 1.41, minas_color)
   expect not is_painted(tab, "inside", 2.05, 5.4, minas_color)
-  for _ in 0..5 { throw_and_wait(tab, 90, 10, time: 1200ms) }
-  aim_at(tab, -30, 80)
+  for _ in 0..5 { throw_and_wait(tab, fumble, time: 1200ms) }
+  aim_at(tab, Aim { angle: -30, speed: 80 })
   wait(400ms)
   expect is_painted(tab, "inside", 2.05, 5.4, minas_color)
 }
 
 test "the first round shows the whole flight from the start" {
   tab = open_round()
-  aim_at(tab, -30, 80)
+  aim_at(tab, Aim { angle: -30, speed: 80 })
   wait(400ms)
   expect is_painted(tab, "inside", 2.05, 5.4, minas_color)
   expect is_painted(tab, "outside", 5.6, 1.41, minas_color)
@@ -132,7 +134,7 @@ test "the first round shows the whole flight from the start" {
 test "the catcher's dotted arc is explained while a flight is on show, on a phone too" {
   tab = open_round()
   expect tab.count(css(".arc-note")) == 0
-  throw_at_once(tab, -30, 80)
+  throw_at_once(tab, Aim { angle: -30, speed: 80 })
   for (width, height) in [(1360, 800), (820, 1100), (320, 568)] {
     tab.resize(width, height)
     expect tab.texts(css(".arc-note")) == [

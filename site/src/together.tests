@@ -3,6 +3,7 @@ import test_tabs { BrowserTab }
 import ./rules/aim { Aim }
 import ./rules/design { Design }
 import ./rules/draft { first_draft }
+import ./rules/samples { fumble, lob }
 import ./testing/drafting { set_figure }
 import ./testing/linking { get_link, link_to, remove, replaced, shelf_of }
 import ./testing/opening { open_at }
@@ -11,9 +12,7 @@ import ./testing/throwing { throw_at_once }
 
 with test_tabs
 
-fn link(title: Str) -> Text {
-  link_to(Design { ..first_draft.design, title }, [Aim { angle: 15, speed: 99 }])
-}
+fn link(title: Str) -> Text { link_to(Design { ..first_draft.design, title }, [lob]) }
 
 fn saved_in(tab: BrowserTab) -> Map<Text, Text?> {
   Map.of(tab.stored_keys(:local), key => (key, tab.stored(:local, key)))
@@ -52,7 +51,7 @@ fn at_once(tabs: [BrowserTab], act: fn(Int)) {
 test "five links that are opened at once are each listed once, and one that's removed stays so" {
   set_time_limit(3m)
   first = open_at(link("Won"))
-  throw_at_once(first, 15, 99)
+  throw_at_once(first, lob)
   titles = ["A", "B", "C", "D", "E"]
   tabs = [first] + titles.map(title => open_beside(first, title))
   at_once(tabs, index => if index > 0 { tabs[index].visit(link(titles[index - 1])) })
@@ -78,13 +77,13 @@ test "links that are opened just as another tab saves lose nothing, and cost it 
   set_time_limit(5m)
   press = Press.all[each(0..Press.all.size)]
   presser = open_at(link("Won"))
-  throw_at_once(presser, 15, 99)
+  throw_at_once(presser, lob)
   presser.click("Make a round")
   presser.click("Try it")
-  throw_at_once(presser, 15, 99)
+  throw_at_once(presser, lob)
   _ = get_link(presser)
   presser.visit(link("Begun"))
-  throw_at_once(presser, 90, 10)
+  throw_at_once(presser, fumble)
   presser.visit(link("Unplayed"))
   presser.click("Shared round 3: Begun")
 
@@ -96,8 +95,8 @@ test "links that are opened just as another tab saves lose nothing, and cost it 
     tabs[index].visit(link(titles[index]))
   } else {
     match press {
-      :miss => throw_at_once(presser, 90, 10)
-      :win => throw_at_once(presser, 15, 99)
+      :miss => throw_at_once(presser, fumble)
+      :win => throw_at_once(presser, lob)
       :start_over => presser.click("Start over")
       :remove_played => remove(presser, "3: Begun")
       :remove_unplayed => remove(presser, "4: Unplayed")

@@ -1,4 +1,6 @@
 import test_tabs { BrowserTab, css, wait }
+import ./rules/aim { Aim }
+import ./rules/samples { fumble, lob }
 import ./testing/colors { is_painted, minas_color }
 import ./testing/drafting { make_picnic, open_draft, open_ticked_draft, set_figure, set_place }
 import ./testing/reading { order_notes }
@@ -15,7 +17,7 @@ test "a delivery ticks its lunch, until a change spoils the throw and after it's
   tab = open_draft()
   expect ticks(tab) == 0
   tab.click("Try it")
-  throw_at_once(tab, 15, 99)
+  throw_at_once(tab, lob)
   expect contacts(tab) == ["1 Caught by Mina, at 9.4 m/s 1.10 s"] and ticks(tab) == 1
   tab.reload()
   expect ticks(tab) == 1
@@ -26,7 +28,7 @@ test "a delivery ticks its lunch, until a change spoils the throw and after it's
   set_figure(tab, "Crown radius", "1.5")
   expect ticks(tab) == 0
   tab.click("Try it")
-  throw_at_once(tab, 15, 99)
+  throw_at_once(tab, lob)
   expect contacts(tab) == ["1 Hit a tree 0.49 s"] and ticks(tab) == 0
   tab.click("Back to the draft")
   tab.click("Tree, 25° right")
@@ -46,7 +48,7 @@ test "each lunch has its own tick, and Try it starts a new go" {
   make_picnic(tab)
   tab.click("Try it")
   tab.click(css(".ticket:nth-child(2)"))
-  throw_at_once(tab, -44, 75)
+  throw_at_once(tab, Aim { angle: -44, speed: 75 })
   expect tab.texts(css(".checklist li:has(.tick)")) == ["Pizza for you"]
   tab.click("Back to the draft")
   expect tab.texts(css(".ticket:has(.tick) strong")) == ["Pizza for you"]
@@ -66,7 +68,7 @@ test "another dish or neighbor keeps a lunch's figures and its tick, but your ow
 
   // Juno doesn't skate in a homemade round.
   tab.click("Try it")
-  throw_at_once(tab, 15, 99)
+  throw_at_once(tab, lob)
   expect contacts(tab) == ["1 Caught by Juno, at 9.4 m/s 1.10 s"]
 
   tab.click("Back to the draft")
@@ -78,7 +80,7 @@ test "another dish or neighbor keeps a lunch's figures and its tick, but your ow
 test "a tick waits for the landing, and counts even if the page is reloaded first" {
   tab = open_draft()
   tab.click("Try it")
-  throw_and_wait(tab, 15, 99, time: 400ms)
+  throw_and_wait(tab, lob, time: 400ms)
   expect ticks(tab) == 0
   if each(true, false) { tab.reload() } else { wait(2s) }
   expect ticks(tab) == 1
@@ -89,13 +91,13 @@ test "a trial previews the whole flight, and gives no hint or stars, whatever it
   tab = open_draft()
   tab.type("Title", "Next door")
   tab.click("Try it")
-  aim_at(tab, -30, 80)
+  aim_at(tab, Aim { angle: -30, speed: 80 })
   wait(400ms)
   expect is_painted(tab, "inside", 2.05, 5.4, minas_color)
-  throw_at_once(tab, 15, 99)
+  throw_at_once(tab, lob)
   expect tab.is_visible("Round done in 1 throw.") and tab.count(css(".result .stars")) == 0
   tab.click("Play it again")
-  for _ in 0..3 { throw_at_once(tab, 90, 10) }
+  for _ in 0..3 { throw_at_once(tab, fumble) }
   expect tab.count(css(".hint")) == 0
   tab.click("Start over")
   expect tab.stored(:local, "progress") is none and tab.stored(:local, "goes") is none
@@ -115,7 +117,7 @@ test "a trial ends if another tab changes the draft, but not if it only ticks a 
   set_time_limit(3m)
   (first, second) = (open_draft(), open_draft())
   for tab in [first, second] { tab.click("Try it") }
-  throw_at_once(second, 15, 99)
+  throw_at_once(second, lob)
   expect first.is_visible("Throw") and ticks(first) == 1
   second.click("Back to the draft")
   set_place(second, -90)

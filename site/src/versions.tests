@@ -2,7 +2,7 @@
 import test_tabs { BrowserTab, css }
 import ./rules/aim { Aim }
 import ./rules/design { Design }
-import ./rules/samples { soup_for }
+import ./rules/samples { lob, skim, soup_for, unaimed }
 import ./testing/drafting { open_draft, open_ticked_draft, set_figure, set_place }
 import ./testing/linking { added, get_link, link_to, replaced, shelf_of }
 import ./testing/opening { open_at }
@@ -35,7 +35,7 @@ test "sharing again replaces the earlier version" {
   share_at(tab, "11.0", replaced)
   expect versions_in(tab) == ["My round: 11.0 m/s"]
   expect order_notes(tab) == ["Catches up to 11.0 m/s"]
-  throw_at_once(tab, 15, 99)
+  throw_at_once(tab, lob)
   expect tab.texts(css(".inside .contacts li")) == ["1 Caught by Mina, at 9.4 m/s 1.10 s"]
 }
 
@@ -56,7 +56,7 @@ test "the version last shared is remembered through reloads and between tabs" {
     expect versions_in(tab) == ["My round: 10.0 m/s"]
 
     // This skims leftward at 34.377 degrees a second, and meets the crown 5.3 degrees early.
-    throw_at_once(tab, -90, 75)
+    throw_at_once(tab, skim)
     expect tab.texts(css(".inside .contacts li")) == ["1 Hit a tree 2.76 s"]
   }
 }
@@ -147,7 +147,7 @@ test "a version that has stars stays, and the one that's added after it can be r
   tab = open_ticked_draft()
   _ = get_link(tab)
   tab.click("Shared round 1: My round")
-  throw_at_once(tab, 15, 99)
+  throw_at_once(tab, lob)
   share_at(tab, "11.0", added)
   expect shelf_of(tab) == ["My round 3", "My round 0"]
   expect versions_in(tab) == ["My round: 12.0 m/s", "My round: 11.0 m/s"]
@@ -184,7 +184,7 @@ test "a version whose go was started over is replaced" {
   tab = open_ticked_draft()
   _ = get_link(tab)
   tab.click("Shared round 1: My round")
-  throw_at_once(tab, -42, 84)
+  throw_at_once(tab, unaimed)
   tab.click("Start over")
   share_at(tab, "11.0", replaced)
   expect versions_in(tab) == ["My round: 11.0 m/s"]

@@ -7,7 +7,7 @@ import ./rules/aim { Aim }
 import ./rules/design { Design }
 import ./rules/draft { Draft, first_draft }
 import ./rules/rounds { rounds }
-import ./rules/samples { picnic, picnic_throws, solution_of }
+import ./rules/samples { lob, picnic, picnic_throws, solution_of }
 import ./testing/linking { link_to, shelf_of }
 import ./testing/opening { open_round }
 import ./testing/reading { order_notes }
@@ -17,10 +17,7 @@ with test_tabs
 
 // These follow the twelve, as rounds 12 and 13 from 0, and have the titles of two of them.
 const homemade = [
-  Draft {
-    design: Design { ..first_draft.design, title: "Next door" },
-    throws: [Aim { angle: 15, speed: 99 }],
-  },
+  Draft { design: Design { ..first_draft.design, title: "Next door" }, throws: [lob] },
   Draft { design: Design { ..picnic, title: "Rush hour" }, throws: picnic_throws },
 ]
 
@@ -75,7 +72,7 @@ fn Player.try_draft(edit self, kept: Kept) {
   @tab.click("Make a round")
   @tab.type("Title", "Next door")
   @tab.click("Try it")
-  throw_at_once(@tab, 15, 99)
+  throw_at_once(@tab, lob)
   @tab.click("Round 1: Next door")
   @arrive(kept, 0)
 }
@@ -97,10 +94,10 @@ fn Player.throw(edit self, edit kept: Kept, lunch: Int, is_good: Bool) {
   @go.aim = if is_good {
     solution_of(every_round[@round].orders[lunch])
   } else {
-    fumble(@go.throws)
+    nth_fumble(@go.throws)
   }
 
-  aim_at(@tab, @go.aim.angle, @go.aim.speed)
+  aim_at(@tab, @go.aim)
   @tab.click("Throw")
   @is_in_air = true
   @go.throws += 1
@@ -123,7 +120,7 @@ fn Player.start_over(edit self, edit kept: Kept) {
 }
 
 // Each of these drops the parcel at the thrower's feet.
-fn fumble(throws: Int) -> Aim { Aim { angle: 90 - throws % 20, speed: 10 } }
+fn nth_fumble(throws: Int) -> Aim { Aim { angle: 90 - throws % 20, speed: 10 } }
 
 fn Player.expect_agreement(self, kept: Kept) {
   expect @tab.texts(css("h2")) == [every_round[@round].title]

@@ -1,4 +1,5 @@
 import test_tabs { BrowserTab, wait }
+import ../rules/samples { lob }
 import ../testing/colors { colors_in, is_like }
 import ../testing/opening { open_round }
 import ../testing/throwing { throw_at_once }
@@ -16,7 +17,7 @@ test "a catch throws confetti for a moment, unless motion is reduced" {
   is_reduced = each(false, true)
   tab = open_round()
   tab.set_reduced_motion(is_reduced)
-  throw_at_once(tab, 15, 99)
+  throw_at_once(tab, lob)
   wait(400ms)
   expect shows_confetti(tab) != is_reduced
   wait(2s)

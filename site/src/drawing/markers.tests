@@ -8,7 +8,7 @@ import ../rules/faults { faults_of }
 import ../rules/line { Viewpoint }
 import ../rules/resident { Person }
 import ../rules/rounds { rounds }
-import ../rules/samples { queue, skim, soup_for }
+import ../rules/samples { four_contacts, queue, skim, soup_for }
 import ../testing/colors { colors_in, is_like, is_painted }
 import ../testing/drafting { open_draft, store_draft }
 import ../testing/opening { open_round, screens }
@@ -51,7 +51,7 @@ test "both pictures number every contact as the list does, on a desktop and on a
   set_time_limit(3m)
   is_phone = each(false, true)
   tab = open_sharp("Round 12: Rush hour", is_phone: is_phone)
-  throw_at_once(tab, -79, 91)
+  throw_at_once(tab, four_contacts)
   expect tab.texts(css(".inside .contacts li")) == [
     "1 Passed Zora, who didn't order it 6.19 s",
     "2 Passed you, who didn't order it 7.73 s",
@@ -71,7 +71,7 @@ test "both pictures number every contact as the list does, on a desktop and on a
 test "a number appears in both pictures at the moment of its contact" {
   set_time_limit(3m)
   tab = open_sharp("Round 12: Rush hour")
-  throw_at_once(tab, -79, 91)
+  throw_at_once(tab, four_contacts)
   wind_to(tab, 772)
   expect numbers(tab, "inside", inside_badges[..2]) == [1, none]
   expect numbers(tab, "outside", outside_badges[..2]) == [1, none]
@@ -83,11 +83,11 @@ test "a number appears in both pictures at the moment of its contact" {
 test "from outside, the numbers turn with the place where the throw began" {
   set_time_limit(3m)
   tab = open_sharp("Round 12: Rush hour")
-  throw_at_once(tab, -79, 91)
+  throw_at_once(tab, four_contacts)
 
   // A second after the first throw, the station has turned 0.6 radians.
   wind_to(tab, 100)
-  throw_at_once(tab, -79, 91)
+  throw_at_once(tab, four_contacts)
   expect numbers(tab, "outside", [(-4.93, 5.03), (-9.63, 3.39)]) == [1, 4]
   expect numbers(tab, "inside", [inside_badges[0], inside_badges[3]]) == [1, 4]
 }
@@ -95,7 +95,7 @@ test "from outside, the numbers turn with the place where the throw began" {
 test "a parcel that hangs still in space has its numbers in a row, each in its contact's color" {
   set_time_limit(3m)
   tab = open_sharp("Round 11: Stand still")
-  throw_at_once(tab, -90, 75)
+  throw_at_once(tab, skim)
   expect numbers(tab, "outside", [(0.0, 10.5), (0.0, 9.0)]) == [1, 2]
   expect numbers(tab, "inside", [(-0.86, -10.47), (1.14, 10.44)]) == [1, 2]
 
@@ -112,7 +112,7 @@ test "at the hub, a number stands off toward the floor" {
   tab = open_sharp("Round 1: Next door")
 
   // This goes straight for the axle at 7.5 m/s, and stops 2.08 m short of it after 1.39 s.
-  throw_at_once(tab, -45, 106)
+  throw_at_once(tab, Aim { angle: -45, speed: 106 })
   expect tab.texts(css(".inside .what")) == ["Hit the hub"]
   expect numbers(tab, "outside", [(0.01, 4.08)]) == [1]
   expect numbers(tab, "inside", [(-3.01, 2.75)]) == [1]
@@ -138,9 +138,9 @@ fn expect_four_readable_numbers(width: Int, height: Int, has_touch: Bool = false
   tab = open_round(name: "Round 12: Rush hour", has_touch: has_touch)
   tab.set_frame_rate(2)
   tab.resize(width, height, pixel_ratio: 3.0)
-  throw_at_once(tab, -79, 91)
+  throw_at_once(tab, four_contacts)
   wait(600ms)
-  flight = Flight(rounds[11], rounds[11].orders[0], Aim { angle: -79, speed: 91 })
+  flight = Flight(rounds[11], rounds[11].orders[0], four_contacts)
   for viewpoint in Viewpoint.all {
     radius = badge_radius(tab.bounding_box(css(".{viewpoint.name} canvas")).width)
     markers = lay_out_markers(Camera { viewpoint, phase: 0.0, seconds: 9.24 }, flight, radius)
@@ -195,7 +195,7 @@ test "numbers have room in a picture of any width, and stay put as a flight goes
   turn: u8,
 ) {
   radius = badge_radius(F64(width))
-  flight = Flight(rounds[11], rounds[11].orders[0], Aim { angle: -79, speed: 91 })
+  flight = Flight(rounds[11], rounds[11].orders[0], four_contacts)
   for viewpoint in Viewpoint.all {
     camera = Camera { viewpoint, phase: F64(turn), seconds: 9.24 }
     markers = lay_out_markers(camera, flight, radius) else panic("no room")
@@ -271,7 +271,7 @@ fn throw_past_queue(width: Int, height: Int) -> BrowserTab {
   tab.click("Try it")
   tab.set_frame_rate(2)
   tab.resize(width, height, pixel_ratio: 3.0)
-  throw_at_once(tab, -90, 75)
+  throw_at_once(tab, skim)
   wait(600ms)
   tab
 }

@@ -1,5 +1,7 @@
 // These read pixels back, at places worked out by hand in meters from the axle.
 import test_tabs { wait }
+import ../rules/aim { Aim }
+import ../rules/samples { lob, skim }
 import ../testing/colors { is_painted, minas_color }
 import ../testing/opening { open_round }
 import ../testing/throwing { throw_and_wait, throw_at_once, wind_to }
@@ -8,7 +10,7 @@ with test_tabs
 
 test "the skater and the spoke are where the rules have them, in both views" {
   tab = open_round(name: "Round 8: Go long")
-  throw_and_wait(tab, -90, 75, time: 4s)
+  throw_and_wait(tab, skim, time: 4s)
   wind_to(tab, 200)
 
   // In two seconds Juno skates from -60 to -92.74 degrees, and the station turns 68.75 degrees.
@@ -26,7 +28,7 @@ test "the skater and the spoke are where the rules have them, in both views" {
 test "from 14 seconds on, both views show Juno standing short of the spoke" {
   set_time_limit(120s)
   tab = open_round(name: "Round 8: Go long")
-  throw_at_once(tab, -86, 81)
+  throw_at_once(tab, Aim { angle: -86, speed: 81 })
   junos_color = (184, 47, 184)
 
   // She stops at 70.82 degrees. Her arrow, 2.1 m ahead of her, shows until then.
@@ -52,11 +54,11 @@ test "the circle round her hands is as wide as her reach" {
 
 test "from outside, a throw starts wherever the station has carried the thrower" {
   tab = open_round()
-  throw_and_wait(tab, -30, 80, time: 4s)
+  throw_and_wait(tab, Aim { angle: -30, speed: 80 }, time: 4s)
 
   // A second after the first throw, the station has turned 0.6 radians.
   wind_to(tab, 100)
-  throw_and_wait(tab, -30, 80, time: 4s)
+  throw_and_wait(tab, Aim { angle: -30, speed: 80 }, time: 4s)
   expect is_painted(tab, "outside", 6.03, 2.62, minas_color)
   expect is_painted(tab, "inside", -0.26, 6.57, minas_color)
   wind_to(tab, 0)
@@ -65,7 +67,7 @@ test "from outside, a throw starts wherever the station has carried the thrower"
 
 test "the replay of a delivery shows the parcel in the air again" {
   tab = open_round()
-  throw_and_wait(tab, 15, 99)
+  throw_and_wait(tab, lob)
 
   // After 0.6 s the parcel is at (6.04, 6.76), and this is its knot, which is clear of the trail.
   expect not is_painted(tab, "outside", 5.89, 6.34, minas_color)

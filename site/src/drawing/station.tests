@@ -4,6 +4,7 @@ import test_tabs { BrowserTab, css, wait }
 import ../rules/fixture { Fixture }
 import ../rules/resident { Person, Resident }
 import ../rules/rounds { rounds }
+import ../rules/samples { fumble }
 import ../testing/colors { colors_in, is_like }
 import ../testing/opening { open_round }
 import ../testing/throwing { throw_at_once }
@@ -84,7 +85,7 @@ fn drop_lunch(index: Int, lunch: Int) -> List<Shot> {
   tab = open_round(name: "Round {index + 1}: {rounds[index].title}")
   tab.resize(1360, 800, pixel_ratio: 2.0)
   tab.click(css(".ticket:nth-child({lunch + 1})"))
-  throw_at_once(tab, 90, 10)
+  throw_at_once(tab, fumble)
   wait(400ms)
   ["inside", "outside"].map(view => Shot { tab, view, seconds: 0.66 })
 }

@@ -2,7 +2,7 @@ import ./aim { Aim }
 import ./design { Design }
 import ./draft { first_draft }
 import ./flight { Flight }
-import ./samples { picnic, picnic_throws }
+import ./samples { lob, picnic, picnic_throws }
 
 const picnic_draft = Draft { design: picnic, throws: picnic_throws }
 
@@ -71,11 +71,11 @@ test "a well formed link is refused if it breaks a rule, or if a throw doesn't d
 }
 
 const soup = `{"dish":"soup","owner":{"neighbor":{"person":"mina","bearing":45,"limit":120}}}`
-const lob = `{"angle":15,"speed":99}`
 
 test "a link with no lunches, or two for Mina, is refused" {
   for count in 0..=2 {
-    (lunches, throws) = (List.filled(count, soup).join(","), List.filled(count, lob).join(","))
+    lunches = List.filled(count, soup).join(",")
+    throws = List.filled(count, json.encode(lob)).join(",")
     text = "\{\"design\":\{\"title\":\"a\",\"lunches\":[{lunches}]},\"throws\":[{throws}]}"
     expect (Challenge.from_fragment(seal(text)) is none) == (count != 1)
   }
@@ -84,6 +84,5 @@ test "a link with no lunches, or two for Mina, is refused" {
 // Links outlive the page that wrote them, so this one has to go on opening.
 test "a link from the first release opens as the round that was shared" {
   fragment = "round=MgOx93siZGVzaWduIjp7InRpdGxlIjoiTXkgcm91bmQiLCJsdW5jaGVzIjpbeyJkaXNoIjoic291cCIsIm93bmVyIjp7Im5laWdoYm9yIjp7InBlcnNvbiI6Im1pbmEiLCJiZWFyaW5nIjo0NSwibGltaXQiOjEyMH19fV0sInRoaW5ncyI6W119LCJ0aHJvd3MiOlt7ImFuZ2xlIjoxNSwic3BlZWQiOjk5fV19"
-  expect Challenge.from_fragment(fragment)?.draft
-    == Draft { ..first_draft, throws: [Aim { angle: 15, speed: 99 }] }
+  expect Challenge.from_fragment(fragment)?.draft == Draft { ..first_draft, throws: [lob] }
 }

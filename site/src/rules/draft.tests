@@ -1,6 +1,4 @@
-import ./samples { fumble, picnic, picnic_throws, soup_for }
-
-const lob = Aim { angle: 15, speed: 99 }
+import ./samples { fumble, lob, picnic, picnic_throws, soup_for }
 
 test "a lunch is ticked exactly while its throw would still deliver it" {
   var draft = first_draft

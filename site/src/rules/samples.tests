@@ -1,4 +1,4 @@
-// Small rounds for the rules' tests, whose answers can be worked out by hand.
+// Throws and small rounds for the tests, whose answers can be worked out by hand.
 import ./aim { Aim }
 import ./design { Design, Lamp, Lunch, Neighbor, Spoke, TowerHeight, Tree }
 import ./fixture { Fixture }
@@ -11,6 +11,17 @@ pub const skim = Aim { angle: -90, speed: 75 }
 
 // This drops the parcel at the thrower's feet.
 pub const fumble = Aim { angle: 90, speed: 10 }
+
+// This delivers Mina's soup, in round 1 and in a new draft.
+pub const lob = Aim { angle: 15, speed: 99 }
+
+// A new go starts with this aim, which delivers nothing.
+pub const unaimed = Aim { angle: -42, speed: 84 }
+
+// These are for round 12's salad. The first delivers it. The second passes Zora and you, is too
+// fast for Odile, and hits the floor.
+pub const soft_salad = Aim { angle: -90, speed: 61 }
+pub const four_contacts = Aim { angle: -79, speed: 91 }
 
 pub fn order_for(person: Person, bearing: F64, catch_limit: F64) -> Order {
   Order { dish: :soup, recipient: Resident { person, bearing, catch_limit }, solution: skim }

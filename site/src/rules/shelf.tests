@@ -1,7 +1,6 @@
 import ./draft { Draft, first_draft }
-import ./samples { fumble, picnic, picnic_throws, soup_for }
+import ./samples { fumble, lob, picnic, picnic_throws, soup_for }
 
-const lob = Aim { angle: 15, speed: 99 }
 const soup = first_draft.design
 const retitled = Design { ..soup, title: "Next door" }
 

@@ -2,6 +2,7 @@
 import json
 import test_tabs { BrowserTab }
 import ../rules/draft { Draft }
+import ../rules/samples { lob }
 import ./opening { open_round }
 import ./throwing { throw_at_once }
 
@@ -13,7 +14,7 @@ pub fn open_draft(has_touch: Bool = false) -> BrowserTab {
 pub fn open_ticked_draft() -> BrowserTab {
   tab = open_draft()
   tab.click("Try it")
-  throw_at_once(tab, 15, 99)
+  throw_at_once(tab, lob)
   tab.click("Back to the draft")
   tab
 }
