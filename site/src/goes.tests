@@ -4,7 +4,7 @@ import ./rules/aim { Aim }
 import ./rules/samples { fumble, lob, soft_salad, unaimed }
 import ./testing/colors { colors_in }
 import ./testing/opening { open_round }
-import ./testing/reading { expect_round, order_notes, readings }
+import ./testing/reading { expect_round, order_notes, readings, total }
 import ./testing/throwing { aim_at, throw_and_wait, throw_at_once }
 
 with test_tabs
@@ -17,8 +17,6 @@ fn reload(tab: BrowserTab) {
   tab.reload()
   tab.set_frame_rate(5)
 }
-
-fn total(tab: BrowserTab) -> List<Text> { tab.texts(css(".total")) }
 
 fn expect_salad_delivered(tab: BrowserTab) {
   expect_round(tab, "Rush hour", "1 throw")

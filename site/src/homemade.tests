@@ -1,9 +1,8 @@
 import test_tabs { BrowserTab, css }
 import ./rules/aim { Aim }
-import ./rules/draft { first_draft }
 import ./rules/samples { lob, picnic, picnic_throws, unaimed }
-import ./testing/drafting { open_draft, set_figure, set_place }
-import ./testing/linking { get_link, link_to, remove, replaced, shelf_of }
+import ./testing/drafting { open_draft, set_figure, set_place, tick_draft }
+import ./testing/linking { get_link, link_to, remove, replaced, shelf_of, soup_link }
 import ./testing/opening { open_at, screens }
 import ./testing/reading { expect_round }
 import ./testing/throwing { throw_at_once }
@@ -13,8 +12,7 @@ with test_tabs
 fn share_two_next_doors() -> (Text, Text) {
   maker = open_draft()
   maker.type("Title", "Next door")
-  maker.click("Try it")
-  throw_at_once(maker, lob)
+  tick_draft(maker)
   first = get_link(maker)
   maker.click("Back to the draft")
   set_place(maker, 60)
@@ -84,10 +82,7 @@ test "many shared rounds with the widest titles fit every screen, with the chose
   set_time_limit(5m)
   tab = open_at("/")
   tab.resize(320, 568)
-  for number in 0..8 {
-    design = Design { ..first_draft.design, title: "W".repeat(39) + "{number}" }
-    tab.visit(link_to(design, [lob]))
-  }
+  for number in 0..8 { tab.visit(soup_link("W".repeat(39) + "{number}")) }
 
   chosen = tab.bounding_box(css(".shelf li:has([aria-current=step])"))
   expect 0.0 <= chosen.x and chosen.x + chosen.width <= 320.0
@@ -118,8 +113,7 @@ test "on a phone, a link with a long title opens in one row, with all of Throw o
   title = "Zoë's picnic & pie #2"
   maker = open_draft()
   maker.type("Title", title)
-  maker.click("Try it")
-  throw_at_once(maker, lob)
+  tick_draft(maker)
 
   friend = open_at("/", browser: "friend")
   friend.resize(390, 800)

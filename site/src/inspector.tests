@@ -7,31 +7,11 @@ import ./rules/samples { picnic, picnic_throws }
 import ./rules/station { spot }
 import ./rules/vector { Vector }
 import ./testing/drafting { open_draft, set_place, store_draft }
-import ./testing/gestures { pixels }
+import ./testing/gestures { drag, touch }
 import ./testing/linking { link_to }
 import ./testing/reading { order_notes }
 
 with test_tabs
-
-const inside = css(".inside canvas")
-
-// These press a place in the inside view, and may drag it some radians round the ring.
-fn touch(tab: BrowserTab, from: Vector, turn: F64? = none) {
-  tab.finger_down(inside, pixels(tab, from.x), pixels(tab, from.y))
-  if turn.map(by => from.turned(by)) is some(to) {
-    tab.finger_move(inside, pixels(tab, to.x), pixels(tab, to.y))
-  }
-
-  tab.finger_up()
-}
-
-fn click(tab: BrowserTab, from: Vector, turn: F64 = 0.0) {
-  to = from.turned(turn)
-  tab.point_at(inside, pixels(tab, from.x), pixels(tab, from.y))
-  tab.pointer_down()
-  tab.point_at(inside, pixels(tab, to.x), pixels(tab, to.y))
-  tab.pointer_up()
-}
 
 test "on a touch screen, a typed figure counts when something else is tapped in the picture" {
   set_time_limit(3m)
@@ -91,10 +71,10 @@ type Way =
 fn leave(tab: BrowserTab, way: Way, piece: Vector) {
   match way {
     :tap_another => touch(tab, other_tree)
-    :click_another => click(tab, other_tree)
-    :slide_another => touch(tab, other_tree, turn: 0.3)
-    :slide_it => touch(tab, piece, turn: 0.3)
-    :drag_it => click(tab, piece, turn: 0.3)
+    :click_another => drag(tab, other_tree, other_tree)
+    :slide_another => touch(tab, other_tree, to: other_tree.turned(0.3))
+    :slide_it => touch(tab, piece, to: piece.turned(0.3))
+    :drag_it => drag(tab, piece, piece.turned(0.3))
     :tap_nothing => touch(tab, Vector { x: 15.0, y: -15.0 })
     :tap_in_list => tab.tap("Tree, 150° right")
     :tab_key => tab.press("tab")
@@ -114,7 +94,7 @@ test "however a field is left, the draft is just as it would be after Enter" {
     var saved = List<Text?>()
     for has_enter in [true, false] {
       store_draft(tab, grove)
-      click(tab, piece)
+      drag(tab, piece, piece)
       tab.type(name, figure)
       if has_enter { tab.press("enter") }
       leave(tab, way, piece)

@@ -2,6 +2,7 @@
 import test_tabs { BrowserTab, css, wait }
 import ./rules/rounds { rounds }
 import ./rules/samples { four_contacts, lob, solution_of }
+import ./testing/drafting { tick_draft }
 import ./testing/linking { get_link }
 import ./testing/opening { open_round, screens, star_all_but }
 import ./testing/reading { readings }
@@ -79,8 +80,7 @@ test "no part of the page overlaps another or runs off the side, on any screen" 
 test "nor does any once a trial or a shared round is done" {
   set_time_limit(5m)
   tab = open_round(name: "Make a round")
-  tab.click("Try it")
-  throw_at_once(tab, lob)
+  tick_draft(tab)
   _ = get_link(tab)
   expect_no_overlaps(tab)
   tab.click("Shared round 1: My round")

@@ -2,23 +2,22 @@ import json
 import test_tabs { BrowserTab, css, wait }
 import ./rules/aim { Aim }
 import ./rules/challenge { seal }
-import ./rules/design { Design }
 import ./rules/draft { Draft, first_draft }
 import ./rules/samples { fumble, lob, picnic, picnic_throws, soft_salad, unaimed }
 import ./testing/colors { is_painted, minas_color }
-import ./testing/linking { link_to, remove, shelf_of }
+import ./testing/linking { link_to, remove, shelf_of, soup_link }
 import ./testing/opening { open_at, open_round, star_all_but }
-import ./testing/reading { expect_round, order_notes }
+import ./testing/reading { contact_lines, expect_round, order_notes, total }
 import ./testing/throwing { aim_at, throw_and_wait, throw_at_once }
 
 with test_tabs
 
-const soup_link = link_to(first_draft.design, [lob])
+const my_round_link = soup_link("My round")
 const picnic_link = link_to(picnic, picnic_throws)
 
 test "a shared round has the usual preview, the maker's hint, and stars of its own" {
   set_time_limit(3m)
-  tab = open_at(soup_link)
+  tab = open_at(my_round_link)
   expect_round(tab, "My round", "0 throws")
   expect shelf_of(tab) == ["> My round 0"] and tab.address() == "/"
 
@@ -29,7 +28,7 @@ test "a shared round has the usual preview, the maker's hint, and stars of its o
   expect not is_painted(tab, "inside", 2.05, 5.4, minas_color)
   for _ in 0..3 {
     throw_at_once(tab, unaimed)
-    expect tab.texts(css(".inside .contacts li")) == ["1 Hit the floor 3.87 s"]
+    expect contact_lines(tab) == ["1 Hit the floor 3.87 s"]
   }
 
   // Other throws don't make it another round, or change its hint.
@@ -39,9 +38,9 @@ test "a shared round has the usual preview, the maker's hint, and stars of its o
   throw_and_wait(tab, lob, time: 400ms)
   expect shelf_of(tab) == ["> My round 0"]
   wait(2s)
-  expect tab.texts(css(".inside .contacts li")) == ["1 Caught by Mina, at 9.4 m/s 1.10 s"]
+  expect contact_lines(tab) == ["1 Caught by Mina, at 9.4 m/s 1.10 s"]
   expect shelf_of(tab) == ["> My round 2"] and tab.count(css(".result .earned")) == 2
-  expect tab.texts(css(".total")) == ["★ 0 / 36"]
+  expect total(tab) == ["★ 0 / 36"]
   tab.click("Back to the twelve")
   expect_round(tab, "Next door", "0 throws")
 }
@@ -72,10 +71,10 @@ test "a shared round never brings the ending, even with one of the twelve's titl
   tab = open_round()
   is_game_done = each(false, true)
   star_all_but(tab, if is_game_done { List<Int>() } else { [2] })
-  tab.visit(link_to(Design { ..first_draft.design, title: "Gently does it" }, [lob]))
+  tab.visit(soup_link("Gently does it"))
   throw_at_once(tab, lob)
   expect tab.count(css(".result")) == 1 and tab.count(css(".finale")) == 0
-  expect tab.texts(css(".total")) == [if is_game_done { "★ 12 / 36" } else { "★ 11 / 36" }]
+  expect total(tab) == [if is_game_done { "★ 12 / 36" } else { "★ 11 / 36" }]
   tab.click("Back to the twelve")
   expect tab.is_visible(if is_game_done { "Round 1 of 12" } else { "Round 3 of 12" })
 }
@@ -97,7 +96,7 @@ test "a link that's cut off, can't be finished or breaks a rule gets a message, 
   old_tab.store(:local, "progress", old_progress)
   old_tab.store(:local, "goes", old_goes)
   link = each(
-    soup_link[..soup_link.size / 2],
+    my_round_link[..my_round_link.size / 2],
     link_with_limit(93)[..],
     link_with_limit(161)[..],
     "/#round=%E0%",
@@ -109,7 +108,7 @@ test "a link that's cut off, can't be finished or breaks a rule gets a message, 
   expect tab.stored(:local, "progress") == old_progress and tab.stored(:local, "goes") == old_goes
   tab.click("Round 3: Gently does it")
   expect_round(tab, "Gently does it", "1 throw")
-  expect tab.texts(css(".total")) == ["★ 3 / 36"]
+  expect total(tab) == ["★ 3 / 36"]
 
   tab.visit(link_with_limit(94))
   expect not tab.is_visible(message) and shelf_of(tab) == ["> My round 0"]
@@ -117,13 +116,13 @@ test "a link that's cut off, can't be finished or breaks a rule gets a message, 
 
 test "a link that's opened while Start over is asking withdraws the question, and costs no go" {
   set_time_limit(3m)
-  tab = open_at(soup_link)
+  tab = open_at(my_round_link)
   throw_at_once(tab, fumble)
   tab.click("Round 12: Rush hour")
   throw_at_once(tab, soft_salad)
   tab.click("Start over")
   expect tab.is_visible("Start this round over?")
-  tab.visit(soup_link)
+  tab.visit(my_round_link)
   expect not tab.is_visible("Start this round over?")
   expect_round(tab, "My round", "1 throw")
   tab.click("Round 12: Rush hour")
@@ -134,26 +133,24 @@ test "links keep the order that they were opened in, before and after one is pla
   set_time_limit(3m)
   tab = open_at("/")
   titles = List.filled_by(12, number => "Round {12 - number}")
-  for title in titles {
-    tab.visit(link_to(Design { ..first_draft.design, title }, [lob]))
-  }
+  for title in titles { tab.visit(soup_link(title)) }
 
   expect tab.texts(css(".shelf bdi")) == titles
   throw_at_once(tab, fumble)
-  tab.visit(soup_link)
+  tab.visit(my_round_link)
   tab.reload()
   expect tab.texts(css(".shelf bdi")) == titles + ["My round"]
 }
 
 test "if the browser stops saving, links still open, and a round that was saved isn't lost" {
   set_time_limit(3m)
-  tab = open_at(soup_link)
-  tab.visit(link_to(Design { ..first_draft.design, title: "Unwanted" }, [lob]))
+  tab = open_at(my_round_link)
+  tab.visit(soup_link("Unwanted"))
   tab.set_storage_full(true)
   tab.visit(picnic_link)
   throw_at_once(tab, fumble)
   remove(tab, "2: Unwanted")
-  tab.visit(soup_link)
+  tab.visit(my_round_link)
   expect shelf_of(tab) == ["> My round 0", "Zoë's picnic & pie #2 0"]
   tab.click("Shared round 2: Zoë's picnic & pie #2")
   expect_round(tab, "Zoë's picnic & pie #2", "1 throw")

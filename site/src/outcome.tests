@@ -2,7 +2,7 @@ import test_tabs { BrowserTab, css, open_tab }
 import ./rules/aim { Aim }
 import ./rules/samples { fumble, lob, solution_of }
 import ./testing/opening { open_round, star_all_but }
-import ./testing/reading { order_notes }
+import ./testing/reading { order_notes, total }
 import ./testing/throwing { throw_at_once }
 
 with test_tabs
@@ -35,7 +35,7 @@ test "fewer throws earn more stars, and the best result is kept" {
   tab.reload()
   expect tab.texts(css("h2")) == ["Against the spin"]
   expect stars_in(tab, ".rounds button:first-child") == 3
-  expect tab.texts(css(".total")) == ["★ 3 / 36"]
+  expect total(tab) == ["★ 3 / 36"]
 }
 
 test "a replay adds no throw, and half a round earns no stars" {
@@ -44,7 +44,7 @@ test "a replay adds no throw, and half a round earns no stars" {
   tab.click("Replay")
   tab.type("Time since the throw", "220")
   expect tab.texts(css(".tally")) == ["1 throw so far. Three stars for 6 or fewer."]
-  expect tab.texts(css(".total")) == ["★ 0 / 36"]
+  expect total(tab) == ["★ 0 / 36"]
 }
 
 test "two tabs keep each other's stars" {
@@ -54,14 +54,14 @@ test "two tabs keep each other's stars" {
   finish_first_round(first, 3)
   throw_at_once(second, Aim { angle: -38, speed: 69 })
   first.reload()
-  expect first.texts(css(".total")) == ["★ 5 / 36"]
+  expect total(first) == ["★ 5 / 36"]
 }
 
 test "saved progress that makes no sense is ignored" {
   tab = open_tab("/")
   tab.store(:local, "progress", `{"best": {"Next door": 99}}`)
   tab.reload()
-  expect tab.texts(css("h2")) == ["Next door"] and tab.texts(css(".total")) == ["★ 0 / 36"]
+  expect tab.texts(css("h2")) == ["Next door"] and total(tab) == ["★ 0 / 36"]
 }
 
 test "a hint is offered after three misses with one lunch" {

@@ -5,9 +5,9 @@ import ./rules/design { Design }
 import ./rules/draft { first_draft }
 import ./rules/samples { fumble, lob, soft_salad }
 import ./testing/drafting { open_ticked_draft, set_figure }
-import ./testing/linking { get_link, link_to, replaced, shelf_of }
+import ./testing/linking { get_link, replaced, shelf_of, soup_link }
 import ./testing/opening { open_at }
-import ./testing/reading { expect_round, order_notes }
+import ./testing/reading { expect_round, order_notes, total }
 import ./testing/throwing { throw_at_once }
 
 with test_tabs
@@ -23,7 +23,7 @@ test "a saved draft that makes no sense gives a new one, and costs no stars or s
   tab.click("Make a round")
   expect tab.value("Title") == "My round" and tab.count(css(".tick")) == 0
   expect tab.texts(css(".ticket strong")) == ["Miso soup for Mina"]
-  expect tab.texts(css(".total")) == ["★ 3 / 36"] and shelf_of(tab) == ["My round 0"]
+  expect total(tab) == ["★ 3 / 36"] and shelf_of(tab) == ["My round 0"]
 }
 
 // These are the very keys and texts that the page saved in January 2027. Its player had shared a
@@ -54,7 +54,7 @@ test "an earlier release's stars, goes, sound, draft and shared rounds all open 
   old_tab.close()
 
   tab = open_at("/")
-  expect tab.is_visible("Round 2 of 12") and tab.texts(css(".total")) == ["★ 3 / 36"]
+  expect tab.is_visible("Round 2 of 12") and total(tab) == ["★ 3 / 36"]
   expect tab.is_visible("Turn sound on")
   expect shelf_of(tab) == ["My round 0", "Begun 0", "Unplayed 0"]
   tab.click("Round 12: Rush hour")
@@ -78,9 +78,9 @@ test "the same steps still save the very same keys and texts, so an earlier rele
   tab.click("Round 12: Rush hour")
   throw_at_once(tab, soft_salad)
   tab.click("Turn sound off")
-  tab.visit(link_to(Design { ..first_draft.design, title: "Begun" }, [lob]))
+  tab.visit(soup_link("Begun"))
   throw_at_once(tab, fumble)
-  tab.visit(link_to(Design { ..first_draft.design, title: "Unplayed" }, [lob]))
+  tab.visit(soup_link("Unplayed"))
   expect tab.stored_keys(:local).size == earlier_save.size
   for (key, text) in earlier_save { expect tab.stored(:local, key) == text }
 }

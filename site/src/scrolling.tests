@@ -6,7 +6,7 @@ import ./rules/samples { four_contacts, picnic, picnic_throws, solution_of, unai
 import ./testing/gestures { scroll, scroll_to_foot }
 import ./testing/linking { link_to, remove }
 import ./testing/opening { open_at, open_round, screens, star_all_but }
-import ./testing/reading { expect_round, readings }
+import ./testing/reading { expect_round, readings, total }
 import ./testing/throwing { aim_at, throw_at_once }
 
 with test_tabs
@@ -96,7 +96,7 @@ test "no control moves on the screen during a round, on any screen, however far 
 
   scroll_to_foot(tab)
   expect_still(tab, () => tab.press("r"))
-  expect tab.texts(css(".total")) == ["★ 12 / 36"]
+  expect total(tab) == ["★ 12 / 36"]
 }
 
 test "nor does any when another tab adds or removes a shared round" {

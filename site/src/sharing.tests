@@ -4,12 +4,10 @@ import ./rules/samples { lob }
 import ./testing/drafting { make_picnic, open_draft, set_figure, set_place }
 import ./testing/linking { get_link, shelf_of }
 import ./testing/opening { open_at }
-import ./testing/reading { expect_round }
+import ./testing/reading { contact_lines, expect_round }
 import ./testing/throwing { throw_and_wait, throw_at_once }
 
 with test_tabs
-
-fn contacts(tab: BrowserTab) -> List<Text> { tab.texts(css(".inside .contacts li")) }
 
 test "Share needs every lunch ticked and nothing clashing, and its link outlasts the draft" {
   set_time_limit(3m)
@@ -43,18 +41,18 @@ test "Share needs every lunch ticked and nothing clashing, and its link outlasts
     expect_round(tab, "My round", "0 throws")
     expect tab.texts(css(".ticket small")) == ["Catches up to 12.0 m/s"]
     throw_at_once(tab, lob)
-    expect contacts(tab) == ["1 Caught by Mina, at 9.4 m/s 1.10 s"]
+    expect contact_lines(tab) == ["1 Caught by Mina, at 9.4 m/s 1.10 s"]
   }
 }
 
 fn throw_pie(tab: BrowserTab) {
   throw_at_once(tab, Aim { angle: -20, speed: 115 })
-  expect contacts(tab) == ["1 Caught by Zora, at 10.1 m/s 1.69 s"]
+  expect contact_lines(tab) == ["1 Caught by Zora, at 10.1 m/s 1.69 s"]
 }
 
 fn throw_pizza(tab: BrowserTab) {
   throw_at_once(tab, Aim { angle: -44, speed: 75 })
-  expect contacts(tab) == ["1 Warmed by the lamp 1.01 s", "2 Caught by you, at 6.9 m/s 3.72 s"]
+  expect contact_lines(tab) == ["1 Warmed by the lamp 1.01 s", "2 Caught by you, at 6.9 m/s 3.72 s"]
 }
 
 test "a friend gets the maker's title, and the same contacts" {

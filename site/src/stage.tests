@@ -2,15 +2,15 @@ import test_tabs { BrowserTab, css, wait }
 import ./rules/aim { Aim }
 import ./rules/samples { fumble, skim }
 import ./testing/colors { is_painted, minas_color }
-import ./testing/gestures { pixels }
+import ./testing/gestures { inside, pixels }
 import ./testing/opening { open_round }
 import ./testing/reading { readings }
 import ./testing/throwing { aim_at, throw_and_wait, throw_at_once }
 
 with test_tabs
 
-// The list of contacts, which has to be the same under both views.
-fn contacts(tab: BrowserTab) -> List<Text> {
+// Each contact's words alone. The two views' lists have to agree in words, times and numbers.
+fn events_in_both_views(tab: BrowserTab) -> List<Text> {
   listed = tab.texts(css(".inside li .what"))
   expect tab.texts(css(".outside li .what")) == listed
   expect tab.texts(css(".outside li .when")) == tab.texts(css(".inside li .when"))
@@ -29,11 +29,11 @@ test "both views list each contact as it happens" {
   // The parcel hangs still. Odile reaches it at (65 - 6.42) / 34.377 s, and the spoke and the
   // parcel together cover 2.98 degrees, so the spoke hits it at (100 - 2.98) / 34.377 s.
   throw_and_wait(tab, skim, time: 1s)
-  expect contacts(tab).is_empty()
+  expect events_in_both_views(tab).is_empty()
   wait(1200ms)
-  expect contacts(tab) == ["Passed Odile, who didn't order it"]
+  expect events_in_both_views(tab) == ["Passed Odile, who didn't order it"]
   wait(2s)
-  expect contacts(tab) == ["Passed Odile, who didn't order it", "Hit a spoke"]
+  expect events_in_both_views(tab) == ["Passed Odile, who didn't order it", "Hit a spoke"]
   expect tab.texts(css(".inside li .when")) == ["1.71 s", "2.83 s"]
   expect tab.texts(css(".verdict strong")) == ["It hit a spoke."]
 
@@ -49,10 +49,10 @@ test "a parcel within reach but too fast isn't caught, and a slower one is" {
 
   // Juno skates left at 4 m/s, which is 3.57 m/s at the height of her hands.
   throw_and_wait(tab, skim, time: 4s)
-  expect contacts(tab) == ["Caught by Juno, at 4.0 m/s"]
+  expect events_in_both_views(tab) == ["Caught by Juno, at 4.0 m/s"]
   tab.click("Play it again")
   throw_and_wait(tab, Aim { angle: -85, speed: 100 }, time: 5s)
-  expect contacts(tab) == ["Too fast for Juno, at 6.4 m/s", "Hit the floor"]
+  expect events_in_both_views(tab) == ["Too fast for Juno, at 6.4 m/s", "Hit the floor"]
   expect tab.texts(css(".verdict strong")) == ["Too fast!"]
   expect tab.texts(css(".ticket small")) == ["Catches up to 4.5 m/s"]
 }
@@ -60,13 +60,13 @@ test "a parcel within reach but too fast isn't caught, and a slower one is" {
 test "Juno stops short of the spoke, and a parcel then meets her as it does anyone who stands" {
   tab = open_round(name: "Round 8: Go long")
   throw_at_once(tab, Aim { angle: -86, speed: 81 })
-  expect contacts(tab) == ["Still adrift, and fetched back"]
+  expect events_in_both_views(tab) == ["Still adrift, and fetched back"]
   expect tab.texts(css(".inside li .when")) == ["20.00 s"]
   throw_at_once(tab, Aim { angle: -85, speed: 83 })
-  expect contacts(tab) == ["Too fast for Juno, at 8.3 m/s", "Hit a spoke"]
+  expect events_in_both_views(tab) == ["Too fast for Juno, at 8.3 m/s", "Hit a spoke"]
   expect tab.texts(css(".inside li .when")) == ["16.19 s", "16.57 s"]
   throw_at_once(tab, Aim { angle: -90, speed: 72 })
-  expect contacts(tab) == ["Caught by Juno, at 3.7 m/s"]
+  expect events_in_both_views(tab) == ["Caught by Juno, at 3.7 m/s"]
   expect tab.texts(css(".inside li .when")) == ["3.23 s"]
 }
 
@@ -77,10 +77,8 @@ test "the verdict waits for the landing, and stays while the next throw is aimed
   wait(2s)
   tab.click("Throw harder")
   expect tab.texts(css(".verdict strong")) == ["It hit the floor."]
-  expect contacts(tab).is_empty()
+  expect events_in_both_views(tab).is_empty()
 }
-
-const inside = css(".inside canvas")
 
 // The thrower's hands are 12.5 m below the axle, and an arrow is 0.72 m long for each m/s.
 test "dragging puts the arrow's tip under the pointer, until the button is let go" {

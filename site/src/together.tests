@@ -4,15 +4,13 @@ import ./rules/aim { Aim }
 import ./rules/design { Design }
 import ./rules/draft { first_draft }
 import ./rules/samples { fumble, lob }
-import ./testing/drafting { set_figure }
-import ./testing/linking { get_link, link_to, remove, replaced, shelf_of }
+import ./testing/drafting { set_figure, tick_draft }
+import ./testing/linking { get_link, remove, replaced, shelf_of, soup_link }
 import ./testing/opening { open_at }
 import ./testing/reading { expect_round }
 import ./testing/throwing { throw_at_once }
 
 with test_tabs
-
-fn link(title: Str) -> Text { link_to(Design { ..first_draft.design, title }, [lob]) }
 
 fn saved_in(tab: BrowserTab) -> Map<Text, Text?> {
   Map.of(tab.stored_keys(:local), key => (key, tab.stored(:local, key)))
@@ -50,11 +48,11 @@ fn at_once(tabs: [BrowserTab], act: fn(Int)) {
 
 test "five links that are opened at once are each listed once, and one that's removed stays so" {
   set_time_limit(3m)
-  first = open_at(link("Won"))
+  first = open_at(soup_link("Won"))
   throw_at_once(first, lob)
   titles = ["A", "B", "C", "D", "E"]
   tabs = [first] + titles.map(title => open_beside(first, title))
-  at_once(tabs, index => if index > 0 { tabs[index].visit(link(titles[index - 1])) })
+  at_once(tabs, index => if index > 0 { tabs[index].visit(soup_link(titles[index - 1])) })
   for index, title in titles { expect_round(tabs[index + 1], title, "0 throws") }
 
   newcomer = open_at("/")
@@ -76,15 +74,14 @@ type Press = miss | win | start_over | remove_played | remove_unplayed | share
 test "links that are opened just as another tab saves lose nothing, and cost it nothing" {
   set_time_limit(5m)
   press = Press.all[each(0..Press.all.size)]
-  presser = open_at(link("Won"))
+  presser = open_at(soup_link("Won"))
   throw_at_once(presser, lob)
   presser.click("Make a round")
-  presser.click("Try it")
-  throw_at_once(presser, lob)
+  tick_draft(presser)
   _ = get_link(presser)
-  presser.visit(link("Begun"))
+  presser.visit(soup_link("Begun"))
   throw_at_once(presser, fumble)
-  presser.visit(link("Unplayed"))
+  presser.visit(soup_link("Unplayed"))
   presser.click("Shared round 3: Begun")
 
   // One link is opened twice, and one is for a round that's already there. The press is heard
@@ -92,7 +89,7 @@ test "links that are opened just as another tab saves lose nothing, and cost it 
   titles = ["A", "B", "Begun", "A", "Won"]
   tabs = List.filled_by(5, i => if i == 2 { presser } else { open_beside(presser, "{i}") })
   at_once(tabs, index => if index != 2 {
-    tabs[index].visit(link(titles[index]))
+    tabs[index].visit(soup_link(titles[index]))
   } else {
     match press {
       :miss => throw_at_once(presser, fumble)

@@ -2,23 +2,22 @@ import test_tabs { BrowserTab, css, wait }
 import ./rules/aim { Aim }
 import ./rules/samples { fumble, lob }
 import ./testing/colors { is_painted, minas_color }
-import ./testing/drafting { make_picnic, open_draft, open_ticked_draft, set_figure, set_place }
-import ./testing/reading { order_notes }
+import ./testing/drafting {
+  make_picnic, open_draft, open_ticked_draft, set_figure, set_place, tick_draft,
+}
+import ./testing/reading { contact_lines, order_notes }
 import ./testing/throwing { aim_at, throw_and_wait, throw_at_once }
 
 with test_tabs
 
 fn ticks(tab: BrowserTab) -> Int { tab.count(css(".tick")) }
 
-fn contacts(tab: BrowserTab) -> List<Text> { tab.texts(css(".inside .contacts li")) }
-
 test "a delivery ticks its lunch, until a change spoils the throw and after it's put right" {
   set_time_limit(3m)
   tab = open_draft()
   expect ticks(tab) == 0
-  tab.click("Try it")
-  throw_at_once(tab, lob)
-  expect contacts(tab) == ["1 Caught by Mina, at 9.4 m/s 1.10 s"] and ticks(tab) == 1
+  tick_draft(tab)
+  expect contact_lines(tab) == ["1 Caught by Mina, at 9.4 m/s 1.10 s"] and ticks(tab) == 1
   tab.reload()
   expect ticks(tab) == 1
 
@@ -29,7 +28,7 @@ test "a delivery ticks its lunch, until a change spoils the throw and after it's
   expect ticks(tab) == 0
   tab.click("Try it")
   throw_at_once(tab, lob)
-  expect contacts(tab) == ["1 Hit a tree 0.49 s"] and ticks(tab) == 0
+  expect contact_lines(tab) == ["1 Hit a tree 0.49 s"] and ticks(tab) == 0
   tab.click("Back to the draft")
   tab.click("Tree, 25° right")
   set_place(tab, -100)
@@ -69,7 +68,7 @@ test "another dish or neighbor keeps a lunch's figures and its tick, but your ow
   // Juno doesn't skate in a homemade round.
   tab.click("Try it")
   throw_at_once(tab, lob)
-  expect contacts(tab) == ["1 Caught by Juno, at 9.4 m/s 1.10 s"]
+  expect contact_lines(tab) == ["1 Caught by Juno, at 9.4 m/s 1.10 s"]
 
   tab.click("Back to the draft")
   tab.type("Owner", "You")

@@ -4,9 +4,9 @@ import ./rules/aim { Aim }
 import ./rules/design { Design }
 import ./rules/samples { lob, skim, soup_for, unaimed }
 import ./testing/drafting { open_draft, open_ticked_draft, set_figure, set_place }
-import ./testing/linking { added, get_link, link_to, replaced, shelf_of }
+import ./testing/linking { added, get_link, link_to, remove, replaced, shelf_of }
 import ./testing/opening { open_at }
-import ./testing/reading { expect_round, order_notes }
+import ./testing/reading { contact_lines, expect_round, order_notes }
 import ./testing/throwing { throw_at_once }
 
 with test_tabs
@@ -36,7 +36,7 @@ test "sharing again replaces the earlier version" {
   expect versions_in(tab) == ["My round: 11.0 m/s"]
   expect order_notes(tab) == ["Catches up to 11.0 m/s"]
   throw_at_once(tab, lob)
-  expect tab.texts(css(".inside .contacts li")) == ["1 Caught by Mina, at 9.4 m/s 1.10 s"]
+  expect contact_lines(tab) == ["1 Caught by Mina, at 9.4 m/s 1.10 s"]
 }
 
 test "the version last shared is remembered through reloads and between tabs" {
@@ -57,7 +57,7 @@ test "the version last shared is remembered through reloads and between tabs" {
 
     // This skims leftward at 34.377 degrees a second, and meets the crown 5.3 degrees early.
     throw_at_once(tab, skim)
-    expect tab.texts(css(".inside .contacts li")) == ["1 Hit a tree 2.76 s"]
+    expect contact_lines(tab) == ["1 Hit a tree 2.76 s"]
   }
 }
 
@@ -107,8 +107,7 @@ test "nothing is replaced if the draft hasn't changed, or if the earlier version
   tab = open_ticked_draft()
   expect get_link(tab) == get_link(tab)
   expect shelf_of(tab) == ["My round 0"]
-  tab.click("Remove shared round 1: My round")
-  tab.click(css("dialog button", text: "Remove"))
+  remove(tab, "1: My round")
   share_at(tab, "11.0", added)
   expect versions_in(tab) == ["My round: 11.0 m/s"]
 

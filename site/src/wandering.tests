@@ -8,10 +8,11 @@ import ./rules/design { Design }
 import ./rules/draft { Draft, first_draft }
 import ./rules/rounds { rounds }
 import ./rules/samples { lob, picnic, picnic_throws, solution_of }
-import ./testing/linking { link_to, shelf_of }
+import ./testing/drafting { tick_draft }
+import ./testing/linking { link_to, remove, shelf_of }
 import ./testing/opening { open_round }
-import ./testing/reading { order_notes }
-import ./testing/throwing { aim_at, throw_at_once }
+import ./testing/reading { order_notes, total }
+import ./testing/throwing { aim_at }
 
 with test_tabs
 
@@ -60,8 +61,7 @@ fn Player.open_link(edit self, edit kept: Kept, round: Int) {
 
 fn Player.remove(self, edit kept: Kept, round: Int) {
   at = kept.shelf.find(round) else return
-  @tab.click("Remove shared round {at + 1}: {every_round[round].title}")
-  @tab.click(css("dialog button", text: "Remove"))
+  remove(@tab, "{at + 1}: {every_round[round].title}")
   _ = kept.shelf.remove(at)
   _ = kept.goes.swap_remove(round)
   kept.stars[round] = 0
@@ -71,8 +71,7 @@ fn Player.remove(self, edit kept: Kept, round: Int) {
 fn Player.try_draft(edit self, kept: Kept) {
   @tab.click("Make a round")
   @tab.type("Title", "Next door")
-  @tab.click("Try it")
-  throw_at_once(@tab, lob)
+  tick_draft(@tab)
   @tab.click("Round 1: Next door")
   @arrive(kept, 0)
 }
@@ -135,7 +134,7 @@ fn Player.expect_agreement(self, kept: Kept) {
     expect @tab.is_visible("{throws} so far. Three stars for {3 * @lunches()} or fewer.")
   }
 
-  expect @tab.texts(css(".total")) == ["★ {kept.stars[..12].sum()} / 36"]
+  expect total(@tab) == ["★ {kept.stars[..12].sum()} / 36"]
   expect shelf_of(@tab) == kept.shelf.map(
     round => "{if round == @round { "> " } else { "" }}{every_round[round].title} {kept.stars[round]}"
   )

@@ -3,23 +3,15 @@ import test_tabs { BrowserTab, css }
 import ../rules/draft { Draft }
 import ../rules/samples { picnic, picnic_throws }
 import ../testing/drafting { open_draft, store_draft }
-import ../testing/gestures { pixels }
+import ../testing/gestures { drag, inside, pixels }
+import ./pen { point }
 
 with test_tabs
-
-const inside = css(".inside canvas")
 
 fn open_picnic(has_touch: Bool = false) -> BrowserTab {
   tab = open_draft(has_touch: has_touch)
   store_draft(tab, Draft { design: picnic, throws: picnic_throws })
   tab
-}
-
-fn drag(tab: BrowserTab, from: (F64, F64), to: (F64, F64)) {
-  tab.point_at(inside, pixels(tab, from.0), pixels(tab, from.1))
-  tab.pointer_down()
-  tab.point_at(inside, pixels(tab, to.0), pixels(tab, to.1))
-  tab.pointer_up()
 }
 
 fn figures(tab: BrowserTab, names: [Str]) -> Text {
@@ -29,23 +21,23 @@ fn figures(tab: BrowserTab, names: [Str]) -> Text {
 test "each kind of piece follows the pointer, within its limits" {
   set_time_limit(120s)
   tab = open_picnic()
-  drag(tab, (7.71, 9.19), (-11.0, 0.0))
+  drag(tab, point(7.71, 9.19), point(-11.0, 0.0))
   expect figures(tab, ["Place", "Side", "Crown height"]) == "Tree, 90, left, 3.0"
-  drag(tab, (-2.05, 5.64), (0.0, -1.0))
+  drag(tab, point(-2.05, 5.64), point(0.0, -1.0))
   expect figures(tab, ["Lamp place", "Lamp height"]) == "Pizza for you, 180, 10.0"
-  drag(tab, (9.36, 1.65), (6.01, -6.01))
+  drag(tab, point(9.36, 1.65), point(6.01, -6.01))
   expect figures(tab, ["Place", "Side", "Tower height"]) == "Fish pie for Zora, 135, right, 4.0"
 
   // This holds the spoke by its foot, and takes it over the top of the ring.
-  drag(tab, (-11.69, -6.75), (3.0, -5.2))
+  drag(tab, point(-11.69, -6.75), point(3.0, -5.2))
   expect figures(tab, ["Place", "Side", "Open from", "Open to"]) == "Spoke, 150, right, 2.0, 7.0"
 }
 
 test "a press that barely slips only picks a piece, and one on nothing does nothing" {
   tab = open_picnic()
   before = tab.stored(:local, "draft")
-  drag(tab, (8.2, 9.0), (8.35, 9.15))
-  drag(tab, (0.0, -9.0), (5.0, -9.0))
+  drag(tab, point(8.2, 9.0), point(8.35, 9.15))
+  drag(tab, point(0.0, -9.0), point(5.0, -9.0))
   expect figures(tab, []) == "Tree" and tab.stored(:local, "draft") == before
 }
 

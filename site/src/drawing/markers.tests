@@ -12,6 +12,7 @@ import ../rules/samples { four_contacts, queue, skim, soup_for }
 import ../testing/colors { colors_in, is_like, is_painted }
 import ../testing/drafting { open_draft, store_draft }
 import ../testing/opening { open_round, screens }
+import ../testing/reading { contact_lines }
 import ../testing/throwing { throw_at_once, wind_to }
 import ./digits { digit_at, digit_height, two_digits_at }
 
@@ -52,7 +53,7 @@ test "both pictures number every contact as the list does, on a desktop and on a
   is_phone = each(false, true)
   tab = open_sharp("Round 12: Rush hour", is_phone: is_phone)
   throw_at_once(tab, four_contacts)
-  expect tab.texts(css(".inside .contacts li")) == [
+  expect contact_lines(tab) == [
     "1 Passed Zora, who didn't order it 6.19 s",
     "2 Passed you, who didn't order it 7.73 s",
     "3 Too fast for Odile, at 9.7 m/s 9.22 s",
@@ -280,7 +281,7 @@ test "both pictures show a flight's ten numbers whole and apart, at least eight 
   set_time_limit(10m)
   (width, height) = each((1360, 800), (390, 800), (320, 568))
   tab = throw_past_queue(width, height)
-  expect tab.texts(css(".inside .contacts li")) == [
+  expect contact_lines(tab) == [
     "1 Too fast for Mina, at 7.5 m/s 0.69 s",
     "2 Passed Odile, who didn't order it 1.56 s",
     "3 Passed Priya, who didn't order it 2.44 s",

@@ -10,11 +10,16 @@ pub fn open_draft(has_touch: Bool = false) -> BrowserTab {
   open_round(name: "Make a round", has_touch: has_touch)
 }
 
+// Tries a draft whose soup is still where it was, and delivers it. The tab stays in the trial.
+pub fn tick_draft(tab: BrowserTab) {
+  tab.click("Try it")
+  throw_at_once(tab, lob)
+}
+
 // A new draft, whose soup has been delivered once.
 pub fn open_ticked_draft() -> BrowserTab {
   tab = open_draft()
-  tab.click("Try it")
-  throw_at_once(tab, lob)
+  tick_draft(tab)
   tab.click("Back to the draft")
   tab
 }

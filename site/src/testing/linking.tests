@@ -4,11 +4,15 @@ import test_tabs { BrowserTab, css }
 import ../rules/aim { Aim }
 import ../rules/challenge { seal }
 import ../rules/design { Design }
-import ../rules/draft { Draft }
+import ../rules/draft { Draft, first_draft }
+import ../rules/samples { lob }
 
 pub fn link_to(design: Design, throws: List<Aim?>) -> Text {
   "/#{seal(json.encode(Draft { design, throws }))}"
 }
+
+// The link that a new draft gives under this title, once it's ticked.
+pub fn soup_link(title: Str) -> Text { link_to(Design { ..first_draft.design, title }, [lob]) }
 
 pub const added = "It's been copied, and added to your shared rounds."
 pub const replaced = "It's been copied, and replaces your earlier version."
