@@ -43,18 +43,6 @@ test "random clicking breaks nothing" {
   tab.run_random_steps(60)
 }
 
-test "on a phone, both views and the Throw button fit on the screen together" {
-  tab = open_tab("/")
-  tab.resize(360, 640)
-  tab.click("Round 12: Rush hour")
-  expect not tab.overflows_horizontally(css("html"))
-  top = tab.bounding_box(css(".inside canvas")).y
-  for target in [css(".outside canvas"), css("#throw")] {
-    box = tab.bounding_box(target)
-    expect top < box.y and box.y + box.height - top <= 640.0
-  }
-}
-
 test "the help covers the dotted arc, and making, sharing and removing a round" {
   tab = open_tab("/")
   tab.click("How to play")

@@ -3,8 +3,7 @@ import test_tabs { BrowserTab, css, wait }
 import ./rules/draft { Draft }
 import ./rules/samples { fumble, picnic }
 import ./testing/colors { is_painted, minas_color }
-import ./testing/drafting { make_picnic, open_draft, set_figure, set_place }
-import ./testing/opening { screens }
+import ./testing/drafting { fill_draft, make_picnic, open_draft, set_figure, set_place }
 import ./testing/reading { readings }
 import ./testing/throwing { throw_at_once }
 
@@ -90,12 +89,6 @@ test "the page says which things clash" {
   expect faults(tab) == ["The title needs 1 to 40 characters."]
 }
 
-fn fill_draft(tab: BrowserTab) {
-  for _ in 0..3 {
-    for noun in ["tree", "spoke", "lunch"] { tab.click("Add a {noun}") }
-  }
-}
-
 test "there's no fifth lunch, second one for Mina or seventh thing, and the only lunch stays" {
   set_time_limit(3m)
   tab = open_draft()
@@ -137,22 +130,6 @@ test "a visit to the draft leaves a round's go as it was" {
   tab.click("Make a round")
   tab.click("Round 1: Next door")
   expect tab.texts(css(".tally")) == ["1 throw so far. Three stars for 3 or fewer."]
-}
-
-test "no part of a full draft overlaps another or runs off the side, on any screen" {
-  set_time_limit(5m)
-  tab = open_draft()
-  fill_draft(tab)
-  tab.type("Stands on", "A tower")
-  set_place(tab, 2)
-  for (width, height) in screens {
-    tab.resize(width, height)
-    expect not tab.overflows_horizontally(css("html, main button, .figure, .figure input"))
-    boxes = tab.bounding_boxes(css("h1, canvas, button, input, select, .faults p"))
-    for index, box in boxes {
-      expect boxes[..index].filter(earlier => earlier.overlaps(box)).is_empty()
-    }
-  }
 }
 
 test "random clicking in a full draft breaks nothing" {

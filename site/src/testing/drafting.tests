@@ -60,3 +60,10 @@ pub fn make_picnic(tab: BrowserTab) {
   set_figure(tab, "Crown height", "2.0")
   set_figure(tab, "Crown radius", "1.0")
 }
+
+// Adds as many lunches and things as a new draft has room for.
+pub fn fill_draft(tab: BrowserTab) {
+  for _ in 0..3 {
+    for noun in ["tree", "spoke", "lunch"] { tab.click("Add a {noun}") }
+  }
+}

@@ -1,4 +1,4 @@
-// The controls stay where they are on the screen, however far the page has been scrolled.
+// Every test that the controls stay still during a round, however far the page has been scrolled.
 import test_tabs { BoundingBox, BrowserTab, css, wait }
 import ./rules/design { Design }
 import ./rules/rounds { rounds }
@@ -11,8 +11,8 @@ import ./testing/throwing { aim_at, throw_at_once }
 
 with test_tabs
 
-// Presses twice, half a second apart, on the spot of the screen where a button is at first.
-fn press_twice(tab: BrowserTab, button: BoundingBox, has_touch: Bool) {
+// Presses twice on the spot of the screen where a button is at first.
+fn press_twice(tab: BrowserTab, button: BoundingBox, has_touch: Bool, pause: Duration = 500ms) {
   for _ in 0..2 {
     x = button.x + button.width / 2.0
     y = button.y + button.height / 2.0 - tab.bounding_box(css("html")).y
@@ -25,7 +25,7 @@ fn press_twice(tab: BrowserTab, button: BoundingBox, has_touch: Bool) {
       tab.pointer_up()
     }
 
-    wait(500ms)
+    wait(pause)
   }
 }
 
@@ -41,6 +41,19 @@ test "at the foot of the page, two presses in one spot turn the aim by two degre
   press_twice(tab, button, has_touch)
   expect tab.bounding_box("Aim further right") == button
   expect readings(tab) == ["40° left", "8.4 m/s"]
+}
+
+test "on a tablet, a second tap on the speed's button doesn't throw" {
+  set_time_limit(120s)
+  tab = open_round(name: "Round 12: Rush hour")
+  tab.resize(820, 1100)
+
+  // The list of contacts goes at the first tap. The pause is too long for a double click, whose
+  // second half Throw would ignore.
+  throw_at_once(tab, four_contacts)
+  press_twice(tab, tab.bounding_box("Throw harder"), false, pause: 1s)
+  expect readings(tab) == ["79° left", "9.3 m/s"]
+  expect tab.texts(css(".verdict strong")) == ["Too fast!"]
 }
 
 test "on a phone that's on its side, a second tap on Replay pauses it, and doesn't throw" {
@@ -99,7 +112,34 @@ test "no control moves on the screen during a round, on any screen, however far 
   expect total(tab) == ["★ 12 / 36"]
 }
 
-test "nor does any when another tab adds or removes a shared round" {
+// Where each thing to aim or throw with is, measured from the heading so that scrolling is left
+// out.
+fn places_on_page(tab: BrowserTab) -> List<(F64, F64)> {
+  heading = tab.bounding_box(css("h1"))
+  tab.bounding_boxes(css(".ticket, .inside canvas, .launcher button, .launcher input"))
+    .map(box => ((box.x - heading.x).round(), (box.y - heading.y).round()))
+}
+
+test "no control moves within the page as a round is played by sliders and clicks, on any screen" {
+  set_time_limit(10m)
+  (width, height) = screens[each(0..screens.size)]
+  tab = open_round(name: "Round 12: Rush hour")
+  tab.set_frame_rate(2)
+  tab.resize(width, height)
+  places = places_on_page(tab)
+  always(
+    () => places_on_page(tab) == places,
+    () => {
+      // The first throw has four contacts, and the rest deliver every lunch.
+      throw_at_once(tab, four_contacts)
+      for order in rounds[11].orders { throw_at_once(tab, solution_of(order)) }
+    },
+  )
+
+  expect tab.count(css(".result")) == 1
+}
+
+test "no control moves on the screen when another tab adds or removes a shared round" {
   set_time_limit(3m)
   (tab, other) = (open_round(has_touch: true), open_at("/"))
   tab.resize(390, 800)
