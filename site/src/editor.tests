@@ -102,7 +102,7 @@ test "there's no fifth lunch, second one for Mina or seventh thing, and the only
   expect tab.is_enabled("Add a lunch") and tab.is_disabled("Add a tree")
 }
 
-test "both views follow a change" {
+test "both views follow a change to the draft" {
   tab = open_draft()
   set_place(tab, -90)
   wait(400ms)

@@ -69,7 +69,7 @@ test "an earlier release's stars, goes, sound, draft and shared rounds all open 
   expect shelf_of(tab) == ["My round 0", "Begun 0", "Unplayed 0"]
 }
 
-test "the same steps still save the very same keys and texts, so an earlier release can read them" {
+test "playing saves the very keys and texts that an earlier release did, so it can read them" {
   set_time_limit(3m)
   tab = open_ticked_draft()
   _ = get_link(tab)

@@ -159,7 +159,7 @@ test "however two tabs wander, no throw, delivery or star is lost or added" {
   }
 }
 
-test "nor is any when they also make, open, play and remove rounds with the same titles" {
+test "two tabs that wander among homemade rounds with the twelve's titles lose and add nothing" {
   set_time_limit(10m)
   var chance = random.new(each(0..4)), kept = Kept {}, turn = 0
   var players = [Player { tab: open_round() }, Player { tab: open_round() }]

@@ -58,7 +58,7 @@ test "there's no fifth lunch, second one for Mina or seventh thing, and the only
 
 type Step = add_lunch | add_tree | add_spoke | remove(u8) | hand_over(u8, Person)
 
-test "nothing clashes as it's added" (steps: List<Step>) {
+test "nothing clashes as it's added to a draft" (steps: List<Step>) {
   var draft = first_draft
   for step in steps {
     match step {

@@ -35,7 +35,7 @@ test "hands that are exactly 0.75 m from both ends of an opening are clear, all 
   }
 }
 
-test "a crown and someone else's tower are obstacles too" {
+test "hands clash with a crown, and with someone else's tower" {
   // The crown's middle is 2.5 m above her hands.
   crown = Tree { bearing: 50, height: 40, radius: 20 }
   expect faults_with([soup_for(:mina, 45)], things: [:tree(crown)])

@@ -27,7 +27,7 @@ test "the last three misses are kept, and only for the lunch that they were with
   expect Guide(after_misses(5), 1, skim).misses.is_empty()
 }
 
-test "the first miss lengthens the preview of a short flight too" {
+test "the first miss lengthens the preview of even a short flight" {
   // The skim reaches Odile after 1.13 s.
   var go = Go(round_of([order_for(:odile, -45.0, 8.0)]))
   expect Guide(go, 0, skim).seconds == 0.8

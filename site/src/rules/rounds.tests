@@ -89,13 +89,20 @@ test "any throw has the contacts that a resident's own physics says" (index: Rou
   for order in rounds[index].orders { expect_model_to_agree(rounds[index], order, aim) }
 }
 
-test "so does a near thing" (index: RoundIndex, degrees: Offset, tenths: Offset) {
+test "a throw that's close to a lunch's solution has the contacts that a resident's own physics says" (
+  index: RoundIndex,
+  degrees: Offset,
+  tenths: Offset,
+) {
   for order in rounds[index].orders {
     expect_model_to_agree(rounds[index], order, solution_of(order).nudged(degrees, tenths))
   }
 }
 
-test "so does any throw in a homemade round" (design: Design, aim: Aim) {
+test "any throw in a homemade round has the contacts that a resident's own physics says" (
+  design: Design,
+  aim: Aim,
+) {
   if not faults_of(Design { ..design, title: "Sample" }).is_empty() { return }
   round = design.trial()
   for order in round.orders {
@@ -104,13 +111,13 @@ test "so does any throw in a homemade round" (design: Design, aim: Aim) {
 }
 
 // This one passes wide of Wen, where leaving out her own turning would misjudge its speed.
-test "so does a fast throw at the edge of her reach" {
+test "a fast throw at the edge of Wen's reach has the contacts that a resident's own physics says" {
   expect_model_to_agree(rounds[3], rounds[3].orders[0], Aim { angle: -63, speed: 137 })
 }
 
 // There are few enough aims to try them all, which takes about a minute. The tests above are
 // quicker to name an aim that fails.
-test "so does every throw that a player can make, with every lunch" {
+test "every aim with every lunch has the contacts that a resident's own physics says" {
   set_time_limit(10m)
   round = rounds[each(0..12)]
   for angle in -90..=90 {
