@@ -100,6 +100,7 @@ pub fn Shelf.share(edit self, challenge: Challenge) -> Bool {
   is_replacing = earlier != design and earlier.title == design.title and is_unplayed
   is_new = not @rounds.has(design)
   @add(challenge)
+  prove @rounds.keys() == if is_new { before + [shared] } else { before }
   if is_replacing {
     // A new round is last, so swap_remove moves it into the earlier version's place.
     if is_new { @rounds.swap_remove(earlier) } else { @remove(earlier) }
