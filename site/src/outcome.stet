@@ -3,8 +3,8 @@ import ./choosing
 import ./game
 import ./prose { Prose }
 import ./results
-import ./rules/rounds { rounds }
 import ./rules/go { Stars }
+import ./rules/rounds { rounds }
 import ./trial
 import ./wording
 

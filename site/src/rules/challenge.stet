@@ -4,8 +4,8 @@ import crc
 import json
 import ./draft { Draft }
 import ./flight { Flight, is_caught_alike }
-import ./round { Order, Round }
 import ./go { Go }
+import ./round { Order, Round }
 
 // Only a challenge can go in a link or among the shared rounds.
 pub type Challenge { pub readonly draft: Draft }

@@ -3,8 +3,8 @@
 import json { Json }
 import ./aim { Aim }
 import ./flight { Flight }
-import ./round { Round }
 import ./go { Go, Stars }
+import ./round { Round }
 
 pub data Throw { lunch: Int, aim: Aim }
 pub Throw is Json

@@ -1,7 +1,7 @@
 // The best stars that the player has earned in each of the twelve rounds.
 import json { Json }
-import ./round { Round }
 import ./go { Stars }
+import ./round { Round }
 
 // Each round goes by its title. A shared round's stars are on the shelf instead.
 pub data Progress { best: Map<Text, Stars> = Map() }

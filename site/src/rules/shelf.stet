@@ -4,8 +4,8 @@ import json { Json }
 import ./aim { Aim }
 import ./challenge { Challenge }
 import ./design { Design }
-import ./goes { Throw, go_from, remains_of }
 import ./go { Go, Stars }
+import ./goes { Throw, go_from, remains_of }
 
 // `throws` are those of the round's unfinished go.
 pub data Kept { hints: List<Aim?>, stars: Stars = 0, throws: List<Throw> = [] }
